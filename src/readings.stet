@@ -1,0 +1,74 @@
+// What a plot shows of each beach at one time, and which beaches were definitely bigger.
+import ./range { Range }
+
+// The range of each mark that a beach has in one column. There's usually just one.
+pub type Marks = List<Range> where it.size > 0
+
+pub type Reading =
+  | seen(Marks)
+  | partly_hidden(Marks)  // The beach may have another mark, under a symbol for an overlap.
+  | hidden_or_absent      // Something else is printed in the column, and may be covering it.
+  | absent                // The column is empty.
+
+// The beaches are given by their places in the legend.
+pub data Verdict { bigger: Size, smaller: Size }
+
+// Returns the narrowest range that covers all of a beach's marks.
+pub fn whole_range(marks: Marks) -> Range {
+  claim every mark in marks { result.low <= mark.low and mark.high <= result.high }
+  claim any mark in marks { mark.low == result.low }
+  claim any mark in marks { mark.high == result.high }
+
+  var whole = marks[0]
+  for mark in marks { whole = whole.joined(mark) }
+  whole
+}
+
+pub spec fn lies_above(upper: Reading, lower: Reading) -> Bool {
+  upper is :seen(highs) and lower is :seen(lows) and every high in highs {
+    every low in lows { high.low > low.high }
+  }
+}
+
+fn is_bigger(reading: Reading, other: Reading) -> Bool {
+  claim result == lies_above(reading, other)
+
+  reading is :seen(mine)
+    and other is :seen(theirs)
+    and whole_range(mine).is_above(whole_range(theirs))
+}
+
+pub fn verdicts(readings: [Reading]) -> List<Verdict> {
+  claim every verdict in result {
+    verdict.bigger < readings.size
+      and verdict.smaller < readings.size
+      and lies_above(readings[verdict.bigger], readings[verdict.smaller])
+  }
+
+  claim every bigger in 0..readings.size {
+    every smaller in 0..readings.size {
+      if lies_above(readings[bigger], readings[smaller]) { result.has(Verdict { bigger, smaller }) }
+    }
+  }
+
+  var found = List<Verdict>()
+  for bigger, reading in readings {
+    for smaller, other in readings {
+      if is_bigger(reading, other) { found.push(Verdict { bigger, smaller }) }
+    }
+  }
+
+  found
+}
+
+// Whatever the real heights were, nobody is sent to the beach with the smaller waves.
+pub proof fn a_verdict_is_never_wrong(readings: [Reading], heights: [Int]) {
+  require heights.size == readings.size
+  require every beach in 0..readings.size {
+    if readings[beach] is :seen(marks) {
+      any mark in marks { mark.holds(heights[beach]) }
+    }
+  }
+
+  claim every verdict in verdicts(readings) { heights[verdict.bigger] > heights[verdict.smaller] }
+}
