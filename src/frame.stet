@@ -1,0 +1,114 @@
+// Finds the axes of each plot on a page.
+import unicode
+import ./page { Page, Span }
+
+// The y axis is in column `left`, and the x axis in row `bottom`. A mark may be printed on either.
+pub data Frame { top: Size, bottom: Size, left: Size, right: Size, is_boxed: Bool }
+  where top < bottom and left < right
+
+pub fn Frame.has(self, row: Int, column: Int) -> Bool {
+  @top <= row <= @bottom and @left <= column <= @right
+}
+
+pub fn is_dash(char: Char) -> Bool { char is '-' | '_' | '─' | '━' | '═' | '┄' | '┈' | '╌' }
+
+// Whether a character can be part of an upright line. That includes corners and ticks.
+pub fn is_upright(char: Char) -> Bool { char is '|' | '+' | '─'..='╿' and not is_dash(char) }
+
+pub fn is_line(char: Char) -> Bool { is_dash(char) or is_upright(char) }
+
+// Returns the frames from the top of the page down.
+pub fn find_all(page: Page) -> List<Frame> {
+  // This goes up the page, so that it meets each x axis before the grid lines above it.
+  var frames = List<Frame>(), climbed = Map<Int, Int>(), row = page.height() - 1
+  while row >= 0 {
+    if frame_on(page, row, edit climbed) is some(frame) {
+      frames.push(frame)
+      row = frame.top
+    }
+
+    row -= 1
+  }
+
+  frames.reversed()
+}
+
+// Returns the frame whose x axis is in this row. `climbed` has the row that each column has been
+// searched up to, so that a long table isn't climbed again from each of its lines.
+fn frame_on(page: Page, bottom: Size, edit climbed: Map<Int, Int>) -> Frame? {
+  for run in page.runs(bottom) {
+    dashes = List
+      .filled_by(run.last - run.first + 1, offset => run.first + offset)
+      .filter(column => is_dash(page.at(bottom, column)))
+    if dashes.size < 3 { continue }
+
+    // The x axis may start just after the y axis, or stick out a little before it.
+    for left in max(run.first - 1, 0)..min(dashes[0] + 3, run.last) {
+      if climbed.get(left) is some(row) and row <= bottom { continue }
+      top = climb(page, bottom, left)
+      climbed[left] = top
+      if as_plot(page, top, bottom, Span { first: left, last: run.last }) is some(frame) {
+        return frame
+      }
+    }
+  }
+
+  none
+}
+
+// Follows a column up for as long as it's unbroken, since marks may cover parts of the y axis.
+fn climb(page: Page, bottom: Size, column: Size) -> Size {
+  var top = bottom
+  while page.at(top - 1, column) != ' ' and not is_under_an_axis(page, top - 1, column) { top -= 1 }
+  top
+}
+
+// Whether this row has the time labels of a plot that's further up.
+fn is_under_an_axis(page: Page, row: Size, column: Size) -> Bool {
+  if is_upright(page.at(row, column)) { return false }
+  text = page.text(row, column, page.width(row))
+  (has_digit(text) or has_word(text))
+    and (starts_rule(page, row - 1, column) or starts_rule(page, row - 2, column))
+}
+
+fn starts_rule(page: Page, row: Int, column: Size) -> Bool {
+  page.text(row, column, column + 6).char_list().count(char => is_dash(char)) >= 3
+}
+
+fn as_plot(page: Page, highest: Size, bottom: Size, axis: Span) -> Frame? {
+  left = axis.first
+  var top = highest
+  while top < bottom and not can_be_top(page, top, left) { top += 1 }
+  rows = List.filled_by(bottom - top, offset => top + offset)
+  if rows.count(row => is_upright(page.at(row, left))) < 2 { return none }
+
+  // A box with nothing to its left, or that's beside a plot, is a table or a legend.
+  is_boxed = 2 * rows.count(row => is_upright(page.at(row, axis.last))) > rows.size
+  margins = (rows + [bottom]).map(row => page.text(row, 0, left))
+  is_labeled = margins.any(margin => not margin.is_blank())
+  is_beside_a_plot = margins.any(margin => margin.has('|') or margin.contains("│"))
+  if is_boxed and (is_beside_a_plot or not is_labeled) { return none }
+  Frame { top, bottom, left, right: axis.last, is_boxed }
+}
+
+// Tells the top of the y axis, which a mark may cover, from a title that's just above it.
+fn can_be_top(page: Page, row: Size, left: Size) -> Bool {
+  char = page.at(row, left)
+  if is_upright(char) { return true }
+  if page.at(row, left - 1) != ' ' or has_digit(page.text(row, left + 1, left + 3)) { return false }
+  if has_digit(page.text(row, 0, left)) { return not has_word(page.text(row, 0, left + 4)) }
+  not has_word(page.line(row))
+}
+
+pub fn has_digit(text: Str) -> Bool { text.bytes.any(byte => byte.is_digit()) }
+
+// Whether three different letters come in a row, which marks seldom do.
+fn has_word(text: Str) -> Bool {
+  chars = text.char_list()
+  for end in 3..=chars.size {
+    letters = Set.of(chars[end - 3..end].filter(char => unicode.is_letter(char)))
+    if letters.size == 3 { return true }
+  }
+
+  false
+}

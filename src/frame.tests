@@ -1,0 +1,69 @@
+fn corners(text: Str) -> List<(Int, Int, Int, Int)> {
+  find_all(Page(text)).map(frame => (frame.top, frame.bottom, frame.left, frame.right))
+}
+
+test "two axes are found between a title and a rule" {
+  expect corners("""
+    Wave heights
+    2 |   *
+      | *
+    0 +---+---+
+      0   6   12
+    -------------
+    """)
+    == [(1, 3, 2, 10)]
+}
+
+test "a title that's over the y axis isn't part of it" {
+  title = each("2021-01-03", "3 Jan 2021", "  A big week", "2 swells", "*********")
+  expect corners("{title}\n2 |\n1 |\n  +-----") == [(1, 3, 2, 7)]
+}
+
+test "the x axis may start beside the y axis, or before it" {
+  axis = each("  +-----", "   -----", " -+-----", "--------", "  |_____", "0-+-----", "  └──┬──")
+  expect corners("2 |\n1 |\n{axis}") == [(0, 2, 2, 7)]
+}
+
+test "marks may cover the axes" {
+  expect corners("""
+      o
+    3 *      Bondi *
+      |
+    2 o
+      x
+    1 |
+      *--oo---+--x
+    """)
+    == [(0, 6, 2, 13)]
+}
+
+test "a box with grid lines and a legend in it is one plot" {
+  page = Page("""
+    2 +---------------+
+      |  +---------+  |
+      |  | * Bondi |  |
+      |  +---------+  |
+    1 +---------------+
+      |    *          |
+    0 +---------------+
+    """)
+
+  expect find_all(page) == [Frame { top: 0, bottom: 6, left: 2, right: 18, is_boxed: true }]
+}
+
+test "plots may follow each other without a gap" {
+  plot = "2 |\n1 |\n  +---+\n  0   6\n"
+  expect corners(plot + plot) == [(0, 2, 2, 6), (4, 6, 2, 6)]
+}
+
+test "tables and boxes aren't plots" {
+  expect corners("+---+---+\n| a | b |\n+---+---+\n| 1 | 2 |\n+---+---+").is_empty()
+  expect corners("| a | b |\n|---|---|\n| 1 | 2 |").is_empty()
+  expect corners("""
+    2 |        +---------+
+    1 |        | * Bondi |
+      +---+    | o Manly |
+      0   6    +---------+
+    """)
+    == [(0, 2, 2, 6)]
+}
