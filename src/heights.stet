@@ -1,0 +1,147 @@
+// Calibrates the y axis from its labels. Heights are in millionths of the labels' unit.
+import ./frame { Frame }
+import ./number { Quantity }
+import ./page { Page }
+import ./problem { Problem }
+import ./range { Range }
+import ./scale { Label, Scale }
+
+pub table Kind | adjective: Str {
+  linear       | "linear"
+  logarithmic  | "logarithmic"
+}
+
+// A logarithmic scale is a linear one whose values are logarithms, multiplied by this.
+const log_units = 1e14
+
+// How far apart two of those can be, and differ only by rounding.
+const log_tolerance = 100
+
+data Fit { kind: Kind, scale: Scale }
+
+pub type HeightAxis {
+  pub readonly unit: Text,
+  pub readonly is_exact: Bool,  // Each label was taken to be in the middle of its row.
+  pub readonly kinds: List<Kind>,
+  rows: Map<Int, Range>,
+}
+
+pub fn HeightAxis.range_of(self, row: Size) -> Range {
+  @rows.get(row) else panic("the row is in the plot")
+}
+
+// With `is_cautious`, no label is assumed to be in the middle of its row.
+pub fn calibrate(page: Page, frame: Frame, is_cautious: Bool) -> HeightAxis {
+  var labels = List<Label>(), quantities = List<Quantity>(), texts = List<Text>()
+  for row in reverse frame.top..=frame.bottom {
+    text = label_text(page.text(row, 0, frame.left)) else continue
+    quantity = number.parse(text)
+      else fail Problem { row, message: "the height label \"{text}\" isn't a number" }
+    check_right_side(page, frame, row, quantity)
+    cell = frame.bottom - row
+    labels.push(Label { value: quantity.millionths, first: cell, last: cell })
+    quantities.push(quantity)
+    texts.push(text)
+  }
+
+  if labels.size < 2 {
+    fail Problem { row: frame.top, message: "the height axis needs at least two numbers on it" }
+  }
+
+  listed = "the height labels {texts.join(", ")}"
+  unit = number.shared_unit(quantities)
+    else fail Problem { row: frame.top, message: "{listed} have different units" }
+  exact = if is_cautious { none } else { exact_fit(labels) }
+  fits: List<Fit> = if exact is some(fit) { [fit] } else { loose_fits(labels) }
+  if fits.is_empty() {
+    fail Problem { row: frame.top, message: "{listed} fit no linear or logarithmic scale" }
+  }
+
+  var rows = Map<Int, Range>()
+  for row in frame.top..=frame.bottom {
+    rows[row] = cell_range(fits, frame.bottom - row)
+      else fail Problem { row, message: "the heights in this row are too large" }
+  }
+
+  HeightAxis { unit, is_exact: exact is not none, kinds: fits.map(fit => fit.kind), rows }
+}
+
+// Returns the label at the end of a margin, without the tick after it or a title before it.
+fn label_text(margin: Str) -> Text? {
+  var chars = margin.char_list()
+  while chars.last() is some(char) and (char == ' ' or frame.is_line(char)) { _ = chars.pop() }
+  words = margin.first_chars(chars.size).words().list()
+  last = try words.last()
+  if frame.has_digit(last) { return last }
+  before = try words.get(words.size - 2)
+  if frame.has_digit(before) { "{before} {last}" } else { none }
+}
+
+// A plot doesn't say which beaches a second scale is for, so none of them can be read.
+fn check_right_side(page: Page, frame: Frame, row: Size, left: Quantity) {
+  if not frame.is_boxed { return }
+  margin = page.text(row, frame.right + 1, page.width(row))
+  if margin.words().first_where(word => word != "-") is some(word)
+      and number.parse(word) is some(right)
+      and right.millionths != left.millionths {
+    fail Problem { row, message: "there's a second scale on the right, which isn't supported" }
+  }
+}
+
+// Two labels fit both kinds of scale exactly, and are taken to be linear.
+fn exact_fit(labels: [Label]) -> Fit? {
+  if scale.fit_exactly(labels) is some(scale) { return Fit { kind: :linear, scale } }
+
+  // Logarithms aren't exact, so the ends fix the scale, and the others need only be very close.
+  logs = try logarithms(labels)
+  first = logs[0]
+  last = logs[logs.size - 1]
+  is_straight = logs.all(label => {
+    rise =
+      (i128(last.value) - first.value) * (label.first - first.first) / (last.first - first.first)
+    (first.value + rise - label.value).abs() <= log_tolerance
+  })
+
+  if not is_straight { return none }
+  Fit { kind: :logarithmic, scale: try scale.fit_exactly([first, last]) }
+}
+
+// Labels that have been rounded into rows may fit both kinds of scale, and then either could be it.
+fn loose_fits(labels: [Label]) -> List<Fit> {
+  var fits = List<Fit>()
+  if scale.fit_loosely(labels) is some(scale) { fits.push(Fit { kind: :linear, scale }) }
+  if logarithms(labels) is some(logs) and scale.fit_loosely(logs) is some(scale) {
+    fits.push(Fit { kind: :logarithmic, scale })
+  }
+
+  fits
+}
+
+fn logarithms(labels: [Label]) -> List<Label>? {
+  if labels.any(label => label.value <= 0) { return none }
+  labels.map(label => {
+    value =
+      (F64(label.value).ln() * log_units).to_int() else panic("an Int's logarithm is below 44")
+    Label { ..label, value }
+  })
+}
+
+// Covers the cell on each scale that fits, and drops the digits that would mean nothing.
+fn cell_range(fits: [Fit], cell: Size) -> Range? {
+  var range = try fits[0].range_of(cell)
+  for fit in fits[1..] { range = range.joined(try fit.range_of(cell)) }
+  range.rounded_out(number.precision(range.low, range.high))
+}
+
+fn Fit.range_of(self, cell: Size) -> Range? {
+  range = try @scale.range_of(cell)
+  match @kind {
+    :linear => range
+
+    // The margin is far more than the floats can be out by.
+    :logarithmic => Range {
+      low: try ((F64(range.low) / log_units).exp() * (1.0 - 1e-9)).floor().to_int(),
+      high: try ((F64(range.high) / log_units).exp() * (1.0 + 1e-9)).ceil().to_int(),
+    }
+  }
+}
