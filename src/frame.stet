@@ -17,6 +17,23 @@ pub fn is_upright(char: Char) -> Bool { char is '|' | '+' | '─'..='╿' and no
 
 pub fn is_line(char: Char) -> Bool { is_dash(char) or is_upright(char) }
 
+// Whether a box has ticks just inside its top and bottom in this column, as gnuplot draws them. One
+// of the two may be covered.
+pub fn Frame.has_inner_ticks(self, page: Page, column: Int) -> Bool {
+  ends = [page.at(@top + 1, column), page.at(@bottom - 1, column)]
+  @is_boxed and @left < column < @right and ends.has('+') and not ends.has(' ')
+}
+
+// Returns the row of the time labels. A row of ticks, or a blank one, may come before it.
+pub fn Frame.label_row(self, page: Page) -> Size {
+  below = page.line(@bottom + 1).char_list()
+  if below.all(char => char is ' ' | '\'' | '^' or is_upright(char)) {
+    @bottom + 2
+  } else {
+    @bottom + 1
+  }
+}
+
 // Returns the frames from the top of the page down.
 pub fn find_all(page: Page) -> List<Frame> {
   // This goes up the page, so that it meets each x axis before the grid lines above it.

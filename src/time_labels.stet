@@ -1,0 +1,108 @@
+// Finds the labels under the x axis, and the columns that they stand for.
+import ./frame { Frame, has_digit, is_upright }
+import ./page { Page, Span }
+import ./problem { Problem }
+import ./stamp { Stamp }
+
+// The longest label is like "Wed 3 Jan 2024 6 am".
+const max_words = 6
+
+// `columns` is the label's tick. If it has none, it's all the columns that the label is printed in.
+pub data TimeLabel { text: Text, stamp: Stamp, columns: Span }
+
+data Piece { text: Text, span: Span }
+
+pub fn find_all(page: Page, frame: Frame) -> List<TimeLabel> {
+  row = frame.label_row(page)
+  pieces = without_captions(pieces_of(page, row), frame)
+  with_colons(joined(pieces, pieces_of(page, row + 1)) else pieces).map(piece => TimeLabel {
+    text: piece.text,
+    stamp: stamp.parse(piece.text) else fail Problem {
+      row,
+      message: "the time label \"{piece.text}\" isn't a time or a number",
+    },
+    columns: columns_of(page, frame, piece.span),
+  })
+}
+
+// Splits a row into words, but keeps together the longest stretches that make one label.
+fn pieces_of(page: Page, row: Size) -> List<Piece> {
+  runs = page.runs(row)
+  var pieces = List<Piece>(), start = 0
+  while start < runs.size {
+    var end = start
+    for next in start + 1..min(start + max_words, runs.size) {
+      if runs[next].first > runs[next - 1].last + 2 { break }
+      if stamp.parse(page.text(row, runs[start].first, runs[next].last + 1)) is not none {
+        end = next
+      }
+    }
+
+    span = Span { first: runs[start].first, last: runs[end].last }
+    pieces.push(Piece { text: page.text(row, span.first, span.last + 1), span })
+    start = end + 1
+  }
+
+  pieces
+}
+
+// Drops words such as "hours" from the ends of the row. Among times that may be words themselves, a
+// word under the axis is kept, since it may be a misspelled one.
+fn without_captions(pieces: [Piece], frame: Frame) -> List<Piece> {
+  has_numbers = pieces.any(piece => stamp.parse(piece.text) is some(:count(_)))
+  is_label = pieces.map(piece => {
+    is_under_axis = frame.left <= piece.span.first and piece.span.last <= frame.right
+    has_digit(piece.text)
+      or stamp.parse(piece.text) is not none
+      or is_under_axis and not has_numbers
+  })
+
+  first = is_label.find(true) else return []
+  last = is_label.find_last_where(each => each) else return []
+  copy pieces[first..last + 1]
+}
+
+// Returns the labels if each goes on in a second row, as a date does that has a time under it.
+fn joined(upper: [Piece], lower: [Piece]) -> List<Piece>? {
+  if upper.size != lower.size { return none }
+  var pieces = List<Piece>()
+  for index, top in upper {
+    under = lower[index]
+    if under.span.last < top.span.first or top.span.last < under.span.first { return none }
+    orders: List<Text> = ["{top.text} {under.text}", "{under.text} {top.text}"]
+    text = try orders.first_where(order => stamp.parse(order) is not none)
+    pieces.push(Piece { text, span: top.span })
+  }
+
+  pieces
+}
+
+// 0600 and 1200 are times of day, but 1200 and 1800 by themselves are only numbers.
+fn with_colons(pieces: [Piece]) -> List<Piece> {
+  are_times = pieces.all(piece => piece.text.size == 4 and piece.text.parse_digits(10) is not none)
+    and pieces.any(piece => piece.text.starts_with("0"))
+  if not are_times { return copy pieces }
+  pieces.map(piece => Piece { ..piece, text: "{piece.text[..2]}:{piece.text[2..]}" })
+}
+
+// A label belongs to the one tick that's over it, or else to the one that's just beside it.
+fn columns_of(page: Page, frame: Frame, label: Span) -> Span {
+  var ticks = List<Size>()
+  for column in max(label.first - 1, 0)..=label.last + 1 {
+    if is_tick(page, frame, column) { ticks.push(column) }
+  }
+
+  if ticks.any(tick => label.has(tick)) { ticks.retain(tick => label.has(tick)) }
+  if ticks is [tick] { Span { first: tick, last: tick } } else { label }
+}
+
+// A corner looks the same whether or not it's a tick, so it doesn't count as one.
+fn is_tick(page: Page, frame: Frame, column: Size) -> Bool {
+  if frame.label_row(page) > frame.bottom + 1 and page.at(frame.bottom + 1, column) != ' ' {
+    return true
+  }
+
+  is_corner = column == frame.left or column == frame.right and frame.is_boxed
+  not is_corner
+    and (is_upright(page.at(frame.bottom, column)) or frame.has_inner_ticks(page, column))
+}
