@@ -1,0 +1,152 @@
+// Calibrates the x axis, and says which time each column stands for.
+import ./frame { Frame }
+import ./number
+import ./page { Page }
+import ./problem { Problem }
+import ./range { Range }
+import ./scale { Label, Scale }
+import ./stamp { day_seconds }
+import ./time_labels { TimeLabel }
+import ./timeline { Timeline }
+
+// A reading in this column was taken between `earliest` and `latest`, at about the time `name`.
+pub data Time { column: Size, name: Text, earliest: Text, latest: Text }
+
+pub type TimeAxis {
+  pub readonly is_exact: Bool,  // Each tick was taken to be in the middle of its column.
+  frame: Frame,
+  timeline: Timeline,
+  scale: Scale,
+  labels: List<Label>,
+}
+
+// With `is_cautious`, no tick is assumed to be in the middle of its column.
+pub fn calibrate(page: Page, frame: Frame, is_cautious: Bool) -> TimeAxis {
+  row = frame.label_row(page)
+  labels = time_labels.find_all(page, frame)
+  if labels.size < 2 {
+    fail Problem { row: frame.bottom, message: "the time axis needs at least two labels under it" }
+  }
+
+  timelines = timeline.interpretations(labels.map(label => label.stamp))
+  for is_exact in [true, false] {
+    if is_exact and is_cautious { continue }
+    for timeline in timelines {
+      placed = place(labels, timeline)
+      fitted = if is_exact { scale.fit_exactly(placed) } else { scale.fit_loosely(placed) }
+      if fitted is some(scale) {
+        return TimeAxis { is_exact, frame, timeline, scale, labels: placed }
+      }
+    }
+  }
+
+  listed = labels.map(label => label.text).join(", ")
+  fail Problem { row, message: "the time labels {listed} fit no linear scale" }
+}
+
+fn place(labels: [TimeLabel], timeline: Timeline) -> List<Label> {
+  List.filled_by(labels.size, index => Label {
+    value: timeline.values[index],
+    first: labels[index].columns.first,
+    last: labels[index].columns.last,
+  })
+}
+
+// Returns the times that a plot speaks of, in order: those with a mark, those with a label, and
+// those that evenly spaced marks skip. `marked` is the columns that have marks, in order.
+pub fn TimeAxis.times(self, marked: [Size]) -> List<Time> {
+  var columns = Set.of(with_gaps_filled(marked)), named = Map<Size, Int>()
+  for label in @labels {
+    under = marked.filter(column => label.first <= column <= label.last)
+    column = @column_of(label, under)
+    if not @frame.has(@frame.bottom, column) { continue }
+    if under.is_empty() and not columns.any(each => label.first <= each <= label.last) {
+      columns.add(column)
+    }
+
+    if not @is_exact { named[column] = label.value }
+  }
+
+  sorted = columns.keys().sorted()
+  values = sorted.map(column => named.get(column) else @estimate(column))
+  List.filled_by(sorted.size, index => {
+    window = @window(sorted[index])
+    (first, last) = (values[0], values[values.size - 1])
+    Time {
+      column: sorted[index],
+      name: @timeline.format(values[index], first, last) else fail @out_of_range(),
+      earliest: @timeline.format(window.low, first, last) else fail @out_of_range(),
+      latest: @timeline.format(window.high, first, last) else fail @out_of_range(),
+    }
+  })
+}
+
+// If the columns are all on a regular grid, returns each column of it from the first to the last.
+fn with_gaps_filled(columns: [Size]) -> List<Size> {
+  if columns.size < 2 { return copy columns }
+  gaps = List.filled_by(columns.size - 1, index => columns[index + 1] - columns[index])
+  stride = gaps.min() else panic("two columns have a gap")
+  if gaps.any(gap => gap % stride != 0) { return copy columns }
+  List.filled_by(gaps.sum() / stride + 1, index => Size(columns[0] + index * stride))
+}
+
+// A label with no tick stands for the one column of marks over it, or else for its likeliest
+// column.
+fn TimeAxis.column_of(self, label: Label, marked: [Size]) -> Size {
+  if marked is [only] and @window(only).low <= label.value <= @window(only).high { return only }
+  var nearest = label.first
+  for column in label.first..=label.last {
+    if (@middle(column) - label.value).abs() < (@middle(nearest) - label.value).abs() {
+      nearest = column
+    }
+  }
+
+  nearest
+}
+
+fn TimeAxis.range_of(self, column: Size) -> Range {
+  @scale.range_of(column) else fail @out_of_range()
+}
+
+fn TimeAxis.middle(self, column: Size) -> i128 {
+  range = @range_of(column)
+  (i128(range.low) + range.high).floor_div(2)
+}
+
+fn TimeAxis.window(self, column: Size) -> Range {
+  range = @range_of(column)
+  range.rounded_out(@fine_step(range)) else fail @out_of_range()
+}
+
+// On a scale that isn't exact, the middle of a column is only good to about a column's width.
+fn TimeAxis.estimate(self, column: Size) -> Int {
+  middle = @middle(column)
+  step = if @is_exact {
+    @fine_step(@range_of(column))
+  } else {
+    @round_step(@middle(column + 1) - middle)
+  }
+
+  Int.of((middle + step / 2).floor_div(step) * step) else fail @out_of_range()
+}
+
+// A step that's small beside the range.
+fn TimeAxis.fine_step(self, range: Range) -> Int {
+  if @timeline.style is :count(_) { return number.precision(range.low, range.high) }
+  if i128(range.high) - range.low >= 600 { 60 } else { 1 }
+}
+
+// The largest round step that's no more than the width, where there is one.
+fn TimeAxis.round_step(self, width: i128) -> Int {
+  if @timeline.style is not :count(_) {
+    return [day_seconds, 3600, 600, 60].first_where(step => step <= width) else 1
+  }
+
+  var step = 1
+  while i128(step) * 10 <= width { step *= 10 }
+  step
+}
+
+fn TimeAxis.out_of_range(self) -> Problem {
+  Problem { row: @frame.bottom, message: "the times on this axis are too large or too small" }
+}

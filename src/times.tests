@@ -1,0 +1,56 @@
+fn times_of(axis: Str, labels: Str, marked: [Size], is_cautious: Bool = false) -> List<Text> {
+  page = Page("2 |\n1 |\n{axis}\n{labels}")
+  calibrate(page, frame.find_all(page)[0], is_cautious)
+    .times(marked)
+    .map(time => "{time.name} ({time.earliest} to {time.latest})")
+}
+
+fn names_of(axis: Str, labels: Str, marked: [Size]) -> List<Text> {
+  times_of(axis, labels, marked).map(time => time.cut_text(" (").0)
+}
+
+test "a column reaches half a step each way" {
+  expect times_of("  +-+-----+", "  06:00 12:00", [4, 7, 10])
+    == ["06:00 (05:30 to 06:30)", "09:00 (08:30 to 09:30)", "12:00 (11:30 to 12:30)"]
+  expect times_of("  +---+----", "  0   1", [3])
+    == ["0 (-0.125 to 0.125)", "0.25 (0.125 to 0.375)", "1 (0.875 to 1.125)"]
+}
+
+test "being cautious widens a column" {
+  expect times_of("  +-+-----+", "  06:00 12:00", [4, 7, 10], is_cautious: true)[1]
+    == "09:00 (07:42 to 10:18)"
+}
+
+test "a time that evenly spaced marks skip is still listed" {
+  expect names_of("  +-+-------+", "    0       8", [4, 6, 10, 12]) == ["0", "2", "4", "6", "8"]
+  expect names_of("  +-+-------+", "    0       8", [4, 6, 9]) == ["0", "2", "5", "8"]
+}
+
+test "a label with no tick names the one column of marks over it" {
+  marked: List<Size> = each([4, 10, 16], [5, 11, 17], [6, 18], [])
+  expect names_of("  +------------------", "    Mon   Tue   Wed", marked) == ["Mon", "Tue", "Wed"]
+}
+
+test "months of different lengths may be evenly spaced" {
+  expect names_of("  +-+----+----+----+", "   Jan  Feb  Mar  Apr", [4, 9, 14, 19])
+    == ["1 Jan", "1 Feb", "1 Mar", "1 Apr"]
+}
+
+test "the spacing shows whether there was a leap day" {
+  expect names_of("  +-+-----+-----+", "  25/2  28/2   2/3", [10, 12, 14])
+    == ["25 Feb", "28 Feb", "29 Feb", "1 Mar", "2 Mar"]
+}
+
+fn refusal(axis: Str, labels: Str) -> Text {
+  _ = times_of(axis, labels, []) catch problem { return problem.message }
+  "it was accepted"
+}
+
+test "labels that give no scale are reported" {
+  expect refusal("  +-+---+---+", "    0   1   9") == "the time labels 0, 1, 9 fit no linear scale"
+  expect refusal("  +-+---+---+", "    9   6   3") == "the time labels 9, 6, 3 fit no linear scale"
+  expect refusal("  +-+---+---+", "    0  Mon") == "the time labels 0, Mon fit no linear scale"
+  expect refusal("  +-+---+---+", "    0") == "the time axis needs at least two labels under it"
+  expect refusal("  +---+-----------+", "  1/1/0001    1/1/9999")
+    == "the times on this axis are too large or too small"
+}
