@@ -24,6 +24,40 @@ pub fn Frame.has_inner_ticks(self, page: Page, column: Int) -> Bool {
   @is_boxed and @left < column < @right and ends.has('+') and not ends.has(' ')
 }
 
+// Whether a cell is part of an axis, a tick or a box, and so isn't a mark even if + is a symbol.
+pub fn Frame.is_furniture(self, page: Page, row: Size, column: Size) -> Bool {
+  char = page.at(row, column)
+  if char == '^' { return row == @top and column == @left }
+  if char == '>' { return row == @bottom and column == @right }
+  is_border = row == @bottom
+    or column == @left
+    or row == @top and starts_rule(page, row, @left)
+    or column == @right and @is_boxed
+  if is_border { return is_line(char) }
+  if char != '+' and char != '-' { return false }
+
+  edges = page.text(row, @left, @left + 3) + page.text(row, @right - 2, @right + 1)
+  is_height_tick = column <= @left + 2 and edges.starts_with("|-+")
+    or @right - 2 <= column <= @right and edges.ends_with("+-|")
+    or (column == @left + 1 or column == @right - 1)
+      and edges.starts_with("++")
+      and edges.ends_with("++")
+  is_time_tick = (row == @top + 1 or row == @bottom - 1) and @has_inner_ticks(page, column)
+  is_corner = (page.at(row, column - 1) == '-' or page.at(row, column + 1) == '-')
+    and (page.at(row - 1, column) == '|' or page.at(row + 1, column) == '|')
+  is_height_tick or char == '+' and (is_time_tick or is_corner)
+}
+
+// Returns a row as a place for marks and writing. In the plot's own rows, the margin is blanked,
+// and the furniture is all drawn as |.
+pub fn Frame.cleared_row(self, page: Page, row: Size) -> List<Char> {
+  List.filled_by(page.width(row), column => {
+    if row < @top or row > @bottom { return page.at(row, column) }
+    if column < @left { return ' ' }
+    if @is_furniture(page, row, column) { '|' } else { page.at(row, column) }
+  })
+}
+
 // Returns the row of the time labels. A row of ticks, or a blank one, may come before it.
 pub fn Frame.label_row(self, page: Page) -> Size {
   below = page.line(@bottom + 1).char_list()

@@ -67,3 +67,28 @@ test "tables and boxes aren't plots" {
     """)
     == [(0, 2, 2, 6)]
 }
+
+test "ticks and corners are furniture, and other pluses aren't" {
+  page = Page("""
+    3 +-------+----------+
+      |   +       +      |
+    2 |-+  +----+  +   +-|
+      |    |    |        |
+    1 ++   +----+   -+- ++
+      |   +   +   o      |
+    0 +--o-----+---------+
+    """)
+
+  frame = find_all(page)[0]
+  expect List.filled_by(7, row => frame.cleared_row(page, row))
+    == """
+        ||||||||||||||||||||
+        |   |       |      |
+        |||  |----|  +   |||
+        |    |    |        |
+        ||   |----|   -+- ||
+        |   |   +   o      |
+        |||o||||||||||||||||
+      """.lines()
+      .map(line => line.char_list())
+}
