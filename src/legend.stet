@@ -1,0 +1,219 @@
+// Decides which of the entries around a plot are its legend.
+//
+// A title, a footnote or a mark beside a word can look like an entry. So entries are put in groups
+// that are written alike and are close together, and the group that explains the most of the plot's
+// symbols wins. If equally good groups disagree, that's reported.
+import ./entries { Entry, Found }
+import ./frame { Frame }
+import ./page { Page }
+import ./problem { Problem }
+import ./writing
+
+pub data Beach { symbol: Char, name: Text }
+
+pub data Legend {
+  beaches: List<Beach>,
+  overlaps: Set<Char>,  // Symbols that stand for no one beach, such as "# = both".
+  lines: Set<Char>,     // Characters that only join marks.
+  entries: List<Entry>,
+  lookalikes: List<Entry>,  // Other symbols beside writing, which may be a legend too.
+  warnings: List<Problem>,
+}
+
+pub fn Legend.has(self, symbol: Char) -> Bool {
+  @beaches.any(beach => beach.symbol == symbol) or @overlaps.has(symbol)
+}
+
+type Place = above | within | below
+
+data Group { entries: List<Entry>, place: Place, is_headed: Bool }
+
+fn Group.first_row(self) -> Size { @entries[0].row }
+fn Group.last_row(self) -> Size { @entries[@entries.size - 1].row }
+
+// Looks in the rows from `from` up to `to`, where the next plot or the end of the page is.
+pub fn find(page: Page, frame: Frame, from: Size, to: Size) -> Legend {
+  used = symbols_in(page, frame)
+  found = entries.find_all(page, frame, from, to)
+  groups = groups_of(found, frame, used)
+  chosen = best_groups(groups, used, is_last_plot: to == page.height())
+    .flat_map(group => group.entries)
+    .sorted_by(entry => entry.row)
+  if chosen.is_empty() {
+    fail Problem {
+      row: frame.top,
+      message: "no legend was found. Add one, such as \"Key: * = Bondi\"",
+    }
+  }
+
+  check_agreement(chosen)
+  var legend = Legend {
+    beaches: [],
+    overlaps: Set(),
+    lines: Set.of(chosen.filter_map(entry => entry.sample.line)),
+    entries: chosen,
+    lookalikes: found.entries.filter(entry => could_be_legend(entry, chosen)),
+    warnings: [],
+  }
+
+  for entry in chosen {
+    (symbol, name) = (entry.sample.symbol, entry.name.text)
+    if is_drawn_like_axes(symbol) {
+      legend.warnings.push(Problem {
+        row: entry.row,
+        message: "\"{name}\" was skipped, since its symbol {symbol} can't be told from the plot's lines",
+      })
+    } else if is_overlap(name, chosen) {
+      legend.overlaps.add(symbol)
+    } else {
+      legend.beaches.push_unique(Beach { symbol, name })
+    }
+  }
+
+  legend
+}
+
+// A + is the exception, since its ticks and corners can be told by where they are.
+fn is_drawn_like_axes(symbol: Char) -> Bool {
+  frame.is_line(symbol) and symbol != '+' or symbol == page.blot
+}
+
+fn symbols_in(page: Page, frame: Frame) -> Set<Char> {
+  var used = Set<Char>()
+  for row in frame.top..=frame.bottom {
+    used.extend(frame.cleared_row(page, row).first_items(frame.right + 1))
+  }
+
+  used.retain(symbol => not is_drawn_like_axes(symbol))
+  used
+}
+
+fn groups_of(found: Found, frame: Frame, used: Set<Char>) -> List<Group> {
+  var groups = List<Group>(), latest = Map<(writing.Side, Bool), Size>()
+  for entry in found.entries {
+    if is_caption(entry, used) { continue }
+    row = entry.row
+    place: Place = if row < frame.top {
+      :above
+    } else if row <= frame.bottom {
+      :within
+    } else {
+      :below
+    }
+
+    form = (entry.sample.side, entry.sample.is_explicit)
+    if latest.get(form) is some(index)
+        and groups[index].place == place
+        and row - groups[index].last_row() <= (if place is :within { 2 } else { 1 })
+        and not found.heading_rows.any(heading => groups[index].last_row() < heading <= row) {
+      groups[index].entries.push(entry)
+    } else {
+      latest[form] = groups.size
+      is_headed = found.heading_rows.any(heading => row - 2 <= heading <= row)
+      groups.push(Group { entries: [entry], place, is_headed })
+    }
+  }
+
+  groups
+}
+
+// "A week of swell", "3 January" and "Time (h)" only look like entries.
+fn is_caption(entry: Entry, used: Set<Char>) -> Bool {
+  symbol = entry.sample.symbol
+  name = entry.name.text
+  is_plain = entry.sample.side is :before and not entry.sample.is_explicit and entry.sample.gap == 1
+  if is_plain and symbol is 'A' | 'a' | 'I' and name.has(' ') and name[0] is 'a'..='z' {
+    return true
+  }
+
+  names_an_axis = name.lower_ascii()
+    .words()
+    .any(word => word is "time" | "date" | "height" | "heights" | "unit" | "units")
+  not used.has(symbol) and (names_an_axis or is_plain and symbol.is_digit())
+}
+
+fn Group.explained(self, used: Set<Char>) -> Int {
+  Set.of(@entries.map(entry => entry.sample.symbol)).count(symbol => used.has(symbol))
+}
+
+// How plainly a group says that it's a legend.
+fn Group.strength(self) -> Int {
+  if @is_headed { 2 } else if @entries[0].sample.is_explicit { 1 } else { 0 }
+}
+
+fn best_groups(groups: [Group], used: Set<Char>, is_last_plot: Bool) -> List<Group> {
+  plausible = groups.filter(group => group.explained(used) > 0 or group.strength() > 0)
+  var best = highest(plausible, group => group.explained(used))
+
+  // What's below a plot may be the next one's legend, so only the first is taken, as a last resort.
+  if not is_last_plot and best.first() is some(first) {
+    end = first.last_row()
+    if first.place is :below {
+      best.retain(group => group.first_row() <= end)
+    } else {
+      best.retain(group => group.place is not :below)
+    }
+  }
+
+  highest(highest(best, group => group.strength()), group => group.entries.size)
+}
+
+fn highest(groups: [Group], score: fn(Group) -> Int) -> List<Group> {
+  top = groups.map(group => score(group)).max() else return []
+  groups.filter(group => score(group) == top)
+}
+
+fn check_agreement(entries: [Entry]) {
+  var names = Map<Char, Text>(), symbols = Map<Text, Char>()
+  for entry in entries {
+    (row, symbol, name) = (entry.row, entry.sample.symbol, entry.name.text)
+    if names.get(symbol) is some(other) and other != name {
+      fail Problem {
+        row,
+        message: "the legend is unclear: {symbol} could be \"{other}\" or \"{name}\"",
+      }
+    }
+
+    if symbols.get(name) is some(other) and other != symbol {
+      fail Problem {
+        row,
+        message: "the legend is unclear: \"{name}\" could be {other} or {symbol}",
+      }
+    }
+
+    names[symbol] = name
+    symbols[name] = symbol
+  }
+
+  for entry in entries {
+    if entry.sample.line is some(line) and names.get(line) is some(name) {
+      fail Problem {
+        row: entry.row,
+        message: "the legend is unclear: {line} could be \"{name}\" or the line of \"{entry.name.text}\"",
+      }
+    }
+  }
+}
+
+// A symbol that's beside some other symbol's name is a mark that happens to be there.
+fn could_be_legend(entry: Entry, chosen: [Entry]) -> Bool {
+  not chosen.any(
+    each => each.name.text == entry.name.text and each.sample.symbol != entry.sample.symbol
+  )
+}
+
+// Whether a name says that its symbol stands for several beaches, or for none.
+fn is_overlap(name: Str, entries: [Entry]) -> Bool {
+  text = name.lower_ascii()
+  starts = [
+    "both", "all", "multiple", "several", "two or more", "more than one", "collision", "hidden",
+    "missing", "no data",
+  ]
+  if text.contains("overlap")
+      or starts.any(start => text == start or text.starts_with("{start} ")) {
+    return true
+  }
+
+  parts = name.replace(" and ", "/").replace(" & ", "/").split('/').map(part => Text(part))
+  parts.size > 1 and parts.all(part => entries.any(entry => entry.name.text == part))
+}
