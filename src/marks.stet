@@ -1,0 +1,117 @@
+// Finds the marks in a plot, leaving out its legend and any other writing.
+import ./entries { Entry }
+import ./frame { Frame }
+import ./legend { Legend }
+import ./page { Page, Span }
+import ./problem { Problem }
+import ./writing { Phrase }
+
+pub data Mark { row: Size, column: Size, symbol: Char }
+
+// A row as `Frame.cleared_row` gives it, and the stretches of it that aren't data.
+data Row { chars: List<Char>, phrases: List<Phrase>, reserved: List<Span> }
+
+spec fn is_in_entry(entry: Entry, row: Int, column: Int) -> Bool {
+  entry.row == row and (entry.name.span.has(column) or entry.sample.span.has(column))
+}
+
+fn read_row(page: Page, frame: Frame, legend: Legend, row: Size) -> Row {
+  claim every entry in legend.entries {
+    if entry.row == row { result.reserved.has(entry.span()) }
+  }
+
+  chars = frame.cleared_row(page, row)
+  symbols = Set.of(legend.entries.map(entry => entry.sample.symbol))
+  phrases = writing.phrases(chars, symbols)
+  var reserved = phrases.map(phrase => {
+    is_punctuated = chars.get(phrase.span.last + 1) is some(next) and writing.is_punctuation(next)
+    Span { ..phrase.span, last: phrase.span.last + if is_punctuated { 1 } else { 0 } }
+  })
+
+  for entry in legend.lookalikes {
+    if entry.row == row { reserved.push(entry.span()) }
+  }
+
+  for entry in legend.entries {
+    if entry.row == row { reserved.push(entry.span()) }
+  }
+
+  Row { chars, phrases, reserved }
+}
+
+fn Row.is_free(self, column: Size) -> Bool { not @reserved.any(span => span.has(column)) }
+
+pub fn find_all(page: Page, frame: Frame, legend: Legend) -> List<Mark> {
+  // No part of a legend's entry is a mark.
+  claim every mark in result {
+    every entry in legend.entries { not is_in_entry(entry, mark.row, mark.column) }
+  }
+
+  claim every mark in result { frame.has(mark.row, mark.column) and legend.has(mark.symbol) }
+
+  var marks = List<Mark>()
+  for row in frame.top..frame.bottom + 1 {
+    cells = read_row(page, frame, legend, row)
+    for column, symbol in cells.chars {
+      if frame.has(row, column) and legend.has(symbol) and cells.is_free(column) {
+        marks.push(Mark { row, column, symbol })
+      }
+    }
+  }
+
+  marks
+}
+
+// Returns the columns in which anything is printed, apart from the axes.
+pub fn inked_columns(page: Page, frame: Frame) -> Set<Size> {
+  var columns = Set<Size>()
+  for row in frame.top..=frame.bottom {
+    for column, char in frame.cleared_row(page, row) {
+      if char is not ' ' | '|' { columns.add(column) }
+    }
+  }
+
+  columns
+}
+
+// Says what was passed over that might have been data. Each warning is given once.
+pub fn warnings(page: Page, frame: Frame, legend: Legend) -> List<Problem> {
+  var first_rows = Map<Text, Size>()
+  for row in max(frame.top - 1, 0)..=frame.bottom {
+    cells = read_row(page, frame, legend, row)
+    if row < frame.top and not cells.phrases.is_empty() { continue }
+    for phrase in cells.phrases {
+      is_known = entries.is_heading(phrase) or legend.entries.any(entry => {
+        entry.name.text == phrase.text
+          or entry.row == row and entry.name.span.has(phrase.span.first)
+      })
+
+      if frame.has(row, phrase.span.first) and not is_known {
+        _ = first_rows.get_or_insert(
+          "\"{phrase.text}\" was skipped, along with any symbol beside it",
+          row,
+        )
+      }
+    }
+
+    for column, char in cells.chars {
+      if char == ' ' or not cells.is_free(column) { continue }
+      if legend.has(char) and not frame.has(row, column) {
+        _ = first_rows.get_or_insert("each {char} outside the axes was skipped", row)
+      } else if frame.has(row, column)
+          and not legend.has(char)
+          and not is_decoration(char, legend) {
+        _ = first_rows.get_or_insert(
+          "each {char} was skipped, since the legend doesn't name it",
+          row,
+        )
+      }
+    }
+  }
+
+  first_rows.map((message, row) => Problem { row, message })
+}
+
+fn is_decoration(char: Char, legend: Legend) -> Bool {
+  frame.is_line(char) and char != '+' or char is '.' | ':' | ',' | '·' or legend.lines.has(char)
+}

@@ -1,0 +1,72 @@
+// Returns each mark as its symbol, row and column, and then the warnings.
+fn found(text: Str) -> List<Text> {
+  page = Page(text)
+  frame = frame.find_all(page)[0]
+  legend = legend.find(page, frame, 0, page.height())
+  find_all(page, frame, legend).map(mark => "{mark.symbol} {mark.row} {mark.column}")
+    + warnings(page, frame, legend).map(warning => warning.message)
+}
+
+test "marks are found on the axes and side by side" {
+  expect found("""
+    2 | oxxo
+    1 o
+      |
+      +--x--->
+      0    6
+    o Manly  x Bells
+    """)
+    == ["o 0 4", "x 0 5", "x 0 6", "o 0 7", "o 1 2", "x 3 5"]
+}
+
+test "neither a legend's symbols nor the letters of its names are marks" {
+  expect found("""
+    2 | o      Key: o = Noosa
+    1 |   B         B = Bondi
+      |     :       : = Era
+      +-----------------------
+    """)
+    == ["o 0 4", "B 1 6", ": 2 8"]
+}
+
+test "the corners of a legend's box aren't marks" {
+  expect found("""
+    3 |     +---------+
+    2 | +   | + Bondi |
+    1 |     +---------+  +
+      +--+-----+-----+-----
+    """)
+    == ["+ 1 4", "+ 2 21"]
+}
+
+test "a legend that's printed twice isn't data either time" {
+  expect found("""
+    2 | *        Bondi Beach  *
+    1 |   o      Manly  o
+      +-------------------------
+      0     6
+    Key: * Bondi  o Manly
+    """)
+    == ["* 0 4", "o 1 6", `"Bondi Beach" was skipped, along with any symbol beside it`]
+}
+
+test "a mark beside another beach's name is still a mark" {
+  expect found("2 | o  Bondi  *\n1 |    Manly  o\n  +-------------") == ["o 0 4"]
+}
+
+test "whatever is skipped gets one warning" {
+  expect found("""
+          o
+    2 | # . #   storm
+    1 | o . . . . . . .   o
+      +----------------
+      0     6
+    Key: o Manly
+    """)
+    == [
+      "o 2 4",
+      "each o outside the axes was skipped",
+      `"storm" was skipped, along with any symbol beside it`,
+      "each # was skipped, since the legend doesn't name it",
+    ]
+}
