@@ -24,21 +24,29 @@ pub fn Legend.has(self, symbol: Char) -> Bool {
   @beaches.any(beach => beach.symbol == symbol) or @overlaps.has(symbol)
 }
 
-type Place = above | within | below
+pub type Place = above | within | below
 
 data Group { entries: List<Entry>, place: Place, is_headed: Bool }
 
 fn Group.first_row(self) -> Size { @entries[0].row }
 fn Group.last_row(self) -> Size { @entries[@entries.size - 1].row }
 
-// Looks in the rows from `from` up to `to`, where the next plot or the end of the page is.
-pub fn find(page: Page, frame: Frame, from: Size, to: Size) -> Legend {
+// The entries that make a legend, and all those that they were chosen from.
+pub data Choice { chosen: List<Entry>, candidates: List<Entry> }
+
+// Looks in the rows from `from` up to `to`. A neighboring plot may own a legend on the `shared`
+// side, so only the nearest one there is taken, and only as a last resort.
+pub fn choose(page: Page, frame: Frame, from: Size, to: Size, shared: Place?) -> Choice {
   used = symbols_in(page, frame)
   found = entries.find_all(page, frame, from, to)
-  groups = groups_of(found, frame, used)
-  chosen = best_groups(groups, used, is_last_plot: to == page.height())
+  chosen = best_groups(groups_of(found, frame, used), used, shared)
     .flat_map(group => group.entries)
     .sorted_by(entry => entry.row)
+  Choice { chosen, candidates: found.entries }
+}
+
+pub fn Choice.legend(self, frame: Frame) -> Legend {
+  chosen = @chosen
   if chosen.is_empty() {
     fail Problem {
       row: frame.top,
@@ -52,7 +60,7 @@ pub fn find(page: Page, frame: Frame, from: Size, to: Size) -> Legend {
     overlaps: Set(),
     lines: Set.of(chosen.filter_map(entry => entry.sample.line)),
     entries: chosen,
-    lookalikes: found.entries.filter(entry => could_be_legend(entry, chosen)),
+    lookalikes: @candidates.filter(entry => could_be_legend(entry, chosen)),
     warnings: [],
   }
 
@@ -141,18 +149,15 @@ fn Group.strength(self) -> Int {
   if @is_headed { 2 } else if @entries[0].sample.is_explicit { 1 } else { 0 }
 }
 
-fn best_groups(groups: [Group], used: Set<Char>, is_last_plot: Bool) -> List<Group> {
+fn best_groups(groups: [Group], used: Set<Char>, shared: Place?) -> List<Group> {
   plausible = groups.filter(group => group.explained(used) > 0 or group.strength() > 0)
   var best = highest(plausible, group => group.explained(used))
-
-  // What's below a plot may be the next one's legend, so only the first is taken, as a last resort.
-  if not is_last_plot and best.first() is some(first) {
-    end = first.last_row()
-    if first.place is :below {
-      best.retain(group => group.first_row() <= end)
-    } else {
-      best.retain(group => group.place is not :below)
-    }
+  if best.any(group => group.place != shared) {
+    best.retain(group => group.place != shared)
+  } else if shared == :below and best.first()?.last_row() is some(end) {
+    best.retain(group => group.first_row() <= end)
+  } else if best.last()?.first_row() is some(start) {
+    best.retain(group => group.last_row() >= start)
   }
 
   highest(highest(best, group => group.strength()), group => group.entries.size)

@@ -3,7 +3,13 @@ const plot = "2 |  *   o\n1 |  o   x\n  +----------\n  0    6\n"
 fn legend_of(text: Str) -> Legend {
   page = Page(text)
   frames = frame.find_all(page)
-  find(page, frames[0], 0, frames.get(1)?.top else page.height())
+  choose(
+    page,
+    frames[0],
+    0,
+    frames.get(1)?.top else page.height(),
+    if frames.size > 1 { :below } else { none },
+  ).legend(frames[0])
 }
 
 fn beaches(text: Str) -> Text {

@@ -2,7 +2,7 @@
 fn found(text: Str) -> List<Text> {
   page = Page(text)
   frame = frame.find_all(page)[0]
-  legend = legend.find(page, frame, 0, page.height())
+  legend = legend.choose(page, frame, 0, page.height(), none).legend(frame)
   find_all(page, frame, legend).map(mark => "{mark.symbol} {mark.row} {mark.column}")
     + warnings(page, frame, legend).map(warning => warning.message)
 }
