@@ -58,6 +58,11 @@ pub fn Frame.cleared_row(self, page: Page, row: Size) -> List<Char> {
   })
 }
 
+// Whether the y axis goes on above a blank cell, so that the frame is only part of the plot.
+pub fn Frame.is_broken(self, page: Page) -> Bool {
+  not @is_boxed and page.at(@top - 1, @left) == ' ' and page.at(@top - 2, @left) is '|' | '│' | '┤'
+}
+
 // Returns the row of the time labels. A row of ticks, or a blank one, may come before it.
 pub fn Frame.label_row(self, page: Page) -> Size {
   below = page.line(@bottom + 1).char_list()

@@ -23,7 +23,7 @@ pub type HeightAxis {
   pub readonly unit: Text,
   pub readonly is_exact: Bool,  // Each label was taken to be in the middle of its row.
   pub readonly kinds: List<Kind>,
-  rows: Map<Int, Range>,
+  pub readonly rows: Map<Int, Range>,
 }
 
 pub fn HeightAxis.range_of(self, row: Size) -> Range {

@@ -1,0 +1,153 @@
+// Reads each plot in a text: its scales, its legend, and what it shows of each beach at each time.
+import ./frame { Frame }
+import ./heights { HeightAxis }
+import ./legend { Beach, Choice, Legend }
+import ./marks { Mark }
+import ./page { Page }
+import ./pairing
+import ./problem { Problem }
+import ./readings { Reading }
+import ./times { Time, TimeAxis }
+
+// A title is looked for this many rows above its plot.
+const title_reach = 4
+
+// There's a reading for each beach, in the legend's order.
+pub data Snapshot { time: Time, readings: List<Reading> }
+
+pub data Plot {
+  row: Size,
+  title: Text,
+  heights: HeightAxis,
+  beaches: List<Beach>,
+  snapshots: List<Snapshot>,
+  warnings: List<Problem>,
+}
+
+// A plot whose scales or legend can't be trusted gives no numbers at all.
+pub type Outcome = recovered(Plot) | refused(List<Problem>)
+
+pub fn read_all(text: Str, is_cautious: Bool) -> List<Outcome> {
+  page = Page(text)
+  frames = frame.find_all(page)
+  choices = pairing.pair_up(page, frames)
+  List.filled_by(frames.size, index => {
+    from = pairing.room_start(page, frames, index)
+    read_one(page, frames[index], from, choices[index], is_cautious)
+  })
+}
+
+// The rows from `from` down to the frame aren't part of another plot.
+fn read_one(page: Page, frame: Frame, from: Size, choice: Choice?, is_cautious: Bool) -> Outcome {
+  // Each part is tried, so that all of a plot's problems are reported at once.
+  var problems = List<Problem>()
+  if frame.top - 2 >= from and frame.is_broken(page) {
+    problems.push(Problem { row: frame.top - 1, message: "the height axis has a gap in it" })
+  }
+
+  height_axis = noting(edit problems, () => heights.calibrate(page, frame, is_cautious))
+  time_axis = noting(edit problems, () => times.calibrate(page, frame, is_cautious))
+  found_legend = noting(edit problems, () => legend_of(choice, frame))
+  (some(heights), some(axis), some(legend)) =
+    (height_axis, time_axis, found_legend) else return :refused(problems)
+  if not problems.is_empty() { return :refused(problems) }
+
+  :recovered(Plot {
+    row: frame.top,
+    title: title_of(page, frame, from, legend),
+    heights,
+    beaches: legend.beaches,
+    snapshots: snapshots_of(page, frame, legend, heights, axis) catch problem {
+      return :refused([problem])
+    },
+    warnings: legend.warnings + marks.warnings(page, frame, legend),
+  })
+}
+
+fn noting<T>(edit problems: List<Problem>, step: fn() -> T fails Problem) -> T? {
+  step() catch problem {
+    problems.push(problem)
+    return none
+  }
+}
+
+fn legend_of(choice: Choice?, frame: Frame) -> Legend {
+  if choice is some(paired) { return paired.legend(frame) }
+  fail Problem {
+    row: frame.top,
+    message: "a legend near this plot may be its neighbor's. Give each plot a legend of its own",
+  }
+}
+
+// The longest line just above the plot is likelier to be its title than an axis's.
+fn title_of(page: Page, frame: Frame, from: Size, legend: Legend) -> Text {
+  var title = ""
+  for row in max(from, frame.top - title_reach)..frame.top {
+    line = page.line(row).words().list().join(" ")
+    is_legend = legend.entries.any(entry => entry.row == row)
+    has_writing = line.bytes.any(byte => byte.is_letter() or byte.is_digit())
+    if has_writing and not is_legend and line.size > title.size { title = line }
+  }
+
+  title
+}
+
+fn snapshots_of(
+  page: Page,
+  frame: Frame,
+  legend: Legend,
+  heights: HeightAxis,
+  axis: TimeAxis,
+) -> List<Snapshot> {
+  var columns = Map<Size, List<Mark>>()
+  for mark in marks.find_all(page, frame, legend) {
+    columns.get_or_insert(mark.column, []).push(mark)
+  }
+
+  inked = marks.inked_columns(page, frame)
+  axis.times(columns.keys().sorted()).map(time => {
+    in_column = columns.get(time.column) else []
+    is_crowded = hides_a_seen_beach(in_column, legend)
+    Snapshot {
+      time,
+      readings: legend.beaches.map(beach => {
+        reading_of(beach, in_column, heights, inked.has(time.column), is_crowded)
+      }),
+    }
+  })
+}
+
+// Each overlap covers two beaches. If too few are missing, it covers one that has another mark too.
+fn hides_a_seen_beach(column: [Mark], legend: Legend) -> Bool {
+  missing = legend.beaches.count(beach => not column.any(mark => mark.symbol == beach.symbol))
+  2 * column.count(mark => legend.overlaps.has(mark.symbol)) > missing
+}
+
+fn reading_of(
+  beach: Beach,
+  column: [Mark],
+  heights: HeightAxis,
+  is_inked: Bool,
+  is_crowded: Bool,
+) -> Reading {
+  // A beach has a missing value just when its own symbol isn't in the column.
+  claim (result is :hidden_or_absent | :absent)
+    == not column.any(mark => mark.symbol == beach.symbol)
+
+  // Otherwise, it has the range of each of its own marks, and no more ranges than marks.
+  claim if result is :seen(ranges) | :partly_hidden(ranges) {
+    ranges.size == column.count(mark => mark.symbol == beach.symbol) and every mark in column {
+      if mark.symbol == beach.symbol {
+        heights.rows.get(mark.row) is some(range) and ranges.has(range)
+      }
+    }
+  }
+
+  ranges =
+    column.filter(mark => mark.symbol == beach.symbol).map(mark => heights.range_of(mark.row))
+  if ranges.is_empty() {
+    return if is_inked { :hidden_or_absent } else { :absent }
+  }
+
+  if is_crowded { :partly_hidden(ranges) } else { :seen(ranges) }
+}

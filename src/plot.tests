@@ -1,0 +1,67 @@
+import ./range { Range }
+
+fn only_plot(text: Str) -> Plot {
+  [:recovered(plot)] = read_all(text, is_cautious: false) else panic("there's one good plot")
+  plot
+}
+
+// A reading with a mark in the rows of these whole heights.
+fn at(metres: [Int]) -> readings.Marks {
+  metres.map(each => Range { low: each * 1_000_000 - 500_000, high: each * 1_000_000 + 500_000 })
+}
+
+test "each beach has a range or a missing value at each time" {
+  plot = only_plot("""
+    Sydney, 3 January
+
+    Height
+    3 | *           *
+    2 |     o       *
+    1 | o
+      +-+---+---+---+
+        0   1   2   3
+    Key: * Bondi  o Manly
+    """)
+
+  expect plot.title == "Sydney, 3 January"
+  expect plot.snapshots.map(snapshot => snapshot.time.name) == ["0", "1", "2", "3"]
+  expect plot.snapshots.map(snapshot => snapshot.readings) == [
+    [:seen(at([3])), :seen(at([1]))],
+    [:hidden_or_absent, :seen(at([2]))],
+    [:absent, :absent],
+    [:seen(at([3, 2])), :hidden_or_absent],
+  ]
+}
+
+test "a symbol for an overlap gives nobody a height" {
+  plot = only_plot("""
+    3 | *   *   *
+    2 | #   #
+    1 |     o   x
+      +-+---+---+
+        0   1   2
+    Key: * Bondi  o Manly  x Era  # overlap
+    """)
+
+  expect plot.snapshots[0].readings == [:seen(at([3])), :hidden_or_absent, :hidden_or_absent]
+  expect plot.snapshots[1].readings
+    == [:partly_hidden(at([3])), :partly_hidden(at([1])), :hidden_or_absent]
+}
+
+fn problems(text: Str) -> List<(Int, Text)> {
+  [:refused(found)] = read_all(text, is_cautious: false) else panic("there's one bad plot")
+  found.map(problem => (problem.row, problem.message))
+}
+
+test "all of a plot's problems are reported" {
+  expect problems("1 | *\n2 |\n  +-+---+\n    6   0") == [
+    (0, "the height labels 2, 1 fit no linear or logarithmic scale"),
+    (3, "the time labels 6, 0 fit no linear scale"),
+    (0, `no legend was found. Add one, such as "Key: * = Bondi"`),
+  ]
+}
+
+test "a plot with a gap in its axis isn't read in part" {
+  expect problems("4 | *\n\n2 |\n1 |\n  +-+---+\n    0   6\n* = Bondi")
+    == [(1, "the height axis has a gap in it")]
+}
