@@ -13,7 +13,7 @@ import ./timeline { Timeline }
 pub data Time { column: Size, name: Text, earliest: Text, latest: Text }
 
 pub type TimeAxis {
-  pub readonly is_exact: Bool,  // Each tick was taken to be in the middle of its column.
+  is_exact: Bool,  // Each tick was taken to be in the middle of its column.
   frame: Frame,
   timeline: Timeline,
   scale: Scale,

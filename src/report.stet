@@ -1,0 +1,60 @@
+// Writes what was recovered from a plot, for people to read.
+import printf
+import unicode
+import ./number
+import ./plot { Plot }
+import ./range { Range }
+import ./readings { Reading }
+
+pub fn text(file: Str, plot: Plot) -> Text {
+  title = if plot.title.is_empty() { "" } else { ": {plot.title}" }
+  heading = printf.replace_control_chars("{file}, line {plot.row + 1}{title}")
+  "{heading}\n{scale_text(plot)}\n\n{ranges_table(plot)}\n{bigger_table(plot)}"
+}
+
+fn scale_text(plot: Plot) -> Text {
+  axis = plot.heights
+  unit = if axis.unit.is_empty() { "" } else { " in {axis.unit}," }
+  kinds = axis.kinds.map(kind => kind.adjective).join(" or ")
+  widened = if axis.is_exact { "" } else { " The ranges allow for labels anywhere in their rows." }
+  "Heights are{unit} on a {kinds} scale.{widened}"
+}
+
+fn ranges_table(plot: Plot) -> Text {
+  var header: List<Text> = ["Time", "From", "To"]
+  header.append(plot.beaches.map(beach => beach.name))
+  var rows: List<List<Text>> = [header]
+  for snapshot in plot.snapshots {
+    time = snapshot.time
+    cells: List<Text> = [time.name, time.earliest, time.latest]
+    rows.push(cells + snapshot.readings.map(reading => reading_text(reading)))
+  }
+
+  unicode.format_table(rows, [])
+}
+
+fn bigger_table(plot: Plot) -> Text {
+  var rows = List<List<Text>>()
+  for snapshot in plot.snapshots {
+    for verdict in readings.verdicts(snapshot.readings) {
+      (bigger, smaller) = (plot.beaches[verdict.bigger], plot.beaches[verdict.smaller])
+      rows.push([snapshot.time.name, "{bigger.name} over {smaller.name}"])
+    }
+  }
+
+  if rows.is_empty() { return "No beach was definitely bigger than another.\n" }
+  "Definitely bigger:\n{unicode.format_table(rows, [])}"
+}
+
+fn reading_text(reading: Reading) -> Text {
+  match reading {
+    :seen(ranges) => ranges_text(ranges)
+    :partly_hidden(ranges) => "{ranges_text(ranges)} (partly hidden)"
+    :hidden_or_absent => "missing (hidden or absent)"
+    :absent => "missing (absent)"
+  }
+}
+
+fn ranges_text(ranges: [Range]) -> Text {
+  ranges.map(range => "{number.format(range.low)} to {number.format(range.high)}").join(", ")
+}
