@@ -1,4 +1,4 @@
-// unplot [--cautious] [FILE...]
+// unplot [--cautious] [--csv ranges|bigger] [FILE...]
 //
 // Exits with 1 if a plot was refused or a file has none, with 2 for a wrong option or a file that
 // can't be read, and with 3 if output was lost.
@@ -8,15 +8,17 @@ import system
 import ./plot { Plot }
 import ./problem { Problem }
 import ./report
+import ./sheet { Sheet }
 
 // Recovers wave heights from plots that are printed in characters, and lists the times when one
 // beach was definitely bigger. Reads standard input if there's no FILE.
 data Options {
   files: List<cli.File>,
+  csv: Sheet?,        // write one of the two lists as CSV
   is_cautious: Bool,  // don't assume that evenly spaced labels are in the middle of their cells
 }
 
-Options is cli.Cli { files as "FILE", is_cautious as "--cautious" }
+Options is cli.Cli { files as "FILE", csv as "--csv", is_cautious as "--cautious" }
 
 type NotText {}
 
@@ -63,11 +65,17 @@ fn run(options: Options, write: fn([u8]) fails io.Error) -> u8 {
   var inputs: List<cli.File?> = options.files.map(file => some(file))
   if inputs.is_empty() { inputs.push(none) }
   var exit_code: u8 = 0, is_first = true
+  if options.csv is some(sheet) { write(sheet.header()) }
   for input in inputs {
     code = each_plot(input, options.is_cautious, (name, plot) => {
-      if not is_first { write("\n") }
+      if options.csv is some(sheet) {
+        write(sheet.rows(name, plot))
+      } else {
+        if not is_first { write("\n") }
+        write(report.text(name, plot))
+      }
+
       is_first = false
-      write(report.text(name, plot))
     })
 
     exit_code = max(exit_code, code)

@@ -39,6 +39,40 @@ test "a plot's ranges are written, and the times when a beach was bigger" with s
   })
 }
 
+test "either list may be written as CSV" with scenarios {
+  place = `sydney.txt,3,"Sydney wave heights, 3 January 2021"`
+  with_tool(() => {
+    expect run_command("--csv ranges sydney.txt").stdout == """
+      file,line,title,time,from,to,beach,low,high,unit,status
+      {place},06:00,05:45,06:15,Bondi,1.75,2.25,m,seen
+      {place},06:00,05:45,06:15,Manly,1.25,1.75,m,seen
+      {place},09:00,08:45,09:15,Bondi,2.25,2.75,m,seen
+      {place},09:00,08:45,09:15,Manly,0.75,1.25,m,seen
+      {place},12:00,11:45,12:15,Bondi,1.75,2.25,m,seen
+      {place},12:00,11:45,12:15,Manly,,,m,hidden or absent
+      {place},15:00,14:45,15:15,Bondi,,,m,absent
+      {place},15:00,14:45,15:15,Manly,,,m,absent
+      {place},18:00,17:45,18:15,Bondi,0.25,0.75,m,seen
+      {place},18:00,17:45,18:15,Manly,1.25,1.75,m,seen
+
+      """
+    expect run_command("--csv bigger sydney.txt").stdout == """
+      file,line,title,time,from,to,bigger,bigger_low,bigger_high,smaller,smaller_low,smaller_high,unit
+      {place},09:00,08:45,09:15,Bondi,2.25,2.75,Manly,0.75,1.25,m
+      {place},18:00,17:45,18:15,Manly,1.25,1.75,Bondi,0.25,0.75,m
+
+      """
+  })
+}
+
+test "a title can't run as a formula, and a negative number stays a number" with scenarios {
+  with_tool(() => {
+    input = "=SUM(A1)\n\n1 |\n  |\n0 +-*---+\n    0   6\n* = Bondi"
+    expect run_command("--csv ranges", input: input).stdout.lines()[1]
+      == `"standard input","3","'=SUM(A1)","0","-0.75","0.75","Bondi","-0.25","0.25","","seen"`
+  })
+}
+
 test "being cautious widens the ranges, and calls fewer beaches bigger" with scenarios {
   with_tool(() => {
     output = run_command("--cautious sydney.txt").stdout
