@@ -47,7 +47,8 @@ fn scan(page: Page, frame: Frame, from: Size, to: Size, symbols: Set<Char>) -> F
       if is_heading(name) {
         heading_rows.push(row)
       } else if name.text.char_list().any(char => unicode.is_letter(char)) {
-        entries.append(entries_of(row, name, writing.samples(chars, phrases, index, is_in_plot)))
+        samples = writing.samples(chars, phrases, index, is_in_plot)
+        if is_in_plot or not is_banner(samples) { entries.append(entries_of(row, name, samples)) }
       }
     }
   }
@@ -60,14 +61,14 @@ fn scan(page: Page, frame: Frame, from: Size, to: Size, symbols: Set<Char>) -> F
   Found { entries: near, heading_rows }
 }
 
-fn entries_of(row: Size, name: Phrase, samples: [Sample]) -> List<Entry> {
-  // This is a banner, such as "*** Surf report ***".
-  if samples is [left, right]
-      and left.symbol == right.symbol
-      and samples.all(sample => sample.span.last > sample.span.first and sample.gap <= 1) {
-    return []
-  }
+// As in "*** Surf report ***".
+fn is_banner(samples: [Sample]) -> Bool {
+  samples is [left, right]
+    and left.symbol == right.symbol
+    and samples.all(sample => sample.span.last > sample.span.first and sample.gap <= 1)
+}
 
+fn entries_of(row: Size, name: Phrase, samples: [Sample]) -> List<Entry> {
   var entries = samples.map(sample => Entry { row, name, sample })
 
   // With nothing after it, "Bondi A" may be a name and its symbol.
@@ -92,11 +93,12 @@ fn entries_of(row: Size, name: Phrase, samples: [Sample]) -> List<Entry> {
   entries
 }
 
-// A short name may be far from its symbol, if that lines up with the symbol of a longer name.
+// A short name may be far from the symbol after it, if that lines up with the symbol of a longer
+// name.
 fn is_near(entries: [Entry], index: Size) -> Bool {
   entry = entries[index]
   if entry.sample.is_explicit or entry.sample.gap <= max_gap { return true }
-  entries.any(other => {
+  entry.sample.side is :after and entries.any(other => {
     other.sample.span == entry.sample.span
       and other.sample.side == entry.sample.side
       and other.sample.gap <= max_gap

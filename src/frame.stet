@@ -3,8 +3,15 @@ import unicode
 import ./page { Page, Span }
 
 // The y axis is in column `left`, and the x axis in row `bottom`. A mark may be printed on either.
-pub data Frame { top: Size, bottom: Size, left: Size, right: Size, is_boxed: Bool }
-  where top < bottom and left < right
+pub data Frame {
+  top: Size,
+  bottom: Size,
+  left: Size,
+  right: Size,
+  is_boxed: Bool,
+  // There are ticks just inside the box's top and bottom, as in gnuplot.
+  has_inner_ticks: Bool = false,
+} where top < bottom and left < right
 
 pub fn Frame.has(self, row: Int, column: Int) -> Bool {
   @top <= row <= @bottom and @left <= column <= @right
@@ -17,11 +24,10 @@ pub fn is_upright(char: Char) -> Bool { char is '|' | '+' | '─'..='╿' and no
 
 pub fn is_line(char: Char) -> Bool { is_dash(char) or is_upright(char) }
 
-// Whether a box has ticks just inside its top and bottom in this column, as gnuplot draws them. One
-// of the two may be covered.
-pub fn Frame.has_inner_ticks(self, page: Page, column: Int) -> Bool {
+// One of a column's two inner ticks may be covered.
+pub fn Frame.has_inner_ticks_at(self, page: Page, column: Int) -> Bool {
   ends = [page.at(@top + 1, column), page.at(@bottom - 1, column)]
-  @is_boxed and @left < column < @right and ends.has('+') and not ends.has(' ')
+  @has_inner_ticks and @left < column < @right and ends.has('+') and not ends.has(' ')
 }
 
 // Whether a cell is part of an axis, a tick or a box, and so isn't a mark even if + is a symbol.
@@ -42,7 +48,7 @@ pub fn Frame.is_furniture(self, page: Page, row: Size, column: Size) -> Bool {
     or (column == @left + 1 or column == @right - 1)
       and edges.starts_with("++")
       and edges.ends_with("++")
-  is_time_tick = (row == @top + 1 or row == @bottom - 1) and @has_inner_ticks(page, column)
+  is_time_tick = (row == @top + 1 or row == @bottom - 1) and @has_inner_ticks_at(page, column)
   is_corner = (page.at(row, column - 1) == '-' or page.at(row, column + 1) == '-')
     and (page.at(row - 1, column) == '|' or page.at(row + 1, column) == '|')
   is_height_tick or char == '+' and (is_time_tick or is_corner)
@@ -144,7 +150,11 @@ fn as_plot(page: Page, highest: Size, bottom: Size, axis: Span) -> Frame? {
   is_labeled = margins.any(margin => not margin.is_blank())
   is_beside_a_plot = margins.any(margin => margin.has('|') or margin.contains("│"))
   if is_boxed and (is_beside_a_plot or not is_labeled) { return none }
-  Frame { top, bottom, left, right: axis.last, is_boxed }
+  has_inner_ticks = is_boxed and bottom - top > 2 and (axis.last - left - 1).any_below(offset => {
+    page.at(top + 1, left + 1 + offset) == '+' and page.at(bottom - 1, left + 1 + offset) == '+'
+  })
+
+  Frame { top, bottom, left, right: axis.last, is_boxed, has_inner_ticks }
 }
 
 // Tells the top of the y axis, which a mark may cover, from a title that's just above it.

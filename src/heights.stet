@@ -37,7 +37,6 @@ pub fn calibrate(page: Page, frame: Frame, is_cautious: Bool) -> HeightAxis {
     text = label_text(page.text(row, 0, frame.left)) else continue
     quantity = number.parse(text)
       else fail Problem { row, message: "the height label \"{text}\" isn't a number" }
-    check_right_side(page, frame, row, quantity)
     cell = frame.bottom - row
     labels.push(Label { value: quantity.millionths, first: cell, last: cell })
     quantities.push(quantity)
@@ -46,6 +45,13 @@ pub fn calibrate(page: Page, frame: Frame, is_cautious: Bool) -> HeightAxis {
 
   if labels.size < 2 {
     fail Problem { row: frame.top, message: "the height axis needs at least two numbers on it" }
+  }
+
+  if has_second_scale(page, frame, labels) {
+    fail Problem {
+      row: frame.top,
+      message: "there's a second scale on the right, which isn't supported",
+    }
   }
 
   listed = "the height labels {texts.join(", ")}"
@@ -78,14 +84,21 @@ fn label_text(margin: Str) -> Text? {
 }
 
 // A plot doesn't say which beaches a second scale is for, so none of them can be read.
-fn check_right_side(page: Page, frame: Frame, row: Size, left: Quantity) {
-  if not frame.is_boxed { return }
-  margin = page.text(row, frame.right + 1, page.width(row))
-  if margin.words().first_where(word => word != "-") is some(word)
-      and number.parse(word) is some(right)
-      and right.millionths != left.millionths {
-    fail Problem { row, message: "there's a second scale on the right, which isn't supported" }
+fn has_second_scale(page: Page, frame: Frame, labels: [Label]) -> Bool {
+  var differing = 0
+  for row in frame.top..=frame.bottom {
+    margin = page.text(row, frame.right + 1, page.width(row))
+    words = margin.words().filter(word => word is not "-" | "=")
+
+    // A number that a name follows is a symbol in the legend.
+    if words.get(1) is some(next) and next.size > 2 and next[0].is_letter() { continue }
+    right = number.parse(words.first() else continue) else continue
+    if not labels.any(left => left.first == frame.bottom - row and left.value == right.millionths) {
+      differing += 1
+    }
   }
+
+  frame.is_boxed and differing >= 2
 }
 
 // Two labels fit both kinds of scale exactly, and are taken to be linear.

@@ -69,5 +69,12 @@ test "labels that give no scale are reported" {
 test "labels on the right have to match those on the left" {
   frame = Frame { top: 0, bottom: 1, left: 2, right: 6, is_boxed: true }
   expect calibrate(Page("2 |   | 2\n1 +---+ 1"), frame, false).shown(0) == "1.5 to 2.5"
-  expect calibrate(Page("2 |   | 20\n1 +---+ 10"), frame, false) fails Problem { row: 1, .. }
+  expect calibrate(Page("2 |   | 20\n1 +---+ 10"), frame, false) fails Problem { row: 0, .. }
+  expect calibrate(Page("2 |   | 1 Bondi\n1 +---+ 2 = Manly"), frame, false).shown(0)
+    == "1.5 to 2.5"
+  expect calibrate(
+    Page("2 |   |\n  |   | 8 s\n1 |   |\n  +---+ 4 s"),
+    Frame { ..frame, bottom: 3 },
+    false,
+  ) fails Problem { row: 0, .. }
 }

@@ -7,7 +7,7 @@ import ./entries { Entry, Found }
 import ./frame { Frame }
 import ./page { Page }
 import ./problem { Problem }
-import ./writing
+import ./writing { Phrase }
 
 pub data Beach { symbol: Char, name: Text }
 
@@ -16,7 +16,7 @@ pub data Legend {
   overlaps: Set<Char>,  // Symbols that stand for no one beach, such as "# = both".
   lines: Set<Char>,     // Characters that only join marks.
   entries: List<Entry>,
-  lookalikes: List<Entry>,  // Other symbols beside writing, which may be a legend too.
+  lookalikes: List<Entry>,  // Symbols beside other writing, which may be a legend too.
   warnings: List<Problem>,
 }
 
@@ -60,12 +60,26 @@ pub fn Choice.legend(self, frame: Frame) -> Legend {
     overlaps: Set(),
     lines: Set.of(chosen.filter_map(entry => entry.sample.line)),
     entries: chosen,
-    lookalikes: @candidates.filter(entry => could_be_legend(entry, chosen)),
+    lookalikes: @candidates.filter(entry => not is_name_in(chosen, entry.row, entry.name)),
     warnings: [],
   }
 
   for entry in chosen {
     (symbol, name) = (entry.sample.symbol, entry.name.text)
+    is_flanked = entry.sample.side is :after
+      and frame.has(entry.row, entry.name.span.first)
+      and chosen.any(
+        other => other.row == entry.row
+          and other.name == entry.name
+          and other.sample.side is :before
+      )
+    if is_flanked {
+      legend.warnings.push(Problem {
+        row: entry.row,
+        message: "the {symbol} on each side of \"{name}\" was skipped, since either could be the legend's",
+      })
+    }
+
     if is_drawn_like_axes(symbol) {
       legend.warnings.push(Problem {
         row: entry.row,
@@ -200,11 +214,9 @@ fn check_agreement(entries: [Entry]) {
   }
 }
 
-// A symbol that's beside some other symbol's name is a mark that happens to be there.
-fn could_be_legend(entry: Entry, chosen: [Entry]) -> Bool {
-  not chosen.any(
-    each => each.name.text == entry.name.text and each.sample.symbol != entry.sample.symbol
-  )
+// Whether a phrase is the name in one of the entries.
+pub fn is_name_in(entries: [Entry], row: Size, phrase: Phrase) -> Bool {
+  entries.any(entry => entry.row == row and entry.name.span.first == phrase.span.first)
 }
 
 // Whether a name says that its symbol stands for several beaches, or for none.

@@ -58,6 +58,21 @@ test "marks beside a legend in the plot don't change it" {
     == "* Bondi, o Manly"
 }
 
+test "marks that line up far before the names aren't a second legend" {
+  expect legend_of("""
+    2 |  *        Bondi  *
+    1 |  o  Bells Beach  o
+      +---------------------
+    """).entries
+    .all(entry => entry.sample.side is :after)
+}
+
+test "a symbol on both sides of its name gets a warning, since one may be a mark" {
+  expect legend_of("2 |  *  Bondi  *\n1 |\n  +---------------").warnings
+      .map(warning => warning.message)
+    == [`the * on each side of "Bondi" was skipped, since either could be the legend's`]
+}
+
 test "a plot leaves the next one's legend alone" {
   expect beaches("* Bondi\n{plot}\nKey: * Era\n{plot}") == "* Bondi"
   expect beaches("{plot}* Bondi\n\nKey: * Era\n{plot}") == "* Bondi"

@@ -1,7 +1,7 @@
 // Finds the marks in a plot, leaving out its legend and any other writing.
 import ./entries { Entry }
 import ./frame { Frame }
-import ./legend { Legend }
+import ./legend { Legend, is_name_in }
 import ./page { Page, Span }
 import ./problem { Problem }
 import ./writing { Phrase }
@@ -81,11 +81,7 @@ pub fn warnings(page: Page, frame: Frame, legend: Legend) -> List<Problem> {
     cells = read_row(page, frame, legend, row)
     if row < frame.top and not cells.phrases.is_empty() { continue }
     for phrase in cells.phrases {
-      is_known = entries.is_heading(phrase) or legend.entries.any(entry => {
-        entry.name.text == phrase.text
-          or entry.row == row and entry.name.span.has(phrase.span.first)
-      })
-
+      is_known = entries.is_heading(phrase) or is_name_in(legend.entries, row, phrase)
       if frame.has(row, phrase.span.first) and not is_known {
         _ = first_rows.get_or_insert(
           "\"{phrase.text}\" was skipped, along with any symbol beside it",

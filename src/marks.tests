@@ -39,6 +39,18 @@ test "the corners of a legend's box aren't marks" {
     == ["+ 1 4", "+ 2 21"]
 }
 
+test "a + at the top of a box isn't a tick just because there's a mark at the bottom" {
+  expect found("""
+    3 +-------+
+    2 |  +    |
+    1 |  o    |
+    0 +--+--+-+
+         0  6
+    + Bondi  o Manly
+    """)
+    == ["+ 1 5", "o 2 5"]
+}
+
 test "a legend that's printed twice isn't data either time" {
   expect found("""
     2 | *        Bondi Beach  *
@@ -47,10 +59,20 @@ test "a legend that's printed twice isn't data either time" {
       0     6
     Key: * Bondi  o Manly
     """)
-    == ["* 0 4", "o 1 6", `"Bondi Beach" was skipped, along with any symbol beside it`]
+    == [
+      "* 0 4",
+      "o 1 6",
+      `"Bondi Beach" was skipped, along with any symbol beside it`,
+      `"Manly" was skipped, along with any symbol beside it`,
+    ]
 }
 
-test "a mark beside another beach's name is still a mark" {
+test "a symbol on both sides of every name is legend on both" {
+  expect found("2 | o  ** Bondi **\n1 |    oo Manly oo\n  +---------------") == ["o 0 4"]
+}
+
+test "a mark on the other side of a name in the legend is still a mark" {
+  expect found("2 | *  Bondi  *\n1 |    Manly  o\n  +-------------") == ["* 0 4"]
   expect found("2 | o  Bondi  *\n1 |    Manly  o\n  +-------------") == ["o 0 4"]
 }
 

@@ -104,5 +104,5 @@ fn is_tick(page: Page, frame: Frame, column: Size) -> Bool {
 
   is_corner = column == frame.left or column == frame.right and frame.is_boxed
   not is_corner
-    and (is_upright(page.at(frame.bottom, column)) or frame.has_inner_ticks(page, column))
+    and (is_upright(page.at(frame.bottom, column)) or frame.has_inner_ticks_at(page, column))
 }

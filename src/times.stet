@@ -12,6 +12,9 @@ import ./timeline { Timeline }
 // A reading in this column was taken between `earliest` and `latest`, at about the time `name`.
 pub data Time { column: Size, name: Text, earliest: Text, latest: Text }
 
+// A label's time, and the column that's named after it.
+data Anchor { column: Size, value: Int }
+
 pub type TimeAxis {
   is_exact: Bool,  // Each tick was taken to be in the middle of its column.
   frame: Frame,
@@ -55,20 +58,19 @@ fn place(labels: [TimeLabel], timeline: Timeline) -> List<Label> {
 // Returns the times that a plot speaks of, in order: those with a mark, those with a label, and
 // those that evenly spaced marks skip. `marked` is the columns that have marks, in order.
 pub fn TimeAxis.times(self, marked: [Size]) -> List<Time> {
-  var columns = Set.of(with_gaps_filled(marked)), named = Map<Size, Int>()
+  var columns = Set.of(with_gaps_filled(marked)), anchors = List<Anchor>()
   for label in @labels {
     under = marked.filter(column => label.first <= column <= label.last)
     column = @column_of(label, under)
+    anchors.push(Anchor { column, value: label.value })
     if not @frame.has(@frame.bottom, column) { continue }
     if under.is_empty() and not columns.any(each => label.first <= each <= label.last) {
       columns.add(column)
     }
-
-    if not @is_exact { named[column] = label.value }
   }
 
   sorted = columns.keys().sorted()
-  values = sorted.map(column => named.get(column) else @estimate(column))
+  values = sorted.map(column => @estimate(column, anchors))
   List.filled_by(sorted.size, index => {
     window = @window(sorted[index])
     (first, last) = (values[0], values[values.size - 1])
@@ -118,17 +120,29 @@ fn TimeAxis.window(self, column: Size) -> Range {
   range.rounded_out(@fine_step(range)) else fail @out_of_range()
 }
 
-// On a scale that isn't exact, the middle of a column is only good to about a column's width.
-fn TimeAxis.estimate(self, column: Size) -> Int {
-  middle = @middle(column)
-  step = if @is_exact {
-    @fine_step(@range_of(column))
-  } else {
-    @round_step(@middle(column + 1) - middle)
+// Returns the time to call a column by, which is always in its window.
+fn TimeAxis.estimate(self, column: Size, anchors: [Anchor]) -> Int {
+  window = @window(column)
+  if not @is_exact
+      and @by_labels(column, anchors) is some(value)
+      and window.low <= value <= window.high {
+    return Int(value)
   }
 
-  Int.of((middle + step / 2).floor_div(step) * step) else fail @out_of_range()
+  Int(nearest_multiple(@middle(column), @fine_step(@range_of(column))))
 }
+
+// Counts on from the nearest label. That's only good to about a column, so it's rounded to match.
+fn TimeAxis.by_labels(self, column: Size, anchors: [Anchor]) -> i128? {
+  nearest = try anchors.min_by(anchor => (anchor.column - column).abs())
+  if nearest.column == column { return nearest.value }
+  (first, last) = (anchors[0], anchors[anchors.size - 1])
+  (rise, run) = (i128(last.value) - first.value, last.column - first.column)
+  if run <= 0 { return none }
+  nearest_multiple(nearest.value + rise * (column - nearest.column) / run, @round_step(rise / run))
+}
+
+fn nearest_multiple(value: i128, step: Int) -> i128 { (value + step / 2).floor_div(step) * step }
 
 // A step that's small beside the range.
 fn TimeAxis.fine_step(self, range: Range) -> Int {
