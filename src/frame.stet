@@ -107,11 +107,10 @@ fn frame_on(page: Page, bottom: Size, edit climbed: Map<Int, Int>) -> Frame? {
     // The x axis may start just after the y axis, or stick out a little before it.
     for left in max(run.first - 1, 0)..min(dashes[0] + 3, run.last) {
       if climbed.get(left) is some(row) and row <= bottom { continue }
-      top = climb(page, bottom, left)
+      axis = Span { first: left, last: run.last }
+      top = climb(page, bottom, axis)
       climbed[left] = top
-      if as_plot(page, top, bottom, Span { first: left, last: run.last }) is some(frame) {
-        return frame
-      }
+      if as_plot(page, top, bottom, axis) is some(frame) { return frame }
     }
   }
 
@@ -119,16 +118,20 @@ fn frame_on(page: Page, bottom: Size, edit climbed: Map<Int, Int>) -> Frame? {
 }
 
 // Follows a column up for as long as it's unbroken, since marks may cover parts of the y axis.
-fn climb(page: Page, bottom: Size, column: Size) -> Size {
+fn climb(page: Page, bottom: Size, axis: Span) -> Size {
   var top = bottom
-  while page.at(top - 1, column) != ' ' and not is_under_an_axis(page, top - 1, column) { top -= 1 }
+  while page.at(top - 1, axis.first) != ' ' and not is_under_an_axis(page, top - 1, axis) {
+    top -= 1
+  }
+
   top
 }
 
 // Whether this row has the time labels of a plot that's further up.
-fn is_under_an_axis(page: Page, row: Size, column: Size) -> Bool {
+fn is_under_an_axis(page: Page, row: Size, axis: Span) -> Bool {
+  column = axis.first
   if is_upright(page.at(row, column)) { return false }
-  text = page.text(row, column, page.width(row))
+  text = page.text(row, column, axis.last + 1)
   (has_digit(text) or has_word(text))
     and (starts_rule(page, row - 1, column) or starts_rule(page, row - 2, column))
 }
@@ -139,10 +142,16 @@ fn starts_rule(page: Page, row: Int, column: Size) -> Bool {
 
 fn as_plot(page: Page, highest: Size, bottom: Size, axis: Span) -> Frame? {
   left = axis.first
+  var uprights = 0
+  for row in highest..bottom {
+    if is_upright(page.at(row, left)) { uprights += 1 }
+  }
+
+  if uprights < 2 { return none }
+
   var top = highest
-  while top < bottom and not can_be_top(page, top, left) { top += 1 }
+  while not can_be_top(page, top, left) { top += 1 }
   rows = List.filled_by(bottom - top, offset => top + offset)
-  if rows.count(row => is_upright(page.at(row, left))) < 2 { return none }
 
   // A box with nothing to its left, or that's beside a plot, is a table or a legend.
   is_boxed = 2 * rows.count(row => is_upright(page.at(row, axis.last))) > rows.size
@@ -163,7 +172,7 @@ fn can_be_top(page: Page, row: Size, left: Size) -> Bool {
   if is_upright(char) { return true }
   if page.at(row, left - 1) != ' ' or has_digit(page.text(row, left + 1, left + 3)) { return false }
   if has_digit(page.text(row, 0, left)) { return not has_word(page.text(row, 0, left + 4)) }
-  not has_word(page.line(row))
+  page.at(row + 1, left) != '^' and not has_word(page.line(row))
 }
 
 pub fn has_digit(text: Str) -> Bool { text.bytes.any(byte => byte.is_digit()) }

@@ -19,6 +19,10 @@ test "a title that's over the y axis isn't part of it" {
   expect corners("{title}\n2 |\n1 |\n  +-----") == [(1, 3, 2, 7)]
 }
 
+test "an arrow is the top of the y axis" {
+  expect corners("  m\n  ^\n2 |\n1 |\n  +---->") == [(1, 4, 2, 7)]
+}
+
 test "the x axis may start beside the y axis, or before it" {
   axis = each("  +-----", "   -----", " -+-----", "--------", "  |_____", "0-+-----", "  └──┬──")
   expect corners("2 |\n1 |\n{axis}") == [(0, 2, 2, 7)]

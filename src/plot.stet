@@ -32,7 +32,11 @@ pub fn read_all(text: Str, is_cautious: Bool) -> List<Outcome> {
   frames = frame.find_all(page)
   choices = pairing.pair_up(page, frames)
   List.filled_by(frames.size, index => {
-    from = pairing.room_start(page, frames, index)
+    var from = pairing.room_start(page, frames, index)
+    if index > 0 and choices[index - 1]?.chosen.last() is some(entry) {
+      from = max(from, entry.row + 1)
+    }
+
     read_one(page, frames[index], from, choices[index], is_cautious)
   })
 }
@@ -81,8 +85,13 @@ fn legend_of(choice: Choice?, frame: Frame) -> Legend {
 
 // The longest line just above the plot is likelier to be its title than an axis's.
 fn title_of(page: Page, frame: Frame, from: Size, legend: Legend) -> Text {
+  // What runs on from the plot before, up to a blank line, is that plot's.
+  var start = from
+  while from > 0 and start < frame.top and page.width(start) > 0 { start += 1 }
+  if start == frame.top { start = from }
+
   var title = ""
-  for row in max(from, frame.top - title_reach)..frame.top {
+  for row in max(start, frame.top - title_reach)..frame.top {
     line = page.line(row).words().list().join(" ")
     is_legend = legend.entries.any(entry => entry.row == row)
     has_writing = line.bytes.any(byte => byte.is_letter() or byte.is_digit())

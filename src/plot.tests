@@ -48,6 +48,14 @@ test "a symbol for an overlap gives nobody a height" {
     == [:partly_hidden(at([3])), :partly_hidden(at([1])), :hidden_or_absent]
 }
 
+test "a title isn't taken from the plot before" {
+  plot = "2 | *\n1 |\n  +-+---+\n    0   6\n"
+  between = each("Key: * Bondi\n", "\nKey: * Bondi\n", "Key: * Bondi\nSource: the lifeguards\n\n")
+  titles = read_all("{plot}{between}June\n{plot}Key: * Bondi", is_cautious: false)
+    .map(outcome => if outcome is :recovered(found) { found.title } else { "refused" })
+  expect titles == ["", "June"]
+}
+
 fn problems(text: Str) -> List<(Int, Text)> {
   [:refused(found)] = read_all(text, is_cautious: false) else panic("there's one bad plot")
   found.map(problem => (problem.row, problem.message))
