@@ -57,8 +57,8 @@ pub fn calibrate(page: Page, frame: Frame, is_cautious: Bool) -> HeightAxis {
   listed = "the height labels {texts.join(", ")}"
   unit = number.shared_unit(quantities)
     else fail Problem { row: frame.top, message: "{listed} have different units" }
-  exact = if is_cautious { none } else { exact_fit(labels) }
-  fits: List<Fit> = if exact is some(fit) { [fit] } else { loose_fits(labels) }
+  exact = if is_cautious { none } else { exact_fits(labels) }
+  fits = exact else loose_fits(labels)
   if fits.is_empty() {
     fail Problem { row: frame.top, message: "{listed} fit no linear or logarithmic scale" }
   }
@@ -69,7 +69,12 @@ pub fn calibrate(page: Page, frame: Frame, is_cautious: Bool) -> HeightAxis {
       else fail Problem { row, message: "the heights in this row are too large" }
   }
 
-  HeightAxis { unit, is_exact: exact is not none, kinds: fits.map(fit => fit.kind), rows }
+  HeightAxis {
+    unit,
+    is_exact: exact is not none,
+    kinds: Set.of(fits.map(fit => fit.kind)).keys(),
+    rows,
+  }
 }
 
 // Returns the label at the end of a margin, without the tick after it or a title before it.
@@ -101,22 +106,53 @@ fn has_second_scale(page: Page, frame: Frame, labels: [Label]) -> Bool {
   frame.is_boxed and differing >= 2
 }
 
-// Two labels fit both kinds of scale exactly, and are taken to be linear.
-fn exact_fit(labels: [Label]) -> Fit? {
-  if scale.fit_exactly(labels) is some(scale) { return Fit { kind: :linear, scale } }
+// Returns the scales that have each label in the middle of its row. Two labels fit both kinds of
+// scale, and are taken to be linear.
+fn exact_fits(labels: [Label]) -> List<Fit>? {
+  if scale.fit_exactly(labels) is some(scale) { return [Fit { kind: :linear, scale }] }
+  if fits_of_shortened(labels) is some(fits) { return fits }
 
   // Logarithms aren't exact, so the ends fix the scale, and the others need only be very close.
   logs = try logarithms(labels)
-  first = logs[0]
-  last = logs[logs.size - 1]
-  is_straight = logs.all(label => {
+  if not is_straight(logs, log_tolerance) { return none }
+  [Fit { kind: :logarithmic, scale: try scale.fit_exactly([logs[0], logs[logs.size - 1]]) }]
+}
+
+// Labels such as 2.00, 2.33 and 2.67 are exact but for their last digit. The scale is then between
+// those that go through each end label plus or minus half of that digit.
+fn fits_of_shortened(labels: [Label]) -> List<Fit>? {
+  (first, last) = (labels[0], labels[labels.size - 1])
+  digit = try [1_000_000, 100_000, 10_000, 1000, 100, 10].first_where(
+    step => labels.all(label => label.value % step == 0)
+  )
+
+  // If the digit isn't small beside a row, labels that are simply wrong would pass too.
+  row_height = (i128(last.value) - first.value) / (last.first - first.first)
+  if 5 * digit > row_height or not is_straight(labels, digit) { return none }
+
+  var fits = List<Fit>()
+  for below in [-digit / 2, digit / 2] {
+    for above in [-digit / 2, digit / 2] {
+      ends = [
+        Label { ..first, value: try first.value.checked_add(below) },
+        Label { ..last, value: try last.value.checked_add(above) },
+      ]
+
+      fits.push(Fit { kind: :linear, scale: try scale.fit_exactly(ends) })
+    }
+  }
+
+  fits
+}
+
+// Whether each label is close to the line through the first and the last.
+fn is_straight(labels: [Label], tolerance: Int) -> Bool {
+  (first, last) = (labels[0], labels[labels.size - 1])
+  labels.all(label => {
     rise =
       (i128(last.value) - first.value) * (label.first - first.first) / (last.first - first.first)
-    (first.value + rise - label.value).abs() <= log_tolerance
+    (first.value + rise - label.value).abs() <= tolerance
   })
-
-  if not is_straight { return none }
-  Fit { kind: :logarithmic, scale: try scale.fit_exactly([first, last]) }
 }
 
 // Labels that have been rounded into rows may fit both kinds of scale, and then either could be it.

@@ -40,6 +40,30 @@ test "labels that were rounded into rows widen the ranges" {
   expect axis.shown(5) == "1.272 to 1.728"
 }
 
+test "labels that were cut short widen the ranges by just their last digit" {
+  axis = axis_of(["3.00", "2.67", "2.33", "2.00"])
+  expect axis.is_exact and axis.kinds == [:linear]
+  expect axis.shown(2) == "2.161 to 2.505"
+  expect not axis_of(["3.0", "2.7", "2.3", "2.0"]).is_exact
+}
+
+type Thousandths = Int where 50 <= it <= 2000
+
+test "a row's range covers its real edges, to within the labels' last digit" (
+  lowest: Thousandths,
+  step: Thousandths,
+) {
+  margins = List.filled_by(9, row => (F64(lowest + (8 - row) * step) / 1000.0).to_fixed(2))
+  axis = axis_of(margins.map(margin => margin[..]))
+  for row in 0..9 {
+    middle = (lowest + (8 - row) * step) * 1000
+
+    // Shortened labels may come out evenly spaced, and are then taken at their word.
+    expect axis.range_of(row).low <= middle - step * 500 + 6000
+    expect axis.range_of(row).high >= middle + step * 500 - 6000
+  }
+}
+
 test "a scale may be logarithmic" {
   exact = axis_of(["4", "2", "1", "0.5"])
   expect exact.is_exact and exact.kinds == [:logarithmic]
