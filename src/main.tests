@@ -3,6 +3,7 @@ import tasks
 import server/scenarios { CommandResult, run_command, start_command, write_file }
 
 const sydney: [u8] = embed "../samples/sydney.txt"
+const victoria: [u8] = embed "../samples/victoria.txt"
 
 const sydney_report = """
   sydney.txt, line 3: Sydney wave heights, 3 January 2021
@@ -36,6 +37,15 @@ test "a plot's ranges are written, and the times when a beach was bigger" with s
     expect run_command("sydney.txt sydney.txt").stdout == "{sydney_report}\n{sydney_report}"
     expect run_command("", input: sydney).stdout
       == sydney_report.replace("sydney.txt", "standard input")
+  })
+}
+
+test "a boxed plot may have its ticks and its legend inside, and marks on its axis" with scenarios {
+  with_tool(() => {
+    result = run_command("--csv ranges", input: victoria)
+    expect result.exit_code == 0 and result.stderr == ""
+    expect result.stdout.count(",Bells Beach,1.125,1.375,,seen") == 2
+    expect result.stdout.lines().count(line => line.ends_with(",seen")) == 22
   })
 }
 

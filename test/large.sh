@@ -1,0 +1,47 @@
+#!/bin/sh
+# Runs the built program, $PROGRAM, on years of plots and on pages that are all lines.
+set -eu
+
+expect_count() {
+  [ "$1" -eq "$2" ] || { echo "$3: expected $2, but got $1"; exit 1; }
+}
+
+# A row with a negative number in it has its cells in quotes.
+count_rows() { tr -d '"' < out | grep -c "$1"; }
+
+# Prints a number of plots of a given width. In each column, Bondi is two rows above Manly.
+plots() {
+  awk -v count="$1" -v width="$2" 'BEGIN {
+    for (plot = 0; plot < count; plot++) {
+      print "Day " plot
+      for (row = 19; row >= 0; row--) {
+        printf "%5.2f |", row / 4
+        for (column = 0; column < width; column++) {
+          level = (plot + column) % 18
+          printf "%s", row == level + 2 ? "*" : row == level ? "o" : " "
+        }
+        print ""
+      }
+      printf "      +"
+      for (column = 0; column < width; column++) printf "%s", column % 12 ? "-" : "+"
+      printf "\n       "
+      for (column = 0; column < width; column += 12) printf "%-12d", column
+      print "\nKey: * Bondi  o Manly\n"
+    }
+  }'
+}
+
+plots 3650 72 > daily
+"$PROGRAM" --csv bigger daily > out
+expect_count "$(count_rows ',Bondi,.*,Manly,')" 262800 'ten years of daily plots'
+
+plots 1 8760 > wide
+"$PROGRAM" --csv ranges wide > out
+expect_count "$(count_rows ',seen$')" 17520 'a year of hours in one plot'
+
+awk 'BEGIN { for (row = 0; row < 3; row++) { for (i = 0; i < 100000; i++) printf "--- "; print "" } }' > dashes
+awk 'BEGIN { for (row = 0; row < 20000; row++) print "+---+---+\n| a | b |" }' > table
+code=0
+"$PROGRAM" dashes table > out 2> err || code=$?
+expect_count "$code" 1 'the exit code with no plots'
+expect_count "$(grep -c 'no plot was found' err)" 2 'files with no plots'
