@@ -93,14 +93,19 @@ fn entries_of(row: Size, name: Phrase, samples: [Sample]) -> List<Entry> {
   entries
 }
 
-// A short name may be far from the symbol after it, if that lines up with the symbol of a longer
-// name.
+// A name may be far from the symbol after it, if that lines up with another name's. The other has
+// to be near its own name, unless this name has no nearer symbol.
 fn is_near(entries: [Entry], index: Size) -> Bool {
   entry = entries[index]
-  if entry.sample.is_explicit or entry.sample.gap <= max_gap { return true }
+  if entry.is_close() { return true }
+  has_nearer =
+    entries.any(other => other.row == entry.row and other.name == entry.name and other.is_close())
   entry.sample.side is :after and entries.any(other => {
-    other.sample.span == entry.sample.span
-      and other.sample.side == entry.sample.side
-      and other.sample.gap <= max_gap
+    other.row != entry.row
+      and other.sample.side is :after
+      and other.sample.span == entry.sample.span
+      and (other.is_close() or not has_nearer)
   })
 }
+
+fn Entry.is_close(self) -> Bool { @sample.is_explicit or @sample.gap <= max_gap }

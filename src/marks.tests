@@ -29,6 +29,16 @@ test "neither a legend's symbols nor the letters of its names are marks" {
     == ["o 0 4", "B 1 6", ": 2 8"]
 }
 
+test "all of a legend's sample is left out, however it's drawn" {
+  sample = each("*", "***", "* * *", "*---*", "*--*--*", "--*--", "..*..", "[*]", "* =")
+  expect found("2 | *    {sample} Bondi\n1 |\n  +--------------------") == ["* 0 4"]
+}
+
+test "a legend's symbols may be far from their names" {
+  expect found("2 | *      Bondi        *\n1 |        Manly        o\n  +------------------------")
+    == ["* 0 4"]
+}
+
 test "the corners of a legend's box aren't marks" {
   expect found("""
     3 |     +---------+

@@ -149,11 +149,22 @@ fn sample_at(outward: [Char], gap: Size, is_among_marks: Bool) -> Near? {
   token = rest[..size]
   first = try token.first()
   run = token.find_where(char => char != first) else size
-  if run == size {
-    return Near { symbol: first, line: none, is_explicit: false, gap, size }
+
+  // The symbol may be repeated, as in ***, * * * or *--*--*, or be on a line, as in --*--.
+  symbol = token.first_where(char => not is_dash(char)) else first
+  if token.all(char => char == symbol or is_dash(char)) {
+    var end = size
+    while size == 1
+        and at(rest, end) == ' '
+        and at(rest, end + 1) == symbol
+        and at(rest, end + 2) == ' ' {
+      end += 2
+    }
+
+    return Near { symbol, line: none, is_explicit: false, gap, size: end }
   }
 
-  // The symbol may be wrapped, as in [*], '*', --*-- or ***A***.
+  // It may be wrapped, as in [*], '*' or ***A***.
   is_bracket =
     size == 3 and [first, token[2]].all(char => char is '(' | ')' | '[' | ']' | '\'' | '"')
   if is_bracket or run + 1 < size and token[run + 1..].all(char => char == first) {
