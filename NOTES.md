@@ -16,3 +16,39 @@
 4. Nothing in the legend becomes data.
 5. If the tick labels fit no supported scale, I'm told so, and I get no numbers from that plot.
 6. Every mark of a beach in the legend gets its range.
+
+## Other rules
+Comparing:
+- Beaches are compared in pairs, within one column of one plot, and never between plots.
+- A beach with several marks in a column gets a range for each, and is bigger only if they all are.
+  A beach that shows in a column is assumed to have no other mark hidden under another beach's.
+- A legend's symbol for "both", "overlap", "no data", "Bondi & Manly" and the like isn't a beach, and
+  gives nobody a height. If too few beaches are missing to explain it, those that show are "partly
+  hidden".
+- A missing value is "absent" if its column is empty, and otherwise "hidden or absent".
+
+Heights:
+- A range isn't cut off at zero, and a mark in the top or bottom row isn't taken to be off the scale.
+- Range ends are rounded outward, by at most a hundredth of the range, or to six places.
+- Exactly two labels are taken to be linear. If rounded labels fit both kinds of scale, the ranges
+  cover both. Such ranges may be a little wider than they strictly need to be.
+- Labels such as 2.00, 2.33 and 2.67 count as exactly spaced if a row is at least five of their last
+  digit. The ranges are widened by half of that digit.
+- A plot is refused if its labels have more than six places or different units, if it has a second
+  scale on the right, or if its height axis has a one-row gap.
+
+Times:
+- A time is listed if it has a mark or a label, or if evenly spaced marks skip it.
+- The day comes before the month in 3/1. A two-digit year is from 1969 to 2068. There are no time zones.
+- A day with no time means its start, and a month means its first day.
+- A label that leaves out its day or year means the first such time after the label before it. Dates
+  with no year have a 29 February only if the labels name it or fit better with it.
+- A label with no tick may be anywhere over its own text, which widens `From` and `To`.
+
+Legends:
+- Each plot needs its own legend. One that could be either of two plots' is given to neither.
+- A name has at least two different letters or digits. A symbol is one character, and can't be a dash
+  or a `|`. A `+` on an axis is a tick, even if `+` is a symbol.
+- Other writing in a plot is skipped with a warning, along with any symbol within four columns of it,
+  since it may be a legend too.
+- Dots, colons, commas and lines that the legend doesn't name are taken for a grid, with no warning.
