@@ -69,12 +69,11 @@ fn Scale.least_by(self, tick: Tick, at: Position) -> i128 {
     if line.fits(@ticks) { result * line.run <= line.base + line.rise * at }
   }
 
+  // Going up by too gentle a slope, or down by too steep a one, ends up below every line that fits.
   slope = if at >= tick.to { @gentlest } else { @steepest }
   change = (slope.rise * (at - tick.to)).floor_div(slope.run)
   prove every line: Line {
     if line.fits(@ticks) { change * line.run <= line.rise * (at - tick.to) }
-  } by {
-    change_is_understated(line, slope, at - tick.to, change)
   }
 
   tick.value + change
@@ -91,20 +90,9 @@ fn Scale.most_by(self, tick: Tick, at: Position) -> i128 {
   change = (slope.rise * (tick.from - at)).floor_div(slope.run)
   prove every line: Line {
     if line.fits(@ticks) { change * line.run <= line.rise * (tick.from - at) }
-  } by {
-    change_is_understated(line, slope, tick.from - at, change)
   }
 
   tick.value - change
-}
-
-// Going up by too gentle a slope, or down by too steep a one, ends up below the line.
-proof fn change_is_understated(line: Line, slope: Slope, distance: Int, change: Int) {
-  claim if line.run > 0
-      and change * slope.run <= slope.rise * distance
-      and (if distance >= 0 { line.is_at_least(slope) } else { line.is_at_most(slope) }) {
-    change * line.run <= line.rise * distance
-  }
 }
 
 // Returns none if an end of the range is too large for an Int.
