@@ -12,7 +12,8 @@ pub data Mark { row: Size, column: Size, symbol: Char }
 data Row { chars: List<Char>, phrases: List<Phrase>, reserved: List<Span> }
 
 spec fn is_in_entry(entry: Entry, row: Int, column: Int) -> Bool {
-  entry.row == row and (entry.name.span.has(column) or entry.sample.span.has(column))
+  (name, sample) = (entry.name.span, entry.sample.span)
+  entry.row == row and (name.first <= column <= name.last or sample.first <= column <= sample.last)
 }
 
 fn read_row(page: Page, frame: Frame, legend: Legend, row: Size) -> Row {
