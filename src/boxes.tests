@@ -1,0 +1,131 @@
+// Draws plots whose marks fall anywhere, right up to the walls, and expects to get back just the
+// marks that show. The plotter shares no code with the program.
+import ./plot { Plot }
+
+// A plot's cells are counted from its top left corner. The rows that are even have a height label.
+const bottom = 10
+const right = 44
+const margin = 6
+const names: [Str; 3] = ["Bondi", "Manly", "Era"]
+
+type Row = Int where 0 <= it <= bottom
+type Beach = Int where 0 <= it < 3
+
+// How far a height tick reaches from its wall: `+`, `++` or `|-+`.
+type Reach = Int where 0 <= it <= 2
+
+table Symbols | chars: Str {
+  letters     | "ABC"
+  with_plus   | "*+o"
+  digits      | "123"
+}
+
+fn Symbols.of(self, beach: Beach) -> Str { @chars[beach..beach + 1] }
+
+type Drawing {
+  symbols: Symbols,
+  cells: Map<(Int, Int), Char> = Map(),
+  marks: Map<(Int, Int), Beach> = Map(),  // Those that nothing has been printed over.
+}
+
+fn Drawing.write(edit self, row: Int, column: Int, text: Str) {
+  for offset, char in text.char_list() {
+    @cells[(row, column + offset)] = char
+    _ = @marks.swap_remove((row, column + offset))
+  }
+}
+
+// A + isn't drawn on a wall or over another +, where no reader could tell it from a tick.
+fn Drawing.mark(edit self, row: Int, column: Int, beach: Beach) {
+  symbol = @symbols.of(beach)
+  is_on_wall = row == 0 or row == bottom or column == 0 or column == right
+  if symbol == "+" and (is_on_wall or @cells.get((row, column)) == '+') { return }
+  @write(row, column, symbol)
+  @marks[(row, column)] = beach
+}
+
+fn Drawing.new(symbols: Symbols, left_reach: Reach, right_reach: Reach) -> Drawing {
+  var drawing = Drawing { symbols }
+  for row in 0..=bottom {
+    is_labeled = row % 2 == 0
+    if is_labeled {
+      drawing.write(row, -margin, "{bottom - row}".pad_start(margin - 1))
+    }
+
+    if row == 0 or row == bottom {
+      drawing.write(row, 0, "{"+-----------".repeat(3)}+-------+")
+    } else {
+      drawing.write(row, 0, if is_labeled { ["+", "++", "|-+"][left_reach] } else { "|" })
+      tick = if is_labeled { ["|", "++", "+-|"][right_reach] } else { "|" }
+      drawing.write(row, right + 1 - tick.size, tick)
+    }
+  }
+
+  drawing.write(bottom + 1, -2, "06:00       09:00       12:00       15:00")
+  drawing
+}
+
+fn Drawing.add_key_below(edit self) {
+  entries = List.filled_by(3, beach => "{@symbols.of(beach)} = {names[beach]}")
+  @write(bottom + 2, 0, "Key: {entries.join(", ")}")
+}
+
+fn Drawing.text(self) -> Text {
+  var lines = List.filled(bottom + 3, List.filled(margin + right + 1, Char(' ')))
+  for (row, column), char in @cells { lines[row][margin + column] = char }
+  lines.map(line => line.map(char => "{char}").join("") + "\n").join("")
+}
+
+fn Drawing.expect_read_as(self, plot: Plot) {
+  expect plot.beaches.map(beach => "{beach.symbol} {beach.name}")
+    == List.filled_by(3, beach => "{@symbols.of(beach)} {names[beach]}")
+
+  var found = List<(Int, Int, Int)>()
+  for snapshot in plot.snapshots {
+    for beach, reading in snapshot.readings {
+      :seen(ranges) = reading else continue
+      for range in ranges {
+        height = (range.low + range.high) / 2_000_000
+        found.push((bottom - height, snapshot.time.column - margin, beach))
+      }
+    }
+  }
+
+  expect found.sorted() == @marks.map((cell, beach) => (cell.0, cell.1, Int(beach))).sorted()
+}
+
+fn only_plot(text: Str) -> Plot {
+  [:recovered(plot)] =
+    plot.read_all(text, is_cautious: false) else panic("this plot wasn't read:\n{text}")
+  plot
+}
+
+table Ticks | left: Reach | right: Reach {
+  on_axis   | 0           | 0
+  short     | 1           | 1
+  long      | 2           | 2
+  left_only | 2           | 0
+}
+
+// What's in the four cells nearest to each wall.
+type Edges = [[Beach?; 4]; 2]
+
+test "a tick gives no reading and no warning, and a mark beside it is read" (
+  symbols: Symbols,
+  ticks: Ticks,
+  labeled: Edges,
+  unlabeled: Edges,
+) {
+  var drawing = Drawing(symbols, ticks.left, ticks.right)
+  drawing.add_key_below()
+  for (row, edges) in [(4, labeled), (5, unlabeled)] {
+    for depth in 0..4 {
+      if edges[0][depth] is some(beach) { drawing.mark(row, depth, beach) }
+      if edges[1][depth] is some(beach) { drawing.mark(row, right - depth, beach) }
+    }
+  }
+
+  plot = only_plot(drawing.text())
+  drawing.expect_read_as(plot)
+  expect plot.warnings.is_empty()
+}
