@@ -1,12 +1,7 @@
 # Notes
 
 ## Open questions about the spec
-- **Is a beach bigger when its mark is just one row higher?** The two ranges then share an end, so
-  one doesn't lie wholly above the other. It isn't called bigger.
-- **Where in its row is a label's value?** A plot doesn't say. If the labels are spaced exactly,
-  each is taken to be in the middle of its row. Otherwise the plotter has rounded them into rows, and
-  the ranges are widened to cover every scale that fits.
-- **Which plots and scales are supported?** The spec has no sample. README.md lists the ones chosen.
+None.
 
 ## Rules that must always hold
 1. The real height of the waves is inside the range that I'm given.
@@ -18,7 +13,10 @@
 6. Every mark of a beach in the legend gets its range.
 
 ## Other rules
+The plots and scales that are supported are those that README.md lists.
+
 Comparing:
+- A beach whose mark is just one row higher isn't bigger, since the two ranges share an end.
 - Beaches are compared in pairs, within one column of one plot, and never between plots.
 - A beach with several marks in a column gets a range for each, and is bigger only if they all are.
   A beach that shows in a column is assumed to have no other mark hidden under another beach's.
@@ -28,6 +26,8 @@ Comparing:
 - A missing value is "absent" if its column is empty, and otherwise "hidden or absent".
 
 Heights:
+- If the labels are spaced exactly, each is taken to be in the middle of its row. Otherwise the
+  plotter has rounded them into rows, and the ranges are widened to cover every scale that fits.
 - A range isn't cut off at zero, and a mark in the top or bottom row isn't taken to be off the scale.
 - Range ends are rounded outward, by at most a hundredth of the range, or to six places.
 - Exactly two labels are taken to be linear. If rounded labels fit both kinds of scale, the ranges
