@@ -8,7 +8,7 @@ None.
 2. A beach is called bigger only when its whole range lies above the other's, and every such time is
    listed.
 3. A hidden or absent symbol gives a missing value. It's never guessed, and never compared.
-4. Nothing in the legend becomes data.
+4. No tick and no part of a legend becomes a reading.
 5. If the tick labels fit no supported scale, I'm told so, and I get no numbers from that plot.
 6. Every mark of a beach in the legend gets its range.
 
@@ -44,6 +44,10 @@ Times:
 - A label that leaves out its day or year means the first such time after the label before it. Dates
   with no year have a 29 February only if the labels name it or fit better with it.
 - A label with no tick may be anywhere over its own text, which widens `From` and `To`.
+
+Ticks:
+- A tick is still a tick when a mark or a line covers the axis or the dash beside it, on either side
+  of a box. It gives no reading and no warning.
 
 Legends:
 - Each plot needs its own legend. One that could be either of two plots' is given to neither.

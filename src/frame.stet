@@ -1,5 +1,6 @@
 // Finds the axes of each plot on a page.
 import unicode
+import ./height_ticks { Reaches }
 import ./page { Page, Span }
 
 // The y axis is in column `left`, and the x axis in row `bottom`. A mark may be printed on either.
@@ -11,6 +12,7 @@ pub data Frame {
   is_boxed: Bool,
   // There are ticks just inside the box's top and bottom, as in gnuplot.
   has_inner_ticks: Bool = false,
+  tick_reaches: Reaches = Reaches {},
 } where top < bottom and left < right
 
 pub fn Frame.has(self, row: Int, column: Int) -> Bool {
@@ -42,12 +44,7 @@ pub fn Frame.is_furniture(self, page: Page, row: Size, column: Size) -> Bool {
   if is_border { return is_line(char) }
   if char != '+' and char != '-' { return false }
 
-  edges = page.text(row, @left, @left + 3) + page.text(row, @right - 2, @right + 1)
-  is_height_tick = column <= @left + 2 and edges.starts_with("|-+")
-    or @right - 2 <= column <= @right and edges.ends_with("+-|")
-    or (column == @left + 1 or column == @right - 1)
-      and edges.starts_with("++")
-      and edges.ends_with("++")
+  is_height_tick = height_ticks.covers(page, self, row, column)
   is_time_tick = (row == @top + 1 or row == @bottom - 1) and @has_inner_ticks_at(page, column)
   is_corner = (page.at(row, column - 1) == '-' or page.at(row, column + 1) == '-')
     and (page.at(row - 1, column) == '|' or page.at(row + 1, column) == '|')
@@ -163,7 +160,8 @@ fn as_plot(page: Page, highest: Size, bottom: Size, axis: Span) -> Frame? {
     page.at(top + 1, left + 1 + offset) == '+' and page.at(bottom - 1, left + 1 + offset) == '+'
   })
 
-  Frame { top, bottom, left, right: axis.last, is_boxed, has_inner_ticks }
+  frame = Frame { top, bottom, left, right: axis.last, is_boxed, has_inner_ticks }
+  Frame { ..frame, tick_reaches: height_ticks.reaches(page, frame) }
 }
 
 // Tells the top of the y axis, which a mark may cover, from a title that's just above it.
