@@ -47,3 +47,47 @@ test "a tick beside a mark on the axis isn't a reading" with scenarios {
 
     """)
 }
+
+test "a time tick isn't a reading when the legend has blanked the one opposite" with scenarios {
+  plot = """
+      3 +-----------------------------------+
+        |        +        +   Bondi ***A*** |
+    2.5 |-+                   Manly ###+### |
+        |        A                          |
+      2 |-+      +                        +-|
+        |        +        +        +        |
+    1.5 +-----------------------------------+
+      06:00    09:00    12:00    15:00
+    """
+
+  expect_report(plot, """
+    plot.txt, line 1
+    Heights are on a linear scale.
+
+    Time   From   To     Bondi             Manly
+    06:00  05:50  06:10  missing (absent)  missing (absent)
+    09:00  08:50  09:10  2.125 to 2.375    1.875 to 2.125
+    12:00  11:50  12:10  missing (absent)  missing (absent)
+    15:00  14:50  15:10  missing (absent)  missing (absent)
+
+    No beach was definitely bigger than another.
+
+    """)
+}
+
+test "a tick in the top of a box isn't a reading when a line covers the corner" with scenarios {
+  plot = """
+    3 *****----+--------+
+      |                 |
+    2 +        +        |
+      |                 |
+    1 +--------+--------+
+      0        9
+    Key: * = Bondi, + = Manly
+    """
+
+  scenarios.run(main.main, autostart: false, () => {
+    rows = run_command("--csv ranges", input: plot).stdout.lines()
+    expect rows.filter(row => row.contains(",Manly,") and row.ends_with(",seen")).size == 1
+  })
+}
