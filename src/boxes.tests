@@ -70,6 +70,32 @@ fn Drawing.add_key_below(edit self) {
   @write(bottom + 2, 0, "Key: {entries.join(", ")}")
 }
 
+fn Drawing.add_time_ticks(edit self) {
+  for row in [1, bottom - 1] {
+    for column in 12..right by 12 { @write(row, column, "+") }
+  }
+}
+
+type Form = name_first | names_aligned_left | symbol_first
+type Gap = Int where 1 <= it <= 4
+type Indent = Int where 0 <= it <= 8
+
+// A legend in the three rows under the top of the box.
+data Key { form: Form, gap: Gap, indent: Indent, has_lines: Bool }
+
+fn Drawing.add_key(edit self, key: Key, start: Int) {
+  for beach in 0..3 {
+    line = if key.has_lines { ["#", "$", "%"][beach].repeat(2) } else { "" }
+    sample = "{line}{@symbols.of(beach)}{line}"
+    gap = " ".repeat(key.gap)
+    @write(1 + beach, start + key.indent, match key.form {
+      :name_first => "{names[beach].pad_start(5)}{gap}{sample}"
+      :names_aligned_left => "{names[beach].pad_end(5)}{gap}{sample}"
+      :symbol_first => "{sample}{gap}{names[beach]}"
+    })
+  }
+}
+
 fn Drawing.text(self) -> Text {
   var lines = List.filled(bottom + 3, List.filled(margin + right + 1, Char(' ')))
   for (row, column), char in @cells { lines[row][margin + column] = char }
@@ -125,6 +151,21 @@ test "a tick gives no reading and no warning, and a mark beside it is read" (
     }
   }
 
+  plot = only_plot(drawing.text())
+  drawing.expect_read_as(plot)
+  expect plot.warnings.is_empty()
+}
+
+test "a time tick gives no reading and no warning, whatever covers the ones around it" (
+  symbols: Symbols,
+  key: Key,
+  top_left: [Beach?; 6],
+) {
+  var drawing = Drawing(symbols, 2, 2)
+  drawing.add_time_ticks()
+  drawing.add_key(key, 19)
+  for column, beach in top_left { drawing.mark(0, column, beach else continue) }
+  for beach in 0..3 { drawing.mark(5 + beach, 24, beach) }
   plot = only_plot(drawing.text())
   drawing.expect_read_as(plot)
   expect plot.warnings.is_empty()
