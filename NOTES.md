@@ -48,6 +48,7 @@ Times:
 Ticks:
 - A tick is still a tick when a mark or a line covers the axis or the dash beside it, on either side
   of a box. It gives no reading and no warning.
+- In a box with time ticks inside, the only `+` over a time label is a tick if the legend is opposite.
 
 Legends:
 - Each plot needs its own legend. One that could be either of two plots' is given to neither.

@@ -3,6 +3,9 @@ import unicode
 import ./height_ticks { Reaches }
 import ./page { Page, Span }
 
+// A blank inside a legend's entry is at most this far from a word of its name.
+const legend_reach = 8
+
 // The y axis is in column `left`, and the x axis in row `bottom`. A mark may be printed on either.
 pub data Frame {
   top: Size,
@@ -32,6 +35,24 @@ pub fn Frame.has_inner_ticks_at(self, page: Page, column: Int) -> Bool {
   @has_inner_ticks and @left < column < @right and ends.has('+') and not ends.has(' ')
 }
 
+// A blank in the legend may have wiped out one of the two. The other is then the only + over a
+// time label, and is opposite some writing.
+fn Frame.is_lone_inner_tick(self, page: Page, row: Size, column: Size) -> Bool {
+  opposite = @top + @bottom - row
+  label = page.run_at(@label_row(page), column) else return false
+  @has_inner_ticks
+    and @left < label.first
+    and label.last < @right
+    and page.text(row, label.first, label.last + 1).count("+") == 1
+    and page.at(opposite, column) == ' '
+    and has_word(page.text(opposite, column - legend_reach, column + legend_reach))
+}
+
+// A line of marks may cover one end of it.
+fn Frame.has_top_line(self, page: Page) -> Bool {
+  starts_rule(page, @top, @left) or @is_boxed and starts_rule(page, @top, @right - 5)
+}
+
 // Whether a cell is part of an axis, a tick or a box, and so isn't a mark even if + is a symbol.
 pub fn Frame.is_furniture(self, page: Page, row: Size, column: Size) -> Bool {
   char = page.at(row, column)
@@ -39,13 +60,14 @@ pub fn Frame.is_furniture(self, page: Page, row: Size, column: Size) -> Bool {
   if char == '>' { return row == @bottom and column == @right }
   is_border = row == @bottom
     or column == @left
-    or row == @top and starts_rule(page, row, @left)
+    or row == @top and @has_top_line(page)
     or column == @right and @is_boxed
   if is_border { return is_line(char) }
   if char != '+' and char != '-' { return false }
 
   is_height_tick = height_ticks.covers(page, self, row, column)
-  is_time_tick = (row == @top + 1 or row == @bottom - 1) and @has_inner_ticks_at(page, column)
+  is_time_tick = (row == @top + 1 or row == @bottom - 1)
+    and (@has_inner_ticks_at(page, column) or @is_lone_inner_tick(page, row, column))
   is_corner = (page.at(row, column - 1) == '-' or page.at(row, column + 1) == '-')
     and (page.at(row - 1, column) == '|' or page.at(row + 1, column) == '|')
   is_height_tick or char == '+' and (is_time_tick or is_corner)
@@ -133,7 +155,7 @@ fn is_under_an_axis(page: Page, row: Size, axis: Span) -> Bool {
     and (starts_rule(page, row - 1, column) or starts_rule(page, row - 2, column))
 }
 
-fn starts_rule(page: Page, row: Int, column: Size) -> Bool {
+fn starts_rule(page: Page, row: Int, column: Int) -> Bool {
   page.text(row, column, column + 6).char_list().count(char => is_dash(char)) >= 3
 }
 
@@ -147,7 +169,7 @@ fn as_plot(page: Page, highest: Size, bottom: Size, axis: Span) -> Frame? {
   if uprights < 2 { return none }
 
   var top = highest
-  while not can_be_top(page, top, left) { top += 1 }
+  while not can_be_top(page, top, axis) { top += 1 }
   rows = List.filled_by(bottom - top, offset => top + offset)
 
   // A box with nothing to its left, or that's beside a plot, is a table or a legend.
@@ -165,10 +187,12 @@ fn as_plot(page: Page, highest: Size, bottom: Size, axis: Span) -> Frame? {
 }
 
 // Tells the top of the y axis, which a mark may cover, from a title that's just above it.
-fn can_be_top(page: Page, row: Size, left: Size) -> Bool {
-  char = page.at(row, left)
-  if is_upright(char) { return true }
-  if page.at(row, left - 1) != ' ' or has_digit(page.text(row, left + 1, left + 3)) { return false }
+fn can_be_top(page: Page, row: Size, axis: Span) -> Bool {
+  left = axis.first
+  if is_upright(page.at(row, left)) { return true }
+  if page.at(row, left - 1) != ' ' { return false }
+  if is_upright(page.at(row, axis.last)) { return true }
+  if has_digit(page.text(row, left + 1, left + 3)) { return false }
   if has_digit(page.text(row, 0, left)) { return not has_word(page.text(row, 0, left + 4)) }
   page.at(row + 1, left) != '^' and not has_word(page.line(row))
 }

@@ -76,9 +76,20 @@ pub fn Page.runs(self, row: Int) -> List<Span> {
   runs
 }
 
+// Returns the run that a cell is in, unless it's blank.
+pub fn Page.run_at(self, row: Int, column: Size) -> Span? {
+  if @at(row, column) == ' ' { return none }
+  var run = Span { first: column, last: column }
+  while @at(row, run.first - 1) != ' ' { run.first -= 1 }
+  while @at(row, run.last + 1) != ' ' { run.last += 1 }
+  run
+}
+
 expect Page("a\tb").line(0) == "a       b"
 expect Page("\u{feff}\u{c}a\u{a0}b  \r\nc").line(0) == "a b"
 expect Page("\u{1b}[1;31m*\u{1b}[0m o").line(0) == "* o"
 expect Page("🌊e\u{301}x").line(0) == "🌊 éx"
 expect Page("*\u{8}o*\u{8}*\r  x").line(0) == "{blot}*x"
 expect Page(" ab  c").runs(0) == [Span { first: 1, last: 2 }, Span { first: 5, last: 5 }]
+expect Page(" ab  c").run_at(0, each(1, 2)) == Span { first: 1, last: 2 }
+expect Page(" ab  c").run_at(0, 3) is none
