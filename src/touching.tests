@@ -91,3 +91,104 @@ test "a tick in the top of a box isn't a reading when a line covers the corner" 
     expect rows.filter(row => row.contains(",Manly,") and row.ends_with(",seen")).size == 1
   })
 }
+
+test "a first reading may be two rows under the top of the box" with scenarios {
+  plot = """
+                  Sydney wave heights
+        3 +-----------------------------------+
+          |        +        +      Bondi  A   |
+      2.5 B-+                      Manly  B +-|
+          |        B                          |
+        2 |-+                               +-|
+          |                 B                 |
+      1.5 A-+                               +-|
+          |        A                          |
+        1 |-+               A               +-|
+          |        +        +                 |
+      0.5 +-----------------------------------+
+        06:00    09:00    12:00
+    """
+
+  expect_report(plot, """
+    plot.txt, line 2: Sydney wave heights
+    Heights are on a linear scale.
+
+    Time   From   To     Bondi           Manly
+    06:00  05:50  06:10  1.375 to 1.625  2.375 to 2.625
+    09:00  08:50  09:10  1.125 to 1.375  2.125 to 2.375
+    12:00  11:50  12:10  0.875 to 1.125  1.625 to 1.875
+
+    Definitely bigger:
+    06:00  Manly over Bondi
+    09:00  Manly over Bondi
+    12:00  Manly over Bondi
+
+    """)
+}
+
+test "a first reading may be just under the top of the box" with scenarios {
+  plot = """
+                  Sydney wave heights
+        3 +-----------------------------------+
+          B        +        +      Bondi  A   |
+      2.5 |-+                      Manly  B +-|
+          |        B                          |
+        2 |-+                               +-|
+          |                 B                 |
+      1.5 A-+                               +-|
+          |        A                          |
+        1 |-+               A               +-|
+          |        +        +                 |
+      0.5 +-----------------------------------+
+        06:00    09:00    12:00
+    """
+
+  expect_report(plot, """
+    plot.txt, line 2: Sydney wave heights
+    Heights are on a linear scale.
+
+    Time   From   To     Bondi           Manly
+    06:00  05:50  06:10  1.375 to 1.625  2.625 to 2.875
+    09:00  08:50  09:10  1.125 to 1.375  2.125 to 2.375
+    12:00  11:50  12:10  0.875 to 1.125  1.625 to 1.875
+
+    Definitely bigger:
+    06:00  Manly over Bondi
+    09:00  Manly over Bondi
+    12:00  Manly over Bondi
+
+    """)
+}
+
+test "a first reading near the top may be a digit" with scenarios {
+  plot = """
+    Sydney wave heights
+
+    3m +-------------------+
+       1                   |
+    2m +     1             |
+       |           2       |
+    1m 2     2             |
+       |           1       |
+    0m +-----+-----+-------+
+     06:00 09:00 12:00
+
+    Key: 1 = Bondi, 2 = Manly
+    """
+
+  expect_report(plot, """
+    plot.txt, line 3: Sydney wave heights
+    Heights are in m, on a linear scale.
+
+    Time   From   To     Bondi         Manly
+    06:00  05:45  06:15  2.25 to 2.75  0.75 to 1.25
+    09:00  08:45  09:15  1.75 to 2.25  0.75 to 1.25
+    12:00  11:45  12:15  0.25 to 0.75  1.25 to 1.75
+
+    Definitely bigger:
+    06:00  Bondi over Manly
+    09:00  Bondi over Manly
+    12:00  Manly over Bondi
+
+    """)
+}
