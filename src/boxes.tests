@@ -80,15 +80,15 @@ type Form = name_first | names_aligned_left | symbol_first
 type Gap = Int where 1 <= it <= 4
 type Indent = Int where 0 <= it <= 8
 
-// A legend in the three rows under the top of the box.
+// A legend inside the plot, with a row for each beach.
 data Key { form: Form, gap: Gap, indent: Indent, has_lines: Bool }
 
-fn Drawing.add_key(edit self, key: Key, start: Int) {
+fn Drawing.add_key(edit self, key: Key, start: Int, first_row: Int) {
   for beach in 0..3 {
     line = if key.has_lines { ["#", "$", "%"][beach].repeat(2) } else { "" }
     sample = "{line}{@symbols.of(beach)}{line}"
     gap = " ".repeat(key.gap)
-    @write(1 + beach, start + key.indent, match key.form {
+    @write(first_row + beach, start + key.indent, match key.form {
       :name_first => "{names[beach].pad_start(5)}{gap}{sample}"
       :names_aligned_left => "{names[beach].pad_end(5)}{gap}{sample}"
       :symbol_first => "{sample}{gap}{names[beach]}"
@@ -163,10 +163,83 @@ test "a time tick gives no reading and no warning, whatever covers the ones arou
 ) {
   var drawing = Drawing(symbols, 2, 2)
   drawing.add_time_ticks()
-  drawing.add_key(key, 19)
+  drawing.add_key(key, 19, 1)
   for column, beach in top_left { drawing.mark(0, column, beach else continue) }
   for beach in 0..3 { drawing.mark(5 + beach, 24, beach) }
   plot = only_plot(drawing.text())
   drawing.expect_read_as(plot)
   expect plot.warnings.is_empty()
+}
+
+type Outline = boxed | no_top | two_axes
+type Hours = clock | digits
+
+data Layout {
+  outline: Outline,
+  has_top_label: Bool,
+  has_tight_labels: Bool,  // There's no blank between a height label and the axis.
+  has_grid: Bool,
+  hours: Hours,
+  key: Key?,  // Otherwise, it's below.
+  is_key_on_left: Bool,
+}
+
+fn Layout.drawing(self, symbols: Symbols) -> Drawing {
+  var drawing = Drawing(symbols, 0, 0)
+  if @outline is not :boxed { drawing.write(0, 0, "{"+".pad_end(right)}|") }
+  for row in 0..=bottom {
+    if @has_tight_labels and row % 2 == 0 {
+      drawing.write(row, -margin, "{bottom - row}".pad_start(margin))
+    }
+
+    if @has_grid and row is 4 | 8 { drawing.write(row, 1, "-".repeat(right - 1)) }
+    if @outline is :two_axes and row < bottom { drawing.write(row, right, " ") }
+  }
+
+  if not @has_top_label { drawing.write(0, -margin, " ".repeat(margin)) }
+  if @hours is :digits {
+    drawing.write(bottom + 1, -2, "  0           3           6           9  ")
+  }
+
+  if @key is some(key) {
+    drawing.add_key(
+      key,
+      if @is_key_on_left { 1 } else { 19 },
+      if @outline is :boxed { 1 } else { 0 },
+    )
+  } else {
+    drawing.add_key_below()
+  }
+
+  drawing
+}
+
+// The second plot follows the first with no blank line, and may have a title.
+test "a mark on the height axis is a reading in any row, and stacked plots are told apart" (
+  symbols: Symbols,
+  layout: Layout,
+  firsts: [(Row, Beach); 2],
+  has_more_in_row: [Bool; 3],
+  has_title: Bool,
+) {
+  drawings = firsts.map(((row, beach)) => {
+    var drawing = layout.drawing(symbols)
+    drawing.mark(row, 0, beach)
+    for each in 0..3 { drawing.mark(5 + each, 30, each) }
+    for index, column in [2, 12, right] {
+      is_by_key = layout.key is not none and row <= 3 and layout.is_key_on_left
+      if has_more_in_row[index] and not is_by_key { drawing.mark(row, column, index) }
+    }
+
+    drawing
+  })
+
+  title = if has_title { "      A week of swell\n" } else { "" }
+  text = drawings.map(drawing => "{title}{drawing.text().trim_end()}\n").join("")
+  [:recovered(upper), :recovered(lower)] =
+    plot.read_all(text, is_cautious: false) else panic("these plots weren't read:\n{text}")
+  for index, plot in [upper, lower] {
+    drawings[index].expect_read_as(plot)
+    expect plot.title == title.trim() and plot.warnings.is_empty()
+  }
 }
