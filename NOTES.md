@@ -11,6 +11,7 @@ None.
 4. No tick and no part of a legend becomes a reading.
 5. If the tick labels fit no supported scale, I'm told so, and I get no numbers from that plot.
 6. Every mark of a beach in the legend gets its range.
+7. A mark on the height axis changes nothing but that reading and its verdicts.
 
 ## Other rules
 The plots and scales that are supported are those that README.md lists.
@@ -45,7 +46,11 @@ Times:
   with no year have a 29 February only if the labels name it or fit better with it.
 - A label with no tick may be anywhere over its own text, which widens `From` and `To`.
 
-Ticks:
+Axes and ticks:
+- A mark on the height axis is a reading in any row, and is never part of a legend or other writing.
+- Plots that are stacked with no blank line between them are told apart. A digit on the axis just
+  under a grid line is a mark if the box's wall or evenly spaced heights carry on past it, and is
+  otherwise another plot's time label.
 - A tick is still a tick when a mark or a line covers the axis or the dash beside it, on either side
   of a box. It gives no reading and no warning.
 - In a box with time ticks inside, the only `+` over a time label is a tick if the legend is opposite.

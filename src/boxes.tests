@@ -227,7 +227,8 @@ test "a mark on the height axis is a reading in any row, and stacked plots are t
     drawing.mark(row, 0, beach)
     for each in 0..3 { drawing.mark(5 + each, 30, each) }
     for index, column in [2, 12, right] {
-      is_by_key = layout.key is not none and row <= 3 and layout.is_key_on_left
+      is_by_key =
+        layout.key is not none and row <= 3 and (layout.is_key_on_left or layout.key?.gap == 1)
       if has_more_in_row[index] and not is_by_key { drawing.mark(row, column, index) }
     }
 

@@ -36,7 +36,7 @@ fn scan(page: Page, frame: Frame, from: Size, to: Size, symbols: Set<Char>) -> F
   for row in from..to {
     if frame.bottom < row <= label_row { continue }
     is_in_plot = frame.top <= row <= frame.bottom
-    chars = frame.cleared_row(page, row)
+    chars = frame.writing_row(page, row)
     phrases = if is_in_plot {
       writing.phrases(chars, symbols)
     } else {

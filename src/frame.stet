@@ -1,7 +1,8 @@
 // Finds the axes of each plot on a page.
 import unicode
 import ./height_ticks { Reaches }
-import ./page { Page, Span }
+import ./page { Page }
+import ./y_axis { Base }
 
 // A blank inside a legend's entry is at most this far from a word of its name.
 const legend_reach = 8
@@ -83,6 +84,13 @@ pub fn Frame.cleared_row(self, page: Page, row: Size) -> List<Char> {
   })
 }
 
+// Returns a row as a place for writing alone. What's on the y axis is never part of any.
+pub fn Frame.writing_row(self, page: Page, row: Size) -> List<Char> {
+  var chars = @cleared_row(page, row)
+  if @has(row, @left) and @left < chars.size { chars[@left] = '|' }
+  chars
+}
+
 // Whether the y axis goes on above a blank cell, so that the frame is only part of the plot.
 pub fn Frame.is_broken(self, page: Page) -> Bool {
   not @is_boxed and page.at(@top - 1, @left) == ' ' and page.at(@top - 2, @left) is '|' | '│' | '┤'
@@ -126,41 +134,22 @@ fn frame_on(page: Page, bottom: Size, edit climbed: Map<Int, Int>) -> Frame? {
     // The x axis may start just after the y axis, or stick out a little before it.
     for left in max(run.first - 1, 0)..min(dashes[0] + 3, run.last) {
       if climbed.get(left) is some(row) and row <= bottom { continue }
-      axis = Span { first: left, last: run.last }
-      top = climb(page, bottom, axis)
+      base = Base { row: bottom, left, right: run.last }
+      top = base.climb(page)
       climbed[left] = top
-      if as_plot(page, top, bottom, axis) is some(frame) { return frame }
+      if as_plot(page, top, base) is some(frame) { return frame }
     }
   }
 
   none
 }
 
-// Follows a column up for as long as it's unbroken, since marks may cover parts of the y axis.
-fn climb(page: Page, bottom: Size, axis: Span) -> Size {
-  var top = bottom
-  while page.at(top - 1, axis.first) != ' ' and not is_under_an_axis(page, top - 1, axis) {
-    top -= 1
-  }
-
-  top
-}
-
-// Whether this row has the time labels of a plot that's further up.
-fn is_under_an_axis(page: Page, row: Size, axis: Span) -> Bool {
-  column = axis.first
-  if is_upright(page.at(row, column)) { return false }
-  text = page.text(row, column, axis.last + 1)
-  (has_digit(text) or has_word(text))
-    and (starts_rule(page, row - 1, column) or starts_rule(page, row - 2, column))
-}
-
-fn starts_rule(page: Page, row: Int, column: Int) -> Bool {
+pub fn starts_rule(page: Page, row: Int, column: Int) -> Bool {
   page.text(row, column, column + 6).char_list().count(char => is_dash(char)) >= 3
 }
 
-fn as_plot(page: Page, highest: Size, bottom: Size, axis: Span) -> Frame? {
-  left = axis.first
+fn as_plot(page: Page, highest: Size, base: Base) -> Frame? {
+  (bottom, left, right) = (base.row, base.left, base.right)
   var uprights = 0
   for row in highest..bottom {
     if is_upright(page.at(row, left)) { uprights += 1 }
@@ -169,38 +158,30 @@ fn as_plot(page: Page, highest: Size, bottom: Size, axis: Span) -> Frame? {
   if uprights < 2 { return none }
 
   var top = highest
-  while not can_be_top(page, top, axis) { top += 1 }
+  while not base.can_be_top(page, top) { top += 1 }
   rows = List.filled_by(bottom - top, offset => top + offset)
 
   // A box with nothing to its left, or that's beside a plot, is a table or a legend.
-  is_boxed = 2 * rows.count(row => is_upright(page.at(row, axis.last))) > rows.size
+  is_boxed = 2 * rows.count(row => is_upright(page.at(row, right))) > rows.size
   margins = (rows + [bottom]).map(row => page.text(row, 0, left))
   is_labeled = margins.any(margin => not margin.is_blank())
   is_beside_a_plot = margins.any(margin => margin.has('|') or margin.contains("│"))
   if is_boxed and (is_beside_a_plot or not is_labeled) { return none }
-  has_inner_ticks = is_boxed and bottom - top > 2 and (axis.last - left - 1).any_below(offset => {
-    page.at(top + 1, left + 1 + offset) == '+' and page.at(bottom - 1, left + 1 + offset) == '+'
-  })
+  frame = Frame { top, bottom, left, right, is_boxed }
+  has_inner_ticks = is_boxed
+    and bottom - top > 2
+    and frame.has_top_line(page)
+    and (right - left - 1).any_below(offset => {
+      page.at(top + 1, left + 1 + offset) == '+' and page.at(bottom - 1, left + 1 + offset) == '+'
+    })
 
-  frame = Frame { top, bottom, left, right: axis.last, is_boxed, has_inner_ticks }
-  Frame { ..frame, tick_reaches: height_ticks.reaches(page, frame) }
-}
-
-// Tells the top of the y axis, which a mark may cover, from a title that's just above it.
-fn can_be_top(page: Page, row: Size, axis: Span) -> Bool {
-  left = axis.first
-  if is_upright(page.at(row, left)) { return true }
-  if page.at(row, left - 1) != ' ' { return false }
-  if is_upright(page.at(row, axis.last)) { return true }
-  if has_digit(page.text(row, left + 1, left + 3)) { return false }
-  if has_digit(page.text(row, 0, left)) { return not has_word(page.text(row, 0, left + 4)) }
-  page.at(row + 1, left) != '^' and not has_word(page.line(row))
+  Frame { ..frame, has_inner_ticks, tick_reaches: height_ticks.reaches(page, frame) }
 }
 
 pub fn has_digit(text: Str) -> Bool { text.bytes.any(byte => byte.is_digit()) }
 
 // Whether three different letters come in a row, which marks seldom do.
-fn has_word(text: Str) -> Bool {
+pub fn has_word(text: Str) -> Bool {
   chars = text.char_list()
   for end in 3..=chars.size {
     letters = Set.of(chars[end - 3..end].filter(char => unicode.is_letter(char)))

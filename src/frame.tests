@@ -60,6 +60,24 @@ test "plots may follow each other without a gap" {
   expect corners(plot + plot) == [(0, 2, 2, 6), (4, 6, 2, 6)]
 }
 
+test "time labels of any shape keep stacked plots apart, even if the heights run on" {
+  labels = each("06:00 09:00", "3 Jan  4 Jan", "6 am  9 am", " Mon   Tue", "  0     6", "  -6    0")
+  upper = "5 +-----+\n  |     |\n4 |     |\n  |     |\n3 +-----+\n{labels}\n"
+  lower = "2 +-----+\n  |     |\n1 |     |\n  |     |\n0 +-----+\n{labels}\n"
+  expect corners(upper + lower) == [(0, 4, 2, 8), (6, 10, 2, 8)]
+}
+
+test "a second row of time labels isn't the top of the next plot" {
+  labels = each(" Jan Jan\n  3   4", "  |   |\n  0   6")
+  plot = "2 |\n1 |\n  +---+\n{labels}\n"
+  expect corners(plot + plot) == [(0, 2, 2, 6), (5, 7, 2, 6)]
+}
+
+test "a legend that starts over the y axis isn't a mark on it" {
+  legend = each("* Bondi  o Manly", "* = Bondi", "*          Bondi", "3 - 9 June", "* Surf *")
+  expect corners("  {legend}\n2 |\n1 |\n  +-----") == [(1, 3, 2, 7)]
+}
+
 test "tables and boxes aren't plots" {
   expect corners("+---+---+\n| a | b |\n+---+---+\n| 1 | 2 |\n+---+---+").is_empty()
   expect corners("| a | b |\n|---|---|\n| 1 | 2 |").is_empty()

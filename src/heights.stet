@@ -77,6 +77,11 @@ pub fn calibrate(page: Page, frame: Frame, is_cautious: Bool) -> HeightAxis {
   }
 }
 
+// Returns the height that a row is labeled with, if the y axis is in column `left`.
+pub fn label_at(page: Page, row: Size, left: Size) -> Int? {
+  number.parse(try label_text(page.text(row, 0, left)))?.millionths
+}
+
 // Returns the label at the end of a margin, without the tick after it or a title before it.
 fn label_text(margin: Str) -> Text? {
   var chars = margin.char_list()

@@ -23,7 +23,7 @@ fn read_row(page: Page, frame: Frame, legend: Legend, row: Size) -> Row {
 
   chars = frame.cleared_row(page, row)
   symbols = Set.of(legend.entries.map(entry => entry.sample.symbol))
-  phrases = writing.phrases(chars, symbols)
+  phrases = writing.phrases(frame.writing_row(page, row), symbols)
   var reserved = phrases.map(phrase => {
     is_punctuated = chars.get(phrase.span.last + 1) is some(next) and writing.is_punctuation(next)
     Span { ..phrase.span, last: phrase.span.last + if is_punctuated { 1 } else { 0 } }
@@ -75,10 +75,11 @@ pub fn inked_columns(page: Page, frame: Frame) -> Set<Size> {
   columns
 }
 
-// Says what was passed over that might have been data. Each warning is given once.
-pub fn warnings(page: Page, frame: Frame, legend: Legend) -> List<Problem> {
+// Says what was passed over that might have been data. Each warning is given once. The rows before
+// `from` are another plot's.
+pub fn warnings(page: Page, frame: Frame, legend: Legend, from: Size = 0) -> List<Problem> {
   var first_rows = Map<Text, Size>()
-  for row in max(frame.top - 1, 0)..=frame.bottom {
+  for row in min(max(frame.top - 1, from), frame.top)..=frame.bottom {
     cells = read_row(page, frame, legend, row)
     if row < frame.top and not cells.phrases.is_empty() { continue }
     for phrase in cells.phrases {
