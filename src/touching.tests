@@ -11,6 +11,10 @@ fn expect_result(plot: Str, expected: CommandResult) {
 
 fn expect_report(plot: Str, report: Str) { expect_result(plot, CommandResult { stdout: report }) }
 
+fn expect_refusal(plot: Str, message: Str) {
+  expect_result(plot, CommandResult { exit_code: 1, stderr: "unplot: plot.txt, {message}\n" })
+}
+
 test "a tick beside a mark on the axis isn't a reading" with scenarios {
   plot = """
                   Sydney wave heights
@@ -191,4 +195,129 @@ test "a first reading near the top may be a digit" with scenarios {
     12:00  Manly over Bondi
 
     """)
+}
+
+test "a line may run on from a sample to a mark" with scenarios {
+  plot = """
+                  Sydney wave heights
+        3 +-----------------------------------+
+          |        +        +   Bondi ***A*** |
+      2.5 |-+                   Manly ###B####B
+          |                             ##### |
+        2 |-+                     ###B##    +-|
+          |               ##B#####            |
+      1.5 |-+    ##B######                  +-|
+          B######                             |
+        1 |-+  ****A********A********A********A
+          A****    +        +        +        |
+      0.5 +-----------------------------------+
+        06:00    09:00    12:00    15:00    18:00
+    """
+
+  expect_report(plot, """
+    plot.txt, line 2: Sydney wave heights
+    Heights are on a linear scale.
+
+    Time   From   To     Bondi           Manly
+    06:00  05:50  06:10  0.625 to 0.875  1.125 to 1.375
+    09:00  08:50  09:10  0.875 to 1.125  1.375 to 1.625
+    12:00  11:50  12:10  0.875 to 1.125  1.625 to 1.875
+    15:00  14:50  15:10  0.875 to 1.125  1.875 to 2.125
+    18:00  17:50  18:10  0.875 to 1.125  2.375 to 2.625
+
+    Definitely bigger:
+    06:00  Manly over Bondi
+    09:00  Manly over Bondi
+    12:00  Manly over Bondi
+    15:00  Manly over Bondi
+    18:00  Manly over Bondi
+
+    """)
+}
+
+test "a mark may be just after a sample" with scenarios {
+  plot = """
+                  Sydney wave heights
+        3 +-----------------------------------+
+          |        +        +    Bondi    A   |
+      2.5 |-+                    Manly    BA+-|
+          |                                   |
+        2 |-+               A               +-|
+          A        A                          |
+      1.5 |-+                               +-|
+          |                 B                 |
+        1 |-+      B                       B+-|
+          B        +        +                 |
+      0.5 +-----------------------------------+
+        06:00    09:00    12:00
+    """
+
+  expect_report(plot, """
+    plot.txt, line 2: Sydney wave heights
+    Heights are on a linear scale.
+
+    Time   From   To     Bondi           Manly
+    06:00  05:50  06:10  1.625 to 1.875  0.625 to 0.875
+    09:00  08:50  09:10  1.625 to 1.875  0.875 to 1.125
+    12:00  11:50  12:10  1.875 to 2.125  1.125 to 1.375
+    17:00  16:50  17:10  2.375 to 2.625  0.875 to 1.125
+
+    Definitely bigger:
+    06:00  Bondi over Manly
+    09:00  Bondi over Manly
+    12:00  Bondi over Manly
+    17:00  Bondi over Manly
+
+    """)
+}
+
+test "a legend is refused if every sample is touched" with scenarios {
+  plot = """
+                  Sydney wave heights
+        3 +-----------------------------------+
+          |        +        +    Bondi    AB  |
+      2.5 |-+                    Manly    BA+-|
+          |                                   |
+        2 |-+               A               +-|
+          A        A                          |
+      1.5 |-+                               +-|
+          |                 B                 |
+        1 |-+      B                       B+-|
+          B        +        +                 |
+      0.5 +-----------------------------------+
+        06:00    09:00    12:00
+    """
+
+  expect_refusal(
+    plot,
+    `line 3: the legend is unclear: something touches the sample of "Bondi", and no untouched sample lines up with it`,
+  )
+}
+
+test "a mark between a name and its sample is skipped, with a warning" with scenarios {
+  entry = each("Manly   AB", "Manly  A B", "Manly A  B", "ManlyA   B")
+  plot = """
+    3 +---------------------+
+      |        Bondi    A   |
+    2 |        {entry}   |
+      B                     |
+    1 A                     |
+      +--+------------------+
+      0  3
+    """
+
+  expect_result(plot, CommandResult {
+    stdout: """
+      plot.txt, line 1
+      Heights are on a linear scale.
+
+      Time  From  To   Bondi             Manly
+      0     -0.5  0.5  0.75 to 1.25      1.25 to 1.75
+      3     2.5   3.5  missing (absent)  missing (absent)
+
+      No beach was definitely bigger than another.
+
+      """,
+    stderr: "unplot: plot.txt, line 3: warning: the A beside \"Manly\" was skipped, since it's inside the legend\n",
+  })
 }
