@@ -83,9 +83,15 @@ type Indent = Int where 0 <= it <= 8
 // A legend inside the plot, with a row for each beach.
 data Key { form: Form, gap: Gap, indent: Indent, has_lines: Bool }
 
+fn line_of(beach: Beach) -> Str { ["#", "$", "%"][beach] }
+
+fn Key.sample_size(self) -> Int {
+  if @has_lines { 5 } else { 1 }
+}
+
 fn Drawing.add_key(edit self, key: Key, start: Int, first_row: Int) {
   for beach in 0..3 {
-    line = if key.has_lines { ["#", "$", "%"][beach].repeat(2) } else { "" }
+    line = line_of(beach).repeat(key.sample_size() / 2)
     sample = "{line}{@symbols.of(beach)}{line}"
     gap = " ".repeat(key.gap)
     @write(first_row + beach, start + key.indent, match key.form {
@@ -102,10 +108,13 @@ fn Drawing.text(self) -> Text {
   lines.map(line => line.map(char => "{char}").join("") + "\n").join("")
 }
 
-fn Drawing.expect_read_as(self, plot: Plot) {
+fn Drawing.expect_beaches_of(self, plot: Plot) {
   expect plot.beaches.map(beach => "{beach.symbol} {beach.name}")
     == List.filled_by(3, beach => "{@symbols.of(beach)} {names[beach]}")
+}
 
+// Returns the row, the column and the beach of each reading.
+fn marks_of(plot: Plot) -> List<(Int, Int, Int)> {
   var found = List<(Int, Int, Int)>()
   for snapshot in plot.snapshots {
     for beach, reading in snapshot.readings {
@@ -117,7 +126,13 @@ fn Drawing.expect_read_as(self, plot: Plot) {
     }
   }
 
-  expect found.sorted() == @marks.map((cell, beach) => (cell.0, cell.1, Int(beach))).sorted()
+  found
+}
+
+fn Drawing.expect_read_as(self, plot: Plot) {
+  @expect_beaches_of(plot)
+  expect marks_of(plot).sorted()
+    == @marks.map((cell, beach) => (cell.0, cell.1, Int(beach))).sorted()
 }
 
 fn only_plot(text: Str) -> Plot {
@@ -227,8 +242,7 @@ test "a mark on the height axis is a reading in any row, and stacked plots are t
     drawing.mark(row, 0, beach)
     for each in 0..3 { drawing.mark(5 + each, 30, each) }
     for index, column in [2, 12, right] {
-      is_by_key =
-        layout.key is not none and row <= 3 and (layout.is_key_on_left or layout.key?.gap == 1)
+      is_by_key = layout.key is not none and row <= 3 and layout.is_key_on_left
       if has_more_in_row[index] and not is_by_key { drawing.mark(row, column, index) }
     }
 
@@ -242,5 +256,108 @@ test "a mark on the height axis is a reading in any row, and stacked plots are t
   for index, plot in [upper, lower] {
     drawings[index].expect_read_as(plot)
     expect plot.title == title.trim() and plot.warnings.is_empty()
+  }
+}
+
+type Ink = blank | mark(Beach) | line(Beach)
+
+// What's printed on each side of a sample, starting next to it.
+data Touch { between: [Ink; 2], beyond: [Ink; 3] }
+
+// A box whose legend is in the rows from 2 to 4, where it may run up to the right wall.
+fn with_key(symbols: Symbols, key: Key) -> Drawing {
+  var drawing = Drawing(symbols, 0, 0)
+  drawing.add_key(key, key.start(), 2)
+  for beach in 0..3 { drawing.mark(5 + beach, 6, beach) }
+  drawing
+}
+
+fn Key.start(self) -> Int { right - 15 - @gap - @sample_size() }
+
+// Prints around a beach's sample. Returns whether a mark went between it and the name.
+fn Drawing.touch(edit self, key: Key, beach: Beach, touch: Touch) -> Bool {
+  row = 2 + beach
+  first = key.start() + key.indent + if key.form is :symbol_first { 0 } else { 5 + key.gap }
+  last = first + key.sample_size() - 1
+  (inner, outer, outward) = if key.form is :symbol_first {
+    (last, first, -1)
+  } else {
+    (first, last, 1)
+  }
+
+  var has_skipped = false
+  for index, ink in touch.between.first_items(key.gap) {
+    column = inner - outward * (index + 1)
+    @print(key, row, column, ink)
+    if @marks.swap_remove((row, column)) is not none { has_skipped = true }
+  }
+
+  for index, ink in touch.beyond {
+    if outer + outward * (index + 1) <= right {
+      @print(key, row, outer + outward * (index + 1), ink)
+    }
+  }
+
+  has_skipped
+}
+
+// Only a plot whose legend has lines has them elsewhere.
+fn Drawing.print(edit self, key: Key, row: Int, column: Int, ink: Ink) {
+  match ink {
+    :mark(beach) => @mark(row, column, beach)
+    :line(beach) if key.has_lines => @write(row, column, line_of(beach))
+    else => {}
+  }
+}
+
+// Three of a sign or a small letter, such as *** or o o o, may be how a legend shows a line.
+fn Drawing.has_line_of_marks(self, key: Key, beach: Beach, touch: Touch) -> Bool {
+  own = touch.between.first_items(key.gap).count(ink => ink == :mark(beach))
+    + touch.beyond.count(ink => ink == :mark(beach))
+  @symbols is :with_plus and not key.has_lines and own >= 2
+}
+
+test "a touched sample is the part that lines up with an untouched one" (
+  symbols: Symbols,
+  key: Key,
+  untouched: Beach,
+  touches: [Touch; 3],
+) {
+  var drawing = with_key(symbols, key), has_skipped = false, is_in_doubt = false
+  for beach, touch in touches {
+    if beach == untouched { continue }
+    if drawing.touch(key, beach, touch) { has_skipped = true }
+    if drawing.has_line_of_marks(key, beach, touch) { is_in_doubt = true }
+  }
+
+  plot = only_plot(drawing.text())
+  if is_in_doubt {
+    drawing.expect_nothing_false_in(plot)
+  } else {
+    drawing.expect_read_as(plot)
+    expect plot.warnings.is_empty() == not has_skipped
+    expect plot.warnings.all(warning => warning.message.ends_with("it's inside the legend"))
+  }
+}
+
+fn Drawing.expect_nothing_false_in(self, plot: Plot) {
+  @expect_beaches_of(plot)
+  expect marks_of(plot).all(((row, column, beach)) => @marks.get((row, column)) == beach)
+}
+
+test "whatever touches the samples, no beach is lost or misnamed and no reading is false" (
+  symbols: Symbols,
+  key: Key,
+  touches: [(Ink, [Ink; 3]); 3],
+) {
+  var drawing = with_key(symbols, key)
+  for beach, (next, beyond) in touches {
+    _ = drawing.touch(key, beach, Touch { between: [next, :blank], beyond })
+  }
+
+  match plot.read_all(drawing.text(), is_cautious: false) {
+    [:recovered(plot)] => drawing.expect_nothing_false_in(plot)
+    [:refused([problem])] => expect problem.message.contains("legend")
+    else => panic("there's one plot, and its scales are good")
   }
 }
