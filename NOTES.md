@@ -12,6 +12,7 @@ None.
 5. If the tick labels fit no supported scale, I'm told so, and I get no numbers from that plot.
 6. Every mark of a beach in the legend gets its range.
 7. A mark on the height axis changes nothing but that reading and its verdicts.
+8. Every beach that I'm given is one that the legend names, read by its own symbol.
 
 ## Other rules
 The plots and scales that are supported are those that README.md lists.
@@ -59,6 +60,9 @@ Legends:
 - Each plot needs its own legend. One that could be either of two plots' is given to neither.
 - A name has at least two different letters or digits. A symbol is one character, and can't be a dash
   or a `|`. A `+` on an axis is a tick, even if `+` is a symbol.
+- A sample on a line that another line or a mark crosses has the symbol that lines up with an
+  untouched sample's. A mark that's inside a sample, or on the end of a name, is skipped with a warning.
+- A dot, comma, colon or bracket just beyond a sample doesn't count as touching it.
 - Other writing in a plot is skipped with a warning, along with any symbol within four columns of it,
   since it may be a legend too.
 - Dots, colons, commas and lines that the legend doesn't name are taken for a grid, with no warning.

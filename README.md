@@ -69,6 +69,27 @@ lost. Anything in a plot that was skipped but might be data gets a warning, and 
   `Bondi (*)`, `--*-- Bondi` and the like. A heading of `Key` or `Legend` helps to tell it from a
   footnote.
 
+### When something touches the legend
+
+A plot can't always show where a legend's sample ends, so one rule decides. When a mark or a line
+touches a sample, the sample is the part that lines up with an untouched sample of the same legend,
+in the same columns of another row.
+
+    Bondi    A        Bondi    A        Bondi    AB
+    Manly    BA       Manly   AB        Manly    BA
+
+A mark beyond the sample is a reading, as the A is on the left. A mark between the name and the sample
+is skipped with a warning, as in the middle. If that doesn't settle which symbol is the beach's, as
+on the right or in a legend of one row, the plot is refused with a message about its legend.
+
+Some marks look just like part of a legend, and are then lost:
+
+- Three or more of a sign or a small letter, such as `***` or `ooo`, may be how the legend shows a
+  line, and so are all sample. There's a warning if they're off center from another beach's single
+  symbol. Any symbol that's repeated alike in every row is all sample too.
+- A small letter that touches only a name, or a digit one blank after it, may be kept in the name,
+  as in "Lennox" and "Reef 2".
+
 NOTES.md has the finer rules.
 
 ## What's proved, and what's tested

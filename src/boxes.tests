@@ -274,6 +274,13 @@ fn with_key(symbols: Symbols, key: Key) -> Drawing {
 
 fn Key.start(self) -> Int { right - 15 - @gap - @sample_size() }
 
+// Whether a mark two columns from a sample would read as the end of a real name, as the x of
+// "Lennox" and the 2 of "Reef 2" do. Nothing in a plot tells those apart.
+fn Key.could_end_name(self, symbol: Str) -> Bool {
+  @form is not :symbol_first and @gap == 2 and symbol == "o"
+    or @form is :names_aligned_left and @gap == 3 and symbol[0].is_digit()
+}
+
 // Prints around a beach's sample. Returns whether a mark went between it and the name.
 fn Drawing.touch(edit self, key: Key, beach: Beach, touch: Touch) -> Bool {
   row = 2 + beach
@@ -288,6 +295,7 @@ fn Drawing.touch(edit self, key: Key, beach: Beach, touch: Touch) -> Bool {
   var has_skipped = false
   for index, ink in touch.between.first_items(key.gap) {
     column = inner - outward * (index + 1)
+    if index == 1 and ink is :mark(other) and key.could_end_name(@symbols.of(other)) { continue }
     @print(key, row, column, ink)
     if @marks.swap_remove((row, column)) is not none { has_skipped = true }
   }

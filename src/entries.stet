@@ -1,11 +1,15 @@
 // Finds everything around a plot that could be an entry in its legend.
 import unicode
 import ./frame { Frame }
+import ./lineup { Slot }
 import ./page { Page, Span }
-import ./writing { Phrase, Sample }
+import ./writing { Phrase, Sample, Side }
 
 // With no sign between them, a symbol in a plot's rows is at most this far from its name.
 const max_gap = 4
+
+// In a plot's rows, an entry is at most this many rows under the one before it in its legend.
+pub const max_row_gap = 2
 
 pub data Entry { row: Size, name: Phrase, sample: Sample }
 
@@ -26,12 +30,26 @@ pub fn is_heading(phrase: Phrase) -> Bool {
 // Looks in the rows from `from` up to `to`, apart from the time labels.
 pub fn find_all(page: Page, frame: Frame, from: Size, to: Size) -> Found {
   // Marks that are letters look like words until it's known which letters are symbols.
-  rough = scan(page, frame, from, to, Set())
-  scan(page, frame, from, to, Set.of(rough.entries.map(entry => entry.sample.symbol)))
+  rows = List.filled_by(
+    frame.bottom + 1 - frame.top,
+    offset => frame.writing_row(page, frame.top + offset),
+  )
+  var symbols = Set.of(rows.flat_map(row => writing.lone_letters(row.first_items(frame.right + 1))))
+  rough = scan(page, frame, from, to, symbols)
+  symbols.extend(rough.entries.map(entry => entry.sample.symbol))
+  for entry in rough.entries {
+    if frame.has(entry.row, entry.sample.span.first) {
+      for row in rows {
+        symbols.extend(lineup.letters_under(entry.sample.span, row, symbols))
+      }
+    }
+  }
+
+  scan(page, frame, from, to, symbols)
 }
 
 fn scan(page: Page, frame: Frame, from: Size, to: Size, symbols: Set<Char>) -> Found {
-  var entries = List<Entry>(), heading_rows = List<Size>()
+  var entries = List<Entry>(), slots = List<Slot>(), heading_rows = List<Size>()
   label_row = frame.label_row(page)
   for row in from..to {
     if frame.bottom < row <= label_row { continue }
@@ -48,17 +66,26 @@ fn scan(page: Page, frame: Frame, from: Size, to: Size, symbols: Set<Char>) -> F
         heading_rows.push(row)
       } else if name.text.char_list().any(char => unicode.is_letter(char)) {
         samples = writing.samples(chars, phrases, index, is_in_plot)
-        if is_in_plot or not is_banner(samples) { entries.append(entries_of(row, name, samples)) }
+        nearest = entries_of(row, name, samples)
+        if is_in_plot {
+          (start, end) = writing.room(chars, phrases, index)
+          for side in Side.all {
+            entry = nearest.first_where(each => each.sample.side == side)
+            slots.push(Slot { row, name, side, start, cells: copy chars[start..end], entry })
+          }
+        } else if not is_banner(samples) {
+          entries.append(nearest)
+        }
       }
     }
   }
 
-  var near = List<Entry>()
-  for index, entry in entries {
-    if not (frame.top <= entry.row <= frame.bottom) or is_near(entries, index) { near.push(entry) }
+  lined_up = lineup.entries_of(slots, symbols)
+  for index, entry in lined_up {
+    if is_near(lined_up, index) { entries.push(entry) }
   }
 
-  Found { entries: near, heading_rows }
+  Found { entries: entries.sorted_by(entry => entry.row), heading_rows }
 }
 
 // As in "*** Surf report ***".
@@ -71,26 +98,30 @@ fn is_banner(samples: [Sample]) -> Bool {
 fn entries_of(row: Size, name: Phrase, samples: [Sample]) -> List<Entry> {
   var entries = samples.map(sample => Entry { row, name, sample })
 
-  // With nothing after it, "Bondi A" may be a name and its symbol.
-  if samples.all(sample => sample.side is :before)
-      and name.text.cut_last(' ') is (rest, some(suffix))
-      and suffix.char_list() is [symbol] {
-    last = name.span.last
-    entries.push(Entry {
-      row,
-      name: Phrase { text: rest, span: Span { first: name.span.first, last: last - 2 } },
-      sample: Sample {
-        symbol,
-        line: none,
-        side: :after,
-        is_explicit: false,
-        gap: 1,
-        span: Span { first: last, last },
-      },
-    })
+  if samples.all(sample => sample.side is :before) and from_suffix(row, name) is some(entry) {
+    entries.push(entry)
   }
 
   entries
+}
+
+// With nothing after it, "Bondi A" may be a name and its symbol.
+pub fn from_suffix(row: Size, name: Phrase) -> Entry? {
+  suffix = try name.text.cut_last(' ').1
+  [symbol] = suffix.char_list() else return none
+  last = name.span.last
+  Entry {
+    row,
+    name: name.up_to(last),
+    sample: Sample {
+      symbol,
+      line: none,
+      side: :after,
+      is_explicit: false,
+      gap: 1,
+      span: Span { first: last, last },
+    },
+  }
 }
 
 // A name may be far from the symbol after it, if that lines up with another name's. The other has
@@ -103,9 +134,20 @@ fn is_near(entries: [Entry], index: Size) -> Bool {
   entry.sample.side is :after and entries.any(other => {
     other.row != entry.row
       and other.sample.side is :after
-      and other.sample.span == entry.sample.span
+      and lines_up(entry.sample, other.sample)
       and (other.is_close() or not has_nearer)
   })
 }
 
-fn Entry.is_close(self) -> Bool { @sample.is_explicit or @sample.gap <= max_gap }
+// A sample may be lengthened by its own marks or line, and a touched one may be a little further
+// on. A bare line under another's sample isn't one.
+fn lines_up(sample: Sample, other: Sample) -> Bool {
+  if sample.clarity is :touched {
+    return (other.span.first - sample.span.first).abs() <= max_gap
+  }
+
+  sample.span == other.span
+    or sample.span.overlaps(other.span) and (other.line is none or sample.line is not none)
+}
+
+pub fn Entry.is_close(self) -> Bool { @sample.is_explicit or @sample.gap <= max_gap }

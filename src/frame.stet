@@ -49,6 +49,12 @@ fn Frame.is_lone_inner_tick(self, page: Page, row: Size, column: Size) -> Bool {
     and has_word(page.text(opposite, column - legend_reach, column + legend_reach))
 }
 
+fn Frame.is_time_tick(self, page: Page, row: Size, column: Size) -> Bool {
+  page.at(row, column) == '+'
+    and (row == @top + 1 or row == @bottom - 1)
+    and (@has_inner_ticks_at(page, column) or @is_lone_inner_tick(page, row, column))
+}
+
 // A line of marks may cover one end of it.
 fn Frame.has_top_line(self, page: Page) -> Bool {
   starts_rule(page, @top, @left) or @is_boxed and starts_rule(page, @top, @right - 5)
@@ -67,11 +73,9 @@ pub fn Frame.is_furniture(self, page: Page, row: Size, column: Size) -> Bool {
   if char != '+' and char != '-' { return false }
 
   is_height_tick = height_ticks.covers(page, self, row, column)
-  is_time_tick = (row == @top + 1 or row == @bottom - 1)
-    and (@has_inner_ticks_at(page, column) or @is_lone_inner_tick(page, row, column))
   is_corner = (page.at(row, column - 1) == '-' or page.at(row, column + 1) == '-')
     and (page.at(row - 1, column) == '|' or page.at(row + 1, column) == '|')
-  is_height_tick or char == '+' and (is_time_tick or is_corner)
+  is_height_tick or @is_time_tick(page, row, column) or char == '+' and is_corner
 }
 
 // Returns a row as a place for marks and writing. In the plot's own rows, the margin is blanked,
@@ -84,10 +88,15 @@ pub fn Frame.cleared_row(self, page: Page, row: Size) -> List<Char> {
   })
 }
 
-// Returns a row as a place for writing alone. What's on the y axis is never part of any.
+// Returns a row as a place for writing alone. What's on the y axis is never part of any, and a time
+// tick may show through a blank in it.
 pub fn Frame.writing_row(self, page: Page, row: Size) -> List<Char> {
   var chars = @cleared_row(page, row)
   if @has(row, @left) and @left < chars.size { chars[@left] = '|' }
+  for column, edit char in chars {
+    if char == '|' and @is_time_tick(page, row, column) { char = ' ' }
+  }
+
   chars
 }
 

@@ -5,6 +5,7 @@
 // symbols wins. If equally good groups disagree, that's reported.
 import ./entries { Entry, Found }
 import ./frame { Frame }
+import ./lineup
 import ./page { Page }
 import ./problem { Problem }
 import ./writing { Phrase }
@@ -46,7 +47,12 @@ pub fn choose(page: Page, frame: Frame, from: Size, to: Size, shared: Place?) ->
 }
 
 pub fn Choice.legend(self, frame: Frame) -> Legend {
-  chosen = @chosen
+  chosen = @chosen.map(entry => if frame.has(entry.row, entry.name.span.last) {
+    lineup.without_marks(entry, @chosen)
+  } else {
+    entry
+  })
+
   if chosen.is_empty() {
     fail Problem {
       row: frame.top,
@@ -54,6 +60,7 @@ pub fn Choice.legend(self, frame: Frame) -> Legend {
     }
   }
 
+  check_untouched(chosen)
   check_agreement(chosen)
   var legend = Legend {
     beaches: [],
@@ -77,6 +84,13 @@ pub fn Choice.legend(self, frame: Frame) -> Legend {
       legend.warnings.push(Problem {
         row: entry.row,
         message: "the {symbol} on each side of \"{name}\" was skipped, since either could be the legend's",
+      })
+    }
+
+    if entry.sample.clarity is :doubtful {
+      legend.warnings.push(Problem {
+        row: entry.row,
+        message: "each {symbol} beside \"{name}\" was skipped, since any could be the legend's",
       })
     }
 
@@ -126,7 +140,8 @@ fn groups_of(found: Found, frame: Frame, used: Set<Char>) -> List<Group> {
     form = (entry.sample.side, entry.sample.is_explicit)
     if latest.get(form) is some(index)
         and groups[index].place == place
-        and row - groups[index].last_row() <= (if place is :within { 2 } else { 1 })
+        and row - groups[index].last_row()
+          <= (if place is :within { entries.max_row_gap } else { 1 })
         and not found.heading_rows.any(heading => groups[index].last_row() < heading <= row) {
       groups[index].entries.push(entry)
     } else {
@@ -180,6 +195,14 @@ fn best_groups(groups: [Group], used: Set<Char>, shared: Place?) -> List<Group> 
 fn highest(groups: [Group], score: fn(Group) -> Int) -> List<Group> {
   top = groups.map(group => score(group)).max() else return []
   groups.filter(group => score(group) == top)
+}
+
+fn check_untouched(entries: [Entry]) {
+  entry = entries.first_where(each => each.sample.clarity is :touched) else return
+  fail Problem {
+    row: entry.row,
+    message: "the legend is unclear: something touches the sample of \"{entry.name.text}\", and no untouched sample lines up with it",
+  }
 }
 
 fn check_agreement(entries: [Entry]) {

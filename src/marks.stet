@@ -23,7 +23,17 @@ fn read_row(page: Page, frame: Frame, legend: Legend, row: Size) -> Row {
 
   chars = frame.cleared_row(page, row)
   symbols = Set.of(legend.entries.map(entry => entry.sample.symbol))
-  phrases = writing.phrases(frame.writing_row(page, row), symbols)
+
+  // A name may seem to run on into its sample and the marks beyond, as in "Manly B A".
+  phrases = writing.phrases(frame.writing_row(page, row), symbols).map(phrase => {
+    entry = legend.entries.first_where(
+      each => each.row == row
+        and each.sample.span.first > phrase.span.first
+        and phrase.span.has(each.sample.span.first)
+    )
+    entry?.name else phrase
+  })
+
   var reserved = phrases.map(phrase => {
     is_punctuated = chars.get(phrase.span.last + 1) is some(next) and writing.is_punctuation(next)
     Span { ..phrase.span, last: phrase.span.last + if is_punctuated { 1 } else { 0 } }
@@ -93,8 +103,17 @@ pub fn warnings(page: Page, frame: Frame, legend: Legend, from: Size = 0) -> Lis
     }
 
     for column, char in cells.chars {
-      if char == ' ' or not cells.is_free(column) { continue }
-      if legend.has(char) and not frame.has(row, column) {
+      if char == ' ' { continue }
+      if not cells.is_free(column) {
+        if legend.has(char)
+            and frame.has(row, column)
+            and entry_hiding(legend, cells, row, column) is some(entry) {
+          _ = first_rows.get_or_insert(
+            "the {char} beside \"{entry.name.text}\" was skipped, since it's inside the legend",
+            row,
+          )
+        }
+      } else if legend.has(char) and not frame.has(row, column) {
         _ = first_rows.get_or_insert("each {char} outside the axes was skipped", row)
       } else if frame.has(row, column)
           and not legend.has(char)
@@ -108,6 +127,24 @@ pub fn warnings(page: Page, frame: Frame, legend: Legend, from: Size = 0) -> Lis
   }
 
   first_rows.map((message, row) => Problem { row, message })
+}
+
+// Returns the entry that a symbol is in or against, if it's no part of its name, sign or sample.
+fn entry_hiding(legend: Legend, cells: Row, row: Size, column: Size) -> Entry? {
+  char = cells.chars[column]
+  in_row = legend.entries.filter(entry => entry.row == row)
+  is_legends = in_row.any(entry => {
+    sample = entry.sample
+    entry.name.span.has(column)
+      or sample.span.has(column) and char == sample.symbol
+      or sample.is_explicit and char is '=' | ':'
+  })
+
+  if is_legends { return none }
+  phrase = cells.phrases.first_where(each => each.span.has(column))
+  in_row.first_where(
+    entry => entry.span().has(column) or phrase?.span.first == entry.name.span.first
+  )
 }
 
 fn is_decoration(char: Char, legend: Legend) -> Bool {

@@ -15,6 +15,15 @@ pub data Span { first: Size, last: Size }
 
 pub fn Span.has(self, column: Int) -> Bool { @first <= column <= @last }
 
+pub fn Span.size(self) -> Int { @last - @first + 1 }
+
+pub fn Span.overlaps(self, other: Span) -> Bool { @first <= other.last and other.first <= @last }
+
+// Whether this is a part of the other, and not all of it.
+pub fn Span.is_within(self, other: Span) -> Bool {
+  other.has(@first) and other.has(@last) and self != other
+}
+
 pub fn Page.new(text: Str) -> Page {
   Page { rows: text.lines().map(line => print_line(unicode.nfc(line))) }
 }

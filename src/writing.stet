@@ -5,7 +5,18 @@ import ./page { Span }
 
 pub data Phrase { text: Text, span: Span }
 
+// Returns the part of a phrase that's before one of its columns.
+pub fn Phrase.up_to(self, column: Size) -> Phrase {
+  text = @text.first_chars(column - @span.first).trim_end()
+  Phrase { text, span: Span { ..@span, last: @span.first + text.char_count() - 1 } }
+}
+
 pub type Side = before | after
+
+pub type Clarity =
+  | clear
+  | doubtful  // It's the symbol repeated, and some of that may be marks.
+  | touched   // It runs into something else, so its symbol is only a guess.
 
 // A symbol beside a phrase, as a legend would show it.
 pub data Sample {
@@ -15,6 +26,7 @@ pub data Sample {
   is_explicit: Bool,  // There's a sign between the two, as in "* = Bondi".
   gap: Size,          // The distance to the phrase.
   span: Span,
+  clarity: Clarity = :clear,
 }
 
 fn at(row: [Char], column: Int) -> Char {
@@ -22,6 +34,8 @@ fn at(row: [Char], column: Int) -> Char {
 }
 
 fn is_alphanumeric(char: Char) -> Bool { unicode.is_letter(char) or char.is_digit() }
+
+pub fn is_capital_or_digit(char: Char) -> Bool { char is 'A'..='Z' | '0'..='9' }
 
 // Letters that are all among `symbols` are marks that happen to be side by side, and not writing.
 pub fn phrases(row: [Char], symbols: Set<Char>) -> List<Phrase> {
@@ -33,7 +47,13 @@ pub fn phrases(row: [Char], symbols: Set<Char>) -> List<Phrase> {
       continue
     }
 
-    while continuation(row, end, symbols) is some(further) { end = further }
+    first += marks_before_name(row[first..end], symbols)
+    while marks_after_name(row[first..end], symbols) == 0
+        and continuation(row, end, symbols) is some(further) {
+      end = further
+    }
+
+    end -= marks_after_name(row[first..end], symbols)
     if at(row, end) == ')' and row[first..end].has('(') { end += 1 }
     var text = ""
     for char in row[first..end] { text.push_char(char) }
@@ -42,6 +62,47 @@ pub fn phrases(row: [Char], symbols: Set<Char>) -> List<Phrase> {
   }
 
   found
+}
+
+// Counts the marks that touch the start of a name, as A does in "AManly".
+fn marks_before_name(word: [Char], symbols: Set<Char>) -> Size {
+  for index, char in word {
+    if char is 'A'..='Z' and at(word, index + 1) is 'a'..='z' and is_word(word[index..], symbols) {
+      return index
+    }
+
+    if not symbols.has(char) { break }
+  }
+
+  0
+}
+
+// Counts the marks that touch the end of a name, as in "ManlyAB". Just one may be part of the name.
+fn marks_after_name(name: [Char], symbols: Set<Char>) -> Size {
+  last = name.find_last_where(char => not is_capital_or_digit(char) or not symbols.has(char))
+    else return 0
+  count = name.size - 1 - last
+  if count > 1 and last > 0 and name[last] is 'a'..='z' { count } else { 0 }
+}
+
+// Returns the letters and digits that aren't part of any word, and so are likely to be symbols.
+pub fn lone_letters(row: [Char]) -> List<Char> {
+  var found = List<Char>(), first = 0
+  while first < row.size {
+    end = word_end(row, first)
+    if end > first and not is_word(row[first..end], Set()) { found.push(row[first]) }
+    first = max(end, first + 1)
+  }
+
+  found
+}
+
+// Returns the unbroken letters and digits that a cell is among.
+pub fn word_around(row: [Char], column: Size) -> List<Char> {
+  var first = column, end = column
+  while is_alphanumeric(at(row, first - 1)) { first -= 1 }
+  while is_alphanumeric(at(row, end)) { end += 1 }
+  copy row[first..end]
 }
 
 fn word_end(row: [Char], first: Int) -> Int {
@@ -77,7 +138,7 @@ fn continuation(row: [Char], end: Int, symbols: Set<Char>) -> Int? {
   if is_word(row[first..next], symbols) { return next }
 
   // "Beach A" and "Reef 2" are names, unless the A or the 2 starts another entry.
-  is_suffix = joiner_size == 1 and next == first + 1 and row[first] is 'A'..='Z' | '0'..='9'
+  is_suffix = joiner_size == 1 and next == first + 1 and is_capital_or_digit(row[first])
   starts_entry = at(row, next) is '=' | ':' and word_after(row, next + 1)
     or at(row, next + 1) is '=' | '-' and word_after(row, next + 2)
     or at(row, next) == ' ' and is_word_at(row, next + 1)
@@ -92,12 +153,17 @@ fn is_word_at(row: [Char], column: Int) -> Bool {
   column < row.size and is_word(row[column..word_end(row, column)], Set())
 }
 
+// Returns the columns from the end of the phrase before this one, up to the start of the next.
+pub fn room(row: [Char], all: [Phrase], index: Size) -> (Size, Size) {
+  from = if index > 0 { all[index - 1].span.last + 1 } else { 0 }
+  (from, if index + 1 < all.size { all[index + 1].span.first } else { row.size })
+}
+
 // Returns the samples on either side of one of a row's phrases. With `is_among_marks`, a sample may
 // have a mark touching it.
 pub fn samples(row: [Char], all: [Phrase], index: Size, is_among_marks: Bool) -> List<Sample> {
   span = all[index].span
-  from = if index > 0 { all[index - 1].span.last + 1 } else { 0 }
-  to = if index + 1 < all.size { all[index + 1].span.first } else { row.size }
+  (from, to) = room(row, all, index)
   var found = List<Sample>()
   if nearest_sample(row[from..span.first].reversed(), is_among_marks) is some(near) {
     // The colon in "Source: BOM" belongs to the word before it.
@@ -117,10 +183,25 @@ pub fn samples(row: [Char], all: [Phrase], index: Size, is_among_marks: Bool) ->
 
 pub fn is_punctuation(char: Char) -> Bool { char is '.' | ',' | ':' | ';' | '!' | '?' }
 
-data Near { symbol: Char, line: Char?, is_explicit: Bool, gap: Size, size: Size }
+data Near {
+  symbol: Char,
+  line: Char?,
+  is_explicit: Bool,
+  gap: Size,
+  size: Size,
+  clarity: Clarity = :clear,
+}
 
 fn Near.placed(self, side: Side, span: Span) -> Sample {
-  Sample { symbol: @symbol, line: @line, side, is_explicit: @is_explicit, gap: @gap, span }
+  Sample {
+    symbol: @symbol,
+    line: @line,
+    side,
+    is_explicit: @is_explicit,
+    gap: @gap,
+    span,
+    clarity: @clarity,
+  }
 }
 
 // `outward` is what's beside a phrase, starting with the nearest character.
@@ -165,16 +246,28 @@ fn sample_at(outward: [Char], gap: Size, is_among_marks: Bool) -> Near? {
   }
 
   // It may be wrapped, as in [*], '*' or ***A***.
-  is_bracket =
-    size == 3 and [first, token[2]].all(char => char is '(' | ')' | '[' | ']' | '\'' | '"')
-  if is_bracket or run + 1 < size and token[run + 1..].all(char => char == first) {
-    line = if is_bracket or is_dash(first) { none } else { first }
+  is_bracketed = size == 3 and is_bracket(first) and is_bracket(token[2])
+  if is_bracketed or run + 1 < size and token[run + 1..].all(char => char == first) {
+    line = if is_bracketed or is_dash(first) { none } else { first }
     return Near { symbol: token[run], line, is_explicit: false, gap, size }
   }
 
-  if is_among_marks {
-    Near { symbol: first, line: none, is_explicit: false, gap, size: run }
-  } else {
-    none
+  if not is_among_marks { return none }
+  is_touched = token[run..].any(char => not is_punctuation(char) and not is_bracket(char))
+  Near {
+    symbol: first,
+    line: none,
+    is_explicit: false,
+    gap,
+    size: run,
+    clarity: if is_touched { :touched } else { :clear },
   }
+}
+
+fn is_bracket(char: Char) -> Bool { char is '(' | ')' | '[' | ']' | '\'' | '"' }
+
+// Returns the symbol and the line of some cells that are just one sample.
+pub fn as_sample(cells: [Char]) -> (Char, Char?)? {
+  near = try sample_at(cells, 0, is_among_marks: false)
+  if near.size == cells.size { (near.symbol, near.line) } else { none }
 }
