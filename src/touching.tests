@@ -321,3 +321,58 @@ test "a mark between a name and its sample is skipped, with a warning" with scen
     stderr: "unplot: plot.txt, line 3: warning: the A beside \"Manly\" was skipped, since it's inside the legend\n",
   })
 }
+
+// Expects no warning, and a reading for just these times and beaches.
+fn expect_readings(plot: Str, expected: [Str]) {
+  scenarios.run(main.main, autostart: false, () => {
+    result = run_command("--csv ranges", input: plot)
+    seen =
+      result.stdout.lines().filter(row => row.ends_with(",seen")).map(row => row.split(',').list())
+    expect result.stderr == ""
+    expect seen.map(cells => "{cells[3]} {cells[6]}") == expected.map(each => Text(each))
+  })
+}
+
+test "a + that lines up with the legend's samples is one, even where a tick could be"
+    with scenarios {
+  plot = """
+    4 +-----------------------+
+      |            Bondi    * |
+    3 |-+          Manly    +-*
+      |                       |
+    2 |-+      +            +-|
+      |                       |
+    1 +--------+--------+-----+
+    06:00    09:00    12:00
+    """
+
+  expect_readings(plot, ["09:00 Manly", "14:00 Bondi"])
+}
+
+test "height ticks in the top and bottom rows aren't a time's tick" with scenarios {
+  plot = """
+      +-----------------------+
+    3 |-+      +        +   +-|
+      |        *              |
+    2 |-+      +        +   +-|
+      +-----------------------+
+    06:00    09:00    12:00
+    Key: * = Bondi
+    """
+
+  expect_readings(plot, ["09:00 Bondi"])
+}
+
+test "time ticks aren't readings when a mark covers one in every column" with scenarios {
+  plot = """
+    3 +-----------------------+
+      |        +        *     |
+    2 |-+          +        +-|
+      |        *        +     |
+    1 +-----------------------+
+    06:00    09:00    12:00
+    Key: * = Bondi, + = Manly
+    """
+
+  expect_readings(plot, ["09:00 Bondi", "10:20 Manly", "12:00 Bondi"])
+}
