@@ -71,6 +71,7 @@ fn Drawing.add_key_below(edit self) {
 }
 
 fn Drawing.add_time_ticks(edit self) {
+  @write(bottom, 1, "-".repeat(right - 1))
   for row in [1, bottom - 1] {
     for column in 12..right by 12 { @write(row, column, "+") }
   }
@@ -175,10 +176,22 @@ test "a time tick gives no reading and no warning, whatever covers the ones arou
   symbols: Symbols,
   key: Key,
   top_left: [Beach?; 6],
+  has_minor_ticks: Bool,
+  is_covered: [Bool; 3],
 ) {
   var drawing = Drawing(symbols, 2, 2)
   drawing.add_time_ticks()
+  if has_minor_ticks {
+    for row in 1..bottom by 2 { drawing.write(row, 0, "|-+") }
+  }
+
   drawing.add_key(key, 19, 1)
+  for index, column in [12, 24, 36] {
+    if is_covered[index] and drawing.cells.get((1, column)) == '+' {
+      drawing.mark(bottom - 1, column, 0)
+    }
+  }
+
   for column, beach in top_left { drawing.mark(0, column, beach else continue) }
   for beach in 0..3 { drawing.mark(5 + beach, 24, beach) }
   plot = only_plot(drawing.text())
@@ -368,4 +381,20 @@ test "whatever touches the samples, no beach is lost or misnamed and no reading 
     [:refused([problem])] => expect problem.message.contains("legend")
     else => panic("there's one plot, and its scales are good")
   }
+}
+
+test "a sample may be in any column, over a tick or beside one" {
+  gap = each(1, 4)
+  var drawing = Drawing(each(Symbols.all), 2, 2)
+  drawing.add_time_ticks()
+  column = each(24..right)
+  drawing.add_key(
+    Key { form: :name_first, gap, indent: 0, has_lines: false },
+    column - 5 - gap,
+    each(1, 2),
+  )
+  for beach in 0..3 { drawing.mark(5 + beach, 6, beach) }
+  plot = only_plot(drawing.text())
+  drawing.expect_read_as(plot)
+  expect plot.warnings.is_empty()
 }
