@@ -54,7 +54,9 @@ Axes and ticks:
   otherwise another plot's time label.
 - A tick is still a tick when a mark or a line covers the axis or the dash beside it, on either side
   of a box. It gives no reading and no warning.
-- In a box with time ticks inside, the only `+` over a time label is a tick if the legend is opposite.
+- In a box with time ticks inside, a `+` just inside the top or bottom is a tick if anything is
+  printed opposite it. So is the only `+` over a time label, if a blank in the legend is opposite.
+- Where a tick could be, a `+` is a legend's symbol if it and its name line up with another entry's.
 
 Legends:
 - Each plot needs its own legend. One that could be either of two plots' is given to neither.

@@ -35,13 +35,13 @@ pub fn find_all(page: Page, frame: Frame, from: Size, to: Size) -> Found {
     offset => frame.writing_row(page, frame.top + offset),
   )
   var symbols = Set.of(rows.flat_map(row => writing.lone_letters(row.first_items(frame.right + 1))))
+  if rows.any(row => row.has('+')) { symbols.add('+') }
   rough = scan(page, frame, from, to, symbols)
   symbols.extend(rough.entries.map(entry => entry.sample.symbol))
   for entry in rough.entries {
-    if frame.has(entry.row, entry.sample.span.first) {
-      for row in rows {
-        symbols.extend(lineup.letters_under(entry.sample.span, row, symbols))
-      }
+    if not frame.has(entry.row, entry.sample.span.first) { continue }
+    for row in rows {
+      symbols.extend(lineup.letters_under(entry.sample.span, row, symbols))
     }
   }
 
@@ -69,9 +69,12 @@ fn scan(page: Page, frame: Frame, from: Size, to: Size, symbols: Set<Char>) -> F
         nearest = entries_of(row, name, samples)
         if is_in_plot {
           (start, end) = writing.room(chars, phrases, index)
+          ticks = List
+            .filled_by(end - start, offset => start + offset)
+            .filter(column => page.at(row, column) == '+' and chars[column] != '+')
           for side in Side.all {
             entry = nearest.first_where(each => each.sample.side == side)
-            slots.push(Slot { row, name, side, start, cells: copy chars[start..end], entry })
+            slots.push(Slot { row, name, side, start, cells: copy chars[start..end], ticks, entry })
           }
         } else if not is_banner(samples) {
           entries.append(nearest)
@@ -97,7 +100,6 @@ fn is_banner(samples: [Sample]) -> Bool {
 
 fn entries_of(row: Size, name: Phrase, samples: [Sample]) -> List<Entry> {
   var entries = samples.map(sample => Entry { row, name, sample })
-
   if samples.all(sample => sample.side is :before) and from_suffix(row, name) is some(entry) {
     entries.push(entry)
   }

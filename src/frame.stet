@@ -31,9 +31,31 @@ pub fn is_upright(char: Char) -> Bool { char is '|' | '+' | '─'..='╿' and no
 pub fn is_line(char: Char) -> Bool { is_dash(char) or is_upright(char) }
 
 // One of a column's two inner ticks may be covered.
-pub fn Frame.has_inner_ticks_at(self, page: Page, column: Int) -> Bool {
-  ends = [page.at(@top + 1, column), page.at(@bottom - 1, column)]
-  @has_inner_ticks and @left < column < @right and ends.has('+') and not ends.has(' ')
+pub fn Frame.has_inner_ticks_at(self, page: Page, column: Size) -> Bool {
+  @has_inner_ticks and @left < column < @right and @inner_ticks_shown(page, column) > 0
+}
+
+// Counts the + just inside the top and the bottom of a column, unless either cell is blank. The tip
+// of a height tick isn't one.
+fn Frame.inner_ticks_shown(self, page: Page, column: Size) -> Int {
+  rows = [@top + 1, @bottom - 1]
+  if rows.any(row => page.at(row, column) == ' ') { return 0 }
+  rows.count(
+    row => page.at(row, column) == '+' and not height_ticks.covers(page, self, row, column)
+  )
+}
+
+// It takes one whole pair to show that a box has them. If the x axis has no ticks of its own, two
+// half-covered pairs over time labels will do.
+fn Frame.shows_inner_ticks(self, page: Page) -> Bool {
+  if not @is_boxed or @bottom - @top <= 2 or not @has_top_line(page) { return false }
+  columns = List.filled_by(@right - @left - 1, offset => Size(@left + 1 + offset))
+  if columns.any(column => @inner_ticks_shown(page, column) == 2) { return true }
+  row = @label_row(page)
+  not columns.any(column => is_upright(page.at(@bottom, column)))
+    and columns.count(
+      column => @inner_ticks_shown(page, column) == 1 and page.at(row, column) != ' '
+    ) >= 2
 }
 
 // A blank in the legend may have wiped out one of the two. The other is then the only + over a
@@ -176,15 +198,10 @@ fn as_plot(page: Page, highest: Size, base: Base) -> Frame? {
   is_labeled = margins.any(margin => not margin.is_blank())
   is_beside_a_plot = margins.any(margin => margin.has('|') or margin.contains("│"))
   if is_boxed and (is_beside_a_plot or not is_labeled) { return none }
-  frame = Frame { top, bottom, left, right, is_boxed }
-  has_inner_ticks = is_boxed
-    and bottom - top > 2
-    and frame.has_top_line(page)
-    and (right - left - 1).any_below(offset => {
-      page.at(top + 1, left + 1 + offset) == '+' and page.at(bottom - 1, left + 1 + offset) == '+'
-    })
-
-  Frame { ..frame, has_inner_ticks, tick_reaches: height_ticks.reaches(page, frame) }
+  var frame = Frame { top, bottom, left, right, is_boxed }
+  frame.tick_reaches = height_ticks.reaches(page, frame)
+  frame.has_inner_ticks = frame.shows_inner_ticks(page)
+  frame
 }
 
 pub fn has_digit(text: Str) -> Bool { text.bytes.any(byte => byte.is_digit()) }

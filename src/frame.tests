@@ -114,3 +114,8 @@ test "ticks and corners are furniture, and other pluses aren't" {
       """.lines()
       .map(line => line.char_list())
 }
+
+test "a box's only height ticks may have both their dashes covered" {
+  page = Page("3 +-------+\n  |       |\n2 |*+   +*|\n  |       |\n1 +-------+")
+  expect find_all(page)[0].cleared_row(page, 2) == "  |*|   |*|".char_list()
+}

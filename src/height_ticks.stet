@@ -32,13 +32,23 @@ fn Wall.covers(self, page: Page, frame: Frame, row: Size, depth: Int, reach: Siz
 
 fn Wall.reach(self, page: Page, frame: Frame) -> Size {
   rows = List.filled_by(frame.bottom - frame.top - 1, offset => Size(frame.top + 1 + offset))
-  reach = [2, 1].first_where(each => rows.any(row => either_shows_tick(page, frame, row, each)))
-    else return 0
+  shown = [2, 1].first_where(each => rows.any(row => either_shows_tick(page, frame, row, each)))
+  if shown is none and not rows.any(row => has_both_tips(page, frame, row)) { return 0 }
+  reach = shown else 2
 
   // A box may have ticks on just one wall, and a legend may have blanked some.
   tick_rows = rows.filter(row => is_tick_row(page, frame, row, reach))
   inked = tick_rows.count(row => @is_inked(page, frame, row, reach))
   if 2 * inked >= tick_rows.size { reach } else { 0 }
+}
+
+// In a small box, there may be no whole tick left to go by.
+fn has_both_tips(page: Page, frame: Frame, row: Size) -> Bool {
+  frame.is_boxed
+    and is_tick_row(page, frame, row, 2)
+    and Wall.all.all(
+      wall => wall.at(page, frame, row, 2) == '+' and wall.is_inked(page, frame, row, 2)
+    )
 }
 
 fn is_tick_row(page: Page, frame: Frame, row: Size, reach: Int) -> Bool {

@@ -14,6 +14,7 @@ pub data Slot {
   side: Side,
   start: Size,        // The column of the first of `cells`.
   cells: List<Char>,  // The name, and what's around it up to the next writing.
+  ticks: List<Int>,   // The columns where a + was taken for a tick, and so isn't in `cells`.
   entry: Entry?,      // At first, this has the sample that's nearest to the name.
 }
 
@@ -21,6 +22,12 @@ fn Slot.at(self, column: Int) -> Char { @cells.get(column - @start) else ' ' }
 
 fn Slot.cells_in(self, span: Span) -> List<Char> {
   List.filled_by(span.size(), offset => @at(span.first + offset))
+}
+
+// Whether the two names reach equally far toward their samples.
+fn Slot.is_even_with(self, other: Entry) -> Bool {
+  (mine, theirs) = (@name.span, other.name.span)
+  if @side is :after { mine.last == theirs.last } else { mine.first == theirs.first }
 }
 
 // A guide, and the entry that each slot has in its columns.
@@ -163,12 +170,16 @@ fn Slot.following(self, guide: Entry, guide_slot: Slot, symbols: Set<Char>) -> E
   }
 
   span = guide.sample.span
-  name = try @name_beside(span, symbols)
+
+  // A + that's in line with the legend's symbols, after a name that's in line too, is no tick.
+  is_plus = symbols.has('+') and @is_even_with(guide) and @ticks.has(span.middle())
+  name = if is_plus { @name } else { try @name_beside(span, symbols) }
   gap = try Size.of(
     if @side is :after { span.first - name.span.last - 1 } else { name.span.first - span.last - 1 }
   )
 
-  cells = @cells_in(span)
+  var cells = @cells_in(span)
+  if is_plus { cells[span.middle() - span.first] = '+' }
   sample = Sample { ..guide.sample, gap }
   shown = writing.as_sample(cells) else overprinted(cells, guide_slot.symbol_offset(guide.sample))
   if shown is some((symbol, line)) {
@@ -218,18 +229,16 @@ fn Slot.entry_in(self, lineup: Lineup, entry: Entry) -> Entry? {
   }
 
   // The nearest is a mark or a line, unless the legend is ragged and no other entry explains it.
-  (name, guide) = (own.name.span, lineup.guide.name.span)
-  is_even = if @side is :after { name.last == guide.last } else { name.first == guide.first }
   is_explained = lineup.entries.any(other => {
     other?.sample.symbol == nearest.symbol or other?.sample.line == nearest.symbol
   })
 
-  if is_even or is_explained or not own.is_close() { entry } else { none }
+  if @is_even_with(lineup.guide) or is_explained or not own.is_close() { entry } else { none }
 }
 
 // Returns a row's letters under a sample, if they're marks beside another sample, and not a word.
 pub fn letters_under(sample: Span, row: [Char], symbols: Set<Char>) -> List<Char> {
-  column = sample.first + sample.size() / 2
+  column = sample.middle()
   phrase = writing.phrases(row, symbols).first_where(each => each.span.has(column)) else return []
   if phrase.span.size() == 2 { return phrase.text.char_list() }
   word = writing.word_around(row, column)

@@ -17,6 +17,8 @@ pub fn Span.has(self, column: Int) -> Bool { @first <= column <= @last }
 
 pub fn Span.size(self) -> Int { @last - @first + 1 }
 
+pub fn Span.middle(self) -> Size { (@first + @last) / 2 }
+
 pub fn Span.overlaps(self, other: Span) -> Bool { @first <= other.last and other.first <= @last }
 
 // Whether this is a part of the other, and not all of it.
