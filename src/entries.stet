@@ -1,8 +1,9 @@
 // Finds everything around a plot that could be an entry in its legend.
 import unicode
 import ./frame { Frame }
-import ./lineup { Slot }
+import ./lineup
 import ./page { Page, Span }
+import ./slot { Slot }
 import ./writing { Phrase, Sample, Side }
 
 // With no sign between them, a symbol in a plot's rows is at most this far from its name.
@@ -36,25 +37,32 @@ pub fn find_all(page: Page, frame: Frame, from: Size, to: Size) -> Found {
   )
   var symbols = Set.of(rows.flat_map(row => writing.lone_letters(row.first_items(frame.right + 1))))
   if rows.any(row => row.has('+')) { symbols.add('+') }
-  rough = scan(page, frame, from, to, symbols)
+  rough = scan(page, frame, rows, from, to, symbols)
   symbols.extend(rough.entries.map(entry => entry.sample.symbol))
-  for entry in rough.entries {
-    if not frame.has(entry.row, entry.sample.span.first) { continue }
-    for row in rows {
-      symbols.extend(lineup.letters_under(entry.sample.span, row, symbols))
-    }
+  inside = rough.entries.filter(entry => frame.has(entry.row, entry.sample.span.first))
+  columns = Set.of(inside.map(entry => entry.sample.span.middle()))
+  if not columns.is_empty() {
+    for row in rows { symbols.extend(lineup.letters_under(columns, row, symbols)) }
   }
 
-  scan(page, frame, from, to, symbols)
+  scan(page, frame, rows, from, to, symbols)
 }
 
-fn scan(page: Page, frame: Frame, from: Size, to: Size, symbols: Set<Char>) -> Found {
+// `rows` are the plot's own, as `Frame.writing_row` gives them.
+fn scan(
+  page: Page,
+  frame: Frame,
+  rows: [List<Char>],
+  from: Size,
+  to: Size,
+  symbols: Set<Char>,
+) -> Found {
   var entries = List<Entry>(), slots = List<Slot>(), heading_rows = List<Size>()
   label_row = frame.label_row(page)
   for row in from..to {
     if frame.bottom < row <= label_row { continue }
     is_in_plot = frame.top <= row <= frame.bottom
-    chars = frame.writing_row(page, row)
+    chars = if is_in_plot { rows[row - frame.top] } else { frame.writing_row(page, row) }
     phrases = if is_in_plot {
       writing.phrases(chars, symbols)
     } else {

@@ -3,53 +3,9 @@
 // A touched sample is the part that lines up with an untouched sample of the same legend, which is
 // called its guide. One that has no guide stays `:touched`, and a legend that needs it is refused.
 import ./entries { Entry }
-import ./frame { is_dash }
 import ./page { Span }
-import ./writing { Clarity, Phrase, Sample, Side }
-
-// One side of a name in a plot's rows, where its sample could be.
-pub data Slot {
-  row: Size,
-  name: Phrase,
-  side: Side,
-  start: Size,        // The column of the first of `cells`.
-  cells: List<Char>,  // The name, and what's around it up to the next writing.
-  ticks: List<Int>,   // The columns where a + was taken for a tick, and so isn't in `cells`.
-  entry: Entry?,      // At first, this has the sample that's nearest to the name.
-}
-
-fn Slot.at(self, column: Int) -> Char { @cells.get(column - @start) else ' ' }
-
-fn Slot.cells_in(self, span: Span) -> List<Char> {
-  List.filled_by(span.size(), offset => @at(span.first + offset))
-}
-
-// Whether the two names reach equally far toward their samples.
-fn Slot.is_even_with(self, other: Entry) -> Bool {
-  (mine, theirs) = (@name.span, other.name.span)
-  if @side is :after { mine.last == theirs.last } else { mine.first == theirs.first }
-}
-
-// A guide, and the entry that each slot has in its columns.
-data Lineup { guide: Entry, entries: List<Entry?> }
-
-fn Lineup.size(self) -> Size { @entries.count(entry => entry?.sample.clarity == :clear) }
-
-// Whether a lineup of last letters only takes them off names such as "Beach A" and "Reef 2". That's
-// so if it leaves two names alike, or if samples of their own line up further on.
-fn Lineup.splits_names(self, slots: [Slot]) -> Bool {
-  split = @entries.filter_map(entry => entry)
-  if split.size < 2 or Set.of(split.map(entry => entry.name.text)).size < split.size { return true }
-  own = split.filter_map(
-    entry => slots.first_where(
-      slot => slot.row == entry.row and slot.name.span.first == entry.name.span.first
-    )?.entry?.sample
-  )
-  (letters, further) = (split.map(entry => entry.sample.symbol), own.map(sample => sample.symbol))
-  own.size == split.size
-    and own.all(sample => sample.clarity is :clear and sample.span == own[0].span)
-    and (further == letters or further.any(symbol => not letters.has(symbol)))
-}
+import ./slot { Slot }
+import ./writing { Side }
 
 // Returns the slots' entries, in order. `symbols` are the letters that may be marks.
 pub fn entries_of(slots: [Slot], symbols: Set<Char>) -> List<Entry> {
@@ -68,20 +24,14 @@ pub fn entries_of(slots: [Slot], symbols: Set<Char>) -> List<Entry> {
 
 // The slots are on the same side, and close enough together to be one legend.
 fn lined_up(as_found: [Slot], symbols: Set<Char>) -> List<Entry> {
-  slots =
-    as_found.map(slot => Slot { ..slot, entry: slot.entry.map(own => slot.judged(own, as_found)) })
-  var lineups = List<Lineup>()
-  for slot in slots {
-    for guide in slot.guides() {
-      lineup = Lineup { guide, entries: slots.map(each => each.following(guide, slot, symbols)) }
-      if guide == slot.entry or not lineup.splits_names(slots) { lineups.push(lineup) }
-    }
-  }
-
+  clear = as_found.filter_map(slot => slot.entry?.sample).filter(sample => sample.clarity is :clear)
+  spans = Set.of(clear.map(sample => sample.span)).keys()
+  slots = as_found.map(slot => slot.judged(as_found, spans))
+  lineups = lineups_of(slots, symbols)
   var found = List<Entry>()
   for index, slot in slots {
     options = lineups.filter_map(lineup => {
-      (try slot.entry_in(lineup, try lineup.entries[index]), lineup.size())
+      (try lineup.entry_for(slot, try lineup.entries[index]), lineup.size)
     })
 
     // The longest lineup wins, and then the sample that's nearest to the name, and the widest.
@@ -96,161 +46,92 @@ fn lined_up(as_found: [Slot], symbols: Set<Char>) -> List<Entry> {
   found
 }
 
-// Marks and a sample may together look like a longer sample, as BB and ABA do. The legend's other
-// samples show whether they are.
-fn Slot.judged(self, entry: Entry, legend: [Slot]) -> Entry {
-  others = legend.filter(slot => slot.row != @row)
-  Entry { ..entry, sample: Sample { ..entry.sample, clarity: @clarity(entry.sample, others) } }
+data Lineup {
+  guide: Entry,
+  entries: List<Entry?>,  // What each slot has in the guide's columns.
+  size: Size,             // How many of those are samples.
+  inks: Set<Char>,        // Their symbols and lines.
 }
 
-fn Slot.clarity(self, sample: Sample, others: [Slot]) -> Clarity {
-  if sample.clarity is :touched { return :touched }
-  cells = @cells_in(sample.span)
-  copies = cells.count(char => char == sample.symbol)
-  is_dashed = cells.any(char => is_dash(char))
-  is_letters = writing.is_capital_or_digit(sample.symbol) and not is_dashed
-  narrower = others
-    .filter_map(slot => slot.entry?.sample)
-    .filter(other => other.clarity is :clear and other.span.is_within(sample.span))
-    .map(other => other.span)
-  inner = narrower.min_by(span => span.size())
-    else return if is_letters and copies == 2 { :doubtful } else { :clear }
+fn lineups_of(slots: [Slot], symbols: Set<Char>) -> List<Lineup> {
+  var lineups = List<Lineup>(), tried = Set<(Span, Size, Bool)>()
+  for slot in slots {
+    for guide in slot.guides() {
+      // Guides that are laid out alike have the same lineup.
+      is_nearest = guide == slot.entry
+      layout = (guide.sample.span, guide.sample.gap, is_nearest)
+      if tried.has(layout) { continue }
+      tried.add(layout)
 
-  if copies == 1 {
-    is_marks = others.any(slot => narrower.any(span => slot.has_ink_of(sample, span.first)))
-    return if is_marks { :touched } else { :clear }
+      following = slots.map(each => each.following(guide, slot, symbols))
+      if not is_nearest and splits_names(following, slots) { continue }
+      samples =
+        following.filter_map(entry => entry?.sample).filter(sample => sample.clarity is :clear)
+      inks =
+        Set.of(samples.map(sample => sample.symbol) + samples.filter_map(sample => sample.line))
+      lineups.push(Lineup { guide, entries: following, size: samples.size, inks })
+    }
   }
 
-  // A legend may show a line as *** or *--*, where it shows another beach's marks as o.
-  if is_letters or copies == 2 and not is_dashed { return :touched }
-  if inner.first - sample.span.first == sample.span.last - inner.last { return :clear }
-  if inner.size() == 1 { :doubtful } else { :touched }
+  lineups
 }
 
-// Whether another name's sample is made with this one's symbol or line, and so may be marks. This
-// one's symbol may be its nearest, or the one in `column`. Any of them may have a line of dots.
-fn Slot.has_ink_of(self, sample: Sample, column: Size) -> Bool {
-  symbols = [@entry?.sample.symbol else ' ', @at(column)]
-  @entry?.sample.line == sample.symbol
-    or symbols.has(sample.symbol)
-    or sample.line is some(line) and not writing.is_punctuation(line) and symbols.has(line)
-}
-
-// Returns the entries that this slot could have with an untouched sample. In "Bondi A  B", that may
-// be the A as well as the B.
-fn Slot.guides(self) -> List<Entry> {
-  var guides = List<Entry>()
-  if @entry is some(own) and @can_guide(own.sample) { guides.push(own) }
-  var name = @name
-  while @side is :after and entries.from_suffix(@row, name) is some(entry) {
-    if @at(entry.sample.span.last + 1) is ' ' | '|' { guides.push_unique(entry) }
-    name = entry.name
+// Whether a lineup of last letters only takes them off names such as "Beach A" and "Reef 2". That's
+// so if it leaves two names alike, or if samples of their own line up further on.
+fn splits_names(following: [Entry?], slots: [Slot]) -> Bool {
+  split = following.filter_map(entry => entry)
+  if split.size < 2 or Set.of(split.map(entry => entry.name.text)).size < split.size { return true }
+  var own = List<writing.Sample>()
+  for index, slot in slots {
+    if following[index] is not none { own.push(slot.entry?.sample else return false) }
   }
 
-  guides
+  (letters, further) = (split.map(entry => entry.sample.symbol), own.map(sample => sample.symbol))
+  own.all(sample => sample.clarity is :clear and sample.span == own[0].span)
+    and (further == letters or further.any(symbol => not letters.has(symbol)))
 }
 
-// A sample whose own line runs on from it still shows its symbol, but not where it ends.
-fn Slot.can_guide(self, sample: Sample) -> Bool {
-  if sample.clarity is not :clear { return false }
-  sample.line is none
-    or @symbol_offset(sample) is some(offset) and (2 * offset + 1 - sample.span.size()).abs() <= 1
-}
-
-// Where the symbol is in a sample, if it's there just once.
-fn Slot.symbol_offset(self, sample: Sample) -> Int? {
-  cells = @cells_in(sample.span)
-  if cells.count(char => char == sample.symbol) == 1 { cells.find(sample.symbol) } else { none }
-}
-
-// Returns the entry that this slot would have, if its sample were in the guide's columns.
-fn Slot.following(self, guide: Entry, guide_slot: Slot, symbols: Set<Char>) -> Entry? {
-  if @row == guide.row {
-    return if @name == guide_slot.name { guide } else { none }
-  }
-
-  span = guide.sample.span
-
-  // A + that's in line with the legend's symbols, after a name that's in line too, is no tick.
-  is_plus = symbols.has('+') and @is_even_with(guide) and @ticks.has(span.middle())
-  name = if is_plus { @name } else { try @name_beside(span, symbols) }
-  gap = try Size.of(
-    if @side is :after { span.first - name.span.last - 1 } else { name.span.first - span.last - 1 }
-  )
-
-  var cells = @cells_in(span)
-  if is_plus { cells[span.middle() - span.first] = '+' }
-  sample = Sample { ..guide.sample, gap }
-  shown = writing.as_sample(cells) else overprinted(cells, guide_slot.symbol_offset(guide.sample))
-  if shown is some((symbol, line)) {
-    return Entry { row: @row, name, sample: Sample { ..sample, symbol, line } }
-  }
-
-  // With no entry at all, the beach would be left out, and the legend not refused.
-  if @entry is not none { return none }
-  Entry { row: @row, name, sample: Sample { ..sample, symbol: cells[0], clarity: :touched } }
-}
-
-// A name may have taken in a sample that's a letter, and marks before it, as in "Manly B".
-fn Slot.name_beside(self, sample: Span, symbols: Set<Char>) -> Phrase? {
-  span = @name.span
-  if @side is :before or sample.first > span.last {
-    return if @entry is none { none } else { @name }
-  }
-
-  if sample.first < span.first + 3 { return none }
-  taken = @cells_in(Span { first: min(sample.first, span.last - 1), last: span.last })
-  if taken.any(char => char != ' ' and not symbols.has(char)) { return none }
-  @name.up_to(sample.first)
-}
-
-// Reads a sample on a line, which another line or a mark has been printed across.
-fn overprinted(cells: [Char], symbol_offset: Int?) -> (Char, Char?)? {
-  symbol = cells[try symbol_offset]
-  line = try cells.max_by(char => cells.count(each => each == char))
-  if cells.has(' ') or cells.has('|') or 2 * cells.count(char => char == line) <= cells.size {
-    return none
-  }
-
-  (symbol, if line == symbol or is_dash(line) { none } else { line })
-}
-
-// Returns the entry that this slot ends up with if it joins a lineup, in which it has `entry`.
-fn Slot.entry_in(self, lineup: Lineup, entry: Entry) -> Entry? {
-  own = @entry else return entry
+// Returns the entry that a slot ends up with if it joins this lineup, in which it has `entry`.
+fn Lineup.entry_for(self, slot: Slot, entry: Entry) -> Entry? {
+  own = slot.entry else return entry
   (nearest, lined_up) = (own.sample, entry.sample)
   both = Span {
     first: min(nearest.span.first, lined_up.span.first),
     last: max(nearest.span.last, lined_up.span.last),
   }
 
-  if nearest.span.overlaps(lined_up.span) or not @cells_in(both).has(' ') {
+  if nearest.span.overlaps(lined_up.span) or not slot.cells_in(both).has(' ') {
     return if nearest.clarity is :touched or entry.name != own.name { entry } else { own }
   }
 
   // The nearest is a mark or a line, unless the legend is ragged and no other entry explains it.
-  is_explained = lineup.entries.any(other => {
-    other?.sample.symbol == nearest.symbol or other?.sample.line == nearest.symbol
-  })
-
-  if @is_even_with(lineup.guide) or is_explained or not own.is_close() { entry } else { none }
+  is_data = slot.is_even_with(@guide) or @inks.has(nearest.symbol) or not own.is_close()
+  if is_data { entry } else { none }
 }
 
-// Returns a row's letters under a sample, if they're marks beside another sample, and not a word.
-pub fn letters_under(sample: Span, row: [Char], symbols: Set<Char>) -> List<Char> {
-  column = sample.middle()
-  phrase = writing.phrases(row, symbols).first_where(each => each.span.has(column)) else return []
-  if phrase.span.size() == 2 { return phrase.text.char_list() }
-  word = writing.word_around(row, column)
-  if word.all(char => char == row[column] or symbols.has(char)) { word } else { [] }
+// Returns the letters that a row has around the `columns` of other rows' symbols, where they're a
+// sample and the marks that touch it, and not a word.
+pub fn letters_under(columns: Set<Size>, row: [Char], symbols: Set<Char>) -> List<Char> {
+  var found = List<Char>()
+  for phrase in writing.phrases(row, symbols) {
+    for column in phrase.span.first..=phrase.span.last {
+      if not columns.has(column) { continue }
+      word = writing.word_around(row, column)
+      if phrase.span.size() == 2 or word.all(char => char == row[column] or symbols.has(char)) {
+        found.append(word)
+      }
+    }
+  }
+
+  found
 }
 
 // Returns a legend's entry without the marks that touch the end of its name, or are a blank away.
-// "Beach A" is a name if another starts like it, and "Reef 2" unless the others end with its f.
+// "Beach A" is a name if another starts like it, and "Reef 2" unless another ends where "Reef"
+// does.
 pub fn without_marks(entry: Entry, legend: [Entry]) -> Entry {
   name = entry.name
   chars = name.text.char_list()
-  others = legend.filter(other => other.row != entry.row).map(other => other.name)
   var size = chars.size
   while size > 2
       and (chars[size - 1] == ' ' or legend.any(other => other.sample.symbol == chars[size - 1])) {
@@ -260,17 +141,19 @@ pub fn without_marks(entry: Entry, legend: [Entry]) -> Entry {
   touches_sample = entry.sample.side is :after and entry.sample.gap == 0
   for kept in size..chars.size {
     (last, next) = (chars[kept - 1], chars[kept])
-    is_even = others.any(other => other.span.last == name.span.first + kept - 1)
+    is_even = legend.any(other => other.name.span.last == name.span.first + kept - 1)
     are_marks = if next == ' ' {
-      chars[kept + 1] is 'A'..='Z' or is_even or touches_sample
+      chars[kept + 1] is 'A'..='Z' and legend.size > 1 or is_even or touches_sample
     } else {
       last is 'a'..='z' and writing.is_capital_or_digit(next)
         or touches_sample and (is_even or kept + 1 == chars.size)
     }
 
+    if not are_marks { continue }
     stem = name.up_to(name.span.first + kept)
-    is_shared = others.any(other => other.text.starts_with(stem.text))
-    if are_marks and not is_shared { return Entry { ..entry, name: stem } }
+    if not legend.any(other => other.row != entry.row and other.name.text.starts_with(stem.text)) {
+      return Entry { ..entry, name: stem }
+    }
   }
 
   entry

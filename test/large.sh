@@ -45,3 +45,13 @@ code=0
 "$PROGRAM" dashes table > out 2> err || code=$?
 expect_count "$code" 1 'the exit code with no plots'
 expect_count "$(grep -c 'no plot was found' err)" 2 'files with no plots'
+
+# Every row could be an entry in the legend, and has to be lined up with all the others.
+awk 'BEGIN {
+  for (row = 3000; row > 0; row--) printf "%5d |  * Beach%d\n", row, row
+  print "      +--+-----+-------------------\n         0     6"
+}' > names
+code=0
+"$PROGRAM" names > out 2> err || code=$?
+expect_count "$code" 1 'the exit code with one symbol for thousands of names'
+expect_count "$(grep -c 'the legend is unclear' err)" 1 'reports of that legend'
