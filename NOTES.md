@@ -50,8 +50,10 @@ Times:
 Axes and ticks:
 - A mark on the height axis is a reading in any row, and is never part of a legend or other writing.
 - Plots that are stacked with no blank line between them are told apart. A digit on the axis just
-  under a grid line is a mark if the box's wall or evenly spaced heights carry on past it, and is
-  otherwise another plot's time label.
+  under a grid line is a mark if the box's wall is in its row, or if evenly spaced heights carry on
+  past it and its row has nothing else like a time. Otherwise it's another plot's time label.
+- In an open plot's top row, a symbol with no height label and with other writing after it is the
+  start of a title, unless that writing is the legend.
 - A tick is still a tick when a mark or a line covers the axis or the dash beside it, on either side
   of a box. It gives no reading and no warning.
 - In a box with time ticks inside, a `+` just inside the top or bottom is a tick if anything is

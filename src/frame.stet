@@ -188,8 +188,7 @@ fn as_plot(page: Page, highest: Size, base: Base) -> Frame? {
 
   if uprights < 2 { return none }
 
-  var top = highest
-  while not base.can_be_top(page, top) { top += 1 }
+  top = base.top(page, highest)
   rows = List.filled_by(bottom - top, offset => top + offset)
 
   // A box with nothing to its left, or that's beside a plot, is a table or a legend.

@@ -67,6 +67,22 @@ test "time labels of any shape keep stacked plots apart, even if the heights run
   expect corners(upper + lower) == [(0, 4, 2, 8), (6, 10, 2, 8)]
 }
 
+test "heights that happen to run on past a title and a key don't join two plots" {
+  labels = each("3 Jan  4 Jan", "0     6", "6    12", "6 am  9 am", "1/6   2/6", "6     9")
+  upper = "6 |\n  |\n5 +-----+\n  {labels}\n  * Bondi\n  Day 12\n"
+  expect corners("{upper}3 |\n  |\n2 +-----+") == [(0, 2, 2, 8), (6, 8, 2, 8)]
+}
+
+test "a date that starts with the next height isn't the top of the y axis" {
+  title = each("3 Jan 2021", "03  01 2021")
+  expect corners("{title}\n  2 |\n  1 |\n    +-----") == [(1, 3, 4, 9)]
+}
+
+test "a legend that's over or under another caption isn't the top of the y axis" {
+  captions = each("  m\n  * Bondi", "  * Bondi  o Manly\n  A week of swell")
+  expect corners("{captions}\n2 |\n1 |\n  +-----") == [(2, 4, 2, 7)]
+}
+
 test "a second row of time labels isn't the top of the next plot" {
   labels = each(" Jan Jan\n  3   4", "  |   |\n  0   6")
   plot = "2 |\n1 |\n  +---+\n{labels}\n"

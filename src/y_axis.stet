@@ -56,7 +56,13 @@ fn Base.has_mark(self, page: Page, row: Size) -> Bool {
   if letters.size > 1 or text.has(':') { return false }
   if not has_digit(text) { return true }
 
-  // A digit could be either, so it goes by whether the scale carries on past it, in the same box.
+  // A digit could be either. It's a mark if nothing else in the row reads like a time, and the axis
+  // and its scale carry on past it in the same box.
+  inside = page.text(row, @left, @right + 1)
+  reads_like_times = inside.starts_with("0")
+    or has_long_number(inside)
+    or inside.bytes.any(byte => byte.is_letter() or byte == '/')
+  if reads_like_times or not is_upright(page.at(row + 1, @left)) { return false }
   starts_box = row + 1 < @row
     and is_upright(page.at(row + 1, @right))
     and (page.at(row, @right) == ' ' or starts_rule(page, row + 1, @left))
@@ -79,8 +85,22 @@ fn Base.is_box_top(self, page: Page, line: Size) -> Bool {
   uprights < 2
 }
 
+// Returns the top of the y axis, once the titles above it are left out. A letter that's alone over
+// one of those is a title too. There has to be an upright line from `highest` on.
+pub fn Base.top(self, page: Page, highest: Size) -> Size {
+  var top = highest
+  while not @can_be_top(page, top)
+      or page.line(top).trim().char_count() == 1
+        and not is_upright(page.at(top, @left))
+        and not @can_be_top(page, top + 1) {
+    top += 1
+  }
+
+  top
+}
+
 // Tells the top of the y axis, which a mark may cover, from a title that's just above it.
-pub fn Base.can_be_top(self, page: Page, row: Size) -> Bool {
+fn Base.can_be_top(self, page: Page, row: Size) -> Bool {
   left = @left
   if is_upright(page.at(row, left)) { return true }
   is_before_name = page.at(row, left + 1) is 'A'..='Z' and page.at(row, left + 2) is 'a'..='z'
@@ -102,8 +122,15 @@ fn has_long_number(text: Str) -> Bool {
   (bytes.size - 1).any_below(index => bytes[index].is_digit() and bytes[index + 1].is_digit())
 }
 
+fn has_year(text: Str) -> Bool {
+  (text.size - 3).any_below(index => {
+    text.bytes[index..index + 4].to_int() is some(year) and 1900 <= year < 2100
+  })
+}
+
 // Whether a row's writing is a legend inside the plot, which has no use for what's on the axis.
-// Its first name has a sample, and lines up with the next row's or is well clear of the axis.
+// Its first name has a sample, and lines up with one in the plot's next row or is well clear of the
+// axis.
 fn Base.has_legend(self, page: Page, row: Size) -> Bool {
   if has_word(page.text(row, 0, @left)) { return false }
   chars = @inside(page, row)
@@ -113,7 +140,8 @@ fn Base.has_legend(self, page: Page, row: Size) -> Bool {
     not writing.samples(chars, names, 0, false).is_empty() or name.text.cut_last(' ').1?.size == 1
   is_lined_up = writing.phrases(@inside(page, row + 1), Set())
     .any(under => under.span.first == name.span.first or under.span.last == name.span.last)
-  has_sample and (is_lined_up or name.span.first >= caption_reach)
+  has_sample
+    and (is_lined_up and is_upright(page.at(row + 1, @left)) or name.span.first >= caption_reach)
 }
 
 fn Base.inside(self, page: Page, row: Size) -> List<Char> {
@@ -125,6 +153,7 @@ data Height { row: Int, value: Int }
 // Whether a row has the height label that those under it lead up to.
 fn Base.has_next_label(self, page: Page, row: Size) -> Bool {
   value = heights.label_at(page, row, @left) else return false
+  if has_word(page.text(row, @left - 2, @left + 2)) or has_year(page.line(row)) { return false }
   is_even([Height { row, value }] + @labels_from(page, row + 1, 1))
 }
 
