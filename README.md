@@ -60,7 +60,7 @@ lost. Anything in a plot that was skipped but might be data gets a warning, and 
 ## The plots that it reads
 
 - **Axes** are unbroken lines of `|`, `-` and `+` or of box-drawing characters, as an L or a box.
-  Marks may be printed on them.
+  Marks may be printed on them, in any row. A box may have ticks inside it, such as `|-+`.
 - **Heights** are numbers on the left, such as `1.5` or `6 ft`, that rise up the page on a linear or a
   logarithmic scale.
 - **Times** are under the plot, on a linear scale: `12`, `06:00`, `0600`, `6am`, `Mon`, `Mon 06:00`,
@@ -107,10 +107,13 @@ Proved, for every input:
 
 Only tested:
 
-- Finding the axes, the labels, the legend and the marks, and giving each plot its own legend.
+- Finding the axes, the ticks, the labels, the legend and the marks, parting a sample from what
+  touches it, and giving each plot its own legend.
 - Turning labels into ticks, that good labels are accepted and bad ones reported, and that ranges
   aren't needlessly wide.
 - Logarithmic scales, labels that were cut to a few digits, the names of times, and the output.
 
 One test draws plots from known heights in many styles, reads them back, and checks every range,
-missing value and verdict. The tests' plots were all drawn for them, and none is from a real archive.
+missing value and verdict. Others draw marks on the height axis, over the ticks and against the
+legend, and expect just those marks back. The tests' plots were all drawn for them or for a bug
+report, and none is from a real archive.

@@ -189,7 +189,14 @@ fn best_groups(groups: [Group], used: Set<Char>, shared: Place?) -> List<Group> 
     best.retain(group => group.last_row() >= start)
   }
 
-  highest(highest(best, group => group.strength()), group => group.entries.size)
+  best = highest(highest(best, group => group.strength()), group => group.entries.size)
+
+  // The plot's lines may pass the other side of the names, where they aren't drawn like ***A***.
+  drawn = best.filter(
+    group => group.place is :within and group.entries.all(entry => entry.sample.line is not none)
+  )
+  if drawn.is_empty() { return best }
+  drawn + best.filter(group => group.place is not :within)
 }
 
 fn highest(groups: [Group], score: fn(Group) -> Int) -> List<Group> {

@@ -63,3 +63,8 @@ test "a touched sample that nothing lines up with is refused" {
     each("Bondi ***A****A/Manly ###B####B", "Bondi *o", "#* Bondi  o Manly", "Bondi  *o/Era  o")
   expect read(rows).contains(`something touches the sample of "Bondi"`)
 }
+
+test "lines that pass the other side of the names aren't samples" {
+  expect read("## #Manly ***A***/ *A* #Era ###B####") == "A Manly, B Era +A"
+  expect read("***A*** Bondi##*/###B### Coogee #") == "A Bondi, B Coogee"
+}
