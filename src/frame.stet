@@ -124,7 +124,10 @@ pub fn Frame.writing_row(self, page: Page, row: Size) -> List<Char> {
 
 // Whether the y axis goes on above a blank cell, so that the frame is only part of the plot.
 pub fn Frame.is_broken(self, page: Page) -> Bool {
-  not @is_boxed and page.at(@top - 1, @left) == ' ' and page.at(@top - 2, @left) is '|' | '│' | '┤'
+  above = page.at(@top - 2, @left)
+  is_mark = not is_line(above) and above != ' ' and not has_word(page.line(@top - 2))
+  axis = if is_mark { page.at(@top - 3, @left) } else { above }
+  not @is_boxed and page.at(@top - 1, @left) == ' ' and axis is '|' | '│' | '┤'
 }
 
 // Returns the row of the time labels. A row of ticks, or a blank one, may come before it.

@@ -73,3 +73,8 @@ test "a plot with a gap in its axis isn't read in part" {
   expect problems("4 | *\n\n2 |\n1 |\n  +-+---+\n    0   6\n* = Bondi")
     == [(1, "the height axis has a gap in it")]
 }
+
+test "a mark on the axis doesn't hide a gap in it" {
+  expect problems("5 |\n4 *\n\n2 |\n1 |\n  +-+---+\n    0   6\n* = Bondi")
+    == [(2, "the height axis has a gap in it")]
+}
