@@ -4,6 +4,8 @@
 // them is picked as the best. A cell's range covers what it would hold on any of them.
 import ./range { Range }
 
+part proofs/scale
+
 // A distance along an axis in half cells. Cell n runs from 2n to 2n + 2.
 pub type Position = Int where 0 <= it <= 1 << 58
 
@@ -21,6 +23,10 @@ pub spec fn Line.fits(self, ticks: [Tick]) -> Bool {
   @rise > 0 and @run > 0 and every tick in ticks { @reaches(tick.value, tick.from, tick.to) }
 }
 
+pub spec fn Line.is_gentler_than(self, other: Line) -> Bool {
+  @rise * other.run < other.rise * @run
+}
+
 type Rise = i128 where 0 <= it <= 0x1_0000_0000_0000_0000
 data Slope { rise: Rise, run: Position } where run > 0
 
@@ -35,14 +41,53 @@ pub type Scale { pub readonly ticks: List<Tick>, gentlest: Slope, steepest: Slop
     if line.fits(@ticks) { line.is_at_least(@gentlest) and line.is_at_most(@steepest) }
   }
 
+// Whether the values rise, and two ticks are far enough apart to limit the slope of a scale.
+pub spec fn can_fix_a_scale(ticks: [Tick]) -> Bool {
+  are_rising = every upper in 0..ticks.size {
+    every lower in 0..upper { ticks[lower].value < ticks[upper].value }
+  }
+
+  are_rising and has_ticks_apart(ticks, ticks.size)
+}
+
+// Whether one of the first `count` ticks starts after an earlier one ends.
+pub spec fn has_ticks_apart(ticks: [Tick], count: Int) -> Bool {
+  any upper in 0..min(count, ticks.size) {
+    any lower in 0..upper { ticks[lower].to < ticks[upper].from }
+  }
+}
+
 // Returns none if no rising scale fits the ticks, or if they're too few or too close together to
 // limit its slope.
 pub fn fit(ticks: [Tick]) -> Scale? {
   claim if result is some(scale) { scale.ticks == ticks }
 
+  // Ticks that fit no line are refused.
+  claim if result is not none { can_fix_a_scale(ticks) }
+  claim if result is not none {
+    any line: Line { line.fits(ticks) }
+  }
+
+  // Those that fit one are accepted.
+  claim every line: Line {
+    if line.fits(ticks) and can_fix_a_scale(ticks) { result is not none }
+  }
+
   var gentlest = Slope { rise: 0, run: 1 }, steepest: Slope? = none
   for index, upper in ticks {
-    for lower in ticks[..index] {
+    invariant steepest is none or has_ticks_apart(ticks, index)
+    invariant every above in 0..index {
+      every below in 0..above { are_allowed(gentlest, steepest, ticks[below], ticks[above]) }
+    }
+
+    for at, lower in ticks[..index] {
+      invariant steepest is none or has_ticks_apart(ticks, index + 1)
+      invariant every above in 0..index {
+        every below in 0..above { are_allowed(gentlest, steepest, ticks[below], ticks[above]) }
+      }
+
+      invariant every below in 0..at { are_allowed(gentlest, steepest, ticks[below], upper) }
+
       if upper.value <= lower.value or upper.to <= lower.from { return none }
       rise = i128(upper.value) - lower.value
       gentle = Slope { rise, run: upper.to - lower.from }
@@ -56,11 +101,22 @@ pub fn fit(ticks: [Tick]) -> Scale? {
 
   limit = try steepest
   if limit.is_below(gentlest) { return none }
+  proof a_line_fits(ticks, gentlest, limit)
   Scale { ticks, gentlest, steepest: limit }
 }
 
 // Whether just one slope fits.
-pub fn Scale.is_rigid(self) -> Bool { not @gentlest.is_below(@steepest) }
+pub fn Scale.is_rigid(self) -> Bool {
+  claim every gentler: Line, steeper: Line {
+    if gentler.fits(@ticks) and steeper.fits(@ticks) and gentler.is_gentler_than(steeper) {
+      not result
+    }
+  } by {
+    slopes_differ(gentler, steeper, @gentlest, @steepest)
+  }
+
+  not @gentlest.is_below(@steepest)
+}
 
 // The least that the scale could be at a position, going by one tick.
 fn Scale.least_by(self, tick: Tick, at: Position) -> i128 {
@@ -116,8 +172,49 @@ pub fn Scale.range_of(self, cell: Size) -> Range? {
 // A tick label, which stands somewhere in the cells from `first` to `last`.
 pub data Label { value: Int, first: Size, last: Size } where first <= last
 
+// Whether a rising line has each label's value somewhere in the label's cells.
+pub spec fn Line.passes(self, labels: [Label]) -> Bool {
+  @rise > 0
+    and @run > 0
+    and every label in labels { @reaches(label.value, 2 * label.first, 2 * label.last + 2) }
+}
+
+// Whether it also has each label that has a single cell exactly in the middle of it.
+pub spec fn Line.centers(self, labels: [Label]) -> Bool {
+  @passes(labels) and every label in labels {
+    if label.first == label.last {
+      @reaches(label.value, 2 * label.first + 1, 2 * label.first + 1)
+    }
+  }
+}
+
+// Whether each label has a higher value than those before it, and is further along the axis.
+pub spec fn are_in_order(labels: [Label]) -> Bool {
+  every upper in 0..labels.size {
+    every lower in 0..upper {
+      labels[lower].value < labels[upper].value and labels[lower].last < labels[upper].first
+    }
+  }
+}
+
 // Fits a scale on which each label that has a single cell is exactly in the middle of it.
 pub fn fit_exactly(labels: [Label]) -> Scale? {
+  claim if result is some(scale) {
+    every line: Line { line.fits(scale.ticks) == line.centers(labels) }
+  }
+
+  claim if result is not none {
+    any line: Line { line.centers(labels) }
+  }
+
+  claim if labels.size >= 2
+      and are_in_order(labels)
+      and labels.all(label => label.first == label.last) {
+    every line: Line {
+      if line.centers(labels) { result is not none }
+    }
+  }
+
   if labels.count(label => label.first == label.last) < 2 { return none }
   fit(labels.map(label => {
     if label.first < label.last { return label.anywhere() }
@@ -127,6 +224,25 @@ pub fn fit_exactly(labels: [Label]) -> Scale? {
 
 // Fits the scales on which each label is anywhere in its cells.
 pub fn fit_loosely(labels: [Label]) -> Scale? {
+  claim if result is some(scale) {
+    every line: Line { line.fits(scale.ticks) == line.passes(labels) }
+  }
+
+  claim if result is not none {
+    any line: Line { line.passes(labels) }
+  }
+
+  // Labels are accepted if they leave the slope any room at all.
+  claim if are_in_order(labels)
+      and labels.size >= 2
+      and labels[0].last + 1 < labels[labels.size - 1].first {
+    every gentler: Line, steeper: Line {
+      if gentler.passes(labels) and steeper.passes(labels) and gentler.is_gentler_than(steeper) {
+        result is not none
+      }
+    }
+  }
+
   scale = try fit(labels.map(label => label.anywhere()))
 
   // If just one slope fits, labels had to land on the very edges of their cells, and be rounded
