@@ -4,7 +4,9 @@ import ./number { Quantity }
 import ./page { Page }
 import ./problem { Problem }
 import ./range { Range }
-import ./scale { Label, Scale }
+import ./scale { Label, Line, Scale }
+
+part proofs/heights
 
 pub table Kind | adjective: Str {
   linear       | "linear"
@@ -26,23 +28,49 @@ pub type HeightAxis {
   pub readonly rows: Map<Int, Range>,
 }
 
+// Whether a line has each height label on the page within `reach` half cells of its row's middle.
+pub spec fn agrees_with_labels(line: Line, page: Page, frame: Frame, reach: Int) -> Bool {
+  line.rise > 0 and line.run > 0 and every row in frame.top..=frame.bottom {
+    middle = 2 * (frame.bottom - row) + 1
+    if label_at(page, row, frame.left) is some(value) {
+      line.reaches(value, middle - reach, middle + reach)
+    }
+  }
+}
+
+// Whether a range holds every height that a line puts in a cell.
+pub spec fn covers(range: Range, line: Line, cell: Int) -> Bool {
+  every height: Int {
+    if line.reaches(height, 2 * cell, 2 * cell + 2) { range.holds(height) }
+  }
+}
+
 pub fn HeightAxis.range_of(self, row: Size) -> Range {
   @rows.get(row) else panic("the row is in the plot")
 }
 
 // With `is_cautious`, no label is assumed to be in the middle of its row.
 pub fn calibrate(page: Page, frame: Frame, is_cautious: Bool) -> HeightAxis {
-  var labels = List<Label>(), quantities = List<Quantity>(), texts = List<Text>()
-  for row in reverse frame.top..=frame.bottom {
-    text = label_text(page.text(row, 0, frame.left)) else continue
-    quantity = number.parse(text)
-      else fail Problem { row, message: "the height label \"{text}\" isn't a number" }
-    cell = frame.bottom - row
-    labels.push(Label { value: quantity.millionths, first: cell, last: cell })
-    quantities.push(quantity)
-    texts.push(text)
+  // Whichever linear scale the plotter used, a row's range holds every height that it put there.
+  claim if succeeds and result.kinds.has(:linear) {
+    every line: Line {
+      if agrees_with_labels(line, page, frame, if result.is_exact { 0 } else { 1 }) {
+        every row in frame.top..=frame.bottom {
+          result.rows.get(row) is some(range) and covers(range, line, frame.bottom - row)
+        }
+      }
+    }
   }
 
+  // Labels that were rounded into rows are only taken as linear if some line passes them all.
+  claim if succeeds and result.kinds.has(:linear) and not result.is_exact {
+    any line: Line { line.passes(read_labels(page, frame).0) }
+  }
+
+  claim if succeeds and is_cautious { not result.is_exact }
+
+  (labels, quantities, texts) = read_labels(page, frame)
+  proof same_lines(labels, page, frame)
   if labels.size < 2 {
     fail Problem { row: frame.top, message: "the height axis needs at least two numbers on it" }
   }
@@ -58,23 +86,62 @@ pub fn calibrate(page: Page, frame: Frame, is_cautious: Bool) -> HeightAxis {
   unit = number.shared_unit(quantities)
     else fail Problem { row: frame.top, message: "{listed} have different units" }
   exact = if is_cautious { none } else { exact_fits(labels) }
+  is_exact = exact is not none
   fits = exact else loose_fits(labels)
   if fits.is_empty() {
     fail Problem { row: frame.top, message: "{listed} fit no linear or logarithmic scale" }
   }
 
+  kinds = Set.of(fits.map(fit => fit.kind)).keys()
+  prove if kinds.has(:linear) { fits.any(fit => fit.kind is :linear) }
+  prove every line: Line {
+    if kinds.has(:linear) and agrees_with_labels(line, page, frame, if is_exact { 0 } else { 1 }) {
+      is_among(line, fits)
+    }
+  }
+
+  prove if kinds.has(:linear) and not is_exact {
+    any line: Line { line.passes(labels) }
+  }
+
+  HeightAxis { unit, is_exact, kinds, rows: row_ranges(fits, frame) }
+}
+
+// Returns the labels from the bottom up, and each as a quantity and as it's printed.
+fn read_labels(page: Page, frame: Frame) -> (List<Label>, List<Quantity>, List<Text>) {
+  claim if succeeds { are_one_to_a_row(result.0) }
+  claim if succeeds { are_the_labels(result.0, page, frame) }
+
+  var labels = List<Label>(), quantities = List<Quantity>(), texts = List<Text>()
+  for row in reverse frame.top..frame.bottom + 1 {
+    text = label_text(page.text(row, 0, frame.left)) else continue
+    quantity = number.parse(text)
+      else fail Problem { row, message: "the height label \"{text}\" isn't a number" }
+    cell = frame.bottom - row
+    labels.push(Label { value: quantity.millionths, first: cell, last: cell })
+    quantities.push(quantity)
+    texts.push(text)
+  }
+
+  (labels, quantities, texts)
+}
+
+fn row_ranges(fits: [Fit], frame: Frame) -> Map<Int, Range> {
+  claim if succeeds {
+    every row in frame.top..=frame.bottom {
+      result.get(row) is some(range) and every line: Line {
+        if is_among(line, fits) { covers(range, line, frame.bottom - row) }
+      }
+    }
+  }
+
   var rows = Map<Int, Range>()
-  for row in frame.top..=frame.bottom {
+  for row in frame.top..frame.bottom + 1 {
     rows[row] = cell_range(fits, frame.bottom - row)
       else fail Problem { row, message: "the heights in this row are too large" }
   }
 
-  HeightAxis {
-    unit,
-    is_exact: exact is not none,
-    kinds: Set.of(fits.map(fit => fit.kind)).keys(),
-    rows,
-  }
+  rows
 }
 
 // Returns the height that a row is labeled with, if the y axis is in column `left`.
@@ -114,6 +181,12 @@ fn has_second_scale(page: Page, frame: Frame, labels: [Label]) -> Bool {
 // Returns the scales that have each label in the middle of its row. Two labels fit both kinds of
 // scale, and are taken to be linear.
 fn exact_fits(labels: [Label]) -> List<Fit>? {
+  claim if labels.size >= 2 and are_one_to_a_row(labels) {
+    every line: Line {
+      if line.centers(labels) { result is some(fits) and is_among(line, fits) }
+    }
+  }
+
   if scale.fit_exactly(labels) is some(scale) { return [Fit { kind: :linear, scale }] }
   if fits_of_shortened(labels) is some(fits) { return fits }
 
@@ -162,6 +235,16 @@ fn is_straight(labels: [Label], tolerance: Int) -> Bool {
 
 // Labels that have been rounded into rows may fit both kinds of scale, and then either could be it.
 fn loose_fits(labels: [Label]) -> List<Fit> {
+  claim if result.any(fit => fit.kind is :linear) {
+    every line: Line {
+      if line.passes(labels) { is_among(line, result) }
+    }
+  }
+
+  claim if result.any(fit => fit.kind is :linear) {
+    any line: Line { line.passes(labels) }
+  }
+
   var fits = List<Fit>()
   if scale.fit_loosely(labels) is some(scale) { fits.push(Fit { kind: :linear, scale }) }
   if logarithms(labels) is some(logs) and scale.fit_loosely(logs) is some(scale) {
@@ -182,12 +265,31 @@ fn logarithms(labels: [Label]) -> List<Label>? {
 
 // Covers the cell on each scale that fits, and drops the digits that would mean nothing.
 fn cell_range(fits: [Fit], cell: Size) -> Range? {
+  claim if result is some(range) {
+    every line: Line {
+      if is_among(line, fits) { covers(range, line, cell) }
+    }
+  }
+
   var range = try fits[0].range_of(cell)
-  for fit in fits[1..] { range = range.joined(try fit.range_of(cell)) }
+  for index in 1..fits.size {
+    invariant every line: Line {
+      if is_among(line, fits[..index]) { covers(range, line, cell) }
+    }
+
+    range = range.joined(try fits[index].range_of(cell))
+  }
+
   range.rounded_out(number.precision(range.low, range.high))
 }
 
 fn Fit.range_of(self, cell: Size) -> Range? {
+  claim if @kind is :linear and result is some(range) {
+    every line: Line {
+      if line.fits(@scale.ticks) { covers(range, line, cell) }
+    }
+  }
+
   range = try @scale.range_of(cell)
   match @kind {
     :linear => range
