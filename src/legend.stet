@@ -12,13 +12,32 @@ import ./writing { Phrase }
 
 pub data Beach { symbol: Char, name: Text }
 
-pub data Legend {
-  beaches: List<Beach>,
-  overlaps: Set<Char>,  // Symbols that stand for no one beach, such as "# = both".
-  lines: Set<Char>,     // Characters that only join marks.
-  entries: List<Entry>,
-  lookalikes: List<Entry>,  // Symbols beside other writing, which may be a legend too.
-  warnings: List<Problem>,
+pub type Legend {
+  pub readonly beaches: List<Beach>,
+  pub readonly overlaps: Set<Char>,  // Symbols that stand for no one beach, such as "# = both".
+  pub readonly lines: Set<Char>,     // Characters that only join marks.
+  pub readonly entries: List<Entry>,
+  pub readonly lookalikes: List<Entry>,  // Symbols beside other writing, which may be a legend too.
+  pub readonly warnings: List<Problem>,
+}
+  // Each beach has the name and the symbol of one entry.
+  claim every beach in @beaches {
+    any entry in @entries { is_entry_of(entry, beach) }
+  }
+
+  // No mark is read for two beaches, and no beach is listed twice.
+  claim every later in 0..@beaches.size {
+    every earlier in 0..later {
+      @beaches[earlier].symbol != @beaches[later].symbol
+        and @beaches[earlier].name != @beaches[later].name
+    }
+  }
+
+  // `Frame.cleared_row` draws the axes and the ticks as |, so that they can't be marks.
+  claim not @has('|')
+
+pub spec fn is_entry_of(entry: Entry, beach: Beach) -> Bool {
+  entry.sample.symbol == beach.symbol and entry.name.text == beach.name
 }
 
 pub fn Legend.has(self, symbol: Char) -> Bool {
@@ -47,6 +66,15 @@ pub fn choose(page: Page, frame: Frame, from: Size, to: Size, shared: Place?) ->
 }
 
 pub fn Choice.legend(self, frame: Frame) -> Legend {
+  // Each entry gives a beach, unless it's for an overlap or it can't be told from the axes.
+  claim if succeeds {
+    result.entries.size == @chosen.size and every entry in result.entries {
+      is_drawn_like_axes(entry.sample.symbol)
+        or result.overlaps.has(entry.sample.symbol)
+        or any beach in result.beaches { is_entry_of(entry, beach) }
+    }
+  }
+
   chosen = @chosen.map(entry => if frame.has(entry.row, entry.name.span.last) {
     lineup.without_marks(entry, @chosen)
   } else {
@@ -213,8 +241,21 @@ fn check_untouched(entries: [Entry]) {
 }
 
 fn check_agreement(entries: [Entry]) {
+  claim if succeeds {
+    every one in entries {
+      every other in entries {
+        (one.sample.symbol == other.sample.symbol) == (one.name.text == other.name.text)
+      }
+    }
+  }
+
   var names = Map<Char, Text>(), symbols = Map<Text, Char>()
-  for entry in entries {
+  for index, entry in entries {
+    invariant every done in entries[..index] {
+      names.get(done.sample.symbol) == done.name.text
+        and symbols.get(done.name.text) == done.sample.symbol
+    }
+
     (row, symbol, name) = (entry.row, entry.sample.symbol, entry.name.text)
     if names.get(symbol) is some(other) and other != name {
       fail Problem {
