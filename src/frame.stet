@@ -103,6 +103,13 @@ pub fn Frame.is_furniture(self, page: Page, row: Size, column: Size) -> Bool {
 // Returns a row as a place for marks and writing. In the plot's own rows, the margin is blanked,
 // and the furniture is all drawn as |.
 pub fn Frame.cleared_row(self, page: Page, row: Size) -> List<Char> {
+  claim result.size == page.width(row)
+  claim every column, char in result {
+    if @has(row, column) {
+      char == if @is_furniture(page, row, column) { '|' } else { page.at(row, column) }
+    }
+  }
+
   List.filled_by(page.width(row), column => {
     if row < @top or row > @bottom { return page.at(row, column) }
     if column < @left { return ' ' }
