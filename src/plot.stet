@@ -24,6 +24,48 @@ pub data Plot {
   warnings: List<Problem>,
 }
 
+// Whether each mark's column has a snapshot, and each snapshot shows just what its column has.
+spec fn are_snapshots_of(
+  snapshots: [Snapshot],
+  marks: [Mark],
+  beaches: [Beach],
+  heights: HeightAxis,
+) -> Bool {
+  has_each_mark = every mark in marks {
+    any snapshot in snapshots { snapshot.time.column == mark.column }
+  }
+
+  has_each_mark
+    and every snapshot in snapshots { is_snapshot_of(snapshot, marks, beaches, heights) }
+}
+
+spec fn is_snapshot_of(
+  snapshot: Snapshot,
+  marks: [Mark],
+  beaches: [Beach],
+  heights: HeightAxis,
+) -> Bool {
+  snapshot.readings.size == beaches.size and every index, beach in beaches {
+    is_reading_of(
+      snapshot.readings[index],
+      beach,
+      marks.filter(mark => mark.column == snapshot.time.column),
+      heights,
+    )
+  }
+}
+
+// Whether a reading has the range of each of a beach's marks in a column, and no other range. With
+// no such marks, it's a missing value.
+spec fn is_reading_of(reading: Reading, beach: Beach, column: [Mark], heights: HeightAxis) -> Bool {
+  own = column.filter(mark => mark.symbol == beach.symbol)
+  match reading {
+    :seen(ranges) | :partly_hidden(ranges) => ranges.size == own.size
+      and every index, mark in own { heights.rows.get(mark.row) == ranges[index] }
+    :hidden_or_absent | :absent => own.is_empty()
+  }
+}
+
 // A plot whose scales or legend can't be trusted gives no numbers at all.
 pub type Outcome = recovered(Plot) | refused(List<Problem>)
 
@@ -43,6 +85,26 @@ pub fn read_all(text: Str, is_cautious: Bool) -> List<Outcome> {
 
 // The rows from `from` down to the frame aren't part of another plot.
 fn read_one(page: Page, frame: Frame, from: Size, choice: Choice?, is_cautious: Bool) -> Outcome {
+  // A plot gives numbers only if both of its axes have a scale, and otherwise it says why not.
+  claim if result is :recovered(plot) {
+    heights.calibrate(page, frame, is_cautious) returns axis and plot.heights == axis
+  }
+
+  claim if result is :recovered(_) { times.calibrate(page, frame, is_cautious) returns _ }
+  claim if result is :refused(problems) { not problems.is_empty() }
+
+  // Its readings are those of the marks that were found, each with the range of its own row.
+  claim if result is :recovered(plot) {
+    legend_of(choice, frame) returns legend
+      and plot.beaches == legend.beaches
+      and are_snapshots_of(
+        plot.snapshots,
+        marks.find_all(page, frame, legend),
+        plot.beaches,
+        plot.heights,
+      )
+  }
+
   // Each part is tried, so that all of a plot's problems are reported at once.
   var problems = List<Problem>()
   if frame.top - 2 >= from and frame.is_broken(page) {
@@ -108,11 +170,12 @@ fn snapshots_of(
   heights: HeightAxis,
   axis: TimeAxis,
 ) -> List<Snapshot> {
-  var columns = Map<Size, List<Mark>>()
-  for mark in marks.find_all(page, frame, legend) {
-    columns.get_or_insert(mark.column, []).push(mark)
+  claim if succeeds {
+    are_snapshots_of(result, marks.find_all(page, frame, legend), legend.beaches, heights)
   }
 
+  found = marks.find_all(page, frame, legend)
+  columns = found.group_by(mark => mark.column)
   inked = marks.inked_columns(page, frame)
   axis.times(columns.keys().sorted()).map(time => {
     in_column = columns.get(time.column) else []
@@ -151,6 +214,9 @@ fn reading_of(
       }
     }
   }
+
+  // Those ranges are in the order of the marks.
+  claim is_reading_of(result, beach, column, heights)
 
   ranges =
     column.filter(mark => mark.symbol == beach.symbol).map(mark => heights.range_of(mark.row))

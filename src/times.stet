@@ -4,7 +4,7 @@ import ./number
 import ./page { Page }
 import ./problem { Problem }
 import ./range { Range }
-import ./scale { Label, Scale }
+import ./scale { Label, Line, Scale }
 import ./stamp { day_seconds }
 import ./time_labels { TimeLabel }
 import ./timeline { Timeline }
@@ -22,6 +22,8 @@ pub type TimeAxis {
   scale: Scale,
   labels: List<Label>,
 }
+  // There's no axis for labels that fit no line.
+  claim any line: Line { line.passes(@labels) }
 
 // With `is_cautious`, no tick is assumed to be in the middle of its column.
 pub fn calibrate(page: Page, frame: Frame, is_cautious: Bool) -> TimeAxis {
@@ -58,8 +60,17 @@ fn place(labels: [TimeLabel], timeline: Timeline) -> List<Label> {
 // Returns the times that a plot speaks of, in order: those with a mark, those with a label, and
 // those that evenly spaced marks skip. `marked` is the columns that have marks, in order.
 pub fn TimeAxis.times(self, marked: [Size]) -> List<Time> {
-  var columns = Set.of(with_gaps_filled(marked)), anchors = List<Anchor>()
+  claim if succeeds {
+    every column in marked {
+      any time in result { time.column == column }
+    }
+  }
+
+  var columns = Set.of(marked), anchors = List<Anchor>()
+  columns.extend(grid_of(marked))
   for label in @labels {
+    invariant every column in marked { columns.has(column) }
+
     under = marked.filter(column => label.first <= column <= label.last)
     column = @column_of(label, under)
     anchors.push(Anchor { column, value: label.value })
@@ -70,25 +81,31 @@ pub fn TimeAxis.times(self, marked: [Size]) -> List<Time> {
   }
 
   sorted = columns.keys().sorted()
+  prove every column in marked { sorted.has(column) }
   values = sorted.map(column => @estimate(column, anchors))
-  List.filled_by(sorted.size, index => {
-    window = @window(sorted[index])
+  var times = List<Time>()
+  for index, column in sorted {
+    invariant times.size == index and every done in 0..index { times[done].column == sorted[done] }
+
+    window = @window(column)
     (first, last) = (values[0], values[values.size - 1])
-    Time {
-      column: sorted[index],
+    times.push(Time {
+      column,
       name: @timeline.format(values[index], first, last) else fail @out_of_range(),
       earliest: @timeline.format(window.low, first, last) else fail @out_of_range(),
       latest: @timeline.format(window.high, first, last) else fail @out_of_range(),
-    }
-  })
+    })
+  }
+
+  times
 }
 
 // If the columns are all on a regular grid, returns each column of it from the first to the last.
-fn with_gaps_filled(columns: [Size]) -> List<Size> {
-  if columns.size < 2 { return copy columns }
+fn grid_of(columns: [Size]) -> List<Size> {
+  if columns.size < 2 { return [] }
   gaps = List.filled_by(columns.size - 1, index => columns[index + 1] - columns[index])
   stride = gaps.min() else panic("two columns have a gap")
-  if gaps.any(gap => gap % stride != 0) { return copy columns }
+  if gaps.any(gap => gap % stride != 0) { return [] }
   List.filled_by(gaps.sum() / stride + 1, index => Size(columns[0] + index * stride))
 }
 
