@@ -90,6 +90,12 @@ Some marks look just like part of a legend, and are then lost:
 - A small letter that touches only a name, or a digit one blank after it, may be kept in the name,
   as in "Lennox" and "Reef 2".
 
+### When something covers a name
+
+A mark or a line may be printed over a name in a legend that's inside its plot. If what's left can't
+be a name, as with `Ma*ly`, `#anly`, `Ma2ly` and `ManBy`, the plot is refused with a message about
+its legend. If too little is left to be read as a name, that beach is left out, with a warning.
+
 NOTES.md has the finer rules.
 
 ## What's proved, and what's tested

@@ -398,3 +398,64 @@ test "a sample may be in any column, over a tick or beside one" {
   drawing.expect_read_as(plot)
   expect plot.warnings.is_empty()
 }
+
+// A mark, or a stretch of a line, that's printed over a name.
+type Cover = mark(Beach) | line(Beach, length: Gap)
+type Letter = Int where 0 <= it < 5
+
+// Covers a name from one of its letters on, but not past its end. Returns what the name then shows.
+fn Drawing.cover_name(edit self, key: Key, beach: Beach, letter: Letter, cover: Cover) -> Text {
+  name = names[beach]
+  start = key.start() + key.indent + match key.form {
+    :name_first => 5 - name.size
+    :names_aligned_left => 0
+    :symbol_first => key.sample_size() + key.gap
+  }
+
+  first = letter % name.size
+  ink = match cover {
+    :mark(other) => Text(@symbols.of(other))
+    :line(other, length) => line_of(other).repeat(min(length, name.size - first))
+  }
+
+  match cover {
+    :mark(other) => @mark(2 + beach, start + first, other)
+    :line(_, _) => @write(2 + beach, start + first, ink)
+  }
+
+  "{name[..first]}{ink}{name[first + ink.size..]}"
+}
+
+// Whether what shows of a name can't be a name, and still ends in a small letter of its own.
+fn is_plainly_covered(shown: Str) -> Bool {
+  bytes = shown.bytes
+  bytes[bytes.size - 1] is 'a'..='z'
+    and (bytes.any(byte => not byte.is_letter() and not byte.is_digit())
+      or bytes[1..].any(byte => byte.is_digit())
+      or bytes[bytes.size - 2] is 'A'..='Z')
+}
+
+test "a name that's plainly covered is never given as a beach's" {
+  symbols = each(Symbols.all)
+  key = Key { form: each(Form.all), gap: each(1, 3), indent: 0, has_lines: each(false, true) }
+  for beach in 0..3 {
+    for letter in 0..names[beach].size {
+      for cover in [Cover.mark(0), :mark(1), :mark(2), :line(0, 1), :line(1, 2), :line(2, 4)] {
+        var drawing = with_key(symbols, key)
+        if not is_plainly_covered(drawing.cover_name(key, beach, letter, cover)) { continue }
+        match plot.read_all(drawing.text(), is_cautious: false) {
+          // If too little of the name is left to be a word, its beach is left out.
+          [:recovered(plot)] => {
+            expect plot.beaches.map(each => "{each.symbol} {each.name}")
+              == [0, 1, 2]
+                .filter(each => each != beach)
+                .map(each => "{symbols.of(each)} {names[each]}")
+            expect not plot.warnings.is_empty()
+          }
+          [:refused([problem])] => expect problem.message.starts_with("the legend is unclear")
+          else => panic("there's one plot, and its scales are good")
+        }
+      }
+    }
+  }
+}

@@ -3,6 +3,7 @@ import ./frame { Frame }
 import ./heights { HeightAxis }
 import ./legend { Beach, Choice, Legend }
 import ./marks { Mark }
+import ./names
 import ./page { Page }
 import ./pairing
 import ./problem { Problem }
@@ -95,7 +96,7 @@ fn read_one(page: Page, frame: Frame, from: Size, choice: Choice?, is_cautious: 
 
   // Its readings are those of the marks that were found, each with the range of its own row.
   claim if result is :recovered(plot) {
-    legend_of(choice, frame) returns legend
+    legend_of(page, frame, choice) returns legend
       and plot.beaches == legend.beaches
       and are_snapshots_of(
         plot.snapshots,
@@ -113,7 +114,7 @@ fn read_one(page: Page, frame: Frame, from: Size, choice: Choice?, is_cautious: 
 
   height_axis = noting(edit problems, () => heights.calibrate(page, frame, is_cautious))
   time_axis = noting(edit problems, () => times.calibrate(page, frame, is_cautious))
-  found_legend = noting(edit problems, () => legend_of(choice, frame))
+  found_legend = noting(edit problems, () => legend_of(page, frame, choice))
   (some(heights), some(axis), some(legend)) =
     (height_axis, time_axis, found_legend) else return :refused(problems)
   if not problems.is_empty() { return :refused(problems) }
@@ -137,12 +138,15 @@ fn noting<T>(edit problems: List<Problem>, step: fn() -> T fails Problem) -> T? 
   }
 }
 
-fn legend_of(choice: Choice?, frame: Frame) -> Legend {
-  if choice is some(paired) { return paired.legend(frame) }
-  fail Problem {
+fn legend_of(page: Page, frame: Frame, choice: Choice?) -> Legend {
+  paired = choice else fail Problem {
     row: frame.top,
     message: "a legend near this plot may be its neighbor's. Give each plot a legend of its own",
   }
+
+  legend = paired.legend(frame)
+  names.check_uncovered(page, frame, legend)
+  legend
 }
 
 // The longest line just above the plot is likelier to be its title than an axis's.

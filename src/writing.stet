@@ -264,7 +264,7 @@ fn sample_at(outward: [Char], gap: Size, is_among_marks: Bool) -> Near? {
   }
 }
 
-fn is_bracket(char: Char) -> Bool { char is '(' | ')' | '[' | ']' | '\'' | '"' }
+pub fn is_bracket(char: Char) -> Bool { char is '(' | ')' | '[' | ']' | '\'' | '"' }
 
 // Returns the symbol and the line of some cells that are just one sample.
 pub fn as_sample(cells: [Char]) -> (Char, Char?)? {
