@@ -1,7 +1,9 @@
 # Notes
 
 ## Open questions about the spec
-None.
+- Rule 8 can't be kept when a covered name looks like a real one (README.md lists how). Where a plot
+  hints at it, as with "MaAly" or "Man##", should it be refused? For now the name is kept with a
+  warning, since refusing would lose good plots, such as one whose line only touches "Manly".
 
 ## Rules that must always hold
 1. The real height of the waves is inside the range that I'm given.
@@ -66,6 +68,9 @@ Legends:
   or a `|`. A `+` on an axis is a tick, even if `+` is a symbol.
 - A sample on a line that another line or a mark crosses has the symbol that lines up with an
   untouched sample's. A mark that's inside a sample, or on the end of a name, is skipped with a warning.
+- Only a name inside the plot is checked for being covered. A capital after "Mc" or "Mac", and the
+  digit of "1st" or "2nd", are the name's own. A sample that touches its name is taken to cover it,
+  and the plot is refused, if the other rows' samples stand apart from their names in other columns.
 - A dot, comma, colon or bracket just beyond a sample doesn't count as touching it.
 - Other writing in a plot is skipped with a warning, along with any symbol within four columns of it,
   since it may be a legend too.

@@ -96,6 +96,19 @@ A mark or a line may be printed over a name in a legend that's inside its plot. 
 be a name, as with `Ma*ly`, `#anly`, `Ma2ly` and `ManBy`, the plot is refused with a message about
 its legend. If too little is left to be read as a name, that beach is left out, with a warning.
 
+If it could be a real name, it's kept as it reads, with a warning that it may be wrong. That's so for
+`MaAly`, which is spelled like `NorthBondi`, and for `Man##`, where the line may only touch the end.
+A mark inside such a name is lost. A letter that's cut off from its name is read as a mark if it's a
+symbol too, as the B of `BAndi` is.
+
+Some covered names look just like whole ones, and get no warning:
+
+- A letter that suits its place, as in `Manoy`, `Banly` or `MABLY`.
+- A name that's cut to end where the longest other one does, before their samples, or by a single
+  dot or `|`.
+- A name of several words that loses a whole one, or all of one but a letter that's a symbol.
+- A `-`, `.`, `_` or `/` between two letters, if the plot doesn't draw with it anywhere else.
+
 NOTES.md has the finer rules.
 
 ## What's proved, and what's tested

@@ -403,15 +403,18 @@ test "a sample may be in any column, over a tick or beside one" {
 type Cover = mark(Beach) | line(Beach, length: Gap)
 type Letter = Int where 0 <= it < 5
 
+fn Key.name_start(self, beach: Beach) -> Int {
+  @start() + @indent + match @form {
+    :name_first => 5 - names[beach].size
+    :names_aligned_left => 0
+    :symbol_first => @sample_size() + @gap
+  }
+}
+
 // Covers a name from one of its letters on, but not past its end. Returns what the name then shows.
 fn Drawing.cover_name(edit self, key: Key, beach: Beach, letter: Letter, cover: Cover) -> Text {
   name = names[beach]
-  start = key.start() + key.indent + match key.form {
-    :name_first => 5 - name.size
-    :names_aligned_left => 0
-    :symbol_first => key.sample_size() + key.gap
-  }
-
+  start = key.name_start(beach)
   first = letter % name.size
   ink = match cover {
     :mark(other) => Text(@symbols.of(other))
@@ -456,6 +459,54 @@ test "a name that's plainly covered is never given as a beach's" {
           else => panic("there's one plot, and its scales are good")
         }
       }
+    }
+  }
+}
+
+// Whether what shows of a name is spelled like a real one, as "Manoy" and "Banly" are. Nothing in a
+// plot tells those apart.
+fn could_be_a_name(shown: Str) -> Bool {
+  shown[0] is 'A'..='Z' and shown.bytes[1..].all(byte => byte is 'a'..='z')
+}
+
+test "whatever covers a name, a wrong name or a false reading comes with a warning" (
+  symbols: Symbols,
+  key: Key,
+  beach: Beach,
+  letter: Letter,
+  cover: Cover,
+) {
+  var drawing = with_key(symbols, key)
+  shown = drawing.cover_name(key, beach, letter, cover)
+  plot = match plot.read_all(drawing.text(), is_cautious: false) {
+    [:recovered(plot)] => plot
+    [:refused([problem])] => {
+      expect problem.message.starts_with("the legend is unclear") and not could_be_a_name(shown)
+      return
+    }
+    else => panic("there's one plot, and its scales are good")
+  }
+
+  // The other beaches keep their names and symbols.
+  given = plot.beaches.map(each => "{each.symbol} {each.name}")
+  own = "{symbols.of(beach)} "
+  expect given.filter(each => not each.starts_with(own))
+    == [0, 1, 2].filter(each => each != beach).map(each => "{symbols.of(each)} {names[each]}")
+  if could_be_a_name(shown) {
+    expect given[beach] == "{own}{shown}"
+  } else {
+    expect not plot.warnings.is_empty()
+  }
+
+  // A letter that's cut off from the rest of its name may look like a mark.
+  for (row, column, index) in marks_of(plot) {
+    symbol = "{plot.beaches[index].symbol}"
+    if drawing.marks.get((row, column)) is some(drawn) {
+      expect symbols.of(drawn) == symbol
+    } else {
+      offset = column - key.name_start(beach)
+      expect row == 2 + beach and names[beach].slice(offset, offset + 1) == symbol
+      expect not plot.warnings.is_empty()
     }
   }
 }

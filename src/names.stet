@@ -1,7 +1,7 @@
 // Tells whether a mark or a line has been printed over a beach's name, in a legend inside its plot.
 //
 // The letters that were covered can't be got back. So if what's left can't be a name, the plot is
-// refused.
+// refused. If it could be a real name, it's kept with a warning.
 import unicode
 import ./entries { Entry }
 import ./frame { Frame }
@@ -19,6 +19,19 @@ pub fn check_uncovered(page: Page, frame: Frame, legend: Legend) {
     row: name.entry.row,
     message: "the legend is unclear: something is printed over the name that reads \"{name.entry.name.text}\"",
   }
+}
+
+pub fn warnings(page: Page, frame: Frame, legend: Legend) -> List<Problem> {
+  names_in(page, frame, legend)
+    .filter(
+      name => name.may_lack_start(legend)
+        or name.may_lack_end(legend)
+        or name.may_hide_ink(page, frame, legend)
+    )
+    .map(name => Problem {
+      row: name.entry.row,
+      message: "the name \"{name.entry.name.text}\" may be wrong, since a mark or a line may cover part of it",
+    })
 }
 
 fn names_in(page: Page, frame: Frame, legend: Legend) -> List<Name> {
@@ -48,6 +61,17 @@ fn Name.is_covered(self, legend: Legend) -> Bool {
     or @is_split(span.last, 1, legend)
     or is_ink(@at(span.first - 1)) and @lacks_capital(legend)
     or span.size().any_below(offset => @breaks_word(span.first + offset, legend))
+    or @has_cover_for_sample(legend)
+}
+
+// In "Bo### A", the line seems to be the sample. It isn't if it touches the name, while the other
+// samples stand apart from theirs and in other columns.
+fn Name.has_cover_for_sample(self, legend: Legend) -> Bool {
+  sample = @entry.sample
+  if sample.gap > 0 { return false }
+  others = legend.entries.filter(other => other.row != @entry.row).map(other => other.sample)
+  not others.is_empty()
+    and others.all(other => other.gap > 0 and not other.span.overlaps(sample.span))
 }
 
 // Whether ink joins one end of the name to more letters, as in "Ma**y". It's followed by `step`.
@@ -72,6 +96,87 @@ fn Name.breaks_word(self, column: Size, legend: Legend) -> Bool {
   is_inside
     and legend.has(char)
     and (char.is_digit() or char is 'A'..='Z' and not is_small(@at(column + 2)))
+}
+
+// Whether something that touches a name's start may be on a letter of it, as in "#anly". The B of
+// "BAndi" may be a mark beside the name, or its first letter.
+fn Name.may_lack_start(self, legend: Legend) -> Bool {
+  first = @entry.name.span.first
+  (before, char) = (@at(first - 1), @at(first))
+  is_ink(before) and is_small(char) and not @entry.sample.span.has(first - 1)
+    or unicode.is_letter(before) and legend.has(char) and not @entry.span().has(first - 1)
+}
+
+// The same for its end, as in "Man##", and for a second word, as in "Bells #each".
+fn Name.may_lack_end(self, legend: Legend) -> Bool {
+  last = @entry.name.span.last
+  start = if @at(last + 1) == ' ' { last + 2 } else { last + 1 }
+  if legend.entries.any(entry => entry.row == @entry.row and entry.sample.span.has(start)) {
+    return false
+  }
+
+  if start > last + 1 { return @is_split(last + 1, 1, legend) }
+
+  // A lone stop or wall is how the legend is written.
+  next = @at(start)
+  is_edge = writing.is_punctuation(next) or frame.is_upright(next) and next != '+'
+  (is_ink(next) or legend.has(next))
+    and (not is_edge or @at(start + 1) == next)
+    and not @ends_in_line(legend)
+}
+
+// A name before its sample is taken to be whole if another ends in the same column, and none later.
+fn Name.ends_in_line(self, legend: Legend) -> Bool {
+  others = legend.entries.filter(other => other.row != @entry.row)
+  @entry.sample.side is :after
+    and others.map(other => other.name.span.last).max() == @entry.name.span.last
+}
+
+// Whether a character of the name is out of place in a word, and the plot draws with it too.
+fn Name.may_hide_ink(self, page: Page, frame: Frame, legend: Legend) -> Bool {
+  span = @entry.name.span
+  span.size().any_below(offset => {
+    column = span.first + offset
+    char = @at(column)
+    if char is '-' | '.' | '_' | '/' {
+      is_small(@at(column + 1)) and is_drawn_with(page, frame, legend, char)
+    } else {
+      legend.has(char) and @is_out_of_place(column, legend)
+    }
+  })
+}
+
+// As in "oanly", "3anly", "CoAgee" and "BellA Beach", but not "2nd Reef", "MacMasters" or "SiteA".
+fn Name.is_out_of_place(self, column: Size, legend: Legend) -> Bool {
+  span = @entry.name.span
+  (char, next) = (@at(column), @at(column + 1))
+  if column == span.first and @lacks_capital(legend) { return true }
+  if column == span.first or @at(column - 1) == ' ' {
+    is_ordinal =
+      "{next}{@at(column + 2)}" is "st" | "nd" | "rd" | "th" and not is_small(@at(column + 3))
+    return char.is_digit() and is_small(next) and not is_ordinal
+  }
+
+  before = @entry.name.text.first_chars(column - span.first)
+  writing.is_capital_or_digit(char)
+    and column < span.last
+    and unicode.is_letter(@at(column - 1))
+    and (is_small(@at(column - 1)) or is_small(next))
+    and not (before.ends_with("Mc") or before.ends_with("Mac"))
+}
+
+// Whether a character is printed in the plot, outside its legend.
+fn is_drawn_with(page: Page, frame: Frame, legend: Legend, char: Char) -> Bool {
+  for row in frame.top..=frame.bottom {
+    for column, each in inside(page, frame, row).first_items(frame.right) {
+      if each == char
+          and not legend.entries.any(entry => entry.row == row and entry.span().has(column)) {
+        return true
+      }
+    }
+  }
+
+  false
 }
 
 fn is_small(char: Char) -> Bool { char is 'a'..='z' }

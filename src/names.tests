@@ -20,6 +20,7 @@ test "a plot is refused if what's left of a name can't be one" {
     ("Bondi ***A***/*anly ###B###", "anly"),
     ("Bondi  1/Ma2ly  2", "Ma2ly"),
     ("* Bondi/o Man*y", "Man"),
+    ("Bo### A/Manly B", "Bo"),
     ("* = Bondi/o = Man\u{8}*ly", "Ma"),
     ("bondi  A/m##ly  B", "ly"),
   )
@@ -39,6 +40,51 @@ test "a name that nothing covers is read, whatever symbols it has in it" {
     "Era (North)",
     "manly",
   )
-  symbol = each("M", "1", "*", "m")
+  symbol = each("M", "1", "*", "a")
   expect read("B = Bondi/{symbol} = {name}") == "Bondi, {name}"
+}
+
+test "a name that may be covered, or may be real, is kept with a warning" {
+  (rows, name) = each(
+    ("A Bondi/B MaAly", "MaAly"),
+    ("A Bondi/B NorthBondi", "NorthBondi"),
+    ("A Bondi/B BellA Beach", "BellA Beach"),
+    ("1 Bondi/2 1anly", "1anly"),
+    ("1 Bondi/2 Bells 1each", "Bells 1each"),
+    ("* Bondi/o oanly", "oanly"),
+    ("B Bondi/m manly", "manly"),
+    ("* Bondi/o Manl*", "Manl"),
+    ("* Bondi/o Man..", "Man"),
+    ("* Bondi/o Ma-ly  ---", "Ma-ly"),
+    ("Bondi ***A***/Man** ###B###", "Man"),
+    ("Bondi        ***A***/Bells ****h  ###B###", "Bells"),
+    ("Bondi  A/BAndi  B", "Andi"),
+  )
+
+  expect read(rows) == "Bondi, {name}, {doubt(name)}"
+}
+
+fn doubt(name: Str) -> Text {
+  "the name \"{name}\" may be wrong, since a mark or a line may cover part of it"
+}
+
+test "with no capitals to go by, ink before a name only gets a warning" {
+  expect read("bondi ***A***/*anly ###B###") == "bondi, anly, {doubt("anly")}"
+}
+
+test "a legend's own signs, walls and samples may touch its names" {
+  rows = each(
+    "*Bondi/#Manly",
+    "Bondi*/Manly#",
+    "* Bondi./o Manly,",
+    "|* Bondi|/|o Manly|",
+    "*=Bondi,o=Manly",
+  )
+  expect read(rows) == "Bondi, Manly"
+}
+
+test "a name is whole if it ends in line with the longest, or has no ink to blame" {
+  expect read("Bondi  ***A***/Manly* ###B###") == "Bondi, Manly"
+  expect read("* Bondi_north/o Manly") == "Bondi_north, Manly"
+  expect read("A SiteA/B SiteB") == "SiteA, SiteB"
 }

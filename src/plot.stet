@@ -127,7 +127,9 @@ fn read_one(page: Page, frame: Frame, from: Size, choice: Choice?, is_cautious: 
     snapshots: snapshots_of(page, frame, legend, heights, axis) catch problem {
       return :refused([problem])
     },
-    warnings: legend.warnings + marks.warnings(page, frame, legend, from),
+    warnings: legend.warnings
+      + names.warnings(page, frame, legend)
+      + marks.warnings(page, frame, legend, from),
   })
 }
 
