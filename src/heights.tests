@@ -102,3 +102,82 @@ test "labels on the right have to match those on the left" {
     false,
   ) fails Problem { row: 0, .. }
 }
+
+type Gap = Int where 1 <= it <= 4
+
+test "a range covers its row's real edges exactly, if shortened labels aren't evenly spaced" (
+  lowest: Thousandths,
+  step: Thousandths,
+  gap: Gap,
+  is_cautious: Bool,
+) {
+  hundredths = List.filled_by(5, index => (lowest + index * gap * step + 5) / 10)
+  steps = Set.of(List.filled_by(4, index => hundredths[index + 1] - hundredths[index]))
+  if steps.size == 1 and not is_cautious { return }
+
+  // There's a row with no label at each end, where the scale's errors are largest.
+  var margins = List.filled(4 * gap + 3, Text(""))
+  for index, label in hundredths { margins[1 + index * gap] = (F64(label) / 100.0).to_fixed(2) }
+  axis = axis_of(margins.reversed().map(margin => margin[..]), is_cautious)
+  for cell in 0..margins.size {
+    middle = (lowest + (cell - 1) * step) * 1000
+    range = axis.range_of(margins.size - 1 - cell)
+    expect range.low <= middle - step * 500 and middle + step * 500 <= range.high
+  }
+}
+
+type Ratio = Int where 2 <= it <= 10
+type Percent = Int where 0 <= it < 100
+
+// A label is `rows` hundredths of a row above the one before it. `offset` is where the first is in
+// its row.
+test "a range covers its row's real edges on a logarithmic scale" (
+  ratio: Ratio,
+  whole_rows: Gap,
+  extra: Percent,
+  offset: Percent,
+  is_centered: Bool,
+) {
+  (rows, start) = if is_centered {
+    (100 * whole_rows, 150)
+  } else {
+    (100 * whole_rows + 100 + extra, 100 + offset)
+  }
+
+  var margins = List.filled((start + 3 * rows) / 100 + 2, Text(""))
+  for index in 0..4 { margins[(start + index * rows) / 100] = "{ratio.pow(index)}" }
+  axis = axis_of(margins.reversed().map(margin => margin[..]), is_cautious: not is_centered)
+  expect axis.kinds.has(:logarithmic) and axis.is_exact == is_centered
+  for cell in 0..margins.size {
+    edges = [cell, cell + 1].map(edge => 1e6 * F64(ratio).pow(F64(100 * edge - start) / F64(rows)))
+    range = axis.range_of(margins.size - 1 - cell)
+    expect F64(range.low) <= edges[0] and edges[1] <= F64(range.high)
+
+    // With centered labels, it's only widened by rounding.
+    width = F64(range.high - range.low)
+    if is_centered { expect width <= 1.03 * (edges[1] - edges[0]) }
+  }
+}
+
+type LabelIndex = Int where 0 <= it <= 4
+
+// With labels this far apart, no rounding can explain one that's out by three rows.
+test "one label that's well off the others' scale is reported, wherever it is" (
+  step: Thousandths,
+  wrong: LabelIndex,
+  is_too_high: Bool,
+  is_logarithmic: Bool,
+  is_cautious: Bool,
+) {
+  var margins = List.filled(41, Text(""))
+  for index in 0..5 {
+    error = if index != wrong { 0 } else if is_too_high { 3 } else { -3 }
+    value = if is_logarithmic { step * 2.pow(index) } else { step * index }
+    margins[4 + 8 * index + error] = "{value}"
+  }
+
+  expect axis_of(margins.reversed().map(margin => margin[..]), is_cautious) fails Problem {
+    row: 0,
+    ..,
+  }
+}
