@@ -150,3 +150,50 @@ test "a reader that goes away ends the tool with 141" with scenarios {
     expect process.wait_for_exit(1m) == 141
   })
 }
+
+test "a partly hidden value is labeled and never compared, and several marks are all shown"
+    with scenarios {
+  input = """
+    5 | *   *
+    4 |     *
+    3 | #
+    2 |
+    1 | o   o
+      +-+---+
+        0   4
+    Key: * Bondi  o Manly  # both
+    """
+
+  with_tool(() => {
+    expect run_command("", input: input).stdout.lines()[3..].join("\n") == """
+      Time  From  To   Bondi                       Manly
+      0     -0.5  0.5  4.5 to 5.5 (partly hidden)  0.5 to 1.5 (partly hidden)
+      4     3.5   4.5  4.5 to 5.5, 3.5 to 4.5      0.5 to 1.5
+
+      Definitely bigger:
+      4  Bondi over Manly
+      """
+    expect run_command("--csv ranges", input: input).stdout
+        .replace("\"", "")
+        .lines()[1..]
+        .join("\n")
+      == """
+        standard input,1,,0,-0.5,0.5,Bondi,4.5,5.5,,partly hidden
+        standard input,1,,0,-0.5,0.5,Manly,0.5,1.5,,partly hidden
+        standard input,1,,4,3.5,4.5,Bondi,4.5,5.5,,seen
+        standard input,1,,4,3.5,4.5,Bondi,3.5,4.5,,seen
+        standard input,1,,4,3.5,4.5,Manly,0.5,1.5,,seen
+        """
+    expect run_command("--csv bigger", input: input).stdout.lines()[1..].join("\n")
+      == "standard input,1,,4,3.5,4.5,Bondi,3.5,5.5,Manly,0.5,1.5,"
+  })
+}
+
+test "a refused plot has no rows in either CSV" with scenarios {
+  sheet = each(Sheet.all)
+  with_tool(() => {
+    result = run_command("--csv {sheet.name}", input: bad_labels)
+    expect result.exit_code == 1 and result.stdout == sheet.header()
+    expect result.stderr.contains("fit no linear or logarithmic scale")
+  })
+}

@@ -78,3 +78,16 @@ test "a mark on the axis doesn't hide a gap in it" {
   expect problems("5 |\n4 *\n\n2 |\n1 |\n  +-+---+\n    0   6\n* = Bondi")
     == [(2, "the height axis has a gap in it")]
 }
+
+test "a legend that could be either plot's gives neither any numbers" {
+  plot = "2 | *\n1 |\n  +-+---+\n    0   6\n"
+  outcomes = read_all("{plot}\nKey: * Bondi\n\n{plot}", is_cautious: false)
+  expect outcomes.size == 2 and outcomes.all(outcome => {
+    outcome is :refused([problem]) and problem.message.contains("may be its neighbor's")
+  })
+}
+
+test "a plot whose times can't be written gives no numbers" {
+  expect problems("2 |   *\n1 |\n  +---+-----------+\n  1/1/0001    1/1/9999\n* = Bondi")
+    == [(2, "the times on this axis are too large or too small")]
+}

@@ -54,3 +54,44 @@ test "labels that give no scale are reported" {
   expect refusal("  +---+-----------+", "  1/1/0001    1/1/9999")
     == "the times on this axis are too large or too small"
 }
+
+type Seconds = Int where 1 <= it <= 400
+type Phase = Int where 0 <= it < 1000
+type Spacing = Int where 12 <= it <= 20
+
+fn clock(seconds: Int) -> Text {
+  "{(seconds / 3600).zero_pad(2)}:{(seconds / 60 % 60).zero_pad(2)}:{(seconds % 60).zero_pad(2)}"
+}
+
+// The plotter rounds its ticks down into columns that are `width` seconds wide.
+test "a column's window covers all of the times that were put in it" (
+  width: Seconds,
+  spacing: Spacing,
+  offset: Phase,
+  extra: Phase,
+) {
+  (start, step) = (6 * 3600, spacing * width + extra % width)
+  var axis = "  +", labels = ""
+  for index in 0..3 {
+    since = index * step + offset % width
+    column = 6 + since / width
+    axis = "{axis.pad_end(column, '-')}+"
+    labels = "{labels.pad_end(column - 4)}{clock(start + since)}"
+  }
+
+  page = Page("2 |\n1 |\n{axis}\n{labels}")
+  marked = List.filled_by(axis.size - 3, index => Size(3 + index))
+  times = calibrate(page, frame.find_all(page)[0], is_cautious: true).times(marked)
+  expect times.map(time => time.column) == marked
+  for time in times {
+    [earliest, name, latest] = [time.earliest, time.name, time.latest].map(text => {
+      :moment(_, seconds) =
+        (stamp.parse(text) else panic("it's a time")) else panic("it's a time of day")
+      seconds
+    }) else panic("there are three")
+
+    edge = start + (time.column - 6) * width
+    expect earliest <= edge and edge + width <= latest and earliest <= name <= latest
+    expect latest - earliest <= 4 * width + 120
+  }
+}
