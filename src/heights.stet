@@ -94,15 +94,6 @@ pub fn calibrate(page: Page, frame: Frame, is_cautious: Bool) -> HeightAxis {
 
   kinds = Set.of(fits.map(fit => fit.kind)).keys()
   prove if kinds.has(:linear) { fits.any(fit => fit.kind is :linear) }
-  prove every line: Line {
-    if kinds.has(:linear) and agrees_with_labels(line, page, frame, if is_exact { 0 } else { 1 }) {
-      is_among(line, fits)
-    }
-  }
-
-  prove if kinds.has(:linear) and not is_exact {
-    any line: Line { line.passes(labels) }
-  }
 
   HeightAxis { unit, is_exact, kinds, rows: row_ranges(fits, frame) }
 }

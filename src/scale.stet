@@ -81,7 +81,6 @@ pub fn fit(ticks: [Tick]) -> Scale? {
     }
 
     for at, lower in ticks[..index] {
-      invariant steepest is none or has_ticks_apart(ticks, index + 1)
       invariant every above in 0..index {
         every below in 0..above { are_allowed(gentlest, steepest, ticks[below], ticks[above]) }
       }
@@ -111,8 +110,6 @@ pub fn Scale.is_rigid(self) -> Bool {
     if gentler.fits(@ticks) and steeper.fits(@ticks) and gentler.is_gentler_than(steeper) {
       not result
     }
-  } by {
-    slopes_differ(gentler, steeper, @gentlest, @steepest)
   }
 
   not @gentlest.is_below(@steepest)

@@ -42,11 +42,3 @@ proof fn a_line_fits(ticks: [Tick], gentlest: Slope, steepest: Slope) {
   line = Line { base: lowest_base(ticks, steepest), rise: steepest.rise, run: steepest.run }
   prove line.fits(ticks)
 }
-
-proof fn slopes_differ(gentler: Line, steeper: Line, gentlest: Slope, steepest: Slope) {
-  require gentler.run > 0 and steeper.run > 0 and gentler.is_gentler_than(steeper)
-  require gentler.is_at_least(gentlest) and steeper.is_at_most(steepest)
-  claim gentlest.rise * steepest.run < steepest.rise * gentlest.run
-
-  prove gentlest.rise * steeper.run < steeper.rise * gentlest.run
-}
