@@ -113,26 +113,42 @@ NOTES.md has the finer rules.
 
 ## What's proved, and what's tested
 
-Proved, for every input:
+The proofs start from a plot's axes, labels and legend as they were found, and stop before the
+output is written. They're about runs that finish. For every input:
 
-- On a linear scale, a cell's range holds every value that could have been put in that cell, by any
-  rising scale that agrees with the ticks. Rounding a range for printing only widens it.
-- Given the beaches' ranges at one time, a beach is called bigger exactly when all of its ranges lie
-  above all of the other's. So if the real heights are in their ranges, the verdict is true. A
-  missing or partly hidden value is never compared.
-- Given the marks in a column, a beach's value is missing exactly when none has its symbol. Otherwise
-  it has the range of each of its marks.
-- Neither the symbol nor the name of a legend entry that was found is ever taken as a mark.
+- **Heights.** When a scale is reported as linear, each row's range holds every height that could
+  have been put in that row, by any rising linear scale that agrees with the labels. That means each
+  label is in the middle of its row or, if the report says so, anywhere in it, as it always is with
+  `--cautious`. No such scale has labels like 2.00, 2.33 and 2.67 in the middle, so the proof says
+  nothing of those without `--cautious`.
+- **Scales.** Rising ticks that are far enough apart to fix a slope are accepted just when a line
+  goes through them all. So some line goes through the time labels of every plot that's read, and
+  through height labels that are taken as linear and rounded into rows. Two or more rising labels
+  with a cell each fit if a line has them all in the middle. So do labels that were rounded into
+  cells, if they span three cells and lines of different slopes go through them.
+- **Refusals.** A plot gives numbers only if both of its axes were given a scale, and a plot that's
+  refused has a reason.
+- **Beaches.** Each has the name and the symbol of one entry in the legend, and no two share either.
+  Each entry gives a beach, unless it's taken for an overlap or its symbol is drawn like the axes.
+- **Marks.** Each of the legend's symbols within the axes is a mark, unless it was found to be a tick,
+  or to be in the legend or in or beside other writing. Each mark is printed where it's said to be,
+  and none is in a cell that was found to be a tick, or a legend's name or sample.
+- **Readings.** Each column with a mark is listed as a time. At each time, a beach has the range of
+  the row of each of its marks, and no other. Its value is missing just when it has none there.
+- **Verdicts.** Given the beaches' ranges at one time, a beach is called bigger exactly when all of
+  its ranges lie above all of the other's. So if the real heights are in their ranges, the verdict is
+  true. A missing or partly hidden value is never compared.
 
 Only tested:
 
-- Finding the axes, the ticks, the labels, the legend and the marks, parting a sample from what
-  touches it, and giving each plot its own legend.
-- Turning labels into ticks, that good labels are accepted and bad ones reported, and that ranges
-  aren't needlessly wide.
-- Logarithmic scales, labels that were cut to a few digits, the names of times, and the output.
+- Finding the axes, the ticks, the labels, the legend and other writing, parting a sample from what
+  touches it, telling that a name is covered, and giving each plot its own legend.
+- Reading a label as a number or a time, and that a good plot isn't refused for some other reason.
+- Logarithmic scales and labels that were cut to a few digits: both when they fit, and their ranges.
+- That ranges aren't needlessly wide, and which values are partly hidden, hidden or absent.
+- The names of times, `From` and `To`, and the output.
 
 One test draws plots from known heights in many styles, reads them back, and checks every range,
 missing value and verdict. Others draw marks on the height axis, over the ticks and against the
-legend, and expect just those marks back. The tests' plots were all drawn for them or for a bug
-report, and none is from a real archive.
+legend, and expect just those marks back. Two print marks and lines over the legend's names. The
+tests' plots were all drawn for them or for a bug report, and none is from a real archive.
