@@ -111,9 +111,10 @@ pub fn Frame.cleared_row(self, page: Page, row: Size) -> List<Char> {
   }
 
   List.filled_by(page.width(row), column => {
-    if row < @top or row > @bottom { return page.at(row, column) }
+    char = page.at(row, column)
+    if char == ' ' or row < @top or row > @bottom { return char }
     if column < @left { return ' ' }
-    if @is_furniture(page, row, column) { '|' } else { page.at(row, column) }
+    if @is_furniture(page, row, column) { '|' } else { char }
   })
 }
 
