@@ -125,7 +125,7 @@ output is written. They're about runs that finish. For every input:
   goes through them all. So some line goes through the time labels of every plot that's read, and
   through height labels that are taken as linear and rounded into rows. Two or more rising labels
   with a cell each fit if a line has them all in the middle. So do labels that were rounded into
-  cells, if they span three cells and lines of different slopes go through them.
+  cells, if there's a cell between the first and the last, and lines of different slopes fit them.
 - **Refusals.** A plot gives numbers only if both of its axes were given a scale, and a plot that's
   refused has a reason.
 - **Beaches.** Each has the name and the symbol of one entry in the legend, and no two share either.
