@@ -91,3 +91,16 @@ test "a plot whose times can't be written gives no numbers" {
   expect problems("2 |   *\n1 |\n  +---+-----------+\n  1/1/0001    1/1/9999\n* = Bondi")
     == [(2, "the times on this axis are too large or too small")]
 }
+
+test "one beach's symbol for no data doesn't hide the others" {
+  plot = only_plot("""
+    3 | *
+    2 | x
+    1 | o
+      +-+---+
+        0   6
+    Key: * Bondi  o Manly  # Era  x no data
+    """)
+
+  expect plot.snapshots[0].readings == [:seen(at([3])), :seen(at([1])), :hidden_or_absent]
+}
