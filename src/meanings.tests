@@ -1,0 +1,46 @@
+// Draws plots whose legends have symbols that aren't beaches, and reads them back.
+import ./plot { Plot }
+import ./readings { Verdict }
+
+type Level = Int where 1 <= it <= 5
+
+// Draws one column, where a cell's symbol is given by its level. The row under those is level 0.
+fn read_column(cells: Map<Int, Char>, legend: Str) -> Plot {
+  rows = List.filled_by(6, row => "{5 - row} | {cells.get(5 - row) else ' '}\n").join("")
+  text = "{rows}  +-+---+\n    0   6\nKey: {legend}"
+  [:recovered(plot)] =
+    plot.read_all(text, is_cautious: false) else panic("this plot wasn't read:\n{text}")
+  plot
+}
+
+test "each beach that shows is compared, whatever stands in for the others" {
+  levels: List<Level?> = List.filled_by(3, _ => each(none, Level(1), Level(3), Level(5)))
+  no_data = each("no data", "missing", "Missing value")
+  var cells = Map<Int, Char>()
+  for beach, level in levels {
+    row: Int = level else 0
+    cells[row] = if row == 0 {
+      '?'
+    } else if cells.has(row) {
+      '#'
+    } else {
+      "*ox".char_list()[beach]
+    }
+  }
+
+  var expected = List<Verdict>()
+  for bigger, upper in levels {
+    for smaller, lower in levels {
+      if upper is some(high) and lower is some(low) and high > low {
+        if cells.get(high) != '#' and cells.get(low) != '#' {
+          expected.push(Verdict { bigger, smaller })
+        }
+      }
+    }
+  }
+
+  plot = read_column(cells, "* = Bondi, o = Manly, x = Era, # = overlap, ? = {no_data}")
+  expect plot.beaches.size == 3 and plot.warnings.is_empty()
+  expect readings.verdicts(plot.snapshots[0].readings) == expected
+  expect not plot.snapshots[0].readings.any(reading => reading is :partly_hidden(_))
+}
