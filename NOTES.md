@@ -24,9 +24,9 @@ Comparing:
 - Beaches are compared in pairs, within one column of one plot, and never between plots.
 - A beach with several marks in a column gets a range for each, and is bigger only if they all are.
   A beach that shows in a column is assumed to have no other mark hidden under another beach's.
-- A legend's symbol for "both", "overlap", "no data", "Bondi & Manly" and the like isn't a beach, and
-  gives nobody a height. If too few beaches are missing to explain it, those that show are "partly
-  hidden".
+- A legend's symbol for "both", "overlap", "Bondi & Manly" and the like isn't a beach, and gives
+  nobody a height. If too few beaches are missing to explain it, those that show are "partly hidden".
+- A symbol for "no data" or "missing" isn't a beach either, but hides nothing.
 - A missing value is "absent" if its column is empty, and otherwise "hidden or absent".
 
 Heights:

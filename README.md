@@ -129,7 +129,8 @@ output is written. They're about runs that finish. For every input:
 - **Refusals.** A plot gives numbers only if both of its axes were given a scale, and a plot that's
   refused has a reason.
 - **Beaches.** Each has the name and the symbol of one entry in the legend, and no two share either.
-  Each entry gives a beach, unless it's taken for an overlap or its symbol is drawn like the axes.
+  Each entry gives a beach, unless it's taken for an overlap or for missing data, or its symbol is
+  drawn like the axes.
 - **Marks.** Each of the legend's symbols within the axes is a mark, unless it was found to be a tick,
   or to be in the legend or in or beside other writing. Each mark is printed where it's said to be,
   and none is in a cell that was found to be a tick, or a legend's name or sample.
@@ -142,7 +143,8 @@ output is written. They're about runs that finish. For every input:
 Only tested:
 
 - Finding the axes, the ticks, the labels, the legend and other writing, parting a sample from what
-  touches it, telling that a name is covered, and giving each plot its own legend.
+  touches it, telling that a name is covered, telling a beach's name from one such as "both", and
+  giving each plot its own legend.
 - Reading a label as a number or a time, and that a good plot isn't refused for some other reason.
 - Logarithmic scales and labels that were cut to a few digits: both when they fit, and their ranges.
 - That ranges aren't needlessly wide, and which values are partly hidden, hidden or absent.

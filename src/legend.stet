@@ -6,6 +6,7 @@
 import ./entries { Entry, Found }
 import ./frame { Frame }
 import ./lineup
+import ./meaning
 import ./page { Page }
 import ./problem { Problem }
 import ./writing { Phrase }
@@ -14,7 +15,8 @@ pub data Beach { symbol: Char, name: Text }
 
 pub type Legend {
   pub readonly beaches: List<Beach>,
-  pub readonly overlaps: Set<Char>,  // Symbols that stand for no one beach, such as "# = both".
+  pub readonly overlaps: Set<Char>,  // Symbols that cover several beaches, such as "# = both".
+  pub readonly no_data: Set<Char>,   // Symbols that say only that a height is missing.
   pub readonly lines: Set<Char>,     // Characters that only join marks.
   pub readonly entries: List<Entry>,
   pub readonly lookalikes: List<Entry>,  // Symbols beside other writing, which may be a legend too.
@@ -41,7 +43,12 @@ pub spec fn is_entry_of(entry: Entry, beach: Beach) -> Bool {
 }
 
 pub fn Legend.has(self, symbol: Char) -> Bool {
-  @beaches.any(beach => beach.symbol == symbol) or @overlaps.has(symbol)
+  @beaches.any(beach => beach.symbol == symbol) or @is_stand_in(symbol)
+}
+
+// Whether a symbol is named, but as something other than a beach.
+pub fn Legend.is_stand_in(self, symbol: Char) -> Bool {
+  @overlaps.has(symbol) or @no_data.has(symbol)
 }
 
 pub type Place = above | within | below
@@ -66,11 +73,11 @@ pub fn choose(page: Page, frame: Frame, from: Size, to: Size, shared: Place?) ->
 }
 
 pub fn Choice.legend(self, frame: Frame) -> Legend {
-  // Each entry gives a beach, unless it's for an overlap or it can't be told from the axes.
+  // Each entry gives a beach, unless it's a stand-in or it can't be told from the axes.
   claim if succeeds {
     result.entries.size == @chosen.size and every entry in result.entries {
       is_drawn_like_axes(entry.sample.symbol)
-        or result.overlaps.has(entry.sample.symbol)
+        or result.is_stand_in(entry.sample.symbol)
         or any beach in result.beaches { is_entry_of(entry, beach) }
     }
   }
@@ -93,12 +100,14 @@ pub fn Choice.legend(self, frame: Frame) -> Legend {
   var legend = Legend {
     beaches: [],
     overlaps: Set(),
+    no_data: Set(),
     lines: Set.of(chosen.filter_map(entry => entry.sample.line)),
     entries: chosen,
     lookalikes: @candidates.filter(entry => not is_name_in(chosen, entry.row, entry.name)),
     warnings: [],
   }
 
+  names = chosen.map(entry => entry.name.text)
   for entry in chosen {
     (symbol, name) = (entry.sample.symbol, entry.name.text)
     is_flanked = entry.sample.side is :after
@@ -127,10 +136,12 @@ pub fn Choice.legend(self, frame: Frame) -> Legend {
         row: entry.row,
         message: "\"{name}\" was skipped, since its symbol {symbol} can't be told from the plot's lines",
       })
-    } else if is_overlap(name, chosen) {
-      legend.overlaps.add(symbol)
     } else {
-      legend.beaches.push_unique(Beach { symbol, name })
+      match meaning.of(name, names) {
+        :beach => legend.beaches.push_unique(Beach { symbol, name })
+        :overlap => legend.overlaps.add(symbol)
+        :no_data => legend.no_data.add(symbol)
+      }
     }
   }
 
@@ -288,20 +299,4 @@ fn check_agreement(entries: [Entry]) {
 // Whether a phrase is the name in one of the entries.
 pub fn is_name_in(entries: [Entry], row: Size, phrase: Phrase) -> Bool {
   entries.any(entry => entry.row == row and entry.name.span.first == phrase.span.first)
-}
-
-// Whether a name says that its symbol stands for several beaches, or for none.
-fn is_overlap(name: Str, entries: [Entry]) -> Bool {
-  text = name.lower_ascii()
-  starts = [
-    "both", "all", "multiple", "several", "two or more", "more than one", "collision", "hidden",
-    "missing", "no data",
-  ]
-  if text.contains("overlap")
-      or starts.any(start => text == start or text.starts_with("{start} ")) {
-    return true
-  }
-
-  parts = name.replace(" and ", "/").replace(" & ", "/").split('/').map(part => Text(part))
-  parts.size > 1 and parts.all(part => entries.any(entry => entry.name.text == part))
 }

@@ -82,7 +82,8 @@ test "a symbol for an overlap isn't a beach" {
   name = each("both", "Both beaches", "overlapping", "Bondi & Manly", "Manly/Bondi", "no data")
   text = "{plot}* = Bondi, o = Manly, x = {name}"
   expect beaches(text) == "* Bondi, o Manly"
-  expect legend_of(text).overlaps.has('x')
+  expect legend_of(text).is_stand_in('x')
+  expect legend_of(text).overlaps.has('x') == (name != "no data")
 }
 
 test "a symbol that looks like an axis is skipped, with a warning" {

@@ -38,7 +38,7 @@ fn names_in(page: Page, frame: Frame, legend: Legend) -> List<Name> {
   legend.entries
     .filter(
       entry => frame.has(entry.row, entry.name.span.first)
-        and not legend.overlaps.has(entry.sample.symbol)
+        and not legend.is_stand_in(entry.sample.symbol)
     )
     .map(entry => Name { entry, row: inside(page, frame, entry.row) })
 }
