@@ -101,3 +101,11 @@ test "a legend that's missing or unclear is reported" {
   expect beaches("2 |  o  Bondi  *\n1 |  *  Manly  o\n  +---------------")
     .starts_with("the legend is unclear")
 }
+
+test "a beach's name may start like a word for an overlap" {
+  expect beaches("{plot}* = Bondi, x = Hidden Bay") == "* Bondi, x Hidden Bay"
+}
+
+test "a tie isn't a beach" {
+  expect beaches("{plot}* = Bondi, o = Manly, x = same") == "* Bondi, o Manly"
+}
