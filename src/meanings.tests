@@ -44,3 +44,72 @@ test "each beach that shows is compared, whatever stands in for the others" {
   expect readings.verdicts(plot.snapshots[0].readings) == expected
   expect not plot.snapshots[0].readings.any(reading => reading is :partly_hidden(_))
 }
+
+type Case = as_written | lower | upper
+
+fn Case.of(self, name: Str) -> Text {
+  match self {
+    :as_written => name
+    :lower => name.lower_ascii()
+    :upper => name.upper_ascii()
+  }
+}
+
+fn with_third(name: Str) -> Plot {
+  read_column(
+    Map.of_pairs([(5, Char('*')), (3, Char('x')), (1, Char('o'))]),
+    "* = Bondi, o = Dee Why, x = {name}",
+  )
+}
+
+test "a place is a beach, whatever word its name starts with" {
+  first = each(
+    "Hidden",
+    "All Day",
+    "All Saints",
+    "Missing Link",
+    "Same",
+    "Tie",
+    "Equal",
+    "Bondi and Ben's",
+  )
+  name = each(Case.all).of("{first} {each("Beach", "Bay", "Point", "Reef")}")
+  plot = with_third(name)
+  expect plot.beaches.last()?.name == name
+  expect plot.snapshots[0].readings.all(reading => reading is :seen(_))
+}
+
+test "a symbol for several beaches or for none is never a beach" {
+  name = each(Case.all).of(
+    each(
+      "Both",
+      "Both at once",
+      "All",
+      "All three",
+      "All of them",
+      "All beaches",
+      "Hidden",
+      "Hidden points",
+      "Multiple hits",
+      "Same",
+      "Same height",
+      "Tie",
+      "Tied",
+      "Equal values",
+      "Coincident",
+      "Bondi and Dee Why",
+      "Dee Why or Bondi",
+      "Bondi & Dee",
+      "Bondi/Dee Why",
+      "No data",
+      "No reading",
+      "Missing",
+      "Missing data",
+      "N/A",
+    )
+  )
+
+  plot = with_third(name)
+  expect plot.beaches.map(beach => beach.name) == ["Bondi", "Dee Why"]
+  expect plot.warnings.is_empty()
+}
