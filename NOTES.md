@@ -27,6 +27,8 @@ Comparing:
 - A legend's symbol for "both", "overlap", "Bondi & Manly" and the like isn't a beach, and gives
   nobody a height. If too few beaches are missing to explain it, those that show are "partly hidden".
 - A symbol for "no data" or "missing" isn't a beach either, but hides nothing.
+- A name that only starts like one of those, such as "Hidden Bay" or "All Day Bay", is a beach. So is
+  any word for an overlap that the program doesn't know.
 - A missing value is "absent" if its column is empty, and otherwise "hidden or absent".
 
 Heights:

@@ -8,14 +8,33 @@ pub type Meaning =
 // `names` are all those in the legend.
 pub fn of(name: Str, names: [Text]) -> Meaning {
   text = name.lower_ascii()
-  if ["missing", "no data"].any(start => begins(text, start)) { return :no_data }
-  starts = [
-    "both", "all", "multiple", "several", "two or more", "more than one", "collision", "hidden",
-  ]
-  if text.contains("overlap") or starts.any(start => begins(text, start)) { return :overlap }
-
-  parts = name.replace(" and ", "/").replace(" & ", "/").split('/').map(part => Text(part))
-  if parts.size > 1 and parts.all(part => names.has(part)) { :overlap } else { :beach }
+  if begins(text, "no data") or is_about_marks(text, ["missing", "no", "n/a"]) { return :no_data }
+  is_overlap = text.contains("overlap")
+    or ["both", "multiple", "several", "two or more", "more than one", "collision"].any(
+      start => begins(text, start)
+    )
+    or is_about_marks(text, ["all", "hidden", "same", "equal", "tie", "tied", "coincident"])
+    or lists_others(text, names.map(each => each.lower_ascii()))
+  if is_overlap { :overlap } else { :beach }
 }
 
 fn begins(text: Str, words: Str) -> Bool { text == words or text.starts_with("{words} ") }
+
+// A place's name may start with one of these too, so "Hidden points" counts and "Hidden Bay"
+// doesn't.
+fn is_about_marks(text: Str, first_words: [Str]) -> Bool {
+  (first, rest) = text.cut(' ')
+  if not first_words.has(first) { return false }
+  next = (rest else return true).cut(' ').0
+  next[0].is_digit()
+    or next is "beaches" | "sites" | "series" | "three" | "four" | "five" | "of" | "by" | "the"
+      | "data" | "height" | "heights" | "value" | "values" | "reading" | "readings" | "points"
+      | "mark" | "marks" | "symbol" | "symbols"
+}
+
+// As in "Bondi & Manly". A name may be cut to its first words, as in "Bells/Manly".
+fn lists_others(text: Str, names: [Text]) -> Bool {
+  listed = text.replace(" and ", "/").replace(" or ", "/").replace(" & ", "/")
+  parts = listed.split('/').list()
+  parts.size > 1 and parts.all(part => names.any(name => name != text and begins(name, part)))
+}
