@@ -109,3 +109,11 @@ test "a beach's name may start like a word for an overlap" {
 test "a tie isn't a beach" {
   expect beaches("{plot}* = Bondi, o = Manly, x = same") == "* Bondi, o Manly"
 }
+
+test "a caption before the legend isn't a beach" {
+  expect beaches("{plot}Sydney: * Bondi  # Manly") == "* Bondi, # Manly"
+}
+
+test "a last entry that has no name doesn't shift the symbols" {
+  expect beaches("{plot}# = Bondi  o = Manly  x = ?") == "# Bondi, o Manly"
+}
