@@ -7,7 +7,7 @@ type Level = Int where 1 <= it <= 5
 // Draws one column, where a cell's symbol is given by its level. The row under those is level 0.
 fn read_column(cells: Map<Int, Char>, legend: Str) -> Plot {
   rows = List.filled_by(6, row => "{5 - row} | {cells.get(5 - row) else ' '}\n").join("")
-  text = "{rows}  +-+---+\n    0   6\nKey: {legend}"
+  text = "{rows}  +-+---+\n    0   6\n{legend}"
   [:recovered(plot)] =
     plot.read_all(text, is_cautious: false) else panic("this plot wasn't read:\n{text}")
   plot
@@ -39,7 +39,7 @@ test "each beach that shows is compared, whatever stands in for the others" {
     }
   }
 
-  plot = read_column(cells, "* = Bondi, o = Manly, x = Era, # = overlap, ? = {no_data}")
+  plot = read_column(cells, "Key: * = Bondi, o = Manly, x = Era, # = overlap, ? = {no_data}")
   expect plot.beaches.size == 3 and plot.warnings.is_empty()
   expect readings.verdicts(plot.snapshots[0].readings) == expected
   expect not plot.snapshots[0].readings.any(reading => reading is :partly_hidden(_))
@@ -58,7 +58,7 @@ fn Case.of(self, name: Str) -> Text {
 fn with_third(name: Str) -> Plot {
   read_column(
     Map.of_pairs([(5, Char('*')), (3, Char('x')), (1, Char('o'))]),
-    "* = Bondi, o = Dee Why, x = {name}",
+    "Key: * = Bondi, o = Dee Why, x = {name}",
   )
 }
 
@@ -112,4 +112,38 @@ test "a symbol for several beaches or for none is never a beach" {
   plot = with_third(name)
   expect plot.beaches.map(beach => beach.name) == ["Bondi", "Dee Why"]
   expect plot.warnings.is_empty()
+}
+
+type Form = symbol_first | symbol_equals | symbol_dash | name_first | name_equals | name_colon
+
+fn Form.entry(self, symbol: Char, name: Str) -> Text {
+  match self {
+    :symbol_first => "{symbol} {name}"
+    :symbol_equals => "{symbol} = {name}"
+    :symbol_dash => "{symbol} - {name}"
+    :name_first => "{name} {symbol}"
+    :name_equals => "{name} = {symbol}"
+    :name_colon => "{name}: {symbol}"
+  }
+}
+
+test "a legend in one row gives each beach its own symbol, whichever of them have marks" {
+  caption = each("", "Key: ", "Sydney: ", "Wave height: ", "Legend for June - ")
+  form = each(Form.all)
+  beaches = [(Char('*'), "Bondi"), (Char('o'), "Manly"), (Char('#'), "Era")].first_items(each(1..4))
+  entries = beaches.map(((symbol, name)) => form.entry(symbol, name)).join("  ")
+  has_unnamed =
+    beaches.size > 1 and form is :symbol_first | :symbol_equals | :symbol_dash and each(false, true)
+  legend = "{caption}{entries}{if has_unnamed { "  {form.entry('x', "?")}" } else { "" }}"
+
+  // The first beach may have no marks, or be the only one that has any.
+  var cells = Map<Int, Char>()
+  has_first = beaches.size == 1 or each(false, true)
+  for level, (symbol, _) in beaches {
+    if (level == 0) == has_first { cells[level] = symbol }
+  }
+
+  if has_unnamed { cells[5] = 'x' }
+  expect read_column(cells, legend).beaches.map(beach => "{beach.symbol} {beach.name}")
+    == beaches.map(((symbol, name)) => "{symbol} {name}")
 }
