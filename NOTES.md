@@ -66,6 +66,8 @@ Axes and ticks:
 
 Legends:
 - Each plot needs its own legend. One that could be either of two plots' is given to neither.
+- In "Sydney: * Bondi", the first name is a caption. In "Bondi: * estimated", it's the beach, since a
+  lone remark in small letters isn't a name.
 - A name has at least two different letters or digits. A symbol is one character, and can't be a dash
   or a `|`. A `+` on an axis is a tick, even if `+` is a symbol.
 - A sample on a line that another line or a mark crosses has the symbol that lines up with an

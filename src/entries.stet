@@ -69,6 +69,7 @@ fn scan(
       writing.phrases(chars, Set())
     }
 
+    var outside = List<Entry>()
     for index, name in phrases {
       if is_heading(name) {
         heading_rows.push(row)
@@ -85,18 +86,53 @@ fn scan(
             slots.push(Slot { row, name, side, start, cells: copy chars[start..end], ticks, entry })
           }
         } else if not is_banner(samples) {
-          entries.append(nearest)
+          outside.append(nearest)
         }
       }
     }
+
+    entries.append(paired_off(without_caption(outside, page)))
   }
 
   lined_up = lineup.entries_of(slots, symbols)
+  var inside = List<Entry>()
   for index, entry in lined_up {
-    if is_near(lined_up, index) { entries.push(entry) }
+    if is_near(lined_up, index) { inside.push(entry) }
   }
 
+  for row in inside.chunks_by(entry => entry.row) { entries.append(without_caption(row, page)) }
+
   Found { entries: entries.sorted_by(entry => entry.row), heading_rows }
+}
+
+// In "Sydney: * Bondi", the symbol is Bondi's. It isn't Manly's in "Bondi: * Manly: o", and a
+// remark doesn't take it in "Bondi: * estimated". The entries are one row's, from the left.
+fn without_caption(row: [Entry], page: Page) -> List<Entry> {
+  [first, next, ..] = row else return copy row
+  sign = page.text(first.row, first.name.span.last + 1, first.sample.span.first).trim()
+  rest = row[2..]
+  is_caption = sign is ":" | "-" | "–"
+    and next.sample.span == first.sample.span
+    and next.distance() <= 1
+    and not rest.any(entry => entry.name == next.name and entry.sample.is_explicit)
+    and (next.name.text[0] is not 'a'..='z' or rest.any(entry => entry.name != next.name))
+  if is_caption { copy row[1..] } else { copy row }
+}
+
+// A row that starts like "* Bondi  o Manly" has its symbols first, so what follows a name isn't its
+// symbol, even if that would explain more marks.
+fn paired_off(row: [Entry]) -> List<Entry> {
+  names = row.chunks_by(entry => entry.name.span.first).list()
+  has_symbols_first = names.size >= 2 and names[..2].all(own => {
+    own[0].sample.side is :before and own[1..].all(other => own[0].distance() < other.distance())
+  })
+
+  row.filter(entry => not has_symbols_first or entry.sample.side is :before)
+}
+
+// How loosely a symbol is tied to its name.
+fn Entry.distance(self) -> Size {
+  if @sample.is_explicit { 0 } else { @sample.gap }
 }
 
 // As in "*** Surf report ***".
