@@ -104,3 +104,16 @@ test "one beach's symbol for no data doesn't hide the others" {
 
   expect plot.snapshots[0].readings == [:seen(at([3])), :seen(at([1])), :hidden_or_absent]
 }
+
+test "a plot with wave periods on its right gives no heights" {
+  expect problems("""
+    3 +-------+ 14 sec
+      | *   * |
+    2 |       | 12 sec
+      | o   o |
+    1 +-+---+-+ 10 sec
+        0   6
+    Key: * Bondi  o Period
+    """)
+    == [(0, "there's a second scale on the right, which isn't supported")]
+}
