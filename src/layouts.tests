@@ -1,0 +1,62 @@
+// Draws plots with odd things at their edges. None may change the numbers without a word about it.
+import ./plot { Outcome }
+
+fn read(text: Str) -> Outcome {
+  [outcome] = plot.read_all(text, is_cautious: false) else panic("this isn't one plot:\n{text}")
+  outcome
+}
+
+fn Outcome.is_refused_for(self, words: Str) -> Bool {
+  self is :refused(problems) and problems.any(problem => problem.message.contains(words))
+}
+
+// Returns each mark as its symbol, its column and the whole height in the middle of its range.
+fn Outcome.marks(self) -> List<(Char, Int, Int)> {
+  :recovered(plot) = self else panic("the plot was refused")
+  var found = List<(Char, Int, Int)>()
+  for snapshot in plot.snapshots {
+    for beach, reading in snapshot.readings {
+      :seen(ranges) = reading else continue
+      for range in ranges {
+        found.push(
+          (plot.beaches[beach].symbol, snapshot.time.column, (range.low + range.high) / 2_000_000)
+        )
+      }
+    }
+  }
+
+  found.sorted()
+}
+
+test "labels on the right refuse a plot just when they differ from those on the left" {
+  wall = each("| ", "|", "+ ", "+", "+- ", "|-")
+  has_top = each(false, true)
+  (factor, unit) = each(
+    (1, ""),
+    (1, "m"),
+    (1, " m"),
+    (1, "ft"),
+    (1, " feet"),
+    (2, " sec"),
+    (10, " Knots"),
+    (10, "%"),
+    (10, ""),
+  )
+  right = [0, 1, 2, 3, 4, 5].map(height => "{wall}{height * factor}{unit}")
+  outcome = read("""
+    5m {if has_top { "+-------" } else { "|       " }}{right[5]}
+       | *   * |
+    3m |       {right[3]}
+       | o   o |
+    1m +-+---+-{right[1]}
+         0   6
+    Key: * Bondi  o Manly
+    """)
+
+  if factor == 1 and unit.trim() is "" | "m" {
+    expect outcome.marks() == [('*', 5, 4), ('*', 9, 4), ('o', 5, 2), ('o', 9, 2)]
+    expect outcome is :recovered(plot) and plot.warnings.is_empty()
+  } else {
+    expect outcome.is_refused_for("second scale")
+  }
+}
