@@ -191,7 +191,7 @@ pub fn starts_rule(page: Page, row: Int, column: Int) -> Bool {
 }
 
 fn as_plot(page: Page, highest: Size, base: Base) -> Frame? {
-  (bottom, left, right) = (base.row, base.left, base.right)
+  (bottom, left) = (base.row, base.left)
   var uprights = 0
   for row in highest..bottom {
     if is_upright(page.at(row, left)) { uprights += 1 }
@@ -202,8 +202,14 @@ fn as_plot(page: Page, highest: Size, base: Base) -> Frame? {
   top = base.top(page, highest)
   rows = List.filled_by(bottom - top, offset => top + offset)
 
+  right = if labeled_corner(page, base) is some(corner) and is_wall(page, rows, corner) {
+    corner
+  } else {
+    base.right
+  }
+
   // A box with nothing to its left, or that's beside a plot, is a table or a legend.
-  is_boxed = 2 * rows.count(row => is_upright(page.at(row, right))) > rows.size
+  is_boxed = is_wall(page, rows, right)
   margins = (rows + [bottom]).map(row => page.text(row, 0, left))
   is_labeled = margins.any(margin => not margin.is_blank())
   is_beside_a_plot = margins.any(margin => margin.has('|') or margin.contains("│"))
@@ -212,6 +218,20 @@ fn as_plot(page: Page, highest: Size, base: Base) -> Frame? {
   frame.tick_reaches = height_ticks.reaches(page, frame)
   frame.has_inner_ticks = frame.shows_inner_ticks(page)
   frame
+}
+
+fn is_wall(page: Page, rows: [Int], column: Size) -> Bool {
+  2 * rows.count(row => is_upright(page.at(row, column))) > rows.size
+}
+
+// The x axis may seem to run on into a label of the right wall, as in "--+10" and "--+- 10".
+fn labeled_corner(page: Page, base: Base) -> Size? {
+  var corner = base.right
+  while corner > base.left and not is_upright(page.at(base.row, corner)) { corner -= 1 }
+  start = if is_dash(page.at(base.row, corner + 1)) { corner + 2 } else { corner + 1 }
+  label = page.text(base.row, start, page.width(base.row)).trim()
+  runs_on = page.text(base.row, start, base.right + 1).char_list().any(char => is_dash(char))
+  if corner > base.left and has_digit(label.first_chars(1)) and not runs_on { corner } else { none }
 }
 
 pub fn has_digit(text: Str) -> Bool { text.bytes.any(byte => byte.is_digit()) }

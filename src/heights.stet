@@ -5,6 +5,7 @@ import ./page { Page }
 import ./problem { Problem }
 import ./range { Range }
 import ./scale { Label, Line, Scale }
+import ./second_scale
 
 part proofs/heights
 
@@ -75,16 +76,16 @@ pub fn calibrate(page: Page, frame: Frame, is_cautious: Bool) -> HeightAxis {
     fail Problem { row: frame.top, message: "the height axis needs at least two numbers on it" }
   }
 
-  if has_second_scale(page, frame, labels) {
+  listed = "the height labels {texts.join(", ")}"
+  unit = number.shared_unit(quantities)
+    else fail Problem { row: frame.top, message: "{listed} have different units" }
+  if second_scale.is_shown(page, frame, labels, unit) {
     fail Problem {
       row: frame.top,
       message: "there's a second scale on the right, which isn't supported",
     }
   }
 
-  listed = "the height labels {texts.join(", ")}"
-  unit = number.shared_unit(quantities)
-    else fail Problem { row: frame.top, message: "{listed} have different units" }
   exact = if is_cautious { none } else { exact_fits(labels) }
   is_exact = exact is not none
   fits = exact else loose_fits(labels)
@@ -149,24 +150,6 @@ fn label_text(margin: Str) -> Text? {
   if frame.has_digit(last) { return last }
   before = try words.get(words.size - 2)
   if frame.has_digit(before) { "{before} {last}" } else { none }
-}
-
-// A plot doesn't say which beaches a second scale is for, so none of them can be read.
-fn has_second_scale(page: Page, frame: Frame, labels: [Label]) -> Bool {
-  var differing = 0
-  for row in frame.top..=frame.bottom {
-    margin = page.text(row, frame.right + 1, page.width(row))
-    words = margin.words().filter(word => word is not "-" | "=")
-
-    // A number that a name follows is a symbol in the legend.
-    if words.get(1) is some(next) and next.size > 2 and next[0].is_letter() { continue }
-    right = number.parse(words.first() else continue) else continue
-    if not labels.any(left => left.first == frame.bottom - row and left.value == right.millionths) {
-      differing += 1
-    }
-  }
-
-  frame.is_boxed and differing >= 2
 }
 
 // Returns the scales that have each label in the middle of its row. Two labels fit both kinds of
