@@ -117,3 +117,17 @@ test "a plot with wave periods on its right gives no heights" {
     """)
     == [(0, "there's a second scale on the right, which isn't supported")]
 }
+
+test "a label at the corner doesn't belong to the next small tick" {
+  plot = only_plot("""
+    3 |     *
+    2 |
+    1 |     o
+      +--+--+--+--+
+    06:00       18:00
+    Key: * Bondi  o Manly
+    """)
+
+  time = plot.snapshots[1].time
+  expect time.column == 8 and time.earliest <= "12:00" <= time.latest
+}
