@@ -95,3 +95,35 @@ test "a column's window covers all of the times that were put in it" (
     expect latest - earliest <= 4 * width + 120
   }
 }
+
+type SmallStep = Int where 3 <= it <= 6
+type Steps = Int where 3 <= it <= 5
+
+// A column is ten minutes. The first label may be at the corner, and a mark may cover any one cell.
+test "a column's window has its real time, whatever small ticks are near a label" (
+  step: SmallStep,
+  steps_to_a_label: Steps,
+  has_third_label: Bool,
+  is_at_corner: Bool,
+  is_centered: Bool,
+  covered: Spacing?,
+) {
+  (first, spacing) = (if is_at_corner { 2 } else { 2 + step }, step * steps_to_a_label)
+  count = if has_third_label { 3 } else { 2 }
+  var axis = "  ", labels = ""
+  for column in 2..first + count * spacing {
+    is_covered = covered is some(place) and column == first + spacing + place - 16
+    axis.add(if is_covered { "*" } else if (column - 2) % step == 0 { "+" } else { "-" })
+  }
+
+  for index in 0..count {
+    column = first + index * spacing
+    labels = "{labels.pad_end(if is_centered { column - 2 } else { column })}{clock(6 * 3600 + 600 * column)[..5]}"
+  }
+
+  page = Page("2 |\n1 |\n{axis}\n{labels}")
+  marked = List.filled_by((count - 1) * spacing, index => Size(first + index))
+  for time in calibrate(page, frame.find_all(page)[0], is_cautious: false).times(marked) {
+    expect time.earliest <= clock(6 * 3600 + 600 * time.column)[..5] <= time.latest
+  }
+}
