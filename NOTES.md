@@ -49,7 +49,8 @@ Times:
 - A day with no time means its start, and a month means its first day.
 - A label that leaves out its day or year means the first such time after the label before it. Dates
   with no year have a 29 February only if the labels name it or fit better with it.
-- A label with no tick may be anywhere over its own text, which widens `From` and `To`.
+- A label with no tick may be anywhere over its own text, which widens `From` and `To`. So may one
+  that isn't centered on a lone tick, if a corner or a mark on the axis could hide another over it.
 
 Axes and ticks:
 - A mark on the height axis is a reading in any row, and is never part of a legend or other writing.

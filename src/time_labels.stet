@@ -1,5 +1,5 @@
 // Finds the labels under the x axis, and the columns that they stand for.
-import ./frame { Frame, has_digit, is_upright }
+import ./frame { Frame, has_digit, is_line, is_upright }
 import ./page { Page, Span }
 import ./problem { Problem }
 import ./stamp { Stamp }
@@ -92,17 +92,38 @@ fn columns_of(page: Page, frame: Frame, label: Span) -> Span {
     if is_tick(page, frame, column) { ticks.push(column) }
   }
 
+  has_others = ticks.size > 1
   if ticks.any(tick => label.has(tick)) { ticks.retain(tick => label.has(tick)) }
-  if ticks is [tick] { Span { first: tick, last: tick } } else { label }
+  [tick] = ticks else return label
+
+  // Unless the label is centered on a lone tick, its own may be one that doesn't show.
+  is_in_doubt = (has_others or (2 * tick - label.first - label.last).abs() > 1)
+    and label.size().any_below(offset => may_hide_tick(page, frame, label.first + offset, tick))
+  if is_in_doubt {
+    Span { first: min(tick, label.first), last: max(tick, label.last) }
+  } else {
+    Span { first: tick, last: tick }
+  }
+}
+
+// Whether a column may have a tick like the one that's `shown`, in a corner or under a mark.
+fn may_hide_tick(page: Page, frame: Frame, column: Size, shown: Size) -> Bool {
+  if has_tick_row(page, frame) or not frame.has(frame.bottom, column) { return false }
+  is_corner(frame, column)
+    or is_upright(page.at(frame.bottom, shown)) and not is_line(page.at(frame.bottom, column))
+}
+
+fn is_tick(page: Page, frame: Frame, column: Size) -> Bool {
+  if has_tick_row(page, frame) and page.at(frame.bottom + 1, column) != ' ' { return true }
+  not is_corner(frame, column)
+    and (is_upright(page.at(frame.bottom, column)) or frame.has_inner_ticks_at(page, column))
+}
+
+fn has_tick_row(page: Page, frame: Frame) -> Bool {
+  frame.label_row(page) > frame.bottom + 1 and page.width(frame.bottom + 1) > 0
 }
 
 // A corner looks the same whether or not it's a tick, so it doesn't count as one.
-fn is_tick(page: Page, frame: Frame, column: Size) -> Bool {
-  if frame.label_row(page) > frame.bottom + 1 and page.at(frame.bottom + 1, column) != ' ' {
-    return true
-  }
-
-  is_corner = column == frame.left or column == frame.right and frame.is_boxed
-  not is_corner
-    and (is_upright(page.at(frame.bottom, column)) or frame.has_inner_ticks_at(page, column))
+fn is_corner(frame: Frame, column: Size) -> Bool {
+  column == frame.left or column == frame.right and frame.is_boxed
 }
