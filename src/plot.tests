@@ -131,3 +131,18 @@ test "a label at the corner doesn't belong to the next small tick" {
   time = plot.snapshots[1].time
   expect time.column == 8 and time.earliest <= "12:00" <= time.latest
 }
+
+test "a box with a gap in its axis isn't read in part" {
+  expect problems("""
+    4 +-------+
+      | *     |
+    3 |       |
+              |
+    2 |       |
+      | o   o |
+    1 +-+---+-+
+        0   6
+    Key: * Bondi  o Manly
+    """)
+    == [(3, "the height axis has a gap in it")]
+}
