@@ -60,3 +60,48 @@ test "labels on the right refuse a plot just when they differ from those on the 
     expect outcome.is_refused_for("second scale")
   }
 }
+
+table Style | wall: Str | tick: Str | corner: Str | dash: Str {
+  plain     | "|"       | "|"       | "+"         | "-"
+  ticked    | "|"       | "+"       | "+"         | "-"
+  light     | "│"       | "┼"       | "└"         | "─"
+  heavy     | "┃"       | "┫"       | "┗"         | "━"
+}
+
+// The rows are from 9 down to 0, and every other one has a label. `inside` gives each one's 7
+// cells.
+fn Style.draw(self, is_boxed: Bool, has_axis: fn(Int) -> Bool, inside: fn(Int) -> Text) -> Text {
+  var text = ""
+  for height in reverse 0..10 {
+    is_labeled = height % 2 == 0
+    axis = if height == 0 { @corner } else if is_labeled { @tick } else { @wall }
+    margin = if has_axis(height) {
+      "{if is_labeled { "{height}" } else { " " }} {axis}"
+    } else {
+      "   "
+    }
+
+    text.add("{margin}{inside(height)}{if is_boxed { @wall } else { "" }}\n")
+  }
+
+  "{text}    0   6\nKey: * Bondi  o Manly\n"
+}
+
+test "a gap anywhere in the height axis refuses the plot" {
+  style = each(Style.all)
+  (lowest, size) = (each(3..8), each(1..4))
+  if lowest + size > 8 { return }
+  text = style.draw(
+    each(false, true),
+    height => not (lowest <= height < lowest + size),
+    height => if height == 0 {
+      style.dash.repeat(7)
+    } else if height == 8 {
+      " *     "
+    } else {
+      "     o "
+    },
+  )
+
+  expect read(text).is_refused_for("the height axis has a gap in it")
+}
