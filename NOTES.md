@@ -41,7 +41,8 @@ Heights:
 - Labels such as 2.00, 2.33 and 2.67 count as exactly spaced if a row is at least five of their last
   digit. The ranges are widened by half of that digit.
 - A plot is refused if its labels have more than six places or different units, if it has a second
-  scale on the right, or if its height axis has a one-row gap.
+  scale on the right, or if its height axis has a gap. A gap shows by a higher label above it, or
+  by a `|` just over one blank row.
 
 Times:
 - A time is listed if it has a mark or a label, or if evenly spaced marks skip it.

@@ -130,12 +130,18 @@ pub fn Frame.writing_row(self, page: Page, row: Size) -> List<Char> {
   chars
 }
 
-// Whether the y axis goes on above a blank cell, so that the frame is only part of the plot.
-pub fn Frame.is_broken(self, page: Page) -> Bool {
+// Whether the y axis goes on above a blank cell, so that the frame is only part of the plot. The
+// rows before `from` are another plot's.
+pub fn Frame.is_broken(self, page: Page, from: Size) -> Bool {
+  if @top - 2 < from or page.at(@top - 1, @left) != ' ' { return false }
+  base = Base { row: @bottom, left: @left, right: @right }
+  if base.has_label_above(page, @top, from) { return true }
+
+  // With no label to go by, it takes a plain line just over the gap.
   above = page.at(@top - 2, @left)
   is_mark = not is_line(above) and above != ' ' and not has_word(page.line(@top - 2))
   axis = if is_mark { page.at(@top - 3, @left) } else { above }
-  not @is_boxed and page.at(@top - 1, @left) == ' ' and axis is '|' | '│' | '┤'
+  not (@is_boxed and @has_top_line(page)) and axis is '|' | '│' | '┤'
 }
 
 // Returns the row of the time labels. A row of ticks, or a blank one, may come before it.

@@ -108,7 +108,7 @@ fn read_one(page: Page, frame: Frame, from: Size, choice: Choice?, is_cautious: 
 
   // Each part is tried, so that all of a plot's problems are reported at once.
   var problems = List<Problem>()
-  if frame.top - 2 >= from and frame.is_broken(page) {
+  if frame.is_broken(page, from) {
     problems.push(Problem { row: frame.top - 1, message: "the height axis has a gap in it" })
   }
 

@@ -157,6 +157,20 @@ fn Base.has_next_label(self, page: Page, row: Size) -> Bool {
   is_even([Height { row, value }] + @labels_from(page, row + 1, 1))
 }
 
+// Whether a piece of the y axis with a higher label is somewhere over `top`, before any caption.
+pub fn Base.has_label_above(self, page: Page, top: Size, from: Size) -> Bool {
+  highest = @labels_from(page, top, 1).first() else return false
+  for row in reverse from..top {
+    if not is_upright(page.at(row, @left)) {
+      if has_word(page.text(row, 0, @left + caption_reach)) { break }
+    } else if heights.label_at(page, row, @left) is some(value) {
+      return value > highest.value
+    }
+  }
+
+  false
+}
+
 // Returns the first two height labels along the y axis, going up or down the page by `step`.
 fn Base.labels_from(self, page: Page, start: Int, step: Int) -> List<Height> {
   var found = List<Height>(), row = start
