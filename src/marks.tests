@@ -102,3 +102,8 @@ test "whatever is skipped gets one warning" {
       "each # was skipped, since the legend doesn't name it",
     ]
 }
+
+test "a last mark that's skipped for a note beyond the axis gets a warning" {
+  expect found("2 | *   *  peak\n1 |\n  +-+---+\n    0   6\nKey: * Bondi")
+    == ["* 0 4", `"peak" was skipped, along with any symbol beside it`]
+}
