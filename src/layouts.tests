@@ -105,3 +105,34 @@ test "a gap anywhere in the height axis refuses the plot" {
 
   expect read(text).is_refused_for("the height axis has a gap in it")
 }
+
+type Writing = note | key_after_symbols | key_before_symbols
+
+test "a mark near writing on the right is read, or else there's a warning" {
+  (writing, gap, back) = (each(Writing.all), each(1..6), each(0..3))
+  lasts: List<Char> = [each(' ', '*', 'o'), each(' ', '*', 'o')]
+  beside = match writing {
+    :note => ["peak", "3.1m"]
+    :key_after_symbols => ["* Bondi", "o Manly"]
+    :key_before_symbols => ["Bondi *", "Manly o"]
+  }
+
+  rows =
+    [0, 1].map(index => "{"{lasts[index]}".pad_start(6 - back).pad_end(6 + gap)}{beside[index]}")
+  key = if writing is :note { "Key: * Bondi  o Manly" } else { "" }
+  text = "4 |{rows[0]}\n3 |{rows[1]}\n2 | *\n1 | o\n  +-+---+\n    0   4\n{key}"
+  var drawn: List<(Char, Int, Int)> = [('*', 4, 2), ('o', 4, 1)]
+  for index, symbol in lasts {
+    if symbol != ' ' { drawn.push((symbol, 8 - back, 4 - index)) }
+  }
+
+  outcome = read(text)
+  if outcome is :recovered(plot) {
+    expect plot.beaches.map(beach => "{beach.symbol} {beach.name}") == ["* Bondi", "o Manly"]
+    expect outcome.marks().all(mark => drawn.has(mark))
+    expect plot.warnings.is_empty() == (outcome.marks() == drawn.sorted())
+  } else {
+    // Marks that are each the other's symbol make a second legend.
+    expect lasts == ['o', '*'] and outcome.is_refused_for("the legend is unclear")
+  }
+}
