@@ -79,5 +79,5 @@ Legends:
   and the plot is refused, if the other rows' samples stand apart from their names in other columns.
 - A dot, comma, colon or bracket just beyond a sample doesn't count as touching it.
 - Other writing in a plot is skipped with a warning, along with any symbol within four columns of it,
-  since it may be a legend too.
+  since it may be a legend too. That goes for writing just beyond the end of an open plot as well.
 - Dots, colons, commas and lines that the legend doesn't name are taken for a grid, with no warning.

@@ -111,11 +111,11 @@ pub fn Choice.legend(self, frame: Frame) -> Legend {
   for entry in chosen {
     (symbol, name) = (entry.sample.symbol, entry.name.text)
     is_flanked = entry.sample.side is :after
-      and frame.has(entry.row, entry.name.span.first)
       and chosen.any(
         other => other.row == entry.row
           and other.name == entry.name
           and other.sample.side is :before
+          and frame.has(other.row, other.sample.span.first)
       )
     if is_flanked {
       legend.warnings.push(Problem {
@@ -124,7 +124,12 @@ pub fn Choice.legend(self, frame: Frame) -> Legend {
       })
     }
 
-    if entry.sample.clarity is :doubtful {
+    // A last mark and a sample beyond the axes may together look like a longer sample.
+    span = entry.sample.span
+    crosses_end = entry.sample.line is none
+      and span.first <= frame.right < span.last
+      and frame.has(entry.row, span.first)
+    if entry.sample.clarity is :doubtful or crosses_end {
       legend.warnings.push(Problem {
         row: entry.row,
         message: "each {symbol} beside \"{name}\" was skipped, since any could be the legend's",

@@ -165,7 +165,9 @@ pub fn warnings(page: Page, frame: Frame, legend: Legend, from: Size = 0) -> Lis
     if row < frame.top and not cells.phrases.is_empty() { continue }
     for phrase in cells.phrases {
       is_known = entries.is_heading(phrase) or is_name_in(legend.entries, row, phrase)
-      if frame.has(row, phrase.span.first) and not is_known {
+      is_in_plot =
+        frame.has(row, phrase.span.first) or holds_symbol(page, frame, legend, row, phrase)
+      if is_in_plot and not is_known {
         _ = first_rows.get_or_insert(
           "\"{phrase.text}\" was skipped, along with any symbol beside it",
           row,
@@ -198,6 +200,21 @@ pub fn warnings(page: Page, frame: Frame, legend: Legend, from: Size = 0) -> Lis
   }
 
   first_rows.map((message, row) => Problem { row, message })
+}
+
+// Whether writing that starts beyond the axes has one of the legend's symbols beside it, within
+// them.
+fn holds_symbol(page: Page, frame: Frame, legend: Legend, row: Size, phrase: Phrase) -> Bool {
+  legend.lookalikes.any(entry => {
+    first = entry.span().first
+    entry.row == row
+      and entry.name.span.overlaps(phrase.span)
+      and entry.span()
+        .size()
+        .any_below(
+          offset => frame.has(row, first + offset) and legend.has(page.at(row, first + offset))
+        )
+  })
 }
 
 // Returns the entry that a symbol is in or against, if it's no part of its name, sign or sample.
