@@ -146,3 +146,15 @@ test "a box with a gap in its axis isn't read in part" {
     """)
     == [(3, "the height axis has a gap in it")]
 }
+
+test "a flat day's marks may cover the whole time axis" {
+  plot = only_plot("""
+    2 | o   o
+    1 |
+    0 +*******
+        0   4
+    Key: * Bondi  o Manly
+    """)
+
+  expect plot.snapshots[1].readings == [:seen(at([0])), :seen(at([2]))]
+}
