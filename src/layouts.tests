@@ -136,3 +136,53 @@ test "a mark near writing on the right is read, or else there's a warning" {
     expect lasts == ['o', '*'] and outcome.is_refused_for("the legend is unclear")
   }
 }
+
+type Symbols = signs | letters | digits
+type Cell = dash | first | second
+
+// There's a plot on each side, and each of the three has its own names.
+test "marks on the time axis are read, however much of it they cover" (
+  style: Style,
+  is_boxed: Bool,
+  symbols: Symbols,
+  cells: [Cell; 7],
+) {
+  (one, two): (Char, Char) = match symbols {
+    :signs => ('*', '#')
+    :letters => ('A', 'o')
+    :digits => ('1', '2')
+  }
+
+  var drawn: List<(Char, Int, Int)> = [(one, 4, 5), (two, 8, 5)], axis = ""
+  for index, cell in cells {
+    if cell is :dash {
+      axis.add(style.dash)
+      continue
+    }
+
+    symbol = if cell is :first { one } else { two }
+    axis.push_char(symbol)
+    drawn.push((symbol, 3 + index, 0))
+  }
+
+  text = style
+    .draw(
+      is_boxed,
+      _ => true,
+      height => if height == 0 {
+        axis
+      } else if height == 5 {
+        " {one}   {two} "
+      } else {
+        "       "
+      },
+    )
+    .replace("* Bondi  o Manly", "{one} = Bondi, {two} = Manly")
+  neighbor = "2 | *\n1 |\n  +-+---+\n    0   6\nKey: * Era\n"
+  [:recovered(_), outcome, :recovered(_)] = plot.read_all(
+    "{neighbor}\n{text}\n{neighbor}",
+    is_cautious: false,
+  ) else panic("these plots weren't read:\n{text}")
+  expect outcome.marks() == drawn.sorted()
+  expect outcome is :recovered(found) and found.warnings.is_empty()
+}
