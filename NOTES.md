@@ -55,6 +55,7 @@ Times:
 
 Axes and ticks:
 - A mark on the height axis is a reading in any row, and is never part of a legend or other writing.
+- A time axis that shows fewer than three dashes is known by the time labels under it.
 - Plots that are stacked with no blank line between them are told apart. A digit on the axis just
   under a grid line is a mark if the box's wall is in its row, or if evenly spaced heights carry on
   past it and its row has nothing else like a time. Otherwise it's another plot's time label.

@@ -60,7 +60,7 @@ lost. Anything in a plot that was skipped but might be data gets a warning, and 
 ## The plots that it reads
 
 - **Axes** are unbroken lines of `|`, `-` and `+` or of box-drawing characters, as an L or a box.
-  Marks may be printed on them, in any row. A box may have ticks inside it, such as `|-+`.
+  Marks may be printed on them, in any row or column. A box may have ticks inside it, such as `|-+`.
 - **Heights** are numbers on the left, such as `1.5` or `6 ft`, that rise up the page on a linear or a
   logarithmic scale.
 - **Times** are under the plot, on a linear scale: `12`, `06:00`, `0600`, `6am`, `Mon`, `Mon 06:00`,

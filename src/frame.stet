@@ -1,7 +1,9 @@
 // Finds the axes of each plot on a page.
 import unicode
 import ./height_ticks { Reaches }
-import ./page { Page }
+import ./heights
+import ./page { Page, Span }
+import ./time_labels
 import ./y_axis { Base }
 
 // A blank inside a legend's entry is at most this far from a word of its name.
@@ -187,6 +189,33 @@ fn frame_on(page: Page, bottom: Size, edit climbed: Map<Int, Int>) -> Frame? {
       climbed[left] = top
       if as_plot(page, top, base) is some(frame) { return frame }
     }
+  }
+
+  base = try covered_base(page, bottom)
+  if climbed.get(base.left) is some(row) and row <= bottom { return none }
+  top = base.climb(page)
+  climbed[base.left] = top
+  as_plot(page, top, base)
+}
+
+// Marks may leave too few dashes to know an x axis by. It's then known by the time labels under it.
+fn covered_base(page: Page, row: Size) -> Base? {
+  base = try page.runs(row).filter_map(run => base_under_axis(page, row, run)).first()
+  outline = Frame { top: row - 1, bottom: row, left: base.left, right: base.right, is_boxed: false }
+  labels = time_labels.find_all(page, outline) catch _ { return none }
+  if labels.size >= 2 { base } else { none }
+}
+
+// A run may start with a height label. Where a mark covers its corner, it has to come after one.
+fn base_under_axis(page: Page, row: Size, run: Span) -> Base? {
+  for left in run.first..run.last - 2 {
+    is_under_axis = is_upright(page.at(row - 1, left)) or is_upright(page.at(row - 2, left))
+    if not is_under_axis or starts_rule(page, row - 1, left) { continue }
+    is_corner = is_upright(page.at(row, left))
+      or left == run.first
+        and not has_digit(page.text(row, left, run.last + 1))
+        and heights.label_at(page, row, left) is not none
+    return if is_corner { Base { row, left, right: run.last } } else { none }
   }
 
   none
