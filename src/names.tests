@@ -88,3 +88,9 @@ test "a name is whole if it ends in line with the longest, or has no ink to blam
   expect read("* Bondi_north/o Manly") == "Bondi_north, Manly"
   expect read("A SiteA/B SiteB") == "SiteA, SiteB"
 }
+
+test "a letter that's cut off from its name isn't a reading" {
+  text = "9 |\n  |       Bondi  A\n  |       BAndi  B\n  |\n0 +-+---+-------------\n    0   6"
+  [:recovered(plot)] = plot.read_all(text, is_cautious: false) else panic("it's read")
+  expect plot.snapshots.all(snapshot => snapshot.readings == [:absent, :absent])
+}
