@@ -510,3 +510,16 @@ test "whatever covers a name, a wrong name or a false reading comes with a warni
     }
   }
 }
+
+test "no letter of a name becomes a reading, whichever letter a mark covers" {
+  key = Key { form: each(Form.all), gap: each(1, 3), indent: 0, has_lines: each(false, true) }
+  beach = each(0..3)
+  var drawing = with_key(:letters, key)
+  _ = drawing.cover_name(key, beach, each(0..names[beach].size), :mark(each(0..3)))
+  if plot.read_all(drawing.text(), is_cautious: false) is [:recovered(plot)] {
+    for (row, column, index) in marks_of(plot) {
+      expect drawing.marks.get((row, column)) is some(drawn)
+        and Symbols.letters.of(drawn) == "{plot.beaches[index].symbol}"
+    }
+  }
+}
