@@ -94,12 +94,13 @@ Some marks look just like part of a legend, and are then lost:
 
 A mark or a line may be printed over a name in a legend that's inside its plot. If what's left can't
 be a name, as with `Ma*ly`, `#anly`, `Ma2ly` and `ManBy`, the plot is refused with a message about
-its legend. If too little is left to be read as a name, that beach is left out, with a warning.
+its legend. If too little is left to be read as a name, that beach is left out, with a warning,
+and a lone letter of it is read as a mark if it's a symbol too, as in `B####`.
 
 If it could be a real name, it's kept as it reads, with a warning that it may be wrong. That's so for
 `MaAly`, which is spelled like `NorthBondi`, and for `Man##`, where the line may only touch the end.
-A mark inside such a name is lost. A letter that's cut off from its name is read as a mark if it's a
-symbol too, as the B of `BAndi` is.
+A mark inside such a name is lost. So is one that may be the name's first letter, as the B of `BAndi`
+and the A of `ABondi` may be.
 
 Some covered names look just like whole ones, and get no warning:
 

@@ -1,4 +1,5 @@
 // Finds the marks in a plot, leaving out its legend and any other writing.
+import unicode
 import ./entries { Entry }
 import ./frame { Frame }
 import ./legend { Legend, is_name_in }
@@ -51,7 +52,8 @@ fn phrases_in(page: Page, frame: Frame, legend: Legend, row: Size) -> List<Phras
   symbols = Set.of(legend.entries.map(entry => entry.sample.symbol))
 
   // A name may seem to run on into its sample and the marks beyond, as in "Manly B A".
-  writing.phrases(frame.writing_row(page, row), symbols).map(phrase => {
+  chars = frame.writing_row(page, row)
+  phrases = writing.phrases(chars, symbols).map(phrase => {
     entry = legend.entries.first_where(
       each => each.row == row
         and each.sample.span.first > phrase.span.first
@@ -59,6 +61,26 @@ fn phrases_in(page: Page, frame: Frame, legend: Legend, row: Size) -> List<Phras
     )
     entry?.name else phrase
   })
+
+  phrases + legend.entries
+    .filter(entry => entry.row == row)
+    .filter_map(entry => cut_off(entry, chars, legend))
+}
+
+// In "BAndi", the B may be a mark beside the name, or the name's own letter with a mark after it.
+fn cut_off(entry: Entry, chars: [Char], legend: Legend) -> Phrase? {
+  end = entry.name.span.first
+  if not legend.has(chars[end]) { return none }
+  var first = end
+  while first > 0 and unicode.is_letter(chars[first - 1]) and not entry.span().has(first - 1) {
+    first -= 1
+  }
+
+  if first == end { return none }
+  Phrase {
+    text: chars[first..end].map(char => "{char}").join(""),
+    span: Span { first, last: end - 1 },
+  }
 }
 
 fn read_row(page: Page, frame: Frame, legend: Legend, row: Size) -> Row {

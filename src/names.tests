@@ -58,10 +58,14 @@ test "a name that may be covered, or may be real, is kept with a warning" {
     ("* Bondi/o Ma-ly  ---", "Ma-ly"),
     ("Bondi ***A***/Man** ###B###", "Man"),
     ("Bondi        ***A***/Bells ****h  ###B###", "Bells"),
-    ("Bondi  A/BAndi  B", "Andi"),
   )
 
   expect read(rows) == "Bondi, {name}, {doubt(name)}"
+}
+
+test "a letter that may be cut off from its name is skipped, with a warning" {
+  expect read("Bondi  A/BAndi  B")
+    == "Bondi, Andi, {doubt("Andi")}, \"B\" was skipped, along with any symbol beside it"
 }
 
 fn doubt(name: Str) -> Text {
