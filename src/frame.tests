@@ -135,3 +135,16 @@ test "a box's only height ticks may have both their dashes covered" {
   page = Page("3 +-------+\n  |       |\n2 |*+   +*|\n  |       |\n1 +-------+")
   expect find_all(page)[0].cleared_row(page, 2) == "  |*|   |*|".char_list()
 }
+
+test "a top row that lines up with the time labels above isn't a second row of them" {
+  plot = """
+      1     2     Bondi #1#
+    2 |           Manly $2$
+    1 |
+      +------------------------
+      0     3     6      9
+
+    """
+
+  expect corners(plot + plot) == [(0, 3, 2, 26), (5, 8, 2, 26)]
+}
