@@ -523,3 +523,31 @@ test "no letter of a name becomes a reading, whichever letter a mark covers" {
     }
   }
 }
+
+test "a stacked plot keeps its top row, wherever its marks and its legend fall under the labels" {
+  key = Key {
+    form: each(Form.all),
+    gap: each(1, 3),
+    indent: each(0..9),
+    has_lines: each(false, true),
+  }
+
+  layout = Layout {
+    outline: :two_axes,
+    has_top_label: false,
+    has_tight_labels: false,
+    has_grid: false,
+    hours: each(Hours.all),
+    key,
+    is_key_on_left: false,
+  }
+
+  var drawing = layout.drawing(each(Symbols.all))
+  drawing.mark(0, 0, 0)
+  drawing.mark(0, 12, 1)
+  for beach in 0..3 { drawing.mark(5 + beach, 30, beach) }
+  text = "{drawing.text().trim_end()}\n".repeat(2)
+  [_, :recovered(lower)] =
+    plot.read_all(text, is_cautious: false) else panic("these plots weren't read:\n{text}")
+  drawing.expect_read_as(lower)
+}
