@@ -4,6 +4,7 @@ import unicode
 import ./frame { has_digit, has_word, is_dash, is_upright, starts_rule }
 import ./heights
 import ./page { Page }
+import ./stamp
 import ./writing
 
 // A title or a legend that starts over the y axis has a word within this many columns.
@@ -41,10 +42,12 @@ fn Base.has_text(self, page: Page, row: Int) -> Bool {
 }
 
 // Whether a row just has something under each of the labels above it, as a date may be under a day.
+// A word that's no time shows that it doesn't.
 fn is_second_of_labels(page: Page, row: Size) -> Bool {
   (upper, lower) = (page.runs(row - 1), page.runs(row))
   upper.size == lower.size and upper.size.all_below(index => {
-    upper[index].first <= lower[index].last and lower[index].first <= upper[index].last
+    text = page.text(row, lower[index].first, lower[index].last + 1)
+    upper[index].overlaps(lower[index]) and (not has_word(text) or stamp.parse(text) is not none)
   })
 }
 
