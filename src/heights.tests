@@ -181,3 +181,8 @@ test "one label that's well off the others' scale is reported, wherever it is" (
     ..,
   }
 }
+
+test "a gentle logarithmic scale isn't taken for a linear one with shortened labels" {
+  axis = axis_of(["", "", "", "1.21", "1.10", "1.00"])
+  expect axis.range_of(0).high >= 1_689_000  // That's 1.1 to the power of 5.5.
+}
