@@ -186,3 +186,25 @@ test "a gentle logarithmic scale isn't taken for a linear one with shortened lab
   axis = axis_of(["", "", "", "1.21", "1.10", "1.00"])
   expect axis.range_of(0).high >= 1_689_000  // That's 1.1 to the power of 5.5.
 }
+
+type Growth = Int where 3 <= it <= 30
+
+// Each row is `growth` percent above the one under it.
+test "a range covers its row's real edges on a logarithmic scale whose labels are shortened" (
+  growth: Growth,
+  gap: Gap,
+  lowest: Ratio,
+) {
+  ratio = 1.0 + F64(growth) / 100.0
+  hundredths = List.filled_by(3, index => (100.0 * F64(lowest) * ratio.powi(index * gap)).round())
+  if hundredths[2] - hundredths[1] == hundredths[1] - hundredths[0] { return }
+
+  var margins = List.filled(2 * gap + 5, Text(""))
+  for index, label in hundredths { margins[index * gap] = (label / 100.0).to_fixed(2) }
+  axis = axis_of(margins.reversed().map(margin => margin[..]))
+  for cell in 0..margins.size {
+    edges = [-0.5, 0.5].map(half => 1e6 * F64(lowest) * ratio.pow(F64(cell) + half))
+    range = axis.range_of(margins.size - 1 - cell)
+    expect F64(range.low) <= edges[0] and edges[1] <= F64(range.high)
+  }
+}
