@@ -39,7 +39,8 @@ Heights:
 - Exactly two labels are taken to be linear. If rounded labels fit both kinds of scale, the ranges
   cover both. Such ranges may be a little wider than they strictly need to be.
 - Labels such as 2.00, 2.33 and 2.67 count as exactly spaced if a row is at least five of their last
-  digit. The ranges are widened by half of that digit.
+  digit. The ranges are widened by half of that digit, and cover a logarithmic scale too if one fits.
+  Shortened labels that come out spaced exactly can't be told from whole ones, and aren't widened.
 - A plot is refused if its labels have more than six places or different units, if it has a second
   scale on the right, or if its height axis has a gap. A gap shows by a higher label above it, or
   by a `|` just over one blank row.

@@ -171,7 +171,8 @@ fn exact_fits(labels: [Label]) -> List<Fit>? {
 }
 
 // Labels such as 2.00, 2.33 and 2.67 are exact but for their last digit. The scale is then between
-// those that go through each end label plus or minus half of that digit.
+// those that go through each end label plus or minus half of that digit. A gentle logarithmic scale
+// may have the same labels, and is then covered too.
 fn fits_of_shortened(labels: [Label]) -> List<Fit>? {
   (first, last) = (labels[0], labels[labels.size - 1])
   digit = try [1_000_000, 100_000, 10_000, 1000, 100, 10].first_where(
@@ -182,6 +183,7 @@ fn fits_of_shortened(labels: [Label]) -> List<Fit>? {
   row_height = (i128(last.value) - first.value) / (last.first - first.first)
   if 5 * digit > row_height or not is_straight(labels, digit) { return none }
 
+  may_be_logarithmic = first.value > 0 and is_geometric(labels, digit)
   var fits = List<Fit>()
   for below in [-digit / 2, digit / 2] {
     for above in [-digit / 2, digit / 2] {
@@ -191,6 +193,9 @@ fn fits_of_shortened(labels: [Label]) -> List<Fit>? {
       ]
 
       fits.push(Fit { kind: :linear, scale: try scale.fit_exactly(ends) })
+      if may_be_logarithmic {
+        fits.push(Fit { kind: :logarithmic, scale: try scale.fit_exactly(try logarithms(ends)) })
+      }
     }
   }
 
@@ -204,6 +209,16 @@ fn is_straight(labels: [Label], tolerance: Int) -> Bool {
     rise =
       (i128(last.value) - first.value) * (label.first - first.first) / (last.first - first.first)
     (first.value + rise - label.value).abs() <= tolerance
+  })
+}
+
+// The same for the logarithmic scale through those two, which have to be above zero.
+fn is_geometric(labels: [Label], tolerance: Int) -> Bool {
+  (first, last) = (labels[0], labels[labels.size - 1])
+  labels.all(label => {
+    share = F64(label.first - first.first) / F64(last.first - first.first)
+    expected = F64(first.value) * (F64(last.value) / F64(first.value)).pow(share)
+    (expected - F64(label.value)).abs() <= F64(tolerance)
   })
 }
 

@@ -197,11 +197,14 @@ test "a range covers its row's real edges on a logarithmic scale whose labels ar
 ) {
   ratio = 1.0 + F64(growth) / 100.0
   hundredths = List.filled_by(3, index => (100.0 * F64(lowest) * ratio.powi(index * gap)).round())
-  if hundredths[2] - hundredths[1] == hundredths[1] - hundredths[0] { return }
 
+  // Labels that come out spaced exactly, on either kind of scale, are otherwise taken at their
+  // word.
+  (low, middle, high) = (hundredths[0], hundredths[1], hundredths[2])
+  is_cautious = high - middle == middle - low or low * high == middle * middle
   var margins = List.filled(2 * gap + 5, Text(""))
   for index, label in hundredths { margins[index * gap] = (label / 100.0).to_fixed(2) }
-  axis = axis_of(margins.reversed().map(margin => margin[..]))
+  axis = axis_of(margins.reversed().map(margin => margin[..]), is_cautious)
   for cell in 0..margins.size {
     edges = [-0.5, 0.5].map(half => 1e6 * F64(lowest) * ratio.pow(F64(cell) + half))
     range = axis.range_of(margins.size - 1 - cell)
