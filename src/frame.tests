@@ -148,3 +148,7 @@ test "a top row that lines up with the time labels above isn't a second row of t
 
   expect corners(plot + plot) == [(0, 3, 2, 26), (5, 8, 2, 26)]
 }
+
+test "a wide symbol on the x axis doesn't end it" {
+  expect corners("2 |\n1 |\n  +----🌊----+") == [(0, 2, 2, 13)]
+}
