@@ -186,3 +186,25 @@ test "marks on the time axis are read, however much of it they cover" (
   expect outcome.marks() == drawn.sorted()
   expect outcome is :recovered(found) and found.warnings.is_empty()
 }
+
+test "a wide symbol is read in any cell, as are the marks after it" {
+  style = each(Style.all)
+  (level, offset) = (each(0, 1, 9), each(0..6))
+  text = style.draw(
+    each(false, true),
+    _ => true,
+    height => {
+      fill = if height == 0 { style.dash } else { " " }
+      if height == level {
+        "{fill.repeat(offset)}🌊{fill.repeat(5 - offset)}"
+      } else if height == 5 {
+        "      o"
+      } else {
+        fill.repeat(7)
+      }
+    },
+  )
+
+  expect read(text.replace("* Bondi", "🌊 Bondi")).marks()
+    == [('o', 9, 5), ('🌊', 3 + offset, level)]
+}
