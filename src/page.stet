@@ -75,12 +75,17 @@ pub fn Page.text(self, row: Int, from: Int, to: Int) -> Text {
 
 pub fn Page.line(self, row: Int) -> Text { @text(row, 0, @width(row)) }
 
+// A wide character is kept in its first cell, but fills the next one too.
+fn Page.is_blank(self, row: Int, column: Int) -> Bool {
+  @at(row, column) == ' ' and unicode.char_width(@at(row, column - 1)) < 2
+}
+
 // Returns each unbroken run of printed characters in a row.
 pub fn Page.runs(self, row: Int) -> List<Span> {
   var runs = List<Span>()
-  for column in 0..@width(row) {
-    if @at(row, column) == ' ' { continue }
-    if @at(row, column - 1) == ' ' { runs.push(Span { first: column, last: column }) }
+  for column in 0..=@width(row) {
+    if @is_blank(row, column) { continue }
+    if @is_blank(row, column - 1) { runs.push(Span { first: column, last: column }) }
     runs[runs.size - 1].last = column
   }
 
@@ -89,10 +94,10 @@ pub fn Page.runs(self, row: Int) -> List<Span> {
 
 // Returns the run that a cell is in, unless it's blank.
 pub fn Page.run_at(self, row: Int, column: Size) -> Span? {
-  if @at(row, column) == ' ' { return none }
+  if @is_blank(row, column) { return none }
   var run = Span { first: column, last: column }
-  while @at(row, run.first - 1) != ' ' { run.first -= 1 }
-  while @at(row, run.last + 1) != ' ' { run.last += 1 }
+  while not @is_blank(row, run.first - 1) { run.first -= 1 }
+  while not @is_blank(row, run.last + 1) { run.last += 1 }
   run
 }
 
