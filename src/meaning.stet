@@ -8,7 +8,7 @@ pub type Meaning =
 // `names` are all those in the legend.
 pub fn of(name: Str, names: [Text]) -> Meaning {
   text = name.lower_ascii()
-  if begins(text, "no data") or is_about_marks(text, ["missing", "no", "n/a"]) { return :no_data }
+  if text != "no" and is_about_marks(text, ["missing", "no", "n/a"]) { return :no_data }
   is_overlap = text.contains("overlap")
     or ["both", "multiple", "several", "two or more", "more than one", "collision"].any(
       start => begins(text, start)
@@ -26,7 +26,7 @@ fn is_about_marks(text: Str, first_words: [Str]) -> Bool {
   (first, rest) = text.cut(' ')
   if not first_words.has(first) { return false }
   next = (rest else return true).cut(' ').0
-  next[0].is_digit()
+  first == "all" and next[0].is_digit()
     or next is "beaches" | "sites" | "series" | "three" | "four" | "five" | "of" | "by" | "the"
       | "data" | "height" | "heights" | "value" | "values" | "reading" | "readings" | "points"
       | "mark" | "marks" | "symbol" | "symbols"

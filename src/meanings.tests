@@ -79,6 +79,11 @@ test "a place is a beach, whatever word its name starts with" {
   expect plot.snapshots[0].readings.all(reading => reading is :seen(_))
 }
 
+test "a numbered place is a beach" {
+  name = each("No 2", "No", "Hidden 2")
+  expect with_third(name).beaches.last()?.name == name
+}
+
 test "a symbol for several beaches or for none is never a beach" {
   name = each(Case.all).of(
     each(
@@ -86,6 +91,7 @@ test "a symbol for several beaches or for none is never a beach" {
       "Both at once",
       "All",
       "All three",
+      "All 3",
       "All of them",
       "All beaches",
       "Hidden",
