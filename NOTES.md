@@ -4,6 +4,17 @@
 - Rule 8 can't be kept when a covered name looks like a real one (README.md lists how). Where a plot
   hints at it, as with "MaAly" or "Man##", should it be refused? For now the name is kept with a
   warning, since refusing would lose good plots, such as one whose line only touches "Manly".
+- Three or more of a sign, such as `***`, beside a legend in the plot are taken for its sample, and a
+  small letter for the end of a name, with no warning (README.md lists when). They may be marks,
+  against rule 6. Should each get a warning, though most good legends that show lines would get it?
+- Should "1000 1100 1200" be times of day? For now, four digits are a time only if some label starts
+  with 0, since they may be years. So half past ten is listed as 1050.
+- Should a beach with no marks be left out if it's in a row of its own? A line such as "(c) Surfline"
+  that touches the legend looks just like one. For now it's a beach whose values are all missing,
+  against rule 8, since a real beach may have no marks.
+- Should something that looks like part of a plot be reported? A plot that's cut off, or whose height
+  axis is drawn with `:` or `!`, isn't found, and there's no message if the file has other plots.
+  Reporting it would also flag some tables.
 
 ## Rules that must always hold
 1. The real height of the waves is inside the range that I'm given.
@@ -41,6 +52,7 @@ Heights:
 - Labels such as 2.00, 2.33 and 2.67 count as exactly spaced if a row is at least five of their last
   digit. The ranges are widened by half of that digit, and cover a logarithmic scale too if one fits.
   Shortened labels that come out spaced exactly can't be told from whole ones, and aren't widened.
+- Numbers on the right wall are a second scale unless they repeat the left's, in the same unit.
 - A plot is refused if its labels have more than six places or different units, if it has a second
   scale on the right, or if its height axis has a gap. A gap shows by a higher label above it, or
   by a `|` just over one blank row.
@@ -72,6 +84,7 @@ Legends:
 - Each plot needs its own legend. One that could be either of two plots' is given to neither.
 - In "Sydney: * Bondi", the first name is a caption. In "Bondi: * estimated", it's the beach, since a
   lone remark in small letters isn't a name.
+- A lone capital or digit between two words starts another entry, so "Reef 2 North" is read as "Reef".
 - A name has at least two different letters or digits. A symbol is one character, and can't be a dash
   or a `|`. A `+` on an axis is a tick, even if `+` is a symbol.
 - A sample on a line that another line or a mark crosses has the symbol that lines up with an

@@ -143,15 +143,16 @@ output is written. They're about runs that finish. For every input:
 
 Only tested:
 
-- Finding the axes, the ticks, the labels, the legend and other writing, parting a sample from what
-  touches it, telling that a name is covered, telling a beach's name from one such as "both", and
-  giving each plot its own legend.
+- Finding the axes, the ticks, the labels, a second scale, the legend and other writing, parting a
+  sample from what touches it, telling that a name is covered, telling a beach's name from one such as
+  "both", and giving each plot its own legend.
 - Reading a label as a number or a time, and that a good plot isn't refused for some other reason.
 - Logarithmic scales and labels that were cut to a few digits: both when they fit, and their ranges.
 - That ranges aren't needlessly wide, and which values are partly hidden, hidden or absent.
-- The names of times, `From` and `To`, and the output.
+- The names of times, `From` and `To`, the warnings and the output.
 
 One test draws plots from known heights in many styles, reads them back, and checks every range,
 missing value and verdict. Others draw marks on the height axis, over the ticks and against the
-legend, and expect just those marks back. Two print marks and lines over the legend's names. The
+legend, and expect just those marks back. Three print marks and lines over the legend's names. More
+vary a legend's wording, cover the time axis, and put gaps, scales and notes at a plot's edges. The
 tests' plots were all drawn for them or for a bug report, and none is from a real archive.
