@@ -127,3 +127,24 @@ test "a column's window has its real time, whatever small ticks are near a label
     expect time.earliest <= clock(6 * 3600 + 600 * time.column)[..5] <= time.latest
   }
 }
+
+// A tick and a label for each of three times, which are six columns apart.
+fn names_under(labels: [Text], marked: [Size]) -> List<Text> {
+  names_of("  +--+-----+-----+--", "   {labels.join("  ")}", marked)
+}
+
+test "a clock with no colons gives each column its time of day, unless it looks like years" {
+  (start, step) = (30 * each(0..48), each(30, 60, 90, 180, 360))
+  if start + 2 * step > 24 * 60 { return }
+  minutes = [0, 1, 2, 3, 4].map(half => start + half * step / 2)
+  labels = [0, 2, 4].map(half => minutes[half] / 60 * 100 + minutes[half] % 60)
+  if labels.all(label => 1900 <= label <= 2099) { return }
+  expect names_under(labels.map(label => label.zero_pad(4)), [5, 8, 11, 14, 17])
+    == minutes.map(each => "{(each / 60 % 24).zero_pad(2)}:{(each % 60).zero_pad(2)}")
+}
+
+test "years, and four digits that no clock shows, stay numbers" {
+  (first, step) = each((1900, 10), (2039, 10), (1990, 10), (1040, 10), (2381, 10), (2300, 100))
+  labels = [0, 1, 2].map(index => "{first + index * step}")
+  expect names_under(labels, []) == labels
+}
