@@ -7,8 +7,6 @@
 - Three or more of a sign, such as `***`, beside a legend in the plot are taken for its sample, and a
   small letter for the end of a name, with no warning (README.md lists when). They may be marks,
   against rule 6. Should each get a warning, though most good legends that show lines would get it?
-- Should "1000 1100 1200" be times of day? For now, four digits are a time only if some label starts
-  with 0, since they may be years. So half past ten is listed as 1050.
 - Should a beach with no marks be left out if it's in a row of its own? A line such as "(c) Surfline"
   that touches the legend looks just like one. For now it's a beach whose values are all missing,
   against rule 8, since a real beach may have no marks.

@@ -64,7 +64,9 @@ lost. Anything in a plot that was skipped but might be data gets a warning, and 
 - **Heights** are numbers on the left, such as `1.5` or `6 ft`, that rise up the page on a linear or a
   logarithmic scale.
 - **Times** are under the plot, on a linear scale: `12`, `06:00`, `0600`, `6am`, `Mon`, `Mon 06:00`,
-  `3 Jan`, `3/1/2024`, `2024-01-03` or `Jan 2024`.
+  `3 Jan`, `3/1/2024`, `2024-01-03` or `Jan 2024`. Labels of four digits are times of day if one
+  starts with 0, or if each is a valid time up to 2400 and they aren't all from 1900 to 2099. That's
+  a guess: an evening's `1900 1930 2000` stays numbers, and the years `1800 1810 1820` become times.
 - **The legend** is above, below, inside or to the right: `* Bondi`, `* = Bondi`, `Bondi *`,
   `Bondi (*)`, `--*-- Bondi` and the like. A heading of `Key` or `Legend` helps to tell it from a
   footnote.

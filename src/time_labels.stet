@@ -77,12 +77,17 @@ fn joined(upper: [Piece], lower: [Piece]) -> List<Piece>? {
   pieces
 }
 
-// 0600 and 1200 are times of day, but 1200 and 1800 by themselves are only numbers.
+// 1200 and 1800 are times of day, but 2006 and 2012 are years, and 1200 and 1280 only numbers.
 fn with_colons(pieces: [Piece]) -> List<Piece> {
-  are_times = pieces.all(piece => piece.text.size == 4 and piece.text.parse_digits(10) is not none)
-    and pieces.any(piece => piece.text.starts_with("0"))
-  if not are_times { return copy pieces }
-  pieces.map(piece => Piece { ..piece, text: "{piece.text[..2]}:{piece.text[2..]}" })
+  if not pieces.all(piece => piece.text.size == 4 and piece.text.parse_digits(10) is not none) {
+    return copy pieces
+  }
+
+  clocks = pieces.map(piece => Piece { ..piece, text: "{piece.text[..2]}:{piece.text[2..]}" })
+  are_times = pieces.any(piece => piece.text.starts_with("0"))
+    or clocks.all(clock => stamp.parse(clock.text) is not none)
+      and not pieces.all(piece => piece.text[..2] is "19" | "20")
+  if are_times { clocks } else { copy pieces }
 }
 
 // A label belongs to the one tick that's over it, or else to the one that's just beside it.
