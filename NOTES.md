@@ -10,9 +10,6 @@
 - Should a beach with no marks be left out if it's in a row of its own? A line such as "(c) Surfline"
   that touches the legend looks just like one. For now it's a beach whose values are all missing,
   against rule 8, since a real beach may have no marks.
-- Should something that looks like part of a plot be reported? A plot that's cut off, or whose height
-  axis is drawn with `:` or `!`, isn't found, and there's no message if the file has other plots.
-  Reporting it would also flag some tables.
 
 ## Rules that must always hold
 1. The real height of the waves is inside the range that I'm given.
@@ -24,6 +21,7 @@
 6. Every mark of a beach in the legend gets its range.
 7. A mark on the height axis changes nothing but that reading and its verdicts.
 8. Every beach that I'm given is one that the legend names, read by its own symbol.
+9. A plot whose height axis and labels show is either read or reported.
 
 ## Other rules
 The plots and scales that are supported are those that README.md lists.
@@ -53,7 +51,7 @@ Heights:
 - Numbers on the right wall are a second scale unless they repeat the left's, in the same unit.
 - A plot is refused if its labels have more than six places or different units, if it has a second
   scale on the right, or if its height axis has a gap. A gap shows by a higher label above it, or
-  by a `|` just over one blank row.
+  by a `|` just over one blank row, unless that's the end of something that looks like a plot.
 
 Times:
 - A time is listed if it has a mark or a label, or if evenly spaced marks skip it.
@@ -80,6 +78,8 @@ Axes and ticks:
 
 Legends:
 - Each plot needs its own legend. One that could be either of two plots' is given to neither.
+- Something that looks like a plot but can't be read keeps its own legend too. If there's one too
+  few to go round, it's the one that goes without, unless blank lines set the legend nearer to it.
 - In "Sydney: * Bondi", the first name is a caption. In "Bondi: * estimated", it's the beach, since a
   lone remark in small letters isn't a name.
 - A lone capital or digit between two words starts another entry, so "Reef 2 North" is read as "Reef".

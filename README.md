@@ -57,6 +57,13 @@ error and gives no numbers. The other plots are still read. The exit code is 1 i
 file has no plot, 2 for a wrong option or a file that can't be read as UTF-8, and 3 if output was
 lost. Anything in a plot that was skipped but might be data gets a warning, and the code stays 0.
 
+Something that "looks like a plot" but can't be read is reported too, once, at its top line, and the
+code is 1. It may be cut off, or have a height axis of `:` or `!`. It's known by an upright run of
+`|`, `:`, `!`, `+` or box-drawing characters, with two or more heights just left of it that fall down
+the page more often than they rise. A colon between digits doesn't count, and a mark within the run
+doesn't break it. That's a guess: a table of falling numbers is reported as well, and a plot that
+shows fewer than two heights beside such a run isn't. Two that are side by side get one report.
+
 ## The plots that it reads
 
 - **Axes** are unbroken lines of `|`, `-` and `+` or of box-drawing characters, as an L or a box.

@@ -19,6 +19,8 @@ pub data Frame {
   // There are ticks just inside the box's top and bottom, as in gnuplot.
   has_inner_ticks: Bool = false,
   tick_reaches: Reaches = Reaches {},
+  // Otherwise, only a y axis and its heights were found, and `bottom` is that axis's last row.
+  is_readable: Bool = true,
 } where top < bottom and left < right
 
 pub fn Frame.has(self, row: Int, column: Int) -> Bool {
@@ -136,8 +138,7 @@ pub fn Frame.writing_row(self, page: Page, row: Size) -> List<Char> {
 // rows before `from` are another plot's.
 pub fn Frame.is_broken(self, page: Page, from: Size) -> Bool {
   if @top - 2 < from or page.at(@top - 1, @left) != ' ' { return false }
-  base = Base { row: @bottom, left: @left, right: @right }
-  if base.has_label_above(page, @top, from) { return true }
+  if @has_label_above_gap(page, from) { return true }
 
   // With no label to go by, it takes a plain line just over the gap.
   above = page.at(@top - 2, @left)
@@ -146,8 +147,15 @@ pub fn Frame.is_broken(self, page: Page, from: Size) -> Bool {
   not (@is_boxed and @has_top_line(page)) and axis is '|' | '│' | '┤'
 }
 
-// Returns the row of the time labels. A row of ticks, or a blank one, may come before it.
+pub fn Frame.has_label_above_gap(self, page: Page, from: Size) -> Bool {
+  page.at(@top - 1, @left) == ' '
+    and Base { row: @bottom, left: @left, right: @right }.has_label_above(page, @top, from)
+}
+
+// Returns the row of the time labels. A row of ticks, or a blank one, may come before it. A plot
+// that can't be read may have none, so what's under it is left to its neighbor.
 pub fn Frame.label_row(self, page: Page) -> Size {
+  if not @is_readable { return @bottom }
   below = page.line(@bottom + 1).char_list()
   if below.all(char => char is ' ' | '\'' | '^' or is_upright(char)) {
     @bottom + 2

@@ -137,9 +137,9 @@ fn row_ranges(fits: [Fit], frame: Frame) -> Map<Int, Range> {
 }
 
 // Returns the height that a row is labeled with, if the y axis is in column `left`.
-pub fn label_at(page: Page, row: Size, left: Size) -> Int? {
-  number.parse(try label_text(page.text(row, 0, left)))?.millionths
-}
+pub fn label_at(page: Page, row: Size, left: Size) -> Int? { label_in(page.text(row, 0, left)) }
+
+pub fn label_in(margin: Str) -> Int? { number.parse(try label_text(margin))?.millionths }
 
 // Returns the label at the end of a margin, without the tick after it or a title before it.
 fn label_text(margin: Str) -> Text? {

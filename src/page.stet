@@ -67,6 +67,10 @@ pub fn Page.at(self, row: Int, column: Int) -> Char {
   if 0 <= row < @rows.size and 0 <= column < @rows[row].size { @rows[row][column] } else { ' ' }
 }
 
+pub fn Page.blot_out(edit self, row: Size, column: Size) {
+  if column < @width(row) { @rows[row][column] = blot }
+}
+
 pub fn Page.text(self, row: Int, from: Int, to: Int) -> Text {
   var text = ""
   for column in from..to { text.push_char(@at(row, column)) }

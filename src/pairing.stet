@@ -9,8 +9,27 @@ import ./page { Page }
 
 // Returns a choice for each frame, or none where it can't be told which legend is the frame's.
 pub fn pair_up(page: Page, frames: [Frame]) -> List<Choice?> {
-  downward = deal_downward(page, frames)
-  upward = deal_upward(page, frames)
+  choices = settle(page, frames, may_lack_legend: false)
+  if frames.all(frame => frame.is_readable) { return choices }
+
+  // A plot that can't be read may have lost its legend, or be a table that never had one.
+  others = settle(page, frames, may_lack_legend: true)
+  if unsettled(frames, others) < unsettled(frames, choices) { others } else { choices }
+}
+
+fn unsettled(frames: [Frame], choices: [Choice?]) -> Int {
+  var count = 0
+  for index, frame in frames {
+    if frame.is_readable and choices[index] is none { count += 1 }
+  }
+
+  count
+}
+
+// With `may_lack_legend`, a plot that can't be read only takes a legend that's attached to it.
+fn settle(page: Page, frames: [Frame], may_lack_legend: Bool) -> List<Choice?> {
+  downward = deal_downward(page, frames, may_lack_legend)
+  upward = deal_upward(page, frames, may_lack_legend)
   List.filled_by(frames.size, index => {
     options = [downward[index], upward[index]]
     if meaning(options[0]) == meaning(options[1]) { return options[0] }
@@ -32,26 +51,28 @@ fn room_end(page: Page, frames: [Frame], index: Size) -> Size {
   frames.get(index + 1)?.top else page.height()
 }
 
-fn deal_downward(page: Page, frames: [Frame]) -> List<Choice> {
+fn deal_downward(page: Page, frames: [Frame], may_lack_legend: Bool) -> List<Choice> {
   var choices = List<Choice>(), taken_to = 0
   for index, frame in frames {
     from = max(room_start(page, frames, index), taken_to)
     shared: Place? = if index + 1 < frames.size { :below } else { none }
     choice = legend.choose(page, frame, from, room_end(page, frames, index), shared)
-    if choice.chosen.last() is some(entry) { taken_to = entry.row + 1 }
+    is_kept = frame.is_readable or not may_lack_legend or is_attached(page, frames, index, choice)
+    if is_kept and choice.chosen.last() is some(entry) { taken_to = entry.row + 1 }
     choices.push(choice)
   }
 
   choices
 }
 
-fn deal_upward(page: Page, frames: [Frame]) -> List<Choice> {
+fn deal_upward(page: Page, frames: [Frame], may_lack_legend: Bool) -> List<Choice> {
   var choices = List<Choice>(), taken_from = page.height()
   for index, frame in reverse frames {
     to = min(room_end(page, frames, index), taken_from)
     shared: Place? = if index > 0 { :above } else { none }
     choice = legend.choose(page, frame, room_start(page, frames, index), to, shared)
-    if choice.chosen.first() is some(entry) { taken_from = entry.row }
+    is_kept = frame.is_readable or not may_lack_legend or is_attached(page, frames, index, choice)
+    if is_kept and choice.chosen.first() is some(entry) { taken_from = entry.row }
     choices.push(choice)
   }
 

@@ -9,6 +9,7 @@ import ./pairing
 import ./problem { Problem }
 import ./readings { Reading }
 import ./times { Time, TimeAxis }
+import ./unreadable
 
 // A title is looked for this many rows above its plot.
 const title_reach = 4
@@ -72,16 +73,39 @@ pub type Outcome = recovered(Plot) | refused(List<Problem>)
 
 pub fn read_all(text: Str, is_cautious: Bool) -> List<Outcome> {
   page = Page(text)
-  frames = frame.find_all(page)
-  choices = pairing.pair_up(page, frames)
-  List.filled_by(frames.size, index => {
+  var frames = frame.find_all(page)
+  var choices = pairing.pair_up(page, frames)
+  legends = choices.filter_map(choice => choice?.chosen).flat_map(chosen => chosen)
+  lost = unreadable.find_all(page, frames, legends)
+
+  // A plot that can't be read still has a legend, which mustn't be taken for its neighbor's.
+  if not lost.is_empty() {
+    frames = (frames + lost.filter(each => has_own_rows(each, frames))).sorted_by(each => each.top)
+    choices = pairing.pair_up(page, frames)
+  }
+
+  var outcomes = List<(Size, Outcome)>()
+  for index, frame in frames {
+    if not frame.is_readable { continue }
     var from = pairing.room_start(page, frames, index)
     if index > 0 and choices[index - 1]?.chosen.last() is some(entry) {
       from = max(from, entry.row + 1)
     }
 
-    read_one(page, frames[index], from, choices[index], is_cautious)
-  })
+    outcomes.push((frame.top, read_one(page, frame, from, choices[index], is_cautious)))
+  }
+
+  for frame in lost {
+    message = "this looks like a plot but can't be read. It may be cut off, or have axes that aren't supported"
+    outcomes.push((frame.top, :refused([Problem { row: frame.top, message }])))
+  }
+
+  outcomes.sort_by(((row, _)) => row)
+  outcomes.map(((_, outcome)) => outcome)
+}
+
+fn has_own_rows(frame: Frame, others: [Frame]) -> Bool {
+  others.all(other => other.bottom < frame.top or frame.bottom < other.top)
 }
 
 // The rows from `from` down to the frame aren't part of another plot.

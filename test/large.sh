@@ -55,3 +55,11 @@ code=0
 "$PROGRAM" names > out 2> err || code=$?
 expect_count "$code" 1 'the exit code with one symbol for thousands of names'
 expect_count "$(grep -c 'the legend is unclear' err)" 1 'reports of that legend'
+
+# Thousands of plots that can't be read, each after one that can.
+plots 2000 72 | awk '/^Day/ { lost = $2 % 2 } lost { sub(/[|]/, ":") } { print }' > mixed
+code=0
+"$PROGRAM" --csv bigger mixed > out 2> err || code=$?
+expect_count "$code" 1 'the exit code when half of the plots are unreadable'
+expect_count "$(grep -c 'looks like a plot' err)" 1000 'reports of those plots'
+expect_count "$(count_rows ',Bondi,.*,Manly,')" 72000 'the other half'
