@@ -115,3 +115,40 @@ test "a plot whose height axis is drawn with colons is reported, and the other i
     stderr: "unplot: plots.txt, line 14: this looks like a plot but can't be read. It may be cut off, or have axes that aren't supported\n",
   })
 }
+
+test "a plot is refused if a line has covered most of a name in its legend" with scenarios {
+  one = """
+    Sydney
+      3 +------------------------------------+
+        |                                    |
+        |                    B####    A      |
+      2 |     A              Manly    B      |
+        |           A                        |
+        |     B                              |
+      1 |           B                        |
+        |                                    |
+        |                                    |
+      0 +-----+-----+-----+-----+-----+------+
+            06:00 09:00 12:00 15:00 18:00
+    """
+
+  two = """
+    Sydney
+      3 +--------------------------------------+
+        |                                      |
+        |                 A*****Ai ***A***     |
+      2 |           A*****   Manly ###B###     |
+        |     A*****                           |
+        |                                      |
+      1 |     B#####B#####B                    |
+        |                                      |
+        |                                      |
+      0 +-----+-----+-----+-----+-----+--------+
+            06:00 09:00 12:00 15:00 18:00
+    """
+
+  expect_result([("one.txt", one), ("two.txt", two)], CommandResult {
+    exit_code: 1,
+    stderr: "unplot: one.txt, line 4: the legend is unclear: A is drawn in the plot and is in line with the legend's samples, but has no name\nunplot: two.txt, line 4: the legend is unclear: something is printed over the name that reads \"Ai\"\n",
+  })
+}
