@@ -438,6 +438,13 @@ fn is_plainly_covered(shown: Str) -> Bool {
       or bytes[bytes.size - 2] is 'A'..='Z')
 }
 
+fn Drawing.expect_unclear_legend(self) {
+  text = @text()
+  [:refused([problem])] =
+    plot.read_all(text, is_cautious: false) else panic("this plot was read:\n{text}")
+  expect problem.message.starts_with("the legend is unclear")
+}
+
 test "a name that's plainly covered is never given as a beach's" {
   symbols = each(Symbols.all)
   key = Key { form: each(Form.all), gap: each(1, 3), indent: 0, has_lines: each(false, true) }
@@ -446,18 +453,7 @@ test "a name that's plainly covered is never given as a beach's" {
       for cover in [Cover.mark(0), :mark(1), :mark(2), :line(0, 1), :line(1, 2), :line(2, 4)] {
         var drawing = with_key(symbols, key)
         if not is_plainly_covered(drawing.cover_name(key, beach, letter, cover)) { continue }
-        match plot.read_all(drawing.text(), is_cautious: false) {
-          // If too little of the name is left to be a word, its beach is left out.
-          [:recovered(plot)] => {
-            expect plot.beaches.map(each => "{each.symbol} {each.name}")
-              == [0, 1, 2]
-                .filter(each => each != beach)
-                .map(each => "{symbols.of(each)} {names[each]}")
-            expect not plot.warnings.is_empty()
-          }
-          [:refused([problem])] => expect problem.message.starts_with("the legend is unclear")
-          else => panic("there's one plot, and its scales are good")
-        }
+        drawing.expect_unclear_legend()
       }
     }
   }
@@ -550,4 +546,22 @@ test "a stacked plot keeps its top row, wherever its marks and its legend fall u
   [_, :recovered(lower)] =
     plot.read_all(text, is_cautious: false) else panic("these plots weren't read:\n{text}")
   drawing.expect_read_as(lower)
+}
+
+test "a line over most of a name refuses the plot, whichever letters it leaves" {
+  symbols = each(Symbols.all)
+  key = Key { form: each(Form.all), gap: each(1, 3), indent: 0, has_lines: each(false, true) }
+  for beach in 0..3 {
+    (row, start, size) = (2 + beach, key.name_start(beach), names[beach].size)
+    for (first, end) in [(0, size), (1, size), (2, size), (0, size - 1), (0, size - 2)] {
+      for other in 0..3 {
+        var drawing = with_key(symbols, key)
+        drawing.write(row, start + first, line_of(other).repeat(end - first))
+
+        // The line may end in a mark, if that makes no more than two letters.
+        if first == 0 and size - end <= 1 { drawing.mark(row, start + end - 1, other) }
+        drawing.expect_unclear_legend()
+      }
+    }
+  }
 }

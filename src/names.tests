@@ -98,3 +98,53 @@ test "a letter that's cut off from its name isn't a reading" {
   [:recovered(plot)] = plot.read_all(text, is_cautious: false) else panic("it's read")
   expect plot.snapshots.all(snapshot => snapshot.readings == [:absent, :absent])
 }
+
+test "a name of two characters is refused just when a line or a mark touches it" {
+  (before, after) =
+    each(("**", ""), ("", "##"), ("A", ""), ("", "A"), ("--", "--"), ("", ".."), ("🌊", ""))
+  name = "{before}Ko{after}"
+  rows = each("Bondi  A/{unicode.pad_end(name, 7)}B", "A   Bondi/B   {name}")
+  expect read("{rows}///A   B").starts_with("the legend is unclear")
+  expect read(
+    each("*Bondi/#Ko", "Bondi*/Ko#", "* Bondi./o Ko.", "|* Bondi|/|o Ko|", "*=Bondi,o=Ko")
+  ) == "Bondi, Ko"
+}
+
+test "a line that touches a name of two characters doesn't pass for its sample" {
+  rows = each(
+    "Bondi     A/Ma##      B",
+    "Bo*******A***/Manly ###B###",
+    "*****Ay/B Bondi",
+    "A Be### Beach/B Bondi",
+  )
+  expect read(rows).starts_with("the legend is unclear")
+}
+
+test "an unnamed symbol next to the samples refuses the plot just when it's drawn elsewhere too" {
+  (symbol, column, is_elsewhere) = (each("@", "C", "7", "+"), each(6..9), each(false, true))
+  stray = "{" ".repeat(column)}{symbol}"
+  (rows, is_next) = each(
+    ("{stray}/Bondi  A/Manly  B", true),
+    ("Bondi  A/{stray}/Manly  B", true),
+    ("Bondi  A/Manly  B/{stray}", true),
+    ("{stray}//Bondi  A/Manly  B", false),
+    ("Bondi  A/Manly  B//{stray}", false),
+  )
+
+  found = read("{rows}///{if is_elsewhere { symbol } else { "" }}")
+  if is_next and is_elsewhere and column == 7 {
+    expect found.starts_with("the legend is unclear: {symbol} is drawn in the plot")
+  } else {
+    expect found == "Bondi, Manly, each {symbol} was skipped, since the legend doesn't name it"
+  }
+}
+
+test "grids, headings, and the legend's own lines and marks may pass its samples" {
+  passing = each("....:....", ".........", "---------", "    |", "#########", "    A", "   Key")
+  expect read("      {passing}/Bondi  ***A***/Manly  ###B###///{passing}") == "Bondi, Manly"
+}
+
+test "a rule over and under a legend isn't a symbol that's drawn elsewhere" {
+  rule = each("=", "~", "*").repeat(10)
+  expect read("{rule}/Bondi  A/Manly  B/{rule}").starts_with("Bondi, Manly")
+}
