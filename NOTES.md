@@ -1,12 +1,6 @@
 # Notes
 
 ## Open questions about the spec
-- Rule 8 can't be kept when a covered name looks like a real one (README.md lists how). Where a plot
-  hints at it, as with "MaAly" or "Man##", should it be refused? For now the name is kept with a
-  warning, since refusing would lose good plots, such as one whose line only touches "Manly".
-- Three or more of a sign, such as `***`, beside a legend in the plot are taken for its sample, and a
-  small letter for the end of a name, with no warning (README.md lists when). They may be marks,
-  against rule 6. Should each get a warning, though most good legends that show lines would get it?
 - Should a beach with no marks be left out if it's in a row of its own? A line such as "(c) Surfline"
   that touches the legend looks just like one. For now it's a beach whose values are all missing,
   against rule 8, since a real beach may have no marks.
@@ -90,6 +84,8 @@ Legends:
 - Only a name inside the plot is checked for being covered. A capital after "Mc" or "Mac", and the
   digit of "1st" or "2nd", are the name's own. A sample that touches its name is taken to cover it,
   and the plot is refused, if the other rows' samples stand apart from their names in other columns.
+- A name of two characters may touch its own sample, if that's one symbol or another sample touches
+  its name too. A lone stop or wall may touch it as well.
 - A dot, comma, colon or bracket just beyond a sample doesn't count as touching it.
 - Other writing in a plot is skipped with a warning, along with any symbol within four columns of it,
   since it may be a legend too. That goes for writing just beyond the end of an open plot as well.

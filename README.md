@@ -103,8 +103,17 @@ Some marks look just like part of a legend, and are then lost:
 
 A mark or a line may be printed over a name in a legend that's inside its plot. If what's left can't
 be a name, as with `Ma*ly`, `#anly`, `Ma2ly` and `ManBy`, the plot is refused with a message about
-its legend. If too little is left to be read as a name, that beach is left out, with a warning,
-and a lone letter of it is read as a mark if it's a symbol too, as in `B####`.
+its legend. Two more rules refuse it when very little is left:
+
+- A line or a mark touches a name of only two characters, as in `A*****Ai`. A real name that short is
+  refused too, if something touches it.
+- A symbol that the legend doesn't name is in its samples' column, in the row just above or below an
+  entry, and is drawn elsewhere in the plot, as the A of `B####    A` may be. Ticks, grids and the
+  legend's own lines don't count. An unnamed mark that only happens to be there refuses the plot too.
+
+Those are guesses, and they miss some. If the covered beach has no marks, or a blank row parts its
+entry from the others, it's left out with a warning. A lone letter of a covered name is then read as
+a mark if it's a symbol too. So is one that a line parts from a longer piece, as in `B#### Beach`.
 
 If it could be a real name, it's kept as it reads, with a warning that it may be wrong. That's so for
 `MaAly`, which is spelled like `NorthBondi`, and for `Man##`, where the line may only touch the end.

@@ -51,6 +51,11 @@ pub fn Legend.is_stand_in(self, symbol: Char) -> Bool {
   @overlaps.has(symbol) or @no_data.has(symbol)
 }
 
+// Whether a cell is in an entry's name or its sample, or between them.
+pub fn Legend.covers(self, row: Int, column: Int) -> Bool {
+  @entries.any(entry => entry.row == row and entry.span().has(column))
+}
+
 pub type Place = above | within | below
 
 data Group { entries: List<Entry>, place: Place, is_headed: Bool }

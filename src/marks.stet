@@ -257,6 +257,6 @@ fn entry_hiding(legend: Legend, cells: Row, row: Size, column: Size) -> Entry? {
   )
 }
 
-fn is_decoration(char: Char, legend: Legend) -> Bool {
+pub fn is_decoration(char: Char, legend: Legend) -> Bool {
   frame.is_line(char) and char != '+' or char is '.' | ':' | ',' | '·' or legend.lines.has(char)
 }

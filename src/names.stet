@@ -3,10 +3,12 @@
 // The letters that were covered can't be got back. So if what's left can't be a name, the plot is
 // refused. If it could be a real name, it's kept with a warning.
 import unicode
+import ./drawn
 import ./entries { Entry }
 import ./frame { Frame }
 import ./legend { Legend }
-import ./page { Page }
+import ./marks
+import ./page { Page, Span }
 import ./problem { Problem }
 import ./writing
 
@@ -14,11 +16,61 @@ import ./writing
 data Name { entry: Entry, row: List<Char> }
 
 pub fn check_uncovered(page: Page, frame: Frame, legend: Legend) {
-  name = names_in(page, frame, legend).first_where(each => each.is_covered(legend)) else return
-  fail Problem {
-    row: name.entry.row,
-    message: "the legend is unclear: something is printed over the name that reads \"{name.entry.name.text}\"",
+  if names_in(page, frame, legend).first_where(each => each.is_covered(legend)) is some(name) {
+    fail Problem {
+      row: name.entry.row,
+      message: "the legend is unclear: something is printed over the name that reads \"{name.entry.name.text}\"",
+    }
   }
+
+  (row, symbol) = sample_with_no_name(page, frame, legend) else return
+  fail Problem {
+    row,
+    message: "the legend is unclear: {symbol} is drawn in the plot and is in line with the legend's samples, but has no name",
+  }
+}
+
+// A name may be so covered that its entry isn't found. Its sample is then a symbol that the legend
+// doesn't name, just above or below another entry's. Returns its row and that symbol.
+fn sample_with_no_name(page: Page, frame: Frame, legend: Legend) -> (Size, Char)? {
+  in_plot = legend.entries.filter(entry => frame.has(entry.row, entry.span().first))
+  rows = Set.of(in_plot.flat_map(entry => List.filled_by(3, offset => entry.row - 1 + offset)))
+  columns = Set.of(in_plot.flat_map(entry => symbol_columns(page, entry)))
+  symbols = Set.of(legend.entries.map(entry => entry.sample.symbol))
+  for row in rows {
+    for column in columns {
+      symbol = page.at(row, column)
+      is_unnamed = frame.has(row, column)
+        and symbol != ' '
+        and not symbols.has(symbol)
+        and not marks.is_decoration(symbol, legend)
+        and not legend.covers(row, column)
+        and drawn.columns_of(page, frame, row, symbol, symbols).has(column)
+      if not is_unnamed { continue }
+
+      // A repeated sample, or a rule along the legend, isn't elsewhere.
+      is_elsewhere = drawn.is_anywhere(page, frame, symbol, symbols, (at_row, at_column) => {
+        not legend.covers(at_row, at_column)
+          and not (rows.has(at_row) and is_run(page, at_row, at_column, column))
+      })
+
+      if is_elsewhere { return (row, symbol) }
+    }
+  }
+
+  none
+}
+
+// Whether one character fills a row from one column to another.
+fn is_run(page: Page, row: Size, one: Size, other: Size) -> Bool {
+  page.text(row, min(one, other), max(one, other) + 1).chars.all(char => char == page.at(row, one))
+}
+
+fn symbol_columns(page: Page, entry: Entry) -> List<Size> {
+  span = entry.sample.span
+  List
+    .filled_by(span.size(), offset => Size(span.first + offset))
+    .filter(column => page.at(entry.row, column) == entry.sample.symbol)
 }
 
 pub fn warnings(page: Page, frame: Frame, legend: Legend) -> List<Problem> {
@@ -62,6 +114,35 @@ fn Name.is_covered(self, legend: Legend) -> Bool {
     or is_ink(@at(span.first - 1)) and @lacks_capital(legend)
     or span.size().any_below(offset => @breaks_word(span.first + offset, legend))
     or @has_cover_for_sample(legend)
+    or span.size() == 2
+      and (@is_touched(span.first, -1, legend)
+        or @is_touched(span.last, 1, legend)
+        or @may_have_line_for_sample(legend))
+}
+
+// A line that touches the name may seem to be its sample, or a part of it, as in "Bo*****A***".
+// It's only taken for one if it's a single symbol, or the other samples touch their names too.
+fn Name.may_have_line_for_sample(self, legend: Legend) -> Bool {
+  sample = @entry.sample
+  sample.gap == 0
+    and sample.span.size() > 1
+    and not legend.entries.any(other => other != @entry and other.sample.gap == 0)
+}
+
+// Whether a mark or a line touches one end of the name, from the side that `step` goes to.
+fn Name.is_touched(self, end: Size, step: Int, legend: Legend) -> Bool {
+  column = if step < 0 and unicode.char_width(@at(end - 2)) > 1 { end - 2 } else { end + step }
+  is_sample = @entry.sample.span.has(column)
+    or legend.entries.any(
+      other => other.row == @entry.row and other.sample.span == Span { first: column, last: column }
+    )
+
+  if is_sample { return false }
+
+  // A lone stop or wall is how the legend is written.
+  next = @at(column)
+  is_edge = writing.is_punctuation(next) or frame.is_upright(next) and next != '+'
+  (is_ink(next) or legend.has(next)) and (not is_edge or @at(column + step) == next)
 }
 
 // In "Bo### A", the line seems to be the sample. It isn't if it touches the name, while the other
@@ -116,13 +197,7 @@ fn Name.may_lack_end(self, legend: Legend) -> Bool {
   }
 
   if start > last + 1 { return @is_split(last + 1, 1, legend) }
-
-  // A lone stop or wall is how the legend is written.
-  next = @at(start)
-  is_edge = writing.is_punctuation(next) or frame.is_upright(next) and next != '+'
-  (is_ink(next) or legend.has(next))
-    and (not is_edge or @at(start + 1) == next)
-    and not @ends_in_line(legend)
+  @is_touched(last, 1, legend) and not @ends_in_line(legend)
 }
 
 // A name before its sample is taken to be whole if another ends in the same column, and none later.
@@ -169,10 +244,7 @@ fn Name.is_out_of_place(self, column: Size, legend: Legend) -> Bool {
 fn is_drawn_with(page: Page, frame: Frame, legend: Legend, char: Char) -> Bool {
   for row in frame.top..=frame.bottom {
     for column, each in inside(page, frame, row).first_items(frame.right) {
-      if each == char
-          and not legend.entries.any(entry => entry.row == row and entry.span().has(column)) {
-        return true
-      }
+      if each == char and not legend.covers(row, column) { return true }
     }
   }
 
