@@ -152,3 +152,34 @@ test "a plot is refused if a line has covered most of a name in its legend" with
     stderr: "unplot: one.txt, line 4: the legend is unclear: A is drawn in the plot and is in line with the legend's samples, but has no name\nunplot: two.txt, line 4: the legend is unclear: something is printed over the name that reads \"Ai\"\n",
   })
 }
+
+test "the x after an arrowhead isn't a reading" with scenarios {
+  arrow = """
+    Sydney
+
+    3.0m |                          x Bondi
+         |        x                 o Manly
+    2.0m |  x           x
+         |  o           o
+    1.0m |        o
+         |
+    0.0m +--+-----+-----+----->x
+          06:00 09:00 12:00
+    """
+
+  stdout = """
+    arrow.txt, line 3: Sydney
+    Heights are in m, on a linear scale.
+
+    Time   From   To     Bondi         Manly
+    06:00  05:45  06:15  1.75 to 2.25  1.25 to 1.75
+    09:00  08:45  09:15  2.25 to 2.75  0.75 to 1.25
+    12:00  11:45  12:15  1.75 to 2.25  1.25 to 1.75
+
+    Definitely bigger:
+    09:00  Bondi over Manly
+
+    """
+
+  expect_result([("arrow.txt", arrow)], CommandResult { stdout })
+}
