@@ -208,3 +208,34 @@ test "a wide symbol is read in any cell, as are the marks after it" {
   expect read(text.replace("* Bondi", "🌊 Bondi")).marks()
     == [('o', 9, 5), ('🌊', 3 + offset, level)]
 }
+
+// Bondi's symbol is x. `end` is what comes after the first six cells of the time axis.
+fn Style.with_axis_end(self, end: Str, key: Str) -> Outcome {
+  read(
+    "3 {@wall} x                 {key}\n2 {@wall} o\n1 {@corner}{@dash.repeat(6)}{end}\n    0   4"
+  )
+}
+
+test "an arrowhead, and whatever comes after it, changes nothing" {
+  style = each(Style.all)
+  last = each(style.dash, "+", "o")
+  after = each("", "x", "xo", ">", " x", "  o", "t", "time", "Time (h)", "x-axis", "x hours")
+  key = "x = Bondi, o = Manly"
+  :recovered(plain) = style.with_axis_end(last, key) else panic("it's a good plot")
+  expect style.with_axis_end("{last}>{after}", key) == :recovered(plain)
+  expect plain.warnings.is_empty()
+}
+
+test "a > that the legend names is a mark anywhere on the time axis, as is what follows it" {
+  style = each(Style.all)
+  after = each("", "x", style.dash)
+  var drawn: List<(Char, Int, Int)> = [('>', 9, 1), ('o', 4, 2), ('x', 4, 3)]
+  if after == "x" { drawn.push(('x', 10, 1)) }
+  expect style.with_axis_end(">{after}", "x = Bondi, o = Manly, > = Era").marks() == drawn
+}
+
+test "a > before the last dash isn't an arrowhead" {
+  outcome = Style.plain.with_axis_end(">-x-", "x = Bondi, o = Manly")
+  expect outcome.marks() == [('o', 4, 2), ('x', 4, 3), ('x', 11, 1)]
+  expect outcome is :recovered(plot) and plot.warnings.size == 1
+}
