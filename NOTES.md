@@ -10,7 +10,7 @@
 2. A beach is called bigger only when its whole range lies above the other's, and every such time is
    listed.
 3. A hidden or absent symbol gives a missing value. It's never guessed, and never compared.
-4. No tick and no part of a legend becomes a reading.
+4. No tick, and no part of a legend or an axis, becomes a reading.
 5. If the tick labels fit no supported scale, I'm told so, and I get no numbers from that plot.
 6. Every mark of a beach in the legend gets its range.
 7. A mark on the height axis changes nothing but that reading and its verdicts.

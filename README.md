@@ -68,6 +68,9 @@ shows fewer than two heights beside such a run isn't. Two that are side by side 
 
 - **Axes** are unbroken lines of `|`, `-` and `+` or of box-drawing characters, as an L or a box.
   Marks may be printed on them, in any row or column. A box may have ticks inside it, such as `|-+`.
+  A `>` after the time axis's last dash is an arrowhead, unless the legend names `>`, and nothing
+  after it in its row is a mark. A tick or a mark may come just before it. No other sign, such as
+  `→`, is known as one, so the x of `──→x` is read as a mark if x is a symbol.
 - **Heights** are numbers on the left, such as `1.5` or `6 ft`, that rise up the page on a linear or a
   logarithmic scale.
 - **Times** are under the plot, on a linear scale: `12`, `06:00`, `0600`, `6am`, `Mon`, `Mon 06:00`,

@@ -19,6 +19,7 @@ pub data Frame {
   // There are ticks just inside the box's top and bottom, as in gnuplot.
   has_inner_ticks: Bool = false,
   tick_reaches: Reaches = Reaches {},
+  arrowhead: Size? = none,  // The column of the > that ends the x axis.
   // Otherwise, only a y axis and its heights were found, and `bottom` is that axis's last row.
   is_readable: Bool = true,
 } where top < bottom and left < right
@@ -86,11 +87,30 @@ fn Frame.has_top_line(self, page: Page) -> Bool {
   starts_rule(page, @top, @left) or @is_boxed and starts_rule(page, @top, @right - 5)
 }
 
+// Whether a cell has the x axis's arrowhead, or is after it in its row.
+pub fn Frame.is_past_axis(self, row: Size, column: Size) -> Bool {
+  row == @bottom and @arrowhead is some(tip) and tip <= column
+}
+
+// Returns the first > after the x axis's last dash. A tick or a mark may come between the two, and
+// the hyphen in a caption such as "x-axis" is no dash.
+fn Frame.find_arrowhead(self, page: Page) -> Size? {
+  var found: Size? = none
+  for column in reverse @left + 1..=@right {
+    char = page.at(@bottom, column)
+    is_hyphen = [column - 1, column + 1].all(each => unicode.is_letter(page.at(@bottom, each)))
+    if is_dash(char) and not is_hyphen { break }
+    if char == '>' { found = column }
+  }
+
+  found
+}
+
 // Whether a cell is part of an axis, a tick or a box, and so isn't a mark even if + is a symbol.
 pub fn Frame.is_furniture(self, page: Page, row: Size, column: Size) -> Bool {
   char = page.at(row, column)
   if char == '^' { return row == @top and column == @left }
-  if char == '>' { return row == @bottom and column == @right }
+  if @is_past_axis(row, column) and column <= @right { return char != ' ' }
   is_border = row == @bottom
     or column == @left
     or row == @top and @has_top_line(page)
@@ -260,6 +280,7 @@ fn as_plot(page: Page, highest: Size, base: Base) -> Frame? {
   var frame = Frame { top, bottom, left, right, is_boxed }
   frame.tick_reaches = height_ticks.reaches(page, frame)
   frame.has_inner_ticks = frame.shows_inner_ticks(page)
+  frame.arrowhead = frame.find_arrowhead(page)
   frame
 }
 

@@ -198,7 +198,7 @@ pub fn warnings(page: Page, frame: Frame, legend: Legend, from: Size = 0) -> Lis
     }
 
     for column, char in cells.chars {
-      if char == ' ' { continue }
+      if char == ' ' or frame.is_past_axis(row, column) { continue }
       if not cells.is_free(column) {
         if legend.has(char)
             and frame.has(row, column)

@@ -92,7 +92,9 @@ pub fn read_all(text: Str, is_cautious: Bool) -> List<Outcome> {
       from = max(from, entry.row + 1)
     }
 
-    outcomes.push((frame.top, read_one(page, frame, from, choices[index], is_cautious)))
+    choice = choices[index]
+    outcome = read_one(page, as_legend_has_it(frame, choice), from, choice, is_cautious)
+    outcomes.push((frame.top, outcome))
   }
 
   for frame in lost {
@@ -102,6 +104,12 @@ pub fn read_all(text: Str, is_cautious: Bool) -> List<Outcome> {
 
   outcomes.sort_by(((row, _)) => row)
   outcomes.map(((_, outcome)) => outcome)
+}
+
+// A > at the end of the time axis is a mark, and no arrowhead, if the legend names it.
+fn as_legend_has_it(frame: Frame, choice: Choice?) -> Frame {
+  is_symbol = choice is some(paired) and paired.chosen.any(entry => entry.sample.symbol == '>')
+  if is_symbol { Frame { ..frame, arrowhead: none } } else { frame }
 }
 
 fn has_own_rows(frame: Frame, others: [Frame]) -> Bool {
