@@ -183,3 +183,38 @@ test "the x after an arrowhead isn't a reading" with scenarios {
 
   expect_result([("arrow.txt", arrow)], CommandResult { stdout })
 }
+
+test "a copyright notice under the legend isn't a beach" with scenarios {
+  notice = """
+    Sydney
+
+    3.0m |
+         |        *
+    2.0m |  *           *
+         |  o           o
+    1.0m |        o
+         |
+    0.0m +--+-----+-----+-----
+          06:00 09:00 12:00
+
+    * Bondi
+    o Manly
+    (c) Surfline
+    """
+
+  stdout = """
+    notice.txt, line 3: Sydney
+    Heights are in m, on a linear scale.
+
+    Time   From   To     Bondi         Manly
+    06:00  05:45  06:15  1.75 to 2.25  1.25 to 1.75
+    09:00  08:45  09:15  2.25 to 2.75  0.75 to 1.25
+    12:00  11:45  12:15  1.75 to 2.25  1.25 to 1.75
+
+    Definitely bigger:
+    09:00  Bondi over Manly
+
+    """
+
+  expect_result([("notice.txt", notice)], CommandResult { stdout })
+}
