@@ -1,9 +1,7 @@
 # Notes
 
 ## Open questions about the spec
-- Should a beach with no marks be left out if it's in a row of its own? A line such as "(c) Surfline"
-  that touches the legend looks just like one. For now it's a beach whose values are all missing,
-  against rule 8, since a real beach may have no marks.
+None.
 
 ## Rules that must always hold
 1. The real height of the waves is inside the range that I'm given.
@@ -77,6 +75,7 @@ Legends:
 - In "Sydney: * Bondi", the first name is a caption. In "Bondi: * estimated", it's the beach, since a
   lone remark in small letters isn't a name.
 - A lone capital or digit between two words starts another entry, so "Reef 2 North" is read as "Reef".
+- A copyright notice gets no warning and is never a title. One notice doesn't make a beach of another.
 - A name has at least two different letters or digits. A symbol is one character, and can't be a dash
   or a `|`. A `+` on an axis is a tick, even if `+` is a symbol.
 - A sample on a line that another line or a mark crosses has the symbol that lines up with an

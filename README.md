@@ -80,6 +80,10 @@ shows fewer than two heights beside such a run isn't. Two that are side by side 
 - **The legend** is above, below, inside or to the right: `* Bondi`, `* = Bondi`, `Bondi *`,
   `Bondi (*)`, `--*-- Bondi` and the like. A heading of `Key` or `Legend` helps to tell it from a
   footnote.
+- **A copyright notice** is ignored. That's an entry whose symbol is written `(c)`, `(C)` or `©`,
+  unless that symbol is drawn in the plot or another entry's is in round or square brackets. It's a
+  guess: a beach with no marks that's written so is left out, and a notice in a legend such as
+  `(*) Bondi` is taken for a beach. Other beaches with no marks stay.
 
 ### When something touches the legend
 

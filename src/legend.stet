@@ -7,6 +7,7 @@ import ./entries { Entry, Found }
 import ./frame { Frame }
 import ./lineup
 import ./meaning
+import ./notices
 import ./page { Page }
 import ./problem { Problem }
 import ./writing { Phrase }
@@ -20,6 +21,7 @@ pub type Legend {
   pub readonly lines: Set<Char>,     // Characters that only join marks.
   pub readonly entries: List<Entry>,
   pub readonly lookalikes: List<Entry>,  // Symbols beside other writing, which may be a legend too.
+  pub readonly notices: List<Entry>,     // Such as "(c) Surfline".
   pub readonly warnings: List<Problem>,
 }
   // Each beach has the name and the symbol of one entry.
@@ -51,9 +53,10 @@ pub fn Legend.is_stand_in(self, symbol: Char) -> Bool {
   @overlaps.has(symbol) or @no_data.has(symbol)
 }
 
-// Whether a cell is in an entry's name or its sample, or between them.
+// Whether a cell is in an entry or a notice: in its name or its sample, or between them.
 pub fn Legend.covers(self, row: Int, column: Int) -> Bool {
   @entries.any(entry => entry.row == row and entry.span().has(column))
+    or @notices.any(notice => notice.row == row and notice.span().has(column))
 }
 
 pub type Place = above | within | below
@@ -63,18 +66,30 @@ data Group { entries: List<Entry>, place: Place, is_headed: Bool }
 fn Group.first_row(self) -> Size { @entries[0].row }
 fn Group.last_row(self) -> Size { @entries[@entries.size - 1].row }
 
-// The entries that make a legend, and all those that they were chosen from.
-pub data Choice { chosen: List<Entry>, candidates: List<Entry> }
+// The entries that make a legend, all those that they were chosen from, and the notices among
+// those.
+pub data Choice { chosen: List<Entry>, candidates: List<Entry>, notices: List<Entry> }
 
 // Looks in the rows from `from` up to `to`. A neighboring plot may own a legend on the `shared`
 // side, so only the nearest one there is taken, and only as a last resort.
 pub fn choose(page: Page, frame: Frame, from: Size, to: Size, shared: Place?) -> Choice {
   used = symbols_in(page, frame)
   found = entries.find_all(page, frame, from, to)
-  chosen = best_groups(groups_of(found, frame, used), used, shared)
-    .flat_map(group => group.entries)
-    .sorted_by(entry => entry.row)
-  Choice { chosen, candidates: found.entries }
+  var groups = groups_of(found, frame, used)
+
+  // The notices are left out after the grouping, so that one doesn't split a legend in two.
+  ignored = groups.flat_map(group => notices.among(group.entries, found.entries, page, frame))
+  for edit group in groups { group.entries.retain(entry => not ignored.has(entry)) }
+  groups.retain(group => not group.entries.is_empty())
+  chosen =
+    best_groups(groups, used, shared).flat_map(group => group.entries).sorted_by(entry => entry.row)
+
+  // A notice starts with its sign, so a symbol after it is a mark.
+  leading = ignored.filter(entry => entry.sample.side is :before)
+  candidates = found.entries.filter(
+    entry => leading.has(entry) or not is_name_in(leading, entry.row, entry.name)
+  )
+  Choice { chosen, candidates, notices: leading }
 }
 
 pub fn Choice.legend(self, frame: Frame) -> Legend {
@@ -109,6 +124,7 @@ pub fn Choice.legend(self, frame: Frame) -> Legend {
     lines: Set.of(chosen.filter_map(entry => entry.sample.line)),
     entries: chosen,
     lookalikes: @candidates.filter(entry => not is_name_in(chosen, entry.row, entry.name)),
+    notices: @notices,
     warnings: [],
   }
 

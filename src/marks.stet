@@ -186,7 +186,9 @@ pub fn warnings(page: Page, frame: Frame, legend: Legend, from: Size = 0) -> Lis
     cells = read_row(page, frame, legend, row)
     if row < frame.top and not cells.phrases.is_empty() { continue }
     for phrase in cells.phrases {
-      is_known = entries.is_heading(phrase) or is_name_in(legend.entries, row, phrase)
+      is_known = entries.is_heading(phrase)
+        or is_name_in(legend.entries, row, phrase)
+        or is_name_in(legend.notices, row, phrase)
       is_in_plot =
         frame.has(row, phrase.span.first) or holds_symbol(page, frame, legend, row, phrase)
       if is_in_plot and not is_known {

@@ -48,7 +48,10 @@ test "a copyright notice changes nothing, wherever it is in a legend" {
   :recovered(plot) = read(place, with_notice.join(joiner)) else panic("it's a good plot")
   :recovered(plain) = read(place, entries.join(joiner)) else panic("it's a good plot")
   expect beaches(:recovered(plot)) == "* Bondi, o Manly, # Coogee Beach"
-  expect plot.snapshots == plain.snapshots and plot.title == "Sydney" and plot.warnings.is_empty()
+  expect plot.snapshots == plain.snapshots and plot.warnings.is_empty()
+
+  // A title is only looked for in the four rows above a plot.
+  expect plot.title == if place is :above and joiner == "/" { "" } else { "Sydney" }
 }
 
 test "it's a beach if its symbol is drawn, or another entry's is in brackets" {

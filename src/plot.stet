@@ -194,8 +194,10 @@ fn title_of(page: Page, frame: Frame, from: Size, legend: Legend) -> Text {
   for row in max(start, frame.top - title_reach)..frame.top {
     line = page.line(row).words().list().join(" ")
     is_legend = legend.entries.any(entry => entry.row == row)
+    is_notice =
+      legend.notices.any(entry => entry.row == row and entry.span().size() >= line.char_count())
     has_writing = line.bytes.any(byte => byte.is_letter() or byte.is_digit())
-    if has_writing and not is_legend and line.size > title.size { title = line }
+    if has_writing and not is_legend and not is_notice and line.size > title.size { title = line }
   }
 
   title

@@ -38,6 +38,7 @@ pub fn Slot.judged(self, legend: [Slot], spans: [Span]) -> Slot {
 fn Slot.clarity(self, sample: Sample, legend: [Slot], narrower: [Span]) -> Clarity {
   if sample.clarity is :touched { return :touched }
   cells = @cells_in(sample.span)
+  if cells is ['(', _, ')'] { return :clear }
   copies = cells.count(char => char == sample.symbol)
   is_dashed = cells.any(char => is_dash(char))
   is_letters = writing.is_capital_or_digit(sample.symbol) and not is_dashed
