@@ -74,7 +74,7 @@ Legends:
   few to go round, it's the one that goes without, unless blank lines set the legend nearer to it.
 - In "Sydney: * Bondi", the first name is a caption. In "Bondi: * estimated", it's the beach, since a
   lone remark in small letters isn't a name.
-- A lone capital or digit between two words starts another entry, so "Reef 2 North" is read as "Reef".
+- A heading such as "Key" never starts a name, so "Key A Bondi" is the entry for A.
 - A copyright notice gets no warning and is never a title. One notice doesn't make a beach of another.
 - A name has at least two different letters or digits. A symbol is one character, and can't be a dash
   or a `|`. A `+` on an axis is a tick, even if `+` is a symbol.

@@ -80,6 +80,10 @@ shows fewer than two heights beside such a run isn't. Two that are side by side 
 - **The legend** is above, below, inside or to the right: `* Bondi`, `* = Bondi`, `Bondi *`,
   `Bondi (*)`, `--*-- Bondi` and the like. A heading of `Key` or `Legend` helps to tell it from a
   footnote.
+- **A name** may have a lone capital or digit between two words, as in `* Reef 2 North`. It starts
+  another entry only if it's drawn as a mark, or it and the entry's symbol are both capitals or both
+  digits. That's a guess: `1 Reef 2 North` is cut to "Reef", and `* Bondi X Manly` is one beach if X
+  has no marks.
 - **A copyright notice** is ignored. That's an entry whose symbol is written `(c)`, `(C)` or `©`,
   unless that symbol is drawn in the plot or another entry's is in round or square brackets. It's a
   guess: a beach with no marks that's written so is left out, and a notice in a legend such as

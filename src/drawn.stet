@@ -16,7 +16,9 @@ pub fn columns_of(
     .filled_by(frame.right + 1 - frame.left, offset => Size(frame.left + offset))
     .filter(column => page.at(row, column) == symbol and not frame.is_furniture(page, row, column))
   if columns.is_empty() { return columns }
-  phrases = writing.phrases(frame.writing_row(page, row), others.union(Set.of([symbol])))
+  chars = frame.writing_row(page, row)
+  phrases =
+    writing.joined(chars, writing.phrases(chars, others.union(Set.of([symbol]))), (_, _) => true)
   columns.filter(column => not phrases.any(phrase => phrase.span.has(column)))
 }
 

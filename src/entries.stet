@@ -1,5 +1,6 @@
 // Finds everything around a plot that could be an entry in its legend.
 import unicode
+import ./drawn
 import ./frame { Frame }
 import ./lineup
 import ./page { Page, Span }
@@ -22,7 +23,11 @@ pub fn Entry.span(self) -> Span {
   }
 }
 
-pub data Found { entries: List<Entry>, heading_rows: List<Size> }
+pub data Found {
+  entries: List<Entry>,
+  heading_rows: List<Size>,
+  undrawn: Set<Char>,  // Capitals and digits that stand alone in the writing, and are never marks.
+}
 
 pub fn is_heading(phrase: Phrase) -> Bool {
   phrase.text.lower_ascii() is "legend" | "key" | "symbols" | "beaches"
@@ -37,7 +42,7 @@ pub fn find_all(page: Page, frame: Frame, from: Size, to: Size) -> Found {
   )
   var symbols = Set.of(rows.flat_map(row => writing.lone_letters(row.first_items(frame.right + 1))))
   if rows.any(row => row.has('+')) { symbols.add('+') }
-  rough = scan(page, frame, rows, from, to, symbols)
+  rough = scan(page, frame, rows, from, to, symbols, Set())
   symbols.extend(rough.entries.map(entry => entry.sample.symbol))
   inside = rough.entries.filter(entry => frame.has(entry.row, entry.sample.span.first))
   columns = Set.of(inside.map(entry => entry.sample.span.middle()))
@@ -45,7 +50,51 @@ pub fn find_all(page: Page, frame: Frame, from: Size, to: Size) -> Found {
     for row in rows { symbols.extend(lineup.letters_under(columns, row, symbols)) }
   }
 
-  scan(page, frame, rows, from, to, symbols)
+  undrawn = symbols.filter(symbol => {
+    writing.is_capital_or_digit(symbol)
+      and not drawn.is_anywhere(page, frame, symbol, symbols, (_, _) => true)
+  })
+
+  scan(page, frame, rows, from, to, symbols, undrawn)
+}
+
+// Returns a row's phrases. A lone capital or digit between two words belongs to the name if it's
+// `undrawn`, unless it and the entry's symbol are both capitals or both digits.
+pub fn phrases_of(
+  row: Size,
+  chars: [Char],
+  symbols: Set<Char>,
+  undrawn: Set<Char>,
+) -> List<Phrase> {
+  pieces = writing.phrases(chars, symbols)
+  names = writing.joined(chars, pieces, (before, column) => {
+    undrawn.has(chars[column]) and not is_heading(before)
+  })
+
+  if names.size == pieces.size { return pieces }
+  own = own_symbols(row, chars, names)
+  writing.joined(chars, pieces, (_, column) => {
+    index = names.find_where(name => name.span.has(column)) else return false
+    not (own[index] is some(symbol) and are_alike(symbol, chars[column]))
+  })
+}
+
+// Returns the symbol of each of a row's names. That's the one before it, unless it has none or the
+// row is written like "Bondi *  Manly o".
+fn own_symbols(row: Size, chars: [Char], names: [Phrase]) -> List<Char?> {
+  beside = List.filled_by(names.size, index => {
+    entries_of(row, names[index], writing.samples(chars, names, index, is_among_marks: true))
+  })
+
+  first = if is_heading(names[0]) and names.size > 1 { 1 } else { 0 }
+  has_symbols_last = not beside[first].any(
+    entry => entry.sample.side is :before and entry.is_close()
+  ) and beside[names.size - 1].any(entry => entry.sample.side is :after)
+  beside.map(own => (if has_symbols_last { own.last() } else { own.first() })?.sample.symbol)
+}
+
+fn are_alike(one: Char, other: Char) -> Bool {
+  (one, other) is ('A'..='Z', 'A'..='Z') | ('0'..='9', '0'..='9')
 }
 
 // `rows` are the plot's own, as `Frame.writing_row` gives them.
@@ -56,6 +105,7 @@ fn scan(
   from: Size,
   to: Size,
   symbols: Set<Char>,
+  undrawn: Set<Char>,
 ) -> Found {
   var entries = List<Entry>(), slots = List<Slot>(), heading_rows = List<Size>()
   label_row = frame.label_row(page)
@@ -64,9 +114,9 @@ fn scan(
     is_in_plot = frame.top <= row <= frame.bottom
     chars = if is_in_plot { rows[row - frame.top] } else { frame.writing_row(page, row) }
     phrases = if is_in_plot {
-      writing.phrases(chars, symbols)
+      phrases_of(row, chars, symbols, undrawn)
     } else {
-      writing.phrases(chars, Set())
+      phrases_of(row, chars, Set(), undrawn)
     }
 
     var outside = List<Entry>()
@@ -102,7 +152,7 @@ fn scan(
 
   for row in inside.chunks_by(entry => entry.row) { entries.append(without_caption(row, page)) }
 
-  Found { entries: entries.sorted_by(entry => entry.row), heading_rows }
+  Found { entries: entries.sorted_by(entry => entry.row), heading_rows, undrawn }
 }
 
 // In "Sydney: * Bondi", the symbol is Bondi's. It isn't Manly's in "Bondi: * Manly: o", and a

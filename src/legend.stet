@@ -22,6 +22,7 @@ pub type Legend {
   pub readonly entries: List<Entry>,
   pub readonly lookalikes: List<Entry>,  // Symbols beside other writing, which may be a legend too.
   pub readonly notices: List<Entry>,     // Such as "(c) Surfline".
+  pub readonly undrawn: Set<Char>,       // Capitals and digits that may be words of a name.
   pub readonly warnings: List<Problem>,
 }
   // Each beach has the name and the symbol of one entry.
@@ -68,7 +69,12 @@ fn Group.last_row(self) -> Size { @entries[@entries.size - 1].row }
 
 // The entries that make a legend, all those that they were chosen from, and the notices among
 // those.
-pub data Choice { chosen: List<Entry>, candidates: List<Entry>, notices: List<Entry> }
+pub data Choice {
+  chosen: List<Entry>,
+  candidates: List<Entry>,
+  notices: List<Entry>,
+  undrawn: Set<Char>,
+}
 
 // Looks in the rows from `from` up to `to`. A neighboring plot may own a legend on the `shared`
 // side, so only the nearest one there is taken, and only as a last resort.
@@ -89,7 +95,7 @@ pub fn choose(page: Page, frame: Frame, from: Size, to: Size, shared: Place?) ->
   candidates = found.entries.filter(
     entry => leading.has(entry) or not is_name_in(leading, entry.row, entry.name)
   )
-  Choice { chosen, candidates, notices: leading }
+  Choice { chosen, candidates, notices: leading, undrawn: found.undrawn }
 }
 
 pub fn Choice.legend(self, frame: Frame) -> Legend {
@@ -125,6 +131,7 @@ pub fn Choice.legend(self, frame: Frame) -> Legend {
     entries: chosen,
     lookalikes: @candidates.filter(entry => not is_name_in(chosen, entry.row, entry.name)),
     notices: @notices,
+    undrawn: @undrawn,
     warnings: [],
   }
 

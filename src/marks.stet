@@ -53,7 +53,7 @@ fn phrases_in(page: Page, frame: Frame, legend: Legend, row: Size) -> List<Phras
 
   // A name may seem to run on into its sample and the marks beyond, as in "Manly B A".
   chars = frame.writing_row(page, row)
-  phrases = writing.phrases(chars, symbols).map(phrase => {
+  phrases = entries.phrases_of(row, chars, symbols, legend.undrawn).map(phrase => {
     entry = legend.entries.first_where(
       each => each.row == row
         and each.sample.span.first > phrase.span.first

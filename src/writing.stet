@@ -64,6 +64,28 @@ pub fn phrases(row: [Char], symbols: Set<Char>) -> List<Phrase> {
   found
 }
 
+// Joins the phrases that have just a capital or a digit between them, as "Reef 2 North" has, where
+// `belongs` accepts the phrase before it and its column.
+pub fn joined(row: [Char], all: [Phrase], belongs: fn(Phrase, Size) -> Bool) -> List<Phrase> {
+  var found = List<Phrase>()
+  for index, phrase in all {
+    column = phrase.span.first - 2
+    if index > 0
+        and all[index - 1].span.last == column - 2
+        and row[column - 1..column + 2] is [' ', lone, ' ']
+        and is_capital_or_digit(lone)
+        and belongs(all[index - 1], column) {
+      edit last = found[found.size - 1]
+      last.text.add(" {lone} {phrase.text}")
+      last.span.last = phrase.span.last
+    } else {
+      found.push(phrase)
+    }
+  }
+
+  found
+}
+
 // Counts the marks that touch the start of a name, as A does in "AManly".
 fn marks_before_name(word: [Char], symbols: Set<Char>) -> Size {
   for index, char in word {
