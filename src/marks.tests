@@ -107,3 +107,18 @@ test "a last mark that's skipped for a note beyond the axis gets a warning" {
   expect found("2 | *   *  peak\n1 |\n  +-+---+\n    0   6\nKey: * Bondi")
     == ["* 0 4", `"peak" was skipped, along with any symbol beside it`]
 }
+
+test "every character that the legend doesn't name gets a warning, unless it's a grid's" {
+  ascii = List.filled_by(94, offset => Char(u8(33 + offset)))
+  for char in ascii + "°×•●○■▲█░é§·─│┼🌊".char_list() {
+    if char == '*' { continue }
+    is_grid = ".:,·-_|─│┼".char_list().has(char)
+    for (middle, axis) in [("|   {char}", "---"), ("{char}", "---"), ("|", "-{char}-")] {
+      // A + on an axis is a tick.
+      is_tick = char == '+' and middle != "|   +"
+      warning = "each {char} was skipped, since the legend doesn't name it"
+      expect found("3 | *\n2 {middle}\n1 |\n  +-+{axis}+--\n    0   6\nKey: * Bondi")
+        == if is_grid or is_tick { ["* 0 4"] } else { ["* 0 4", warning] }
+    }
+  }
+}

@@ -153,3 +153,54 @@ test "a legend in one row gives each beach its own symbol, whichever of them hav
   expect read_column(cells, legend).beaches.map(beach => "{beach.symbol} {beach.name}")
     == beaches.map(((symbol, name)) => "{symbol} {name}")
 }
+
+test "nobody is compared just when the overlaps hide more beaches than are missing" {
+  beaches = [
+    "* = Bondi", "o = Manly", "x = Era", "@ = Avoca", "% = Bells", "& = Lorne", "$ = Noosa",
+  ]
+  (shown, overlaps, missing) = (each(2..=3), each(0..=3), each(0..=4))
+  var cells = Map<Int, Char>()
+  for beach in 0..shown { cells[[5, 3, 4][beach]] = Char(beaches[beach][0]) }
+
+  // The overlaps may have different symbols. Each takes two of the missing beaches, if it can.
+  second = each("#", "?")
+  var unexplained = missing, hides_one_that_shows = false
+  for level in 0..overlaps {
+    cells[level] = Char((if level == 1 { second } else { "#" })[0])
+    if unexplained >= 2 { unexplained -= 2 } else { hides_one_that_shows = true }
+  }
+
+  key = "Key: {beaches[..shown + missing].join(", ")}, # = overlap, ? = both"
+  found = read_column(cells, key).snapshots[0].readings
+  expect found[..shown].all(reading => (reading is :partly_hidden(_)) == hides_one_that_shows)
+  expect readings.verdicts(found).is_empty() == hides_one_that_shows
+}
+
+test "a place is a beach if its first word only starts or ends like one for an overlap or no data" {
+  word = each(
+    "Both",
+    "Multiple",
+    "Several",
+    "Two or more",
+    "More than one",
+    "Collision",
+    "All",
+    "Hidden",
+    "Same",
+    "Equal",
+    "Tie",
+    "Tied",
+    "Coincident",
+    "Missing",
+    "No",
+  )
+
+  name = each(Case.all)
+    .of("{each("{word}well", "{word}s", "Glen{word}", "Cape {word}")}{each("", " Bay", " Points")}")
+  expect with_third(name).beaches.last()?.name == name
+}
+
+test "a place is a beach if its parts only start like the other beaches' names" {
+  name = each("Bond & Dee", "Bondi/De", "Bon and Dee Why", "Bondi or Dee Wh", "Bondi & Deep")
+  expect with_third(name).beaches.last()?.name == name
+}
