@@ -13,12 +13,13 @@ pub fn among(group: [Entry], all: [Entry], page: Page, frame: Frame) -> List<Ent
   // The plot may have samples in it, and those aren't marks.
   samples = copy group + all.filter(entry => is_written_as_one(page, entry))
   symbols = Set.of(all.map(entry => entry.sample.symbol))
-  notices = written.filter(entry => {
-    not drawn.is_anywhere(page, frame, entry.sample.symbol, symbols, (row, column) => {
+  undrawn = Set.of(written.map(entry => entry.sample.symbol)).filter(symbol => {
+    not drawn.is_anywhere(page, frame, symbol, symbols, (row, column) => {
       not samples.any(other => other.row == row and other.sample.span.has(column))
     })
   })
 
+  notices = written.filter(entry => undrawn.has(entry.sample.symbol))
   if group.any(entry => is_in_brackets(page, entry) and not notices.has(entry)) {
     []
   } else {

@@ -56,6 +56,12 @@ code=0
 expect_count "$code" 1 'the exit code with one symbol for thousands of names'
 expect_count "$(grep -c 'the legend is unclear' err)" 1 'reports of that legend'
 
+sed 's/[*]/(c)/' names > notices
+code=0
+"$PROGRAM" notices > out 2> err || code=$?
+expect_count "$code" 1 'the exit code with thousands of copyright notices'
+expect_count "$(grep -c 'no legend was found' err)" 1 'reports of that plot'
+
 # Thousands of plots that can't be read, each after one that can.
 plots 2000 72 | awk '/^Day/ { lost = $2 % 2 } lost { sub(/[|]/, ":") } { print }' > mixed
 code=0
