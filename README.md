@@ -64,6 +64,12 @@ the page more often than they rise. A colon between digits doesn't count, and a 
 doesn't break it. That's a guess: a table of falling numbers is reported as well, and a plot that
 shows fewer than two heights beside such a run isn't. Two that are side by side get one report.
 
+A symbol just above a plot, or to the right of it, is skipped with a warning. Marks that are well
+outside the axes, such as under the time labels or two or more rows above the top, may go unreported.
+
+Very wide plots may be slow, since the time grows with the square of the width. A year of hours in
+one plot takes under a second, and ten years may take a minute.
+
 ## The plots that it reads
 
 - **Axes** are unbroken lines of `|`, `-` and `+` or of box-drawing characters, as an L or a box.
@@ -162,8 +168,9 @@ output is written. They're about runs that finish. For every input:
   Each entry gives a beach, unless it's taken for an overlap or for missing data, or its symbol is
   drawn like the axes.
 - **Marks.** Each of the legend's symbols within the axes is a mark, unless it was found to be a tick,
-  or to be in the legend or in or beside other writing. Each mark is printed where it's said to be,
-  and none is in a cell that was found to be a tick, or a legend's name or sample.
+  or after an arrowhead, or in the legend or in or beside other writing. Each mark is printed where
+  it's said to be, and none is in a cell that was found to be a tick, an arrowhead or its caption, or
+  a legend's name or sample.
 - **Readings.** Each column with a mark is listed as a time. At each time, a beach has the range of
   the row of each of its marks, and no other. Its value is missing just when it has none there.
 - **Verdicts.** Given the beaches' ranges at one time, a beach is called bigger exactly when all of
@@ -172,9 +179,10 @@ output is written. They're about runs that finish. For every input:
 
 Only tested:
 
-- Finding the axes, the ticks, the labels, a second scale, the legend and other writing, parting a
-  sample from what touches it, telling that a name is covered, telling a beach's name from one such as
-  "both", and giving each plot its own legend.
+- Finding the axes, the ticks, an arrowhead, the labels, a second scale, the legend and other writing,
+  parting a sample from what touches it, telling where a name ends or that it's covered, telling a
+  beach's name from one such as "both" or from a copyright notice, and giving each plot its own legend.
+- That a plot which can't be read is reported.
 - Reading a label as a number or a time, and that a good plot isn't refused for some other reason.
 - Logarithmic scales and labels that were cut to a few digits: both when they fit, and their ranges.
 - That ranges aren't needlessly wide, and which values are partly hidden, hidden or absent.
@@ -182,6 +190,7 @@ Only tested:
 
 One test draws plots from known heights in many styles, reads them back, and checks every range,
 missing value and verdict. Others draw marks on the height axis, over the ticks and against the
-legend, and expect just those marks back. Three print marks and lines over the legend's names. More
-vary a legend's wording, cover the time axis, and put gaps, scales and notes at a plot's edges. The
-tests' plots were all drawn for them or for a bug report, and none is from a real archive.
+legend, and expect just those marks back. Four print marks and lines over the legend's names. More
+vary a legend's wording, cover the time axis, put gaps, scales and notes at a plot's edges, and put
+damaged plots among good ones. The tests' plots were all drawn for them or for a bug report, and none
+is from a real archive.

@@ -1,7 +1,7 @@
 // unplot [--cautious] [--csv ranges|bigger] [FILE...]
 //
-// Exits with 1 if a plot was refused or a file has none, with 2 for a wrong option or a file that
-// can't be read, and with 3 if output was lost.
+// Exits with 1 if a plot was refused or can't be read or a file has none, with 2 for a wrong option
+// or a file that can't be read, and with 3 if output was lost.
 import cli
 import io
 import system
