@@ -44,6 +44,7 @@ fn sample_with_no_name(page: Page, frame: Frame, legend: Legend) -> (Size, Char)
         and symbol != ' '
         and not symbols.has(symbol)
         and not marks.is_decoration(symbol, legend)
+        and not is_grid_crossing(page, row, column, in_plot)
         and not legend.covers(row, column)
         and drawn.columns_of(page, frame, row, symbol, symbols).has(column)
       if not is_unnamed { continue }
@@ -59,6 +60,17 @@ fn sample_with_no_name(page: Page, frame: Frame, legend: Legend) -> (Size, Char)
   }
 
   none
+}
+
+// Whether a cell is a + on a line of dashes or dots, and no entry's sample is drawn on such a line.
+fn is_grid_crossing(page: Page, row: Size, column: Size, entries: [Entry]) -> Bool {
+  line = page.at(row, column - 1)
+  page.at(row, column) == '+'
+    and (frame.is_dash(line) or line is '.' | '·')
+    and page.at(row, column + 1) == line
+    and not entries.any(
+      entry => entry.sample.span.has(column - 1) and page.at(entry.row, column - 1) == line
+    )
 }
 
 // Whether one character fills a row from one column to another.

@@ -148,3 +148,9 @@ test "a rule over and under a legend isn't a symbol that's drawn elsewhere" {
   rule = each("=", "~", "*").repeat(10)
   expect read("{rule}/Bondi  A/Manly  B/{rule}").starts_with("Bondi, Manly")
 }
+
+test "a + where a grid line passes the samples isn't a sample, unless they're on such a line too" {
+  grid = each("-------+-----+---", ".......+.....+...")
+  expect read("{grid}/Bondi  A/Manly  B///{grid}").starts_with("Bondi, Manly")
+  expect read("Bondi --A--/M#### --+--///+").starts_with("the legend is unclear: + is drawn")
+}
