@@ -75,7 +75,8 @@ Legends:
 - In "Sydney: * Bondi", the first name is a caption. In "Bondi: * estimated", it's the beach, since a
   lone remark in small letters isn't a name.
 - A heading such as "Key" never starts a name, so "Key A Bondi" is the entry for A.
-- A copyright notice gets no warning and is never a title. One notice doesn't make a beach of another.
+- A notice that starts with its copyright sign gets no warning, and a line with only that is no
+  title. One notice doesn't make a beach of another.
 - A name has at least two different letters or digits. A symbol is one character, and can't be a dash
   or a `|`. A `+` on an axis is a tick, even if `+` is a symbol.
 - A sample on a line that another line or a mark crosses has the symbol that lines up with an
