@@ -465,7 +465,7 @@ fn could_be_a_name(shown: Str) -> Bool {
   shown[0] is 'A'..='Z' and shown.bytes[1..].all(byte => byte is 'a'..='z')
 }
 
-test "whatever covers a name, a wrong name or a false reading comes with a warning" (
+test "whatever covers a name, no reading is false, and a wrong name comes with a warning" (
   symbols: Symbols,
   key: Key,
   beach: Beach,
@@ -494,16 +494,9 @@ test "whatever covers a name, a wrong name or a false reading comes with a warni
     expect not plot.warnings.is_empty()
   }
 
-  // A letter that's cut off from the rest of its name may look like a mark.
   for (row, column, index) in marks_of(plot) {
-    symbol = "{plot.beaches[index].symbol}"
-    if drawing.marks.get((row, column)) is some(drawn) {
-      expect symbols.of(drawn) == symbol
-    } else {
-      offset = column - key.name_start(beach)
-      expect row == 2 + beach and names[beach].slice(offset, offset + 1) == symbol
-      expect not plot.warnings.is_empty()
-    }
+    expect drawing.marks.get((row, column)) is some(drawn)
+      and symbols.of(drawn) == "{plot.beaches[index].symbol}"
   }
 }
 
