@@ -148,6 +148,15 @@ pub fn find_all(page: Page, frame: Frame, legend: Legend) -> List<Mark> {
 fn find_in_row(page: Page, frame: Frame, legend: Legend, row: Size) -> List<Mark> {
   proved require frame.top <= row <= frame.bottom
   claim has_whole_row(result, page, frame, legend, row)
+  claim every mark in result { frame.has(mark.row, mark.column) and legend.has(mark.symbol) }
+  claim every mark in result {
+    every entry in legend.entries { not is_in_entry(entry, mark.row, mark.column) }
+  }
+
+  claim every mark in result {
+    page.at(mark.row, mark.column) == mark.symbol
+      and not frame.is_furniture(page, mark.row, mark.column)
+  }
 
   cells = read_row(page, frame, legend, row)
   var marks = List<Mark>()
