@@ -1,12 +1,18 @@
 # Notes
 
 ## Open questions about the spec
-None.
+All are about `--archive`.
+- Does "a weekday must agree with it" cover a weekday in the title? It's taken to, so "Tuesday 4
+  January 2021", which was a Monday, dates no clock labels.
+- Does "other words in brackets are ignored" mean that "(in feet)" gives a unit? It's taken to, since
+  `--unit m` would otherwise give that plot false heights.
+- Is rule 7 only about how a plot is read? It's taken to be. In an archive, a mark on the height axis
+  counts like any other, so it can keep the next column from being filed under an hour that both span.
 
 ## Rules that must always hold
-1. The real height of the waves is inside the range that I'm given.
+1. The real height of the waves is inside the range that I'm given. In an archive, that's in metres.
 2. A beach is called bigger only when its whole range lies above the other's, and every such time is
-   listed.
+   listed. In an archive, those are the joined ranges.
 3. A hidden or absent symbol gives a missing value. It's never guessed, and never compared.
 4. No tick, and no part of a legend or an axis, becomes a reading.
 5. If the tick labels fit no supported scale, I'm told so, and I get no numbers from that plot.
@@ -14,13 +20,14 @@ None.
 7. A mark on the height axis changes nothing but that reading and its verdicts.
 8. Every beach that I'm given is one that the legend names, read by its own symbol.
 9. A plot whose height axis and labels show is either read or reported.
+10. The archive's output is the same in whatever order the plots are given, and if any is given twice.
 
 ## Other rules
 The plots and scales that are supported are those that README.md lists.
 
 Comparing:
 - A beach whose mark is just one row higher isn't bigger, since the two ranges share an end.
-- Beaches are compared in pairs, within one column of one plot, and never between plots.
+- Beaches are compared in pairs, within one column of one plot. Only `--archive` compares between plots.
 - A beach with several marks in a column gets a range for each, and is bigger only if they all are.
   A beach that shows in a column is assumed to have no other mark hidden under another beach's.
 - A legend's symbol for "both", "overlap", "Bondi & Manly" and the like isn't a beach, and gives
@@ -53,6 +60,19 @@ Times:
   with no year have a 29 February only if the labels name it or fit better with it.
 - A label with no tick may be anywhere over its own text, which widens `From` and `To`. So may one
   that isn't centered on a lone tick, if a corner or a mark on the axis could hide another over it.
+
+Archives:
+- A title's year has four digits, and "2020-21" is two years. The same year, date or unit twice is one.
+- In a title, a date that's all numbers has the same sign between each, so "2021, 2-3 ft" isn't one.
+  A number before the date counts wherever it is, as the 06 of "06:00" does, unless a letter touches it.
+- Labels such as `29 Feb` that fit no scale in the title's year can't be dated.
+- A unit just after a number, as in "(buoy in 80 m of water)", isn't the plot's.
+- Two different units in a title aren't settled by `--unit`.
+- A plot with no date and no unit is reported for both. One that's left out still gets its warnings.
+- Names are put in order by character code, once A to Z are made small.
+- Marks that are partly hidden can disagree too. The warning names the plot whose range starts highest
+  and the one whose range ends lowest, and of several such, the first by file name and line.
+- Problems with single plots are reported in the order that the plots are given.
 
 Axes and ticks:
 - A mark on the height axis is a reading in any row, and is never part of a legend or other writing.
