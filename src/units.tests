@@ -1,0 +1,49 @@
+test "the labels' unit comes first, then the title's, then the option's" {
+  expect of("m", "Heights (ft) (cm)", :cm) == :m
+  expect of("", "Heights (ft)", :cm) == :ft
+  expect of("", "Heights", :cm) == :cm
+}
+
+test "each known unit, in a label or in any case in a title" {
+  (word, unit): (Str, Unit) =
+    each(("m", :m), ("metres", :m), ("meters", :m), ("cm", :cm), ("ft", :ft), ("feet", :ft))
+  expect of(word, "", none) == unit
+  expect of("", "Bondi ({word.upper_ascii()}), 2021", none) == unit
+}
+
+test "a title's unit may have other words beside it, or be given twice" {
+  title = each(
+    "Bondi (NSW) (ft)",
+    "Bondi ( ft )",
+    "Bondi (in feet)",
+    "Bondi (2021, ft)",
+    "Bondi (height (ft))",
+    "Bondi (ft (roughly))",
+    "Bondi (ft) and Manly (Feet)",
+    "Bondi (buoy in 80 m of water) (ft)",
+  )
+
+  expect of("", title, :cm) == :ft
+}
+
+test "other words, and units outside round brackets, are ignored" {
+  title = each("", "(NSW)", "()", "(m/s)", "(mm)", "(80 m)", "in m", "[m]", "(m", "m)", "(a) m (b)")
+  expect of("", title, :ft) == :ft
+  expect of("", title, none) fails :not_given
+}
+
+test "an unknown unit, or two in the title, isn't settled by what comes after" {
+  expect of("s", "Period (m)", :m) fails :unknown("s")
+  expect of("", each("Bondi (m) (ft)", "Bondi (m or ft)"), :m) fails :several
+}
+
+test "ranges become metres, rounded outward" {
+  expect Unit.ft.in_metres(Range { low: 2_500_000, high: 3_500_000 })
+    == Range { low: 762_000, high: 1_066_800 }
+  expect Unit.ft.in_metres(Range { low: -1, high: 1 }) == Range { low: -1, high: 1 }
+  expect Unit.cm.in_metres(Range { low: 199, high: 201 }) == Range { low: 1, high: 3 }
+  expect Unit.cm.in_metres(Range { low: -201, high: -199 }) == Range { low: -3, high: -1 }
+
+  widest = Range { low: Int.min_value(), high: Int.max_value() }
+  expect Unit.m.in_metres(widest) == widest
+}
