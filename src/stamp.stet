@@ -13,6 +13,8 @@ pub const month_names: [Str; 12] = [
   "July", "August", "September", "October", "November", "December",
 ]
 
+const date_separators = ascii_set(" /-")
+
 pub type Day =
   | unnamed
   | weekday(Int)  // Monday is 0.
@@ -38,6 +40,17 @@ pub fn parse(label: Str) -> Stamp? {
 
   :count(try number.parse(label))
 }
+
+// Reads a date that has a day, a month and a year, and nothing else.
+pub fn parse_whole_date(label: Str) -> time.Date? {
+  text = label.lower_ascii().replace(",", " ")
+  words = text.words().list()
+  if words.join(" ").split_in(date_separators).size != 3 { return none }
+  if parse_date(words) is some(:date(date)) { date } else { none }
+}
+
+// Monday is 0.
+pub fn parse_weekday(word: Str) -> Size? { find_name(weekday_names, word.lower_ascii()) }
 
 fn parse_clock(word: Str) -> Int? {
   if word == "noon" { return day_seconds / 2 }
@@ -76,7 +89,7 @@ fn parse_day(words: [Str]) -> Day? {
 // In a date that's all numbers, the day comes before the month, as it does in Australia.
 fn parse_date(words: [Str]) -> Day? {
   text = words.join(" ")
-  parts = text.split_in(ascii_set(" /-"))
+  parts = text.split_in(date_separators)
   if parts.size == 3 and digits(parts[0], 4, 4) is some(year) {
     return day_of(year, try month_of(parts[1]), try digits(parts[2], 1, 2))
   }
