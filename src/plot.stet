@@ -1,4 +1,5 @@
 // Reads each plot in a text: its scales, its legend, and what it shows of each beach at each time.
+import ./dating { Undated }
 import ./frame { Frame }
 import ./heights { HeightAxis }
 import ./legend { Beach, Choice, Legend }
@@ -24,6 +25,7 @@ pub data Plot {
   beaches: List<Beach>,
   snapshots: List<Snapshot>,
   warnings: List<Problem>,
+  undated: Undated?,  // Why its times aren't dates, if it was read for an archive.
 }
 
 // Whether each mark's column has a snapshot, and each snapshot shows just what its column has.
@@ -71,7 +73,8 @@ spec fn is_reading_of(reading: Reading, beach: Beach, column: [Mark], heights: H
 // A plot whose scales or legend can't be trusted gives no numbers at all.
 pub type Outcome = recovered(Plot) | refused(List<Problem>)
 
-pub fn read_all(text: Str, is_cautious: Bool) -> List<Outcome> {
+// With `for_archive`, each plot's times are dates, unless it's `undated`.
+pub fn read_all(text: Str, is_cautious: Bool, for_archive: Bool = false) -> List<Outcome> {
   page = Page(text)
   var frames = frame.find_all(page)
   var choices = pairing.pair_up(page, frames)
@@ -93,7 +96,8 @@ pub fn read_all(text: Str, is_cautious: Bool) -> List<Outcome> {
     }
 
     choice = choices[index]
-    outcome = read_one(page, as_legend_has_it(frame, choice), from, choice, is_cautious)
+    outcome =
+      read_one(page, as_legend_has_it(frame, choice), from, choice, is_cautious, for_archive)
     outcomes.push((frame.top, outcome))
   }
 
@@ -117,7 +121,14 @@ fn has_own_rows(frame: Frame, others: [Frame]) -> Bool {
 }
 
 // The rows from `from` down to the frame aren't part of another plot.
-fn read_one(page: Page, frame: Frame, from: Size, choice: Choice?, is_cautious: Bool) -> Outcome {
+fn read_one(
+  page: Page,
+  frame: Frame,
+  from: Size,
+  choice: Choice?,
+  is_cautious: Bool,
+  for_archive: Bool,
+) -> Outcome {
   // A plot gives numbers only if both of its axes have a scale, and otherwise it says why not.
   claim if result is :recovered(plot) {
     heights.calibrate(page, frame, is_cautious) returns axis and plot.heights == axis
@@ -147,13 +158,19 @@ fn read_one(page: Page, frame: Frame, from: Size, choice: Choice?, is_cautious: 
   height_axis = noting(edit problems, () => heights.calibrate(page, frame, is_cautious))
   time_axis = noting(edit problems, () => times.calibrate(page, frame, is_cautious))
   found_legend = noting(edit problems, () => legend_of(page, frame, choice))
-  (some(heights), some(axis), some(legend)) =
+  (some(heights), some(labeled), some(legend)) =
     (height_axis, time_axis, found_legend) else return :refused(problems)
   if not problems.is_empty() { return :refused(problems) }
 
+  title = title_of(page, frame, from, legend)
+  var axis = labeled, undated: Undated? = none
+  if for_archive {
+    { axis = dating.dated(axis, title, is_cautious) } catch reason { undated = reason }
+  }
+
   :recovered(Plot {
     row: frame.top,
-    title: title_of(page, frame, from, legend),
+    title,
     heights,
     beaches: legend.beaches,
     snapshots: snapshots_of(page, frame, legend, heights, axis) catch problem {
@@ -162,6 +179,7 @@ fn read_one(page: Page, frame: Frame, from: Size, choice: Choice?, is_cautious: 
     warnings: legend.warnings
       + names.warnings(page, frame, legend)
       + marks.warnings(page, frame, legend, from),
+    undated,
   })
 }
 

@@ -28,14 +28,27 @@ pub fn interpretations(stamps: [Stamp]) -> List<Timeline> {
     )
   }
 
-  starts.filter_map(start => {
-    var values: List<Int> = [start + seconds]
-    for next in stamps[1..] {
-      values.push(try following(values[values.size - 1], next, style))
-    }
+  starts.filter_map(start => counted_from(start + seconds, stamps[1..], style))
+}
 
-    Timeline { style, values }
-  })
+fn counted_from(first: Int, rest: [Stamp], style: Style) -> Timeline? {
+  var values: List<Int> = [first]
+  for next in rest {
+    values.push(try following(values[values.size - 1], next, style))
+  }
+
+  Timeline { style, values }
+}
+
+// Returns the dates of labels that have no year, given the first one's day. There are none if that
+// label names another weekday.
+pub fn starting_on(date: time.Date, stamps: [Stamp]) -> Timeline? {
+  :moment(day, seconds) = try stamps.first() else return none
+  :weekday(index) = day else return counted_from(start_of(date) + seconds, stamps[1..], :date)
+  if index + 1 != date.weekday() { return none }
+  in_week = try counted_from(index * day_seconds + seconds, stamps[1..], :weekday)
+  monday = start_of(date) - index * day_seconds
+  Timeline { style: :date, values: in_week.values.map(value => monday + value) }
 }
 
 fn counts(stamps: [Stamp]) -> List<Timeline> {
@@ -69,7 +82,7 @@ fn next_in_cycle(previous: Int, offset: Int, period: Int) -> Int {
 
 fn start_of(date: time.Date) -> Int { date.day_number() * day_seconds }
 
-fn date_at(seconds: Int) -> time.Date? {
+pub fn date_at(seconds: Int) -> time.Date? {
   time.Date.from_day_number(try time.DayNumber.of(seconds.floor_div(day_seconds)))
 }
 

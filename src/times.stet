@@ -5,12 +5,13 @@ import ./page { Page }
 import ./problem { Problem }
 import ./range { Range }
 import ./scale { Label, Line, Scale }
-import ./stamp { day_seconds }
+import ./stamp { Stamp, day_seconds }
 import ./time_labels { TimeLabel }
 import ./timeline { Timeline }
 
 // A reading in this column was taken between `earliest` and `latest`, at about the time `name`.
-pub data Time { column: Size, name: Text, earliest: Text, latest: Text }
+// `value` and `window` are the same times as numbers on the axis's timeline.
+pub data Time { column: Size, name: Text, earliest: Text, latest: Text, value: Int, window: Range }
 
 // A label's time, and the column that's named after it.
 data Anchor { column: Size, value: Int }
@@ -18,6 +19,7 @@ data Anchor { column: Size, value: Int }
 pub type TimeAxis {
   is_exact: Bool,  // Each tick was taken to be in the middle of its column.
   frame: Frame,
+  printed: List<TimeLabel>,
   timeline: Timeline,
   scale: Scale,
   labels: List<Label>,
@@ -34,19 +36,31 @@ pub fn calibrate(page: Page, frame: Frame, is_cautious: Bool) -> TimeAxis {
   }
 
   timelines = timeline.interpretations(labels.map(label => label.stamp))
+  if fit(frame, labels, timelines, is_cautious) is some(axis) { return axis }
+  listed = labels.map(label => label.text).join(", ")
+  fail Problem { row, message: "the time labels {listed} fit no linear scale" }
+}
+
+pub fn TimeAxis.stamps(self) -> List<Stamp> { @printed.map(label => label.stamp) }
+
+// Fits the same labels again, once more is known of their times.
+pub fn TimeAxis.refitted(self, timeline: Timeline, is_cautious: Bool) -> TimeAxis? {
+  fit(@frame, @printed, [timeline], is_cautious)
+}
+
+fn fit(frame: Frame, labels: [TimeLabel], timelines: [Timeline], is_cautious: Bool) -> TimeAxis? {
   for is_exact in [true, false] {
     if is_exact and is_cautious { continue }
     for timeline in timelines {
       placed = place(labels, timeline)
       fitted = if is_exact { scale.fit_exactly(placed) } else { scale.fit_loosely(placed) }
       if fitted is some(scale) {
-        return TimeAxis { is_exact, frame, timeline, scale, labels: placed }
+        return TimeAxis { is_exact, frame, printed: labels, timeline, scale, labels: placed }
       }
     }
   }
 
-  listed = labels.map(label => label.text).join(", ")
-  fail Problem { row, message: "the time labels {listed} fit no linear scale" }
+  none
 }
 
 fn place(labels: [TimeLabel], timeline: Timeline) -> List<Label> {
@@ -94,6 +108,8 @@ pub fn TimeAxis.times(self, marked: [Size]) -> List<Time> {
       name: @timeline.format(values[index], first, last) else fail @out_of_range(),
       earliest: @timeline.format(window.low, first, last) else fail @out_of_range(),
       latest: @timeline.format(window.high, first, last) else fail @out_of_range(),
+      value: values[index],
+      window,
     })
   }
 
