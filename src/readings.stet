@@ -24,6 +24,58 @@ pub fn whole_range(marks: Marks) -> Range {
   whole
 }
 
+// A missing value has no ranges.
+pub fn Reading.ranges(self) -> [Range] {
+  if self is :seen(marks) | :partly_hidden(marks) { marks } else { [] }
+}
+
+// Makes one reading, with at most one range, of several of the same beach at the same time.
+pub fn joined(readings: [Reading]) -> Reading {
+  // Its status is the first of these that any of them has.
+  claim (result is :partly_hidden(_)) == readings.any(each => each is :partly_hidden(_))
+  claim (result is :partly_hidden(_) | :seen(_))
+    == readings.any(each => each is :partly_hidden(_) | :seen(_))
+  claim (result is :absent) == readings.all(each => each is :absent)
+
+  claim if result is :seen(marks) | :partly_hidden(marks) {
+    marks.size == 1 and is_narrowest_cover(marks[0], readings)
+  }
+
+  ranges = readings.flat_map(reading => copy reading.ranges())
+  if ranges.is_empty() {
+    return if readings.has(:hidden_or_absent) { :hidden_or_absent } else { :absent }
+  }
+
+  whole: Marks = [whole_range(ranges)]
+  if readings.any(reading => reading is :partly_hidden(_)) {
+    :partly_hidden(whole)
+  } else {
+    :seen(whole)
+  }
+}
+
+// Whether a range covers every mark of the readings, and each of its ends is a mark's.
+pub spec fn is_narrowest_cover(whole: Range, readings: [Reading]) -> Bool {
+  covers = every reading in readings {
+    every mark in reading.ranges() { whole.low <= mark.low and mark.high <= whole.high }
+  }
+
+  covers
+    and (any reading in readings {
+      any mark in reading.ranges() { mark.low == whole.low }
+    })
+    and (any reading in readings {
+      any mark in reading.ranges() { mark.high == whole.high }
+    })
+}
+
+// It makes no difference what order the readings come in, or how often each does.
+pub proof fn order_and_repeats_are_ignored(some_order: [Reading], another: [Reading]) {
+  require every reading in some_order { another.has(reading) }
+  require every reading in another { some_order.has(reading) }
+  claim joined(some_order) == joined(another)
+}
+
 pub spec fn lies_above(upper: Reading, lower: Reading) -> Bool {
   upper is :seen(highs) and lower is :seen(lows) and every high in highs {
     every low in lows { high.low > low.high }

@@ -24,3 +24,21 @@ test "a missing value is neither bigger nor smaller" {
 }
 
 test "no beaches, no verdicts" { expect verdicts([]).is_empty() }
+
+test "joined readings get the narrowest range that covers all their marks" {
+  expect joined([seen([(3, 4), (8, 9)]), :absent, seen([(1, 2)])]) == seen([(1, 9)])
+  expect joined([seen([(1, 9)]), seen([(4, 5)])]) == seen([(1, 9)])
+  expect joined([seen([(3, 4)]), :partly_hidden([Range { low: 1, high: 2 }])])
+    == :partly_hidden([Range { low: 1, high: 4 }])
+}
+
+test "their status is the first of partly hidden, seen, hidden or absent, and absent" {
+  ranked: List<Reading> = [
+    :partly_hidden([Range { low: 1, high: 2 }]),
+    seen([(1, 2)]),
+    :hidden_or_absent,
+    :absent,
+  ]
+  (one, other) = (each(0..4), each(0..4))
+  expect joined([ranked[one], ranked[other]]) == ranked[min(one, other)]
+}
