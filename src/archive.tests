@@ -1,0 +1,69 @@
+// Each row is a metre, a foot or whatever the title says, and each column is half an hour.
+fn drawn(title: Str, rows: [Str], legend: Str, labels: Str = "06:00 09:00") -> Text {
+  var text = "{title}\n\n"
+  for index, row in rows { text.add("{rows.size - index} |  {row}\n") }
+  "{text}  +--+-----+--\n   {labels}\nKey: {legend}\n\n"
+}
+
+fn plots_in(texts: [Text]) -> List<Plot> {
+  texts.map(text => {
+    [:recovered(found)] = plot.read_all(text, is_cautious: false, for_archive: true)
+      else panic("this plot wasn't read:\n{text}")
+    found
+  })
+}
+
+fn archive_of(texts: [Text]) -> Archive {
+  var archive = Archive()
+  for each in plots_in(texts) { expect archive.add(each, none).is_empty() }
+  archive
+}
+
+fn seen(low: Int, high: Int) -> Reading { :seen([Range { low, high }]) }
+
+const six_am = 1_609_653_600  // on 3 January 2021
+
+test "columns at the same date and time join, in metres" {
+  entries = archive_of([
+    drawn("3 Jan 2021 (ft)", ["*", "      *"], "* Manly"),
+    drawn("4 Jan 2021 (m)", ["*", ""], "* Bondi"),
+    drawn("3 Jan 2021 (m)", ["", "*"], "* Bondi", labels: "06:10 09:10"),
+  ]).entries()
+
+  expect entries.map(entry => (entry.time - six_am) / 3600) == [0, 3, 24, 27]
+  expect entries[0] == Entry {
+    time: six_am,
+    window: Range { low: six_am - 15 * 60, high: six_am + 25 * 60 },
+    beaches: ["Bondi", "Manly"],
+    readings: [seen(500_000, 1_500_000), seen(457_200, 762_000)],
+  }
+
+  expect entries[1].readings == [:absent, seen(152_400, 457_200)]
+  expect entries[2].beaches == ["Bondi"]
+}
+
+test "names that differ only in the case of A to Z are one beach, with one spelling" {
+  entries = archive_of([
+    drawn("3 Jan 2021 (m)", ["*", "o"], "* BONDI  o Éden"),
+    drawn("4 Jan 2021 (m)", ["*", "o"], "* Bondi  o avalon"),
+    drawn("3 Jan 2021 (m)", ["o", "*"], "* BONDI  o éden"),
+    drawn("5 Jan 2021 (m)", ["*", "o"], "* Manly  o MANLY"),
+  ]).entries()
+
+  expect entries[0].beaches == ["Bondi", "Éden", "éden"]
+  expect entries[0].readings[0] == seen(500_000, 2_500_000)
+  expect entries[2].beaches == ["avalon", "Bondi"]
+  expect entries[4].beaches == ["Manly"] and entries[4].readings == [seen(500_000, 2_500_000)]
+}
+
+test "a plot with no date or no unit is left out, with its spellings, and each problem is given" {
+  var archive = archive_of([drawn("3 Jan 2021 (m)", ["*", ""], "* BONDI")])
+  before = archive.entries()
+  undated = "this plot can't be dated: its labels have no date, and its title doesn't have just one day, month and year"
+  unitless = "this plot has no known unit: its labels and its title give none. Name one with --unit"
+  (title, messages): (Str, List<Text>) =
+    each(("Today (m)", [undated]), ("3 Jan 2021", [unitless]), ("Today", [undated, unitless]))
+  problems = archive.add(plots_in([drawn(title, ["", "*"], "* Bondi")])[0], none)
+  expect problems == messages.map(message => Problem { row: 2, message })
+  expect archive.entries() == before
+}
