@@ -82,7 +82,7 @@ pub spec fn lies_above(upper: Reading, lower: Reading) -> Bool {
   }
 }
 
-fn is_bigger(reading: Reading, other: Reading) -> Bool {
+pub fn is_bigger(reading: Reading, other: Reading) -> Bool {
   claim result == lies_above(reading, other)
 
   reading is :seen(mine)

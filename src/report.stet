@@ -1,10 +1,13 @@
-// Writes what was recovered from a plot, for people to read.
+// Writes what was recovered from a plot or an archive, for people to read.
 import printf
 import unicode
+import ./archive { Entry }
 import ./number
 import ./plot { Plot }
 import ./range { Range }
 import ./readings { Reading }
+import ./tally
+import ./timeline
 
 pub fn text(file: Str, plot: Plot) -> Text {
   title = if plot.title.is_empty() { "" } else { ": {plot.title}" }
@@ -34,14 +37,33 @@ fn ranges_table(plot: Plot) -> Text {
 }
 
 fn bigger_table(plot: Plot) -> Text {
-  var rows = List<List<Text>>()
-  for snapshot in plot.snapshots {
-    for verdict in readings.verdicts(snapshot.readings) {
-      (bigger, smaller) = (plot.beaches[verdict.bigger], plot.beaches[verdict.smaller])
-      rows.push([snapshot.time.name, "{bigger.name} over {smaller.name}"])
-    }
+  names = plot.beaches.map(beach => beach.name)
+  verdicts_text(
+    plot.snapshots.flat_map(snapshot => verdict_rows(snapshot.time.name, names, snapshot.readings))
+  )
+}
+
+pub fn archive_text(entries: [Entry]) -> Text {
+  verdicts = verdicts_text(entries.flat_map(entry => {
+    verdict_rows(timeline.date_and_time(entry.time), entry.beaches, entry.readings)
+  }))
+
+  pairs = tally.of(entries)
+  if pairs.is_empty() { return verdicts }
+  var rows: List<List<Text>> = [["Beach", "Against", "Bigger", "Smaller", "Too close"]]
+  for pair in pairs {
+    rows.push([pair.beach, pair.against, "{pair.bigger}", "{pair.smaller}", "{pair.too_close}"])
   }
 
+  "{verdicts}\n{unicode.format_table(rows, [])}"
+}
+
+fn verdict_rows(time: Str, names: [Text], found: [Reading]) -> List<List<Text>> {
+  readings.verdicts(found)
+    .map(verdict => [time, "{names[verdict.bigger]} over {names[verdict.smaller]}"])
+}
+
+fn verdicts_text(rows: [List<Text>]) -> Text {
   if rows.is_empty() { return "No beach was definitely bigger than another.\n" }
   "Definitely bigger:\n{unicode.format_table(rows, [])}"
 }

@@ -1,9 +1,11 @@
 // Writes what was recovered from plots as CSV, for a spreadsheet or another program.
 import csv
+import ./archive { Entry }
 import ./number
-import ./plot { Plot, Snapshot }
+import ./plot { Plot }
 import ./range { Range }
 import ./readings { Reading }
+import ./timeline
 
 pub type Sheet = ranges | bigger
 
@@ -16,31 +18,51 @@ pub fn Sheet.header(self) -> Text {
   "file,line,title,time,from,to,{rest}\n"
 }
 
+pub table Sheet.archive_header(self) -> Str {
+  :ranges => "time,from,to,beach,low,high,status\n"
+  :bigger => "time,from,to,bigger,bigger_low,bigger_high,smaller,smaller_low,smaller_high\n"
+}
+
 pub fn Sheet.rows(self, file: Str, plot: Plot) -> Text {
   var writer = csv.Writer.for_people(',', line_ending: :lf)
+  names = plot.beaches.map(beach => beach.name)
   for snapshot in plot.snapshots {
     time = snapshot.time
     place: List<Text> = [file, "{plot.row + 1}", plot.title, time.name, time.earliest, time.latest]
-    rows = match self {
-      :ranges => range_rows(plot, snapshot)
-      :bigger => bigger_rows(plot, snapshot)
+    for row in @rows_at(names, snapshot.readings, [plot.heights.unit]) {
+      writer.write_row(copy place + row)
     }
-
-    for row in rows { writer.write_row(copy place + row) }
   }
 
   writer.take_text()
 }
 
+pub fn Sheet.archive_rows(self, entry: Entry) -> Text {
+  var writer = csv.Writer.for_people(',', line_ending: :lf)
+  place =
+    [entry.time, entry.window.low, entry.window.high].map(time => timeline.date_and_time(time))
+  for row in @rows_at(entry.beaches, entry.readings, []) { writer.write_row(copy place + row) }
+  writer.take_text()
+}
+
+// `unit` is the cell for the unit, if the sheet has one.
+fn Sheet.rows_at(self, names: [Text], found: [Reading], unit: [Text]) -> List<List<Text>> {
+  match self {
+    :ranges => range_rows(names, found, unit)
+    :bigger => bigger_rows(names, found, unit)
+  }
+}
+
 // There's a row for each mark, and one with no numbers for each missing value.
-fn range_rows(plot: Plot, snapshot: Snapshot) -> List<List<Text>> {
+fn range_rows(names: [Text], found: [Reading], unit: [Text]) -> List<List<Text>> {
   var rows = List<List<Text>>()
-  for index, reading in snapshot.readings {
-    (name, unit) = (plot.beaches[index].name, plot.heights.unit)
+  for index, reading in found {
+    name = names[index]
     if reading is :seen(ranges) | :partly_hidden(ranges) {
-      for range in ranges { rows.push(cells(name, range) + [unit, status(reading)]) }
+      for range in ranges { rows.push(cells(name, range) + unit + [status(reading)]) }
     } else {
-      rows.push([name, "", "", unit, status(reading)])
+      blank: List<Text> = [name, "", ""]
+      rows.push(blank + unit + [status(reading)])
     }
   }
 
@@ -54,16 +76,15 @@ table status(reading: Reading) -> Str {
   :absent           => "absent"
 }
 
-fn bigger_rows(plot: Plot, snapshot: Snapshot) -> List<List<Text>> {
-  readings.verdicts(snapshot.readings).map(verdict => {
+fn bigger_rows(names: [Text], found: [Reading], unit: [Text]) -> List<List<Text>> {
+  readings.verdicts(found).map(verdict => {
     var row = List<Text>()
     for index in [verdict.bigger, verdict.smaller] {
-      :seen(ranges) =
-        snapshot.readings[index] else panic("only beaches that were seen are compared")
-      row.append(cells(plot.beaches[index].name, readings.whole_range(ranges)))
+      :seen(ranges) = found[index] else panic("only beaches that were seen are compared")
+      row.append(cells(names[index], readings.whole_range(ranges)))
     }
 
-    row + [plot.heights.unit]
+    row + unit
   })
 }
 

@@ -108,6 +108,12 @@ pub fn Timeline.format(self, value: Int, first: Int, last: Int) -> Text? {
   }
 }
 
+// Writes seconds since 1970 as an archive does, with the time of day even at midnight.
+pub fn date_and_time(value: Int) -> Text {
+  date = date_at(value) else panic("a plot is refused if any of its times can't be written")
+  "{date} {clock_text(value)}"
+}
+
 fn round_name(name: Str, value: Int, first: Int, span: i128, period: Int) -> Text {
   if span < period {
     ""
