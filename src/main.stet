@@ -1,14 +1,16 @@
-// unplot [--cautious] [--csv ranges|bigger] [FILE...]
+// unplot [--cautious] [--csv ranges|bigger] [--archive [--unit m|cm|ft]] [FILE...]
 //
-// Exits with 1 if a plot was refused or can't be read or a file has none, with 2 for a wrong option
-// or a file that can't be read, and with 3 if output was lost.
+// Exits with 1 if a plot was refused, left out or can't be read or a file has none, with 2 for a
+// wrong option or a file that can't be read, and with 3 if output was lost.
 import cli
 import io
 import system
+import ./archive { Archive }
 import ./plot { Plot }
 import ./problem { Problem }
 import ./report
 import ./sheet { Sheet }
+import ./units { Unit }
 
 // Recovers wave heights from plots that are printed in characters, and lists the times when one
 // beach was definitely bigger. Reads standard input if there's no FILE.
@@ -16,9 +18,17 @@ data Options {
   files: List<cli.File>,
   csv: Sheet?,        // write one of the two lists as CSV
   is_cautious: Bool,  // don't assume that evenly spaced labels are in the middle of their cells
-}
+  is_archive: Bool,   // join all the plots by date and time, and compare beaches across them
+  unit: Unit?,        // with --archive, the unit of plots that don't give their own
+} where is_archive or unit is none, "--unit needs --archive"
 
-Options is cli.Cli { files as "FILE", csv as "--csv", is_cautious as "--cautious" }
+Options is cli.Cli {
+  files as "FILE",
+  csv as "--csv",
+  is_cautious as "--cautious",
+  is_archive as "--archive",
+  unit as "--unit"
+}
 
 type NotText {}
 
@@ -36,7 +46,18 @@ fn complain_of(exit_code: u8, name: Str, problem: Problem) -> u8 {
 }
 
 // Passes on each plot that can be read, reports the others, and returns the exit code.
-fn each_plot<E>(file: cli.File?, is_cautious: Bool, handle: fn(Str, Plot) fails E) -> u8 {
+fn each_plot<E>(options: Options, handle: fn(Str, Plot) fails E) -> u8 {
+  var inputs: List<cli.File?> = options.files.map(file => some(file))
+  if inputs.is_empty() { inputs.push(none) }
+  var exit_code: u8 = 0
+  for input in inputs {
+    exit_code = max(exit_code, each_plot_in(input, options, handle))
+  }
+
+  exit_code
+}
+
+fn each_plot_in<E>(file: cli.File?, options: Options, handle: fn(Str, Plot) fails E) -> u8 {
   name = file?.text() else "standard input"
   text = read_text(file) catch e {
     return match e {
@@ -45,7 +66,7 @@ fn each_plot<E>(file: cli.File?, is_cautious: Bool, handle: fn(Str, Plot) fails 
     }
   }
 
-  outcomes = plot.read_all(text, is_cautious)
+  outcomes = plot.read_all(text, options.is_cautious, for_archive: options.is_archive)
   if outcomes.is_empty() { return complain(1, "{name}: no plot was found") }
   var exit_code: u8 = 0
   for outcome in outcomes {
@@ -61,27 +82,40 @@ fn each_plot<E>(file: cli.File?, is_cautious: Bool, handle: fn(Str, Plot) fails 
   exit_code
 }
 
-fn run(options: Options, write: fn([u8]) fails io.Error) -> u8 {
-  var inputs: List<cli.File?> = options.files.map(file => some(file))
-  if inputs.is_empty() { inputs.push(none) }
-  var exit_code: u8 = 0, is_first = true
+fn write_each(options: Options, write: fn([u8]) fails io.Error) -> u8 {
+  var is_first = true
   if options.csv is some(sheet) { write(sheet.header()) }
-  for input in inputs {
-    code = each_plot(input, options.is_cautious, (name, plot) => {
-      if options.csv is some(sheet) {
-        write(sheet.rows(name, plot))
-      } else {
-        if not is_first { write("\n") }
-        write(report.text(name, plot))
-      }
+  each_plot(options, (name, plot) => {
+    if options.csv is some(sheet) {
+      write(sheet.rows(name, plot))
+    } else {
+      if not is_first { write("\n") }
+      write(report.text(name, plot))
+    }
 
-      is_first = false
-    })
+    is_first = false
+  })
+}
 
-    exit_code = max(exit_code, code)
+fn write_archive(options: Options, write: fn([u8]) fails io.Error) -> u8 {
+  var archive = Archive(), joining_code: u8 = 0
+  reading_code = each_plot(options, (name, plot) => {
+    for problem in archive.add(plot, options.unit) { joining_code = complain_of(1, name, problem) }
+  })
+
+  entries = archive.entries()
+  if options.csv is some(sheet) {
+    write(sheet.archive_header())
+    for entry in entries { write(sheet.archive_rows(entry)) }
+  } else {
+    write(report.archive_text(entries))
   }
 
-  exit_code
+  max(reading_code, joining_code)
+}
+
+fn run(options: Options, write: fn([u8]) fails io.Error) -> u8 {
+  if options.is_archive { write_archive(options, write) } else { write_each(options, write) }
 }
 
 fn main() -> u8 {

@@ -197,3 +197,58 @@ test "a refused plot has no rows in either CSV" with scenarios {
     expect result.stderr.contains("fit no linear or logarithmic scale")
   })
 }
+
+test "--unit is a wrong option without --archive, or with another unit" with scenarios {
+  with_tool(() => {
+    result = run_command("--unit m sydney.txt")
+    expect result.exit_code == 2 and result.stdout == ""
+    expect result.stderr.contains("--unit needs --archive")
+    expect run_command("--archive --unit yd sydney.txt").exit_code == 2
+  })
+}
+
+test "an archive still joins the plots that can be read, and exits with the gravest code"
+    with scenarios {
+  with_tool(() => {
+    joined = """
+      Definitely bigger:
+      2021-01-03 09:00  Bondi over Manly
+      2021-01-03 18:00  Manly over Bondi
+
+      Beach  Against  Bigger  Smaller  Too close
+      Bondi  Manly    1       1        1
+
+      """
+    expect run_command("--archive", input: sydney) == CommandResult { stdout: joined }
+
+    write_file("bad.txt", bad_labels)
+    write_file("victoria.txt", victoria)
+    (files, exit_code) = each(("bad.txt", 1), ("victoria.txt", 1), ("x victoria.txt", 2))
+    result = run_command("--archive {files} sydney.txt")
+    expect result.exit_code == exit_code and result.stdout == joined
+  })
+}
+
+test "an archive may be cautious" with scenarios {
+  with_tool(() => {
+    expect run_command("--archive --cautious sydney.txt").stdout
+      .ends_with("Bondi  Manly    1       0        2\n")
+  })
+}
+
+test "a plot that's left out of an archive gets its warnings, and leaves just the header"
+    with scenarios {
+  sheet = each(Sheet.all)
+  with_tool(() => {
+    input = "2m | * x\n1m |\n   +-+---+\n     0   6\n* = Bondi"
+    expect run_command("--archive --csv {sheet.name}", input: input) == CommandResult {
+      exit_code: 1,
+      stdout: sheet.archive_header(),
+      stderr: """
+        unplot: standard input, line 1: warning: each x was skipped, since the legend doesn't name it
+        unplot: standard input, line 1: this plot can't be dated: its time labels are plain numbers
+
+        """,
+    }
+  })
+}
