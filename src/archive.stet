@@ -1,4 +1,5 @@
 // Joins many plots into one record of each beach's height, in metres, at each date and time.
+import ./disagreement { Account, Disagreement, Source }
 import ./filing
 import ./plot { Plot }
 import ./problem { Problem }
@@ -6,13 +7,15 @@ import ./range { Range }
 import ./readings { Reading }
 import ./units { Unit }
 
-// What one column shows of one beach, in metres. `beach` is its name in small letters.
-data Sighting { beach: Text, reading: Reading }
+// What one column shows of one beach, in metres. `beach` is its name in small letters, and `plot`
+// is a place in the archive's sources.
+data Sighting { beach: Text, plot: Size, reading: Reading }
 
 // All that's filed under one time. The window covers its columns' own.
 data Filed { window: Range, sightings: List<Sighting> }
 
 pub type Archive {
+  sources: List<Source> = [],
   spellings: Map<Text, Text> = Map(),  // how each beach is shown, by its name in small letters
   by_time: Map<Int, Filed> = Map(),
 }
@@ -23,7 +26,7 @@ pub data Entry { time: Int, window: Range, beaches: List<Text>, readings: List<R
 pub fn Archive.new() -> Archive { Archive {} }
 
 // Takes a plot that was read for an archive. If it's left out, returns why.
-pub fn Archive.add(edit self, plot: Plot, fallback: Unit?) -> List<Problem> {
+pub fn Archive.add(edit self, file: Str, plot: Plot, fallback: Unit?) -> List<Problem> {
   claim if not result.is_empty() { identical(self, old self) }
 
   var problems = List<Problem>()
@@ -39,11 +42,13 @@ pub fn Archive.add(edit self, plot: Plot, fallback: Unit?) -> List<Problem> {
     return problems + [Problem { row: plot.row, message }]
   }
 
-  if problems.is_empty() { @file(plot, unit) }
+  if problems.is_empty() { @keep(file, plot, unit) }
   problems
 }
 
-fn Archive.file(edit self, plot: Plot, unit: Unit) {
+fn Archive.keep(edit self, file: Str, plot: Plot, unit: Unit) {
+  number = @sources.size
+  @sources.push(Source { file, row: plot.row })
   for beach in plot.beaches {
     edit spelling = @spellings.get_or_insert(beach.name.lower_ascii(), beach.name)
     if beach.name > spelling { spelling = beach.name }
@@ -62,7 +67,7 @@ fn Archive.file(edit self, plot: Plot, unit: Unit) {
     filed.window = filed.window.joined(window)
     for place, reading in snapshot.readings {
       beach = plot.beaches[place].name.lower_ascii()
-      filed.sightings.push(Sighting { beach, reading: in_metres(reading, unit) })
+      filed.sightings.push(Sighting { beach, plot: number, reading: in_metres(reading, unit) })
     }
   }
 }
@@ -86,6 +91,32 @@ pub fn Archive.entries(self) -> List<Entry> {
       beaches: beaches.map(beach => @spelling(beach)),
       readings: joined,
     }
+  })
+}
+
+// There's at most one for each time and beach, and they go in that order.
+pub fn Archive.disagreements(self) -> List<Disagreement> {
+  var found = List<Disagreement>()
+  for time, filed in @by_time {
+    for beach, sightings in filed.sightings.group_by(sighting => sighting.beach) {
+      (above, below) = disagreement.find(@accounts(sightings)) else continue
+      found.push(Disagreement {
+        time,
+        beach: @spelling(beach),
+        above: above.source,
+        below: below.source,
+      })
+    }
+  }
+
+  found.sorted_by(each => (each.time, each.beach.lower_ascii()))
+}
+
+// A plot's marks count together, even if they're in several columns or under several spellings.
+fn Archive.accounts(self, sightings: [Sighting]) -> List<Account> {
+  sightings.group_by(sighting => sighting.plot).filter_map((number, own) => {
+    whole = readings.joined(own.map(sighting => sighting.reading))
+    Account { source: @sources[number], range: try whole.ranges().first() }
   })
 }
 

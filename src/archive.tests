@@ -15,7 +15,7 @@ fn plots_in(texts: [Text]) -> List<Plot> {
 
 fn archive_of(texts: [Text]) -> Archive {
   var archive = Archive()
-  for each in plots_in(texts) { expect archive.add(each, none).is_empty() }
+  for index, each in plots_in(texts) { expect archive.add("{index}.txt", each, none).is_empty() }
   archive
 }
 
@@ -63,7 +63,47 @@ test "a plot with no date or no unit is left out, with its spellings, and each p
   unitless = "this plot has no known unit: its labels and its title give none. Name one with --unit"
   (title, messages): (Str, List<Text>) =
     each(("Today (m)", [undated]), ("3 Jan 2021", [unitless]), ("Today", [undated, unitless]))
-  problems = archive.add(plots_in([drawn(title, ["", "*"], "* Bondi")])[0], none)
+  problems = archive.add("a.txt", plots_in([drawn(title, ["", "*"], "* Bondi")])[0], none)
   expect problems == messages.map(message => Problem { row: 2, message })
   expect archive.entries() == before
+}
+
+// Each plot has the same title and legend, and is given by its rows.
+fn disagreements_of(legend: Str, plots: [List<Str>]) -> List<(Int, Text, Text, Text)> {
+  archive_of(plots.map(rows => drawn("3 Jan 2021 (m)", rows, legend)))
+    .disagreements()
+    .map(each => ((each.time - six_am) / 3600, each.beach, each.above.file, each.below.file))
+}
+
+test "plots disagree only if one's marks lie wholly above another's" {
+  expect disagreements_of("* Bondi", [["", "", "*"], ["*", "", ""]])
+    == [(0, "Bondi", "1.txt", "0.txt")]
+
+  // These touch, are on both sides, and are missing.
+  other: List<Str> = each(["", "*", ""], ["*", "", "*"], ["", "", "      *"])
+  expect disagreements_of("* Bondi", [["", "", "*"], other]).is_empty()
+}
+
+test "there's one warning for each time and beach, which names the plots that are furthest apart" {
+  expect disagreements_of("* Manly  o bondi", [
+    ["", "", "*", "", "o"],
+    ["*     o", "", "", "", "o     *"],
+    ["o     *", "", "", "", "*     o"],
+    ["o     *", "", "", "", "*     o"],
+  ])
+    == [
+      (0, "bondi", "2.txt", "0.txt"),
+      (0, "Manly", "1.txt", "2.txt"),
+      (3, "bondi", "1.txt", "2.txt"),
+      (3, "Manly", "2.txt", "1.txt"),
+    ]
+}
+
+test "a plot doesn't disagree with itself, even if it's given twice" {
+  rows: List<Str> = ["*", "", "o"]
+  expect disagreements_of("* Bondi  o BONDI", [rows, rows]).is_empty()
+}
+
+test "marks that are partly hidden may disagree" {
+  expect disagreements_of("* Bondi  # both", [["*", "#", ""], ["", "", "*"]]).size == 1
 }

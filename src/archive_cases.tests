@@ -440,3 +440,58 @@ test "the title's year says whether there's a leap day" with scenarios {
     expect result.stderr == ""
   })
 }
+
+test "plots that disagree are still joined, with a warning" with scenarios {
+  with_tool(() => {
+    write_file(
+      "buoy.txt",
+      """
+        Sydney, 3 January 2021
+
+           3m |     *     *
+              |
+           2m |     o
+              |
+           1m |           o
+              |
+           0m +-----+-----+----
+                  06:00 09:00
+        Key: * Bondi  o Manly
+        """,
+    )
+    write_file(
+      "forecast.txt",
+      """
+        Forecast for 3 Jan 2021
+
+           3m |
+              |           *
+           2m |           x
+              |
+           1m |     *
+              |
+           0m +-----+-----+----
+                  06:00 09:00
+        Key: * BONDI  x Coogee
+        """,
+    )
+
+    result = run_command("--archive buoy.txt forecast.txt")
+    expect result.stdout == """
+      Definitely bigger:
+      2021-01-03 09:00  Bondi over Manly
+      2021-01-03 09:00  Coogee over Manly
+
+      Beach   Against  Bigger  Smaller  Too close
+      Bondi   Coogee   0       0        1
+      Bondi   Manly    1       0        1
+      Coogee  Manly    1       0        0
+
+      """
+    expect result.exit_code == 0
+    expect result.stderr == """
+      unplot: buoy.txt, line 3: warning: plots disagree about Bondi at 2021-01-03 06:00: this one has it wholly above forecast.txt, line 3
+
+      """
+  })
+}

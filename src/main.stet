@@ -100,8 +100,12 @@ fn write_each(options: Options, write: fn([u8]) fails io.Error) -> u8 {
 fn write_archive(options: Options, write: fn([u8]) fails io.Error) -> u8 {
   var archive = Archive(), joining_code: u8 = 0
   reading_code = each_plot(options, (name, plot) => {
-    for problem in archive.add(plot, options.unit) { joining_code = complain_of(1, name, problem) }
+    for problem in archive.add(name, plot, options.unit) {
+      joining_code = complain_of(1, name, problem)
+    }
   })
+
+  for each in archive.disagreements() { _ = complain_of(0, each.above.file, each.warning()) }
 
   entries = archive.entries()
   if options.csv is some(sheet) {
