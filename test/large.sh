@@ -69,3 +69,31 @@ code=0
 expect_count "$code" 1 'the exit code when half of the plots are unreadable'
 expect_count "$(grep -c 'looks like a plot' err)" 1000 'reports of those plots'
 expect_count "$(count_rows ',Bondi,.*,Manly,')" 72000 'the other half'
+
+# Ten years of daily plots, one for each of five beaches, with a mark every half hour. Each beach is
+# two rows above the one before it.
+for beach in 0 1 2 3 4; do
+  awk -v beach="$beach" 'BEGIN {
+    split("Avalon Bondi Coogee Era Manly", names)
+    split("31 28 31 30 31 30 31 31 30 31 30 31", days)
+    for (year = 2011; year <= 2020; year++) for (month = 1; month <= 12; month++) {
+      for (day = 1; day <= days[month] + (month == 2 && year % 4 == 0); day++) {
+        printf "Surf (m), %d/%d/%d\n\n", day, month, year
+        for (row = 12; row > 0; row--) {
+          printf "%5.2f |  ", row / 4
+          for (column = 0; column < 48; column++) {
+            printf "%s", row == 1 + 2 * beach + (day + column) % 4 ? "*" : " "
+          }
+          print ""
+        }
+        printf "      +--"
+        for (column = 0; column < 48; column++) printf "%s", column % 12 ? "-" : "+"
+        printf "\n       00:00       06:00       12:00       18:00\nKey: * %s\n\n\n", names[beach + 1]
+      }
+    }
+  }' > "beach$beach"
+done
+
+"$PROGRAM" --archive beach3 beach0 beach4 beach1 beach2 > out
+expect_count "$(grep -c ' over ' out)" 1753440 'verdicts in ten years of five beaches'
+expect_count "$(grep -cE '^[A-Za-z]+ +[A-Za-z]+ +0 +175344 +0$' out)" 10 'pairs in the tally'
