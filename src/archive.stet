@@ -73,6 +73,18 @@ fn Archive.keep(edit self, file: Str, plot: Plot, unit: Unit) {
 }
 
 fn in_metres(reading: Reading, unit: Unit) -> Reading {
+  claim match reading {
+    :seen(_) => result is :seen(_)
+    :partly_hidden(_) => result is :partly_hidden(_)
+    :hidden_or_absent | :absent => result == reading
+  }
+
+  // Each mark's range still holds every height that it did.
+  claim result.ranges().size == reading.ranges().size and every index, mark in reading.ranges() {
+    result.ranges()[index].low * 10_000 <= unit.exactly(mark.low)
+      and unit.exactly(mark.high) <= result.ranges()[index].high * 10_000
+  }
+
   match reading {
     :seen(marks) => :seen(marks.map(mark => unit.in_metres(mark)))
     :partly_hidden(marks) => :partly_hidden(marks.map(mark => unit.in_metres(mark)))
@@ -126,6 +138,13 @@ fn Archive.spelling(self, beach: Str) -> Text {
 
 // Returns the beaches that were sighted, in order, and one reading for each.
 fn by_beach(sightings: [Sighting]) -> (List<Text>, List<Reading>) {
+  // Each beach's reading joins all of its own sightings, and nobody else's.
+  claim every sighting in sightings { result.0.has(sighting.beach) }
+  claim result.1.size == result.0.size and every index, beach in result.0 {
+    own = sightings.filter(sighting => sighting.beach == beach)
+    not own.is_empty() and result.1[index] == readings.joined(own.map(sighting => sighting.reading))
+  }
+
   groups = sightings.group_by(sighting => sighting.beach)
   beaches = groups.keys().sorted()
   joined = beaches.map(beach => {

@@ -69,6 +69,15 @@ pub spec fn is_narrowest_cover(whole: Range, readings: [Reading]) -> Bool {
     })
 }
 
+// If any one plot was right about the real height, the joined range is, whatever the others say.
+pub proof fn a_height_is_never_lost(readings: [Reading], height: Int) {
+  require any reading in readings {
+    reading is :seen(marks) | :partly_hidden(marks) and any mark in marks { mark.holds(height) }
+  }
+
+  claim joined(readings) is :seen([whole]) | :partly_hidden([whole]) and whole.holds(height)
+}
+
 // It makes no difference what order the readings come in, or how often each does.
 pub proof fn order_and_repeats_are_ignored(some_order: [Reading], another: [Reading]) {
   require every reading in some_order { another.has(reading) }
