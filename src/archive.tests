@@ -107,3 +107,33 @@ test "a plot doesn't disagree with itself, even if it's given twice" {
 test "marks that are partly hidden may disagree" {
   expect disagreements_of("* Bondi  # both", [["*", "#", ""], ["", "", "*"]]).size == 1
 }
+
+const sydney: [u8] = embed "../samples/sydney.txt"
+
+test "a damaged plot doesn't crash an archive, and never disagrees with its own copy" (
+  position: u16,
+  new_byte: u8,
+  is_cautious: Bool,
+) {
+  var input = copy sydney, archive = Archive()
+  input[Int(position) % input.size] = new_byte
+  for outcome in plot.read_all(input.utf8_lossy(), is_cautious, for_archive: true) {
+    :recovered(found) = outcome else continue
+    _ = archive.add("a.txt", found, :m)
+    once = archive.entries()
+    _ = archive.add("b.txt", found, :m)
+    expect archive.entries() == once and archive.disagreements().is_empty()
+  }
+}
+
+test "the first and last years that a title can have are joined, or reported" {
+  for title in ["1/1/0001 (m)", "31/12/9999 (m)"] {
+    var archive = Archive()
+    text = drawn(title, ["*", "      *"], "* Bondi")
+    expect archive.add("a.txt", plots_in([text])[0], none).is_empty()
+    expect archive.entries().size == 2
+  }
+
+  text = drawn("31/12/9999 (m)", ["*", "      *"], "* Bondi", labels: "21:00 00:00")
+  expect plot.read_all(text, is_cautious: false, for_archive: true) is [:refused([_])]
+}
