@@ -44,6 +44,7 @@ the column could stand for.
     tmp/unplot --csv ranges samples/*.txt    # a row for each mark and each missing value
     tmp/unplot --csv bigger samples/*.txt    # a row for each time that one beach beat another
     tmp/unplot --cautious < samples/victoria.txt
+    tmp/unplot --archive --unit m samples/*.txt    # compare beaches across all the plots
 
 A file may hold many plots, one under another. With no file, standard input is read.
 
@@ -69,6 +70,81 @@ outside the axes, such as under the time labels or two or more rows above the to
 
 Very wide plots may be slow, since the time grows with the square of the width. A year of hours in
 one plot takes under a second, and ten years may take a minute.
+
+## Archives
+
+Saved plots often hold one beach each. `--archive` reads every plot as above, joins them into one
+record in metres, and compares the beaches in that. With `--unit m`, the two samples give:
+
+    Definitely bigger:
+    2019-06-02 10:00  Bells Beach over Jan Juc
+    ...
+    2021-01-03 18:00  Manly over Bondi
+
+    Beach        Against  Bigger  Smaller  Too close
+    Bells Beach  Jan Juc  6       0        4
+    Bondi        Manly    1       1        1
+
+The tally counts the times when both beaches were seen. `--csv ranges` and `--csv bigger` give the
+joined rows, with no file, line, title or unit. Rows go by time, then by name in small letters. The
+output is the same in whatever order the plots are given, and if any is given twice.
+
+A plot that "can't be dated" or has "no known unit" is reported by file and line and left out. The
+others are still joined, and the exit code is 1. Ten years of daily plots of five beaches, with a mark
+every half hour, take about four seconds and half a gigabyte.
+
+### Dates
+
+- Labels with a year date themselves.
+- Labels like `3 Jan` take the title's year, if it has just one from 1900 to 2099 and they don't run
+  into another. Their scale is fitted in that year, leap or not.
+- Clock and weekday labels need a title with just one day, month and year, written as a label may be.
+  That's the first label's day. Its weekday has to agree, and so does one just before the title's
+  date. No number of one or two digits may come before the date, as in "3-4 January 2021", though
+  "13th" may.
+- No other plot can be dated, including one that's labeled with plain numbers.
+
+Dating is a guess, and a wrong date compares one day's waves with another's:
+
+- The title is the longest line in the four above the plot. A date or a unit on another line is missed.
+- The title's words aren't understood. "Issued 3 January 2021" dates tomorrow's forecast to the 3rd,
+  and "Week ending 10 January 2021" starts a plot on the 10th unless a weekday disagrees. "Buoy 2001"
+  gives a year, and "Reef 2 Jan 2021" a day.
+- 3/1/2021 is always in January. A label such as `3 Jan 1000` is in the year 1000. The weekday of a
+  label such as `Mon 3 Jan` isn't checked.
+- There are no time zones and no daylight saving, so all of the plots have to keep the same clock.
+- Some good titles are refused, such as "3rd January 2021", "3.1.2021" and "Reef 2, 3 January 2021".
+
+### Units
+
+A plot's unit is its labels', else the one in round brackets in its title, else that of `--unit m`,
+`cm` or `ft`, which is a wrong option without `--archive`. The known units are m, metres, meters, cm,
+ft and feet, in any case. A plot with another unit on its labels, two in its title or none at all is
+left out. Ranges become metres, rounded outward to six places, before they're compared.
+
+Other words in brackets are ignored, and so is a unit outside them. So `--unit` is trusted for a plot
+whose title says "(inches)" or "in feet", and gives it false heights if it's wrong.
+
+### Joining
+
+A column with just one whole hour between its `From` and `To`, ends included, is filed under that
+hour, unless another column of its plot has a range and spans the hour too. Otherwise it's filed under
+its `Time`. Columns that are filed under the same date and time join, and `from` and `to` cover them all.
+
+Names that differ only in the case of A to Z are one beach, shown by the spelling that's last by
+character code. At each time, a beach gets the narrowest range that covers all its marks. Its status is
+the first of these that any column gives it: partly hidden, seen, hidden or absent, absent. Only
+beaches that are seen are compared. If one plot's marks for a beach lie wholly above another's, there's
+one warning for that beach and time that the plots "disagree", and the range covers both.
+
+Joining is a guess too:
+
+- Readings that join may have been taken nearly two hours apart, or much more if their columns are
+  wide. A day's figure joins a reading at midnight. `from` and `to` show how far apart they may be.
+- Readings that are close may not join. Those at 06:20 and 06:25 don't, unless both columns span 06:00,
+  and nor does a daily plot with any hour of an hourly one but midnight.
+- "Bondi" and "Bondi Beach" are two beaches, and two places that are both called "Main Beach" are one.
+- A forecast is joined with a measurement like any other plot, as is another way to measure a wave.
 
 ## The plots that it reads
 
@@ -176,6 +252,14 @@ output is written. They're about runs that finish. For every input:
 - **Verdicts.** Given the beaches' ranges at one time, a beach is called bigger exactly when all of
   its ranges lie above all of the other's. So if the real heights are in their ranges, the verdict is
   true. A missing or partly hidden value is never compared.
+- **Metres.** Given a plot's unit, a range in metres holds every height that the plot's range did, and
+  each end moves out by less than a millionth of a metre.
+- **Filing.** Given a plot's columns, each is filed under an hour or its own time just as "Joining" says.
+- **Joined ranges.** Given what's filed under one time, each beach gets the narrowest range that covers
+  its own marks, and the status that comes first. So if the real height is in any of those marks'
+  ranges, it's in the joined one. The order of those readings, and any repeats, make no difference.
+- **Disagreements.** Given each plot's range for one beach at one time, two are picked exactly when
+  one lies wholly above another, and the two that are picked do.
 
 Only tested:
 
@@ -187,10 +271,14 @@ Only tested:
 - Logarithmic scales and labels that were cut to a few digits: both when they fit, and their ranges.
 - That ranges aren't needlessly wide, and which values are partly hidden, hidden or absent.
 - The names of times, `From` and `To`, the warnings and the output.
+- In an archive: dating a plot, finding its unit, gathering columns by time and marks by plot, matching
+  and spelling names, the order of the rows, and the tally. So it's only tested that the output as a
+  whole is the same in any order of the plots, and if one is repeated.
 
 One test draws plots from known heights in many styles, reads them back, and checks every range,
 missing value and verdict. Others draw marks on the height axis, over the ticks and against the
 legend, and expect just those marks back. Four print marks and lines over the legend's names. More
 vary a legend's wording, cover the time axis, put gaps, scales and notes at a plot's edges, and put
-damaged plots among good ones. The tests' plots were all drawn for them or for a bug report, and none
-is from a real archive.
+damaged plots among good ones. One draws archives, shuffles and repeats their plots, and checks all
+three outputs against a slow model. The tests' plots were all drawn for them or for a bug report, and
+none is from a real archive.
