@@ -8,6 +8,9 @@ All are about `--archive`.
   `--unit m` would otherwise give that plot false heights.
 - Is rule 7 only about how a plot is read? It's taken to be. In an archive, a mark on the height axis
   counts like any other, so it can keep the next column from being filed under an hour that both span.
+- Should a title that runs straight on from the plot before, with a blank line under it, date its plot?
+  It doesn't, since plots are read as they were, and it may be the other's footnote. So rule 10 doesn't
+  hold for files that are joined with no blank line between them: all but the first can lose a title.
 
 ## Rules that must always hold
 1. The real height of the waves is inside the range that I'm given. In an archive, that's in metres.

@@ -107,6 +107,9 @@ every half hour, take about four seconds and half a gigabyte.
 Dating is a guess, and a wrong date compares one day's waves with another's:
 
 - The title is the longest line in the four above the plot. A date or a unit on another line is missed.
+- A title that comes straight after the plot before, and has a blank line under it, is taken for that
+  plot's footnote. `cat` can do that, and the order then matters, so give files by name or put a blank
+  line between plots.
 - The title's words aren't understood. "Issued 3 January 2021" dates tomorrow's forecast to the 3rd,
   and "Week ending 10 January 2021" starts a plot on the 10th unless a weekday disagrees. "Buoy 2001"
   gives a year, and "Reef 2 Jan 2021" a day.
@@ -119,8 +122,8 @@ Dating is a guess, and a wrong date compares one day's waves with another's:
 
 A plot's unit is its labels', else the one in round brackets in its title, else that of `--unit m`,
 `cm` or `ft`, which is a wrong option without `--archive`. The known units are m, metres, meters, cm,
-ft and feet, in any case. A plot with another unit on its labels, two in its title or none at all is
-left out. Ranges become metres, rounded outward to six places, before they're compared.
+ft and feet, in any case. A plot that's left with an unknown unit, two different ones or none has no
+known unit. Ranges become metres, rounded outward to six places, before they're compared.
 
 Other words in brackets are ignored, and so is a unit outside them. So `--unit` is trusted for a plot
 whose title says "(inches)" or "in feet", and gives it false heights if it's wrong.
@@ -142,7 +145,7 @@ Joining is a guess too:
 - Readings that join may have been taken nearly two hours apart, or much more if their columns are
   wide. A day's figure joins a reading at midnight. `from` and `to` show how far apart they may be.
 - Readings that are close may not join. Those at 06:20 and 06:25 don't, unless both columns span 06:00,
-  and nor does a daily plot with any hour of an hourly one but midnight.
+  and a day's figure isn't compared with the other hours of its day.
 - "Bondi" and "Bondi Beach" are two beaches, and two places that are both called "Main Beach" are one.
 - A forecast is joined with a measurement like any other plot, as is another way to measure a wave.
 

@@ -252,3 +252,13 @@ test "a plot that's left out of an archive gets its warnings, and leaves just th
     }
   })
 }
+
+test "a title that may be the footnote of the plot before doesn't date its plot" with scenarios {
+  with_tool(() => {
+    alone = run_command("--archive", input: sydney)
+    expect run_command("--archive", input: concat([sydney, "\n", sydney])) == alone
+
+    result = run_command("--archive", input: concat([sydney, sydney]))
+    expect result.exit_code == 1 and result.stderr.contains("line 13: this plot can't be dated")
+  })
+}
