@@ -1,29 +1,30 @@
 # Notes
 
 ## Open questions about the spec
-All are about `--archive`.
-- Does "a weekday must agree with it" cover a weekday in the title? It's taken to, so "Tuesday 4
-  January 2021", which was a Monday, dates no clock labels.
-- Does "other words in brackets are ignored" mean that "(in feet)" gives a unit? It's taken to, since
-  `--unit m` would otherwise give that plot false heights.
-- Is rule 7 only about how a plot is read? It's taken to be. In an archive, a mark on the height axis
-  counts like any other, so it can keep the next column from being filed under an hour that both span.
-- Should a title that runs straight on from the plot before, with a blank line under it, date its plot?
-  It doesn't, since plots are read as they were, and it may be the other's footnote. So rule 10 doesn't
-  hold for files that are joined with no blank line between them: all but the first can lose a title.
+Both are about `--places`.
+- Does "rounded" mean to the nearest? It's taken to mean outward, since rule 1 would otherwise break:
+  1.75 to 2.25 would read `2 to 2` with `--places 0`, and reads `1 to 3`. The ticket's cases fit both.
+- Should beaches be compared by the rounded figures? They aren't, since the option only says how
+  heights are written. So a row of `--csv bigger` can show figures that touch or overlap.
 
 ## Rules that must always hold
 1. The real height of the waves is inside the range that I'm given. In an archive, that's in metres.
+   With `--places`, it's the range as it's written.
 2. A beach is called bigger only when its whole range lies above the other's, and every such time is
-   listed. In an archive, those are the joined ranges.
+   listed. In an archive, those are the joined ranges. With `--places`, they're the ranges before
+   it rounds them.
 3. A hidden or absent symbol gives a missing value. It's never guessed, and never compared.
 4. No tick, and no part of a legend or an axis, becomes a reading.
 5. If the tick labels fit no supported scale, I'm told so, and I get no numbers from that plot.
 6. Every mark of a beach in the legend gets its range.
-7. A mark on the height axis changes nothing but that reading and its verdicts.
+7. A mark on the height axis changes nothing but that reading and its verdicts. That's how a plot is
+   read: in an archive, the mark counts in filing like any other.
 8. Every beach that I'm given is one that the legend names, read by its own symbol.
 9. A plot whose height axis and labels show is either read or reported.
 10. The archive's output is the same in whatever order the plots are given, and if any is given twice.
+    A title that runs on from the plot before, with a blank line under it, isn't its plot's and dates
+    nothing, so that leaves out files that are joined with no blank line between them.
+11. With `--places N`, every height that's written has exactly N decimal places.
 
 ## Other rules
 The plots and scales that are supported are those that README.md lists.
@@ -45,6 +46,8 @@ Heights:
   plotter has rounded them into rows, and the ranges are widened to cover every scale that fits.
 - A range isn't cut off at zero, and a mark in the top or bottom row isn't taken to be off the scale.
 - Range ends are rounded outward, by at most a hundredth of the range, or to six places.
+- `--places` rounds those ends outward again. Marks that then read the same are still each listed.
+- A label that a message quotes isn't a height that's written, and `--places` leaves it as it is.
 - Exactly two labels are taken to be linear. If rounded labels fit both kinds of scale, the ranges
   cover both. Such ranges may be a little wider than they strictly need to be.
 - Labels such as 2.00, 2.33 and 2.67 count as exactly spaced if a row is at least five of their last
@@ -69,6 +72,7 @@ Archives:
 - In a title, a date that's all numbers has the same sign between each, so "2021, 2-3 ft" isn't one.
   A number before the date counts wherever it is, as the 06 of "06:00" does, unless a letter touches it.
 - Labels such as `29 Feb` that fit no scale in the title's year can't be dated.
+- A unit may have other words beside it in its brackets, as in "(in feet)".
 - A unit just after a number, as in "(buoy in 80 m of water)", isn't the plot's.
 - Two different units in a title aren't settled by `--unit`.
 - A plot with no date and no unit is reported for both. One that's left out still gets its warnings.
