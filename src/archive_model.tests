@@ -1,11 +1,12 @@
 // Draws archives of plots, and checks all that the real main prints against a slow model. The model
-// is written from the rules for --archive, and shares no code with the program. Times are in
-// minutes since 3 January 2021 began, and heights in millionths of a metre.
+// is written from the rules for --archive and --places, and shares no code with the program. Times
+// are in minutes since 3 January 2021 began, and heights in millionths of a metre.
 import random
 import server/scenarios { run_command, write_file }
 import ./main
 
 type PlotCount = Int where 1 <= it <= 6
+type Places = Int where 0 <= it <= 6
 
 const columns = 7
 const rows = 6
@@ -134,13 +135,23 @@ fn is_above(upper: [Int], lower: [Int]) -> Bool {
   not upper.is_empty() and not lower.is_empty() and upper.all(high => lower.all(low => high > low))
 }
 
-fn range_cells(ends: [Int]) -> Text {
-  [ends.min(), ends.max()]
-    .map(end => {
-      height = end else return ""
-      "{height / 1_000_000}.{(height % 1_000_000).zero_pad(6)}".without_trailing_zeros()
-    })
-    .join(",")
+fn six_places(height: Int) -> Text { "{height / 1_000_000}.{(height % 1_000_000).zero_pad(6)}" }
+
+// Moves an end in one direction until the digits that won't be shown are all zeros.
+fn figure(end: Int?, places: Places?, direction: Int) -> Text {
+  var height = end else return ""
+  shown = places else return six_places(height).without_trailing_zeros()
+  var digit = 1
+  for _ in shown..6 {
+    while height / digit % 10 != 0 { height += direction * digit }
+    digit *= 10
+  }
+
+  six_places(height).trim_suffix("0".repeat(6 - shown)).trim_suffix(".")
+}
+
+fn range_cells(ends: [Int], places: Places?) -> Text {
+  "{figure(ends.min(), places, -1)},{figure(ends.max(), places, 1)}"
 }
 
 // The lines after each output's heading, and the beach and time in each warning.
@@ -151,7 +162,7 @@ data Expected {
   warnings: List<Text> = [],
 }
 
-fn model(drawings: [Drawing]) -> Expected {
+fn model(drawings: [Drawing], places: Places?) -> Expected {
   facts = List.filled_by(drawings.size, plot => drawings[plot].facts(plot)).flat_map(each => each)
   shown = Map.of(drawings.flat_map(each => each.names).sorted(), name => (name.lower_ascii(), name))
   var expected = Expected {}, outcomes = List<((Text, Text), Int)>()
@@ -164,7 +175,7 @@ fn model(drawings: [Drawing]) -> Expected {
       name = shown.get(key) else panic("it's in a legend")
       own = now.filter(fact => fact.key == key)
       status = statuses[own.map(fact => fact.status).sorted()[0]]
-      expected.ranges.push("{place},{name},{range_cells(ends_of(own))},{status}")
+      expected.ranges.push("{place},{name},{range_cells(ends_of(own), places)},{status}")
       if status == "seen" { seen.push((name, ends_of(own))) }
 
       by_plot =
@@ -177,7 +188,8 @@ fn model(drawings: [Drawing]) -> Expected {
     for (name, ends) in seen {
       for (other, theirs) in seen {
         if is_above(ends, theirs) {
-          expected.bigger.push("{place},{name},{range_cells(ends)},{other},{range_cells(theirs)}")
+          pair = "{name},{range_cells(ends, places)},{other},{range_cells(theirs, places)}"
+          expected.bigger.push("{place},{pair}")
           expected.report.push("{when(time)} {name} over {other}")
         }
 
@@ -213,13 +225,11 @@ fn lines_after_heading(text: Str) -> List<Text> {
   text.lines()[1..].map(line => line.words().list().join(" "))
 }
 
-test "an archive gives what the model does, in any order and with plots repeated" (
-  count: PlotCount,
-  seed: u32,
-) with scenarios {
+fn check_archive(count: PlotCount, seed: u32, places: Places?) {
   var rng = random.new(seed)
   drawings = List.filled_by(count, _ => drawing(edit rng))
-  expected = model(drawings)
+  expected = model(drawings, places)
+  archive = if places is some(shown) { "--archive --places {shown}" } else { "--archive" }
   files = List.filled_by(count, index => "plot{index}")
   var shuffled = files + files[..rng.below(count + 1)]
   rng.shuffle(edit shuffled)
@@ -232,17 +242,29 @@ test "an archive gives what the model does, in any order and with plots repeated
       ("", expected.report),
     ]
     for (option, lines) in outputs {
-      result = run_command("--archive {option} {files.join(" ")}")
+      result = run_command("{archive} {option} {files.join(" ")}")
       warnings = result.stderr.lines()
         .map(line => (line.cut_text("disagree about ").1 else line).cut_text(": this one").0)
       expect warnings == expected.warnings.map(each => each[..])
       expect result.exit_code == 0 and lines_after_heading(result.stdout) == lines
-      expect run_command("--archive {option} {shuffled.join(" ")}") == result
+      expect run_command("{archive} {option} {shuffled.join(" ")}") == result
     }
 
     // The plots may as well be in one file.
     together = drawings.reversed().map(each => each.text()).join("\n\n")
-    expect lines_after_heading(run_command("--archive --csv ranges", input: together).stdout)
+    expect lines_after_heading(run_command("{archive} --csv ranges", input: together).stdout)
       == expected.ranges
   })
+}
+
+test "an archive gives what the model does, in any order and with plots repeated" (
+  count: PlotCount,
+  seed: u32,
+) with scenarios {
+  check_archive(count, seed, none)
+}
+
+test "so does an archive with --places" (count: PlotCount, seed: u32, places: Places)
+    with scenarios {
+  check_archive(count, seed, places)
 }

@@ -2,7 +2,7 @@
 import ./number
 import ./range { Range }
 
-pub type Places = Int where 0 <= it <= 6, "must be a whole number from 0 to 6"
+pub type Places = Int where 0 <= it <= 6, "has to be a whole number from 0 to 6"
 
 // With `places`, the ends are rounded outward, so that the real height is still between them.
 // Without, each has as many places as it needs.

@@ -1,4 +1,4 @@
-// unplot [--cautious] [--csv ranges|bigger] [--archive [--unit m|cm|ft]] [FILE...]
+// unplot [--cautious] [--csv ranges|bigger] [--places N] [--archive [--unit m|cm|ft]] [FILE...]
 //
 // Exits with 1 if a plot was refused, left out or can't be read or a file has none, with 2 for a
 // wrong option or a file that can't be read, and with 3 if output was lost.
@@ -6,6 +6,7 @@ import cli
 import io
 import system
 import ./archive { Archive }
+import ./figures { Places }
 import ./plot { Plot }
 import ./problem { Problem }
 import ./report
@@ -17,6 +18,7 @@ import ./units { Unit }
 data Options {
   files: List<cli.File>,
   csv: Sheet?,        // write one of the two lists as CSV
+  places: Places?,    // write heights with N decimal places, from 0 to 6, rounding ranges outward
   is_cautious: Bool,  // don't assume that evenly spaced labels are in the middle of their cells
   is_archive: Bool,   // join all the plots by date and time, and compare beaches across them
   unit: Unit?,        // with --archive, the unit of plots that don't give their own
@@ -25,6 +27,7 @@ data Options {
 Options is cli.Cli {
   files as "FILE",
   csv as "--csv",
+  places as "--places N",
   is_cautious as "--cautious",
   is_archive as "--archive",
   unit as "--unit"
@@ -87,10 +90,10 @@ fn write_each(options: Options, write: fn([u8]) fails io.Error) -> u8 {
   if options.csv is some(sheet) { write(sheet.header()) }
   each_plot(options, (name, plot) => {
     if options.csv is some(sheet) {
-      write(sheet.rows(name, plot))
+      write(sheet.rows(name, plot, options.places))
     } else {
       if not is_first { write("\n") }
-      write(report.text(name, plot))
+      write(report.text(name, plot, options.places))
     }
 
     is_first = false
@@ -110,7 +113,7 @@ fn write_archive(options: Options, write: fn([u8]) fails io.Error) -> u8 {
   entries = archive.entries()
   if options.csv is some(sheet) {
     write(sheet.archive_header())
-    for entry in entries { write(sheet.archive_rows(entry)) }
+    for entry in entries { write(sheet.archive_rows(entry, options.places)) }
   } else {
     write(report.archive_text(entries))
   }

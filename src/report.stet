@@ -2,17 +2,17 @@
 import printf
 import unicode
 import ./archive { Entry }
-import ./number
+import ./figures { Places }
 import ./plot { Plot }
 import ./range { Range }
 import ./readings { Reading }
 import ./tally
 import ./timeline
 
-pub fn text(file: Str, plot: Plot) -> Text {
+pub fn text(file: Str, plot: Plot, places: Places?) -> Text {
   title = if plot.title.is_empty() { "" } else { ": {plot.title}" }
   heading = printf.replace_control_chars("{file}, line {plot.row + 1}{title}")
-  "{heading}\n{scale_text(plot)}\n\n{ranges_table(plot)}\n{bigger_table(plot)}"
+  "{heading}\n{scale_text(plot)}\n\n{ranges_table(plot, places)}\n{bigger_table(plot)}"
 }
 
 fn scale_text(plot: Plot) -> Text {
@@ -23,14 +23,14 @@ fn scale_text(plot: Plot) -> Text {
   "Heights are{unit} on a {kinds} scale.{widened}"
 }
 
-fn ranges_table(plot: Plot) -> Text {
+fn ranges_table(plot: Plot, places: Places?) -> Text {
   var header: List<Text> = ["Time", "From", "To"]
   header.append(plot.beaches.map(beach => beach.name))
   var rows: List<List<Text>> = [header]
   for snapshot in plot.snapshots {
     time = snapshot.time
     cells: List<Text> = [time.name, time.earliest, time.latest]
-    rows.push(cells + snapshot.readings.map(reading => reading_text(reading)))
+    rows.push(cells + snapshot.readings.map(reading => reading_text(reading, places)))
   }
 
   unicode.format_table(rows, [])
@@ -68,15 +68,15 @@ fn verdicts_text(rows: [List<Text>]) -> Text {
   "Definitely bigger:\n{unicode.format_table(rows, [])}"
 }
 
-fn reading_text(reading: Reading) -> Text {
+fn reading_text(reading: Reading, places: Places?) -> Text {
   match reading {
-    :seen(ranges) => ranges_text(ranges)
-    :partly_hidden(ranges) => "{ranges_text(ranges)} (partly hidden)"
+    :seen(ranges) => ranges_text(ranges, places)
+    :partly_hidden(ranges) => "{ranges_text(ranges, places)} (partly hidden)"
     :hidden_or_absent => "missing (hidden or absent)"
     :absent => "missing (absent)"
   }
 }
 
-fn ranges_text(ranges: [Range]) -> Text {
-  ranges.map(range => "{number.format(range.low)} to {number.format(range.high)}").join(", ")
+fn ranges_text(ranges: [Range], places: Places?) -> Text {
+  ranges.map(range => figures.of(range, places)).map(((low, high)) => "{low} to {high}").join(", ")
 }

@@ -38,11 +38,11 @@ test "there's a tally with no verdicts, but none with no comparisons" {
 test "an archive's sheets have no file, title or unit" {
   one = entry(60, ["Bondi", "Era", "Manly"], [seen(1, 2), :absent, seen(500_000, 1_000_000)])
   place = "1970-01-01 00:01,1970-01-01 00:00:30,1970-01-01 00:01:30"
-  expect Sheet.ranges.archive_rows(one) == """
+  expect Sheet.ranges.archive_rows(one, none) == """
     {place},Bondi,0.000001,0.000002,seen
     {place},Era,,,absent
     {place},Manly,0.5,1,seen
 
     """
-  expect Sheet.bigger.archive_rows(one) == "{place},Manly,0.5,1,Bondi,0.000001,0.000002\n"
+  expect Sheet.bigger.archive_rows(one, none) == "{place},Manly,0.5,1,Bondi,0.000001,0.000002\n"
 }

@@ -1,7 +1,7 @@
 // Writes what was recovered from plots as CSV, for a spreadsheet or another program.
 import csv
 import ./archive { Entry }
-import ./number
+import ./figures { Places }
 import ./plot { Plot }
 import ./range { Range }
 import ./readings { Reading }
@@ -23,43 +23,54 @@ pub table Sheet.archive_header(self) -> Str {
   :bigger => "time,from,to,bigger,bigger_low,bigger_high,smaller,smaller_low,smaller_high\n"
 }
 
-pub fn Sheet.rows(self, file: Str, plot: Plot) -> Text {
+pub fn Sheet.rows(self, file: Str, plot: Plot, places: Places?) -> Text {
   var writer = csv.Writer.for_people(',', line_ending: :lf)
   names = plot.beaches.map(beach => beach.name)
   for snapshot in plot.snapshots {
     time = snapshot.time
-    place: List<Text> = [file, "{plot.row + 1}", plot.title, time.name, time.earliest, time.latest]
-    for row in @rows_at(names, snapshot.readings, [plot.heights.unit]) {
-      writer.write_row(copy place + row)
+    prefix: List<Text> = [file, "{plot.row + 1}", plot.title, time.name, time.earliest, time.latest]
+    for row in @rows_at(names, snapshot.readings, [plot.heights.unit], places) {
+      writer.write_row(copy prefix + row)
     }
   }
 
   writer.take_text()
 }
 
-pub fn Sheet.archive_rows(self, entry: Entry) -> Text {
+pub fn Sheet.archive_rows(self, entry: Entry, places: Places?) -> Text {
   var writer = csv.Writer.for_people(',', line_ending: :lf)
-  place =
+  prefix =
     [entry.time, entry.window.low, entry.window.high].map(time => timeline.date_and_time(time))
-  for row in @rows_at(entry.beaches, entry.readings, []) { writer.write_row(copy place + row) }
+  for row in @rows_at(entry.beaches, entry.readings, [], places) {
+    writer.write_row(copy prefix + row)
+  }
+
   writer.take_text()
 }
 
 // `unit` is the cell for the unit, if the sheet has one.
-fn Sheet.rows_at(self, names: [Text], found: [Reading], unit: [Text]) -> List<List<Text>> {
+fn Sheet.rows_at(
+  self,
+  names: [Text],
+  found: [Reading],
+  unit: [Text],
+  places: Places?,
+) -> List<List<Text>> {
   match self {
-    :ranges => range_rows(names, found, unit)
-    :bigger => bigger_rows(names, found, unit)
+    :ranges => range_rows(names, found, unit, places)
+    :bigger => bigger_rows(names, found, unit, places)
   }
 }
 
 // There's a row for each mark, and one with no numbers for each missing value.
-fn range_rows(names: [Text], found: [Reading], unit: [Text]) -> List<List<Text>> {
+fn range_rows(names: [Text], found: [Reading], unit: [Text], places: Places?) -> List<List<Text>> {
   var rows = List<List<Text>>()
   for index, reading in found {
     name = names[index]
     if reading is :seen(ranges) | :partly_hidden(ranges) {
-      for range in ranges { rows.push(cells(name, range) + unit + [status(reading)]) }
+      for range in ranges {
+        rows.push(cells(name, range, places) + unit + [status(reading)])
+      }
     } else {
       blank: List<Text> = [name, "", ""]
       rows.push(blank + unit + [status(reading)])
@@ -76,18 +87,19 @@ table status(reading: Reading) -> Str {
   :absent           => "absent"
 }
 
-fn bigger_rows(names: [Text], found: [Reading], unit: [Text]) -> List<List<Text>> {
+fn bigger_rows(names: [Text], found: [Reading], unit: [Text], places: Places?) -> List<List<Text>> {
   readings.verdicts(found).map(verdict => {
     var row = List<Text>()
     for index in [verdict.bigger, verdict.smaller] {
       :seen(ranges) = found[index] else panic("only beaches that were seen are compared")
-      row.append(cells(names[index], readings.whole_range(ranges)))
+      row.append(cells(names[index], readings.whole_range(ranges), places))
     }
 
     row + unit
   })
 }
 
-fn cells(beach: Str, range: Range) -> List<Text> {
-  [beach, number.format(range.low), number.format(range.high)]
+fn cells(beach: Str, range: Range, places: Places?) -> List<Text> {
+  (low, high) = figures.of(range, places)
+  [beach, low, high]
 }
