@@ -35,6 +35,9 @@ plots 3650 72 > daily
 "$PROGRAM" --csv bigger daily > out
 expect_count "$(count_rows ',Bondi,.*,Manly,')" 262800 'ten years of daily plots'
 
+"$PROGRAM" --places 2 daily > out
+expect_count "$(grep -cE '( +-?[0-9]\.[0-9]{2} to [0-9]\.[0-9]{2}){2}$' out)" 262800 'the same to two places'
+
 plots 1 8760 > wide
 "$PROGRAM" --csv ranges wide > out
 expect_count "$(count_rows ',seen$')" 17520 'a year of hours in one plot'
@@ -97,3 +100,6 @@ done
 "$PROGRAM" --archive beach3 beach0 beach4 beach1 beach2 > out
 expect_count "$(grep -c ' over ' out)" 1753440 'verdicts in ten years of five beaches'
 expect_count "$(grep -cE '^[A-Za-z]+ +[A-Za-z]+ +0 +175344 +0$' out)" 10 'pairs in the tally'
+
+"$PROGRAM" --archive --csv ranges --places 1 beach3 beach0 beach4 beach1 beach2 > out
+expect_count "$(grep -cE '(,[0-9]\.[0-9]){2},seen$' out)" 876720 'their ranges to one place'
