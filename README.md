@@ -43,6 +43,7 @@ the column could stand for.
 
     tmp/unplot --csv ranges samples/*.txt    # a row for each mark and each missing value
     tmp/unplot --csv bigger samples/*.txt    # a row for each time that one beach beat another
+    tmp/unplot --places 1 samples/*.txt      # write every height with one decimal place
     tmp/unplot --cautious < samples/victoria.txt
     tmp/unplot --archive --unit m samples/*.txt    # compare beaches across all the plots
 
@@ -52,6 +53,12 @@ If an axis's labels are spaced exactly, each is taken to be in the middle of its
 `--cautious` if that may not be so, as when the plotter rounded down, or the axis doesn't end on a
 label. The ranges then cover every scale that has each label anywhere in its cell. Labels that
 aren't spaced exactly are always treated that way.
+
+`--places N`, from 0 to 6, writes every height in the tables and in both CSV lists with exactly N
+decimal places, in the plot's own unit, or in metres in an archive. A range's low end is rounded down
+and its high end up, so that it still holds the real height. So 1.75 to 2.25 reads `1.750 to 2.250`
+with three places, `1.7 to 2.3` with one and `1 to 3` with none. Nothing else changes. Beaches are
+compared before the rounding, so one may be called bigger though their figures touch or overlap.
 
 A plot whose labels fit no scale, or whose legend is missing or unclear, is reported on standard
 error and gives no numbers. The other plots are still read. The exit code is 1 if that happened or a
@@ -229,7 +236,7 @@ NOTES.md has the finer rules.
 ## What's proved, and what's tested
 
 The proofs start from a plot's axes, labels and legend as they were found, and stop before the
-output is written. They're about runs that finish. For every input:
+output is put together. They're about runs that finish. For every input:
 
 - **Heights.** When a scale is reported as linear, each row's range holds every height that could
   have been put in that row, by any rising linear scale that agrees with the labels. That means each
@@ -263,6 +270,9 @@ output is written. They're about runs that finish. For every input:
   ranges, it's in the joined one. The order of those readings, and any repeats, make no difference.
 - **Disagreements.** Given each plot's range for one beach at one time, two are picked exactly when
   one lies wholly above another, and the two that are picked do.
+- **Places.** Given a range and N, each end's figure has exactly N decimal places, with a digit before
+  the point or, for 0, no point, and no minus sign if it's zero. The two figures cover the range, and
+  each end moves out by less than one in the last place.
 
 Only tested:
 
@@ -273,7 +283,8 @@ Only tested:
 - Reading a label as a number or a time, and that a good plot isn't refused for some other reason.
 - Logarithmic scales and labels that were cut to a few digits: both when they fit, and their ranges.
 - That ranges aren't needlessly wide, and which values are partly hidden, hidden or absent.
-- The names of times, `From` and `To`, the warnings and the output.
+- The names of times, `From` and `To`, the warnings and the output. That includes that `--places`
+  reaches every height in it, and changes nothing else.
 - In an archive: dating a plot, finding its unit, gathering columns by time and marks by plot, matching
   and spelling names, the order of the rows, and the tally. So it's only tested that the output as a
   whole is the same in any order of the plots, and if one is repeated.
@@ -283,5 +294,5 @@ missing value and verdict. Others draw marks on the height axis, over the ticks 
 legend, and expect just those marks back. Four print marks and lines over the legend's names. More
 vary a legend's wording, cover the time axis, put gaps, scales and notes at a plot's edges, and put
 damaged plots among good ones. One draws archives, shuffles and repeats their plots, and checks all
-three outputs against a slow model. The tests' plots were all drawn for them or for a bug report, and
-none is from a real archive.
+three outputs against a slow model, with and without `--places`. The tests' plots were all drawn for
+them or for a bug report, and none is from a real archive.
