@@ -236,23 +236,22 @@ NOTES.md has the finer rules.
 ## What's proved, and what's tested
 
 The proofs start from a plot's axes, labels and legend as they were found, and stop before the
-output is put together. They're about runs that finish. For every input:
+output is put together. So they don't show that a beach has the right name or symbol, or that a
+reading has the right time or unit. They're about runs that finish. For every input:
 
-- **Heights.** When a scale is reported as linear, each row's range holds every height that could
-  have been put in that row, by any rising linear scale that agrees with the labels. That means each
-  label is in the middle of its row or, if the report says so, anywhere in it, as it always is with
-  `--cautious`. No such scale has labels like 2.00, 2.33 and 2.67 in the middle, so the proof says
-  nothing of those without `--cautious`.
-- **Scales.** Rising ticks that are far enough apart to fix a slope are accepted just when a line
-  goes through them all. So some line goes through the time labels of every plot that's read, and
-  through height labels that are taken as linear and rounded into rows. Two or more rising labels
-  with a cell each fit if a line has them all in the middle. So do labels that were rounded into
-  cells, if there's a cell between the first and the last, and lines of different slopes fit them.
+- **Heights.** On a scale that's reported as linear, each row's range holds every height that the
+  plotter could have put in that row. That assumes that each label is exactly in the middle of its
+  row, which labels such as 2.00, 2.33 and 2.67 can't be. With `--cautious`, or when the report says
+  that the ranges allow for it, a label may be anywhere in its row.
+- **Scales.** A plot is read only if some linear scale fits its time labels. The same goes for height
+  labels that are taken as linear and rounded into rows. The step that fits a scale accepts two or
+  more rising labels if a linear scale has each in the middle of its own row or column. It accepts
+  rounded labels too, if the first and last aren't neighbors and more than one slope fits them.
 - **Refusals.** A plot gives numbers only if both of its axes were given a scale, and a plot that's
   refused has a reason.
-- **Beaches.** Each has the name and the symbol of one entry in the legend, and no two share either.
-  Each entry gives a beach, unless it's taken for an overlap or for missing data, or its symbol is
-  drawn like the axes.
+- **Beaches.** Each has the name and the symbol of one entry that was found in the legend, and no two
+  in a plot share either. Each such entry gives a beach, unless it's taken for an overlap or for
+  missing data, or its symbol is drawn like the axes.
 - **Marks.** Each of the legend's symbols within the axes is a mark, unless it was found to be a tick,
   or after an arrowhead, or in the legend or in or beside other writing. Each mark is printed where
   it's said to be, and none is in a cell that was found to be a tick, an arrowhead or its caption, or
@@ -262,14 +261,15 @@ output is put together. They're about runs that finish. For every input:
 - **Verdicts.** Given the beaches' ranges at one time, a beach is called bigger exactly when all of
   its ranges lie above all of the other's. So if the real heights are in their ranges, the verdict is
   true. A missing or partly hidden value is never compared.
-- **Metres.** Given a plot's unit, a range in metres holds every height that the plot's range did, and
-  each end moves out by less than a millionth of a metre.
-- **Filing.** Given a plot's columns, each is filed under an hour or its own time just as "Joining" says.
+- **Metres.** Given a plot's unit, a range that's turned into metres still holds every height that it
+  did, and each end moves out by less than a millionth of a metre.
+- **Filing.** Given each column's `Time`, `From` and `To`, and which columns have a range, the hour or
+  time that's chosen for a column is the one that "Joining" says.
 - **Joined ranges.** Given what's filed under one time, each beach gets the narrowest range that covers
   its own marks, and the status that comes first. So if the real height is in any of those marks'
   ranges, it's in the joined one. The order of those readings, and any repeats, make no difference.
-- **Disagreements.** Given each plot's range for one beach at one time, two are picked exactly when
-  one lies wholly above another, and the two that are picked do.
+- **Disagreements.** Given each plot's range for one beach at one time, a disagreement is found
+  exactly when one lies wholly above another, and it names two plots for which that's so.
 - **Places.** Given a range and N, each end's figure has exactly N decimal places, with a digit before
   the point or, for 0, no point, and no minus sign if it's zero. The two figures cover the range, and
   each end moves out by less than one in the last place.
@@ -285,9 +285,10 @@ Only tested:
 - That ranges aren't needlessly wide, and which values are partly hidden, hidden or absent.
 - The names of times, `From` and `To`, the warnings and the output. That includes that `--places`
   reaches every height in it, and changes nothing else.
-- In an archive: dating a plot, finding its unit, gathering columns by time and marks by plot, matching
-  and spelling names, the order of the rows, and the tally. So it's only tested that the output as a
-  whole is the same in any order of the plots, and if one is repeated.
+- In an archive: dating a plot, finding its unit, and that each reading is turned into metres and kept
+  under its own beach, plot and time. Also `from` and `to`, matching and spelling names, the order
+  of the rows and the tally. So it's only tested that the output as a whole is the same in any order
+  of the plots, and if one is repeated.
 
 One test draws plots from known heights in many styles, reads them back, and checks every range,
 missing value and verdict. Others draw marks on the height axis, over the ticks and against the
