@@ -98,3 +98,126 @@ README.md or NOTES.md admits each of these, and each could hurt a user. All but 
 - Two copies of the plot that are joined by `cat`, with no blank line, lose the second one's title.
   `--archive` reports that plot and leaves it out.
 - A plot of ten years of hours takes half a minute.
+
+## 7 January 2027, second review, at f6b0557
+
+The code is as it was at the review above, so its bugs are still open, and aren't listed again.
+
+### What was tried
+- 12,000 plots drawn from known marks, with grid lines, crowded rows, logarithmic scales and letters,
+  digits and signs as symbols. 11,890 were read rightly and 61 were refused. The other 49 lost marks
+  or had a wrong list of beaches. Bugs 4, 7 and 8 came from this run and a smaller one before it.
+- 2,000 logarithmic plots whose labels were rounded into rows, with `--cautious`. Each range held its height.
+- 4,000 pairs of plots in one file, against each read alone. 103 differed with no refusal, all but one
+  of them with no blank line between the two. In those that I looked at, a title had become a beach, as
+  in bug 5 above.
+- By hand: height labels of several words, two rows of time labels, footnotes, legends written as
+  sentences or tables, notes among the marks, broken axes, and folders, links and a full disk.
+- 32,000 plots in one file took under 3 s. A plot followed by 32,000 lines of other text took at most 8 s.
+
+Nothing panicked.
+
+### Bugs, worst first
+Each input is this plot, with the changes that are named. Unless it says otherwise, the program
+printed no warning and exited with 0.
+
+    Surf (m), 3 January 2021
+
+    2 |  *           o
+      |        o
+    1 |  o     *
+      |              *
+    0 +--+-----+-----+--
+       06:00 09:00 12:00
+    Key: * = Bondi  o = Manly
+
+**1. Only the last number of a height label is read, so the heights are false.**
+- Input: metres and feet side by side, with `--archive --csv ranges`. The height labels are `1.8m  6`,
+  `0.9m  3` and `0.0m  0`, and the rest of the plot is moved right to match.
+- Right: about 1.8 m for Bondi at 06:00, or a refusal, as for a second scale on the right (rules 1 and 5).
+- Got: 5.25 to 6.75 metres.
+- The labels `2 ft 6 in`, `2 ft 3 in` and `2 ft 0 in` give 5.25 to 6.75 "in" for 30 inches.
+- The bands `2 - 3`, `1 - 2` and `0 - 1` give 2.75 to 3.25 for a mark in the `2 - 3` row. Written as
+  `2-3`, they're rightly refused.
+
+**2. A footnote replaces the legend, and the beach's heights go under its words.**
+- Input: the `o` marks are removed, and the legend is `* Bondi`. Then come a blank line and `Rating: ***`.
+- Right: Bondi has the heights, or the legend is reported as unclear (rule 8).
+- Got: a beach called "Rating" has them, in an archive too, and Bondi isn't mentioned.
+- So too for the footnote `* = estimated from the buoy`.
+- A heading doesn't always help. Keep both kinds of mark, with `Key: * = Bondi`, a blank line, and the
+  lines `Outlook`, `* Swell building` and `  o Best on Tuesday`. The verdict at 06:00 is "Swell
+  building over Best on Tuesday".
+
+**3. A second row of time labels is dropped, so the times are wrong.**
+- Input: the time labels are as follows, with `--archive --csv bigger`.
+
+         18:00 00:00 06:00
+         2 Jan 3 Jan
+
+- Right: Bondi is bigger at 2021-01-02 18:00, as the plot says, and as the program says once the
+  third label has `3 Jan` under it too. A refusal would do as well.
+- Got: 2021-01-03 18:00. Every reading is a day late, so it's compared with another day's waves.
+- Without `--archive`, `12:00 12:00 12:00` over `3rd 5th 7th` gives days 1, 2 and 3, for 1, 3 and 5.
+- `6:00 7:00 8:00` with `p.m.` under each gives 06:00 to 08:00. So does a `pm` five blanks after the
+  last label. With `PM` under each, they're rightly 18:00 to 20:00.
+
+**4. A plot's whole top row is lost when letter marks start on the height axis.**
+- Input: `*` is `A` and `o` is `B`, the legend is `Key: A = Bondi  B = Manly  C = Kirra`, and the top
+  row is `2 ACBA           B`.
+- Right: each of those five marks reads 1.75 to 2.25, and the verdicts at 06:00 and 12:00 stay. With
+  `|` for the first `A`, the other four are read (rules 2, 6 and 7). NOTES.md only takes such a row for
+  a title if it has no height label.
+- Got: none of the five, and "No beach was definitely bigger than another."
+
+**5. A legend's symbols become readings.** SPEC.md and rule 4 say that they never do.
+- Input: `Key:`'s line is removed, and these rows are put on top of the plot.
+
+      3 |    * - * Bondi
+        |    o - o Manly
+
+- Right: the plot's six readings, as with the samples `*--*` and `* * *`, or a refusal.
+- Got: also Bondi at 2.75 to 3.25 and Manly at 2.25 to 2.75, both at 07:00.
+- So too for `* -- *`. And so too for `*     Bondi` over `o     Manly`, with `Key:`'s line kept. The
+  warning then says that each name "was skipped, along with any symbol beside it".
+
+**6. "and" and "vs" become part of a name, so an archive makes two beaches of one.**
+- Input: the plot, a blank line, and the plot with `Key: Bondi (*) and Manly (o)`, with `--archive`.
+- Right: two beaches, Bondi and Manly (rule 8).
+- Got: a third, "and Manly", with its own verdicts and a tally against Manly.
+- `Key: * = Bondi and o = Manly` gives "Bondi and", `Bondi (*) vs Manly (o)` gives "vs Manly", and
+  `* for Bondi, o for Manly` gives "for Bondi" and "for Manly".
+
+**7. A legend on the right loses the entry that's level with a line.**
+- Input: `Key:`'s line is removed, and the top two rows are these.
+
+      2 |--*-----------o--   --*-- Bondi
+        |        o           --o-- Manly
+
+- Right: both beaches and both verdicts. README.md lists this place and this way to write a legend (rule 6).
+- Got: only Manly, no verdicts, and a warning that "the legend doesn't name" `*`.
+- So too for `--*-- Bondi` or `* - Bondi` beside the top line of a box.
+- With only Bondi, and the top row `2 |..*..............   Bondi *`, the 06:00 mark is missing. The
+  only warning is about a `*` "outside the axes".
+
+**8. Two smaller losses.**
+- Manly's symbol is `^`, and the top row is `2 ^  *           ^`. The mark on the axis gives no reading,
+  though one a row lower does. README.md says that marks may be on the axes in any row, and knows no
+  arrowhead but `>`.
+- Bondi's marks are `1`, Manly has none, and the legend is `Key: 1 Bondi  2 Manly`. Manly should be listed
+  as missing (rule 3, and README.md's "Other beaches with no marks stay"). It isn't listed at all.
+
+### For the owner to decide
+README.md or NOTES.md gives a rule that leads to each of these, but each could hurt a user. All exit
+with 0 and give no warning.
+
+- `o = no report`, `o = not recorded` and `o = off scale` become beaches with heights, and win verdicts
+  such as "no report over Bondi".
+- An axis with only the labels 1 and 10 is linear, even if the title says "log scale". A mark halfway
+  up reads 4.37 to 6.63, for about 3.2.
+- A time axis with the newest on the left is read as running forward. `12:00 09:00 06:00` covers three
+  days, and `5 Jan 4 Jan 3 Jan` three years.
+- `Jan-21 Feb-21 Mar-21`, as a spreadsheet writes months, are the 21st of each. The seasons `2009-10`,
+  `2010-11` and `2011-12` are October, November and December.
+- A top label of `2+` or `> 2` is read as 2, so a mark there is said to be at most 2.25.
+- A beach that's drawn with dashes is left out of `Key: * Bondi  - Manly`. Only `- = Manly` gets a warning.
