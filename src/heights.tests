@@ -211,3 +211,23 @@ test "a range covers its row's real edges on a logarithmic scale whose labels ar
     expect F64(range.low) <= edges[0] and edges[1] <= F64(range.high)
   }
 }
+
+test "a label is read whatever words come before it, and refused if one is another number" {
+  words = each("", "Height", "Hm0", "H1/3", "(Hm0)", "H_10")
+  other =
+    each("", "N", "N.5m", "N ft", "N -", "N to", "(N.5 m)", "N'", "~N", "N,5 m /", "Hm0=N", "N |")
+  unit = each("", "ft", " in")
+
+  // One such label is enough, wherever it is.
+  rows: List<Int> = each([0, 1, 2], [0], [1], [2])
+  margins = List.filled_by(3, row => {
+    before = if rows.has(row) { other.replace("N", "{2 - row}") } else { "" }
+    "{words} {before} {9 - 3 * row}{unit}"
+  })
+
+  if other.is_empty() {
+    expect axis_of(margins.map(margin => margin[..])).shown(1) == "4.5 to 7.5"
+  } else {
+    expect refusal(margins.map(margin => margin[..])).contains("height label")
+  }
+}
