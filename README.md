@@ -164,7 +164,9 @@ Joining is a guess too:
   after it in its row is a mark. A tick or a mark may come just before it. No other sign, such as
   `→`, is known as one, so the x of `──→x` is read as a mark if x is a symbol.
 - **Heights** are numbers on the left, such as `1.5` or `6 ft`, that rise up the page on a linear or a
-  logarithmic scale.
+  logarithmic scale. Words may come before a label, as in `Hm0 2`, but another number refuses the
+  plot, as in `1.8m  6`, `2 - 3` and `2 ft 6 in`. Digits that follow a letter, as in `H1/3`, are part
+  of a word. That's a guess: `10-day 2` and `H(1/3) 2` are refused, and `max1.8m 6` is read as 6.
 - **Times** are under the plot, on a linear scale: `12`, `06:00`, `0600`, `6am`, `Mon`, `Mon 06:00`,
   `3 Jan`, `3/1/2024`, `2024-01-03` or `Jan 2024`. Labels of four digits are times of day if one
   starts with 0, or if each is a valid time up to 2400 and they aren't all from 1900 to 2099. That's

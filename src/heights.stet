@@ -106,9 +106,13 @@ fn read_labels(page: Page, frame: Frame) -> (List<Label>, List<Quantity>, List<T
 
   var labels = List<Label>(), quantities = List<Quantity>(), texts = List<Text>()
   for row in reverse frame.top..frame.bottom + 1 {
-    text = label_text(page.text(row, 0, frame.left)) else continue
+    (before, text) = split_margin(page.text(row, 0, frame.left)) else continue
     quantity = number.parse(text)
       else fail Problem { row, message: "the height label \"{text}\" isn't a number" }
+    if number.is_in(before) {
+      fail Problem { row, message: "the height label \"{before} {text}\" has more than one number" }
+    }
+
     cell = frame.bottom - row
     labels.push(Label { value: quantity.millionths, first: cell, last: cell })
     quantities.push(quantity)
@@ -139,17 +143,16 @@ fn row_ranges(fits: [Fit], frame: Frame) -> Map<Int, Range> {
 // Returns the height that a row is labeled with, if the y axis is in column `left`.
 pub fn label_at(page: Page, row: Size, left: Size) -> Int? { label_in(page.text(row, 0, left)) }
 
-pub fn label_in(margin: Str) -> Int? { number.parse(try label_text(margin))?.millionths }
+pub fn label_in(margin: Str) -> Int? { number.parse((try split_margin(margin)).1)?.millionths }
 
-// Returns the label at the end of a margin, without the tick after it or a title before it.
-fn label_text(margin: Str) -> Text? {
+// Returns the words before the label at the end of a margin, and the label without its tick.
+fn split_margin(margin: Str) -> (Text, Text)? {
   var chars = margin.char_list()
   while chars.last() is some(char) and (char == ' ' or frame.is_line(char)) { _ = chars.pop() }
   words = margin.first_chars(chars.size).words().list()
-  last = try words.last()
-  if frame.has_digit(last) { return last }
-  before = try words.get(words.size - 2)
-  if frame.has_digit(before) { "{before} {last}" } else { none }
+  start = try words.find_last_where(word => frame.has_digit(word))
+  if start < words.size - 2 { return none }
+  (words[..start].join(" "), words[start..].join(" "))
 }
 
 // Returns the scales that have each label in the middle of its row. Two labels fit both kinds of

@@ -16,6 +16,16 @@ pub fn parse(text: Str) -> Quantity? {
   Quantity { millionths: (try Millionths.read(digits)).units, unit: unit.lower_ascii() }
 }
 
+// Whether a text has a number in it. The digits of a name such as Hm0, H1/3 or H_10 aren't one.
+pub fn is_in(text: Str) -> Bool {
+  text.size.any_below(index => {
+    before = text.bytes[..index]
+    goes_on = before.last() is some(byte) and (byte.is_letter() or byte.is_digit() or byte == '_')
+      or before.last_items(2) is ['0'..='9', '/' | '.']
+    text[index].is_digit() and not goes_on
+  })
+}
+
 pub fn format(millionths: Int) -> Text {
   Millionths.units(millionths).text().without_trailing_zeros()
 }
