@@ -82,3 +82,216 @@ test "a height label with two numbers is refused" with scenarios {
     expect result.stderr.count("height label") == 3
   })
 }
+
+test "a title's unit may follow a name with digits, or end in a stop" with scenarios {
+  with_tool(() => {
+    write_file(
+      "a.txt",
+      """
+        Surf (Hm0 ft), 3 January 2021
+
+        2 |  *
+          |
+        1 |        *
+          |
+        0 +--+-----+--
+           06:00 09:00
+        Key: * = Bondi
+        """,
+    )
+
+    write_file(
+      "b.txt",
+      """
+        3 January 2021, surf (H1/3 ft)
+
+        2 |  *
+          |
+        1 |        *
+          |
+        0 +--+-----+--
+           06:00 09:00
+        Key: * = Kirra
+        """,
+    )
+
+    write_file(
+      "c.txt",
+      """
+        Surf (ft.), 3 January 2021
+
+        2 |  *
+          |
+        1 |        *
+          |
+        0 +--+-----+--
+           06:00 09:00
+        Key: * = Manly
+        """,
+    )
+
+    result = run_command("--archive --unit m --csv ranges a.txt b.txt c.txt")
+    expect result.stdout == """
+      time,from,to,beach,low,high,status
+      2021-01-03 06:00,2021-01-03 05:45,2021-01-03 06:15,Bondi,0.5334,0.6858,seen
+      2021-01-03 06:00,2021-01-03 05:45,2021-01-03 06:15,Kirra,0.5334,0.6858,seen
+      2021-01-03 06:00,2021-01-03 05:45,2021-01-03 06:15,Manly,0.5334,0.6858,seen
+      2021-01-03 09:00,2021-01-03 08:45,2021-01-03 09:15,Bondi,0.2286,0.381,seen
+      2021-01-03 09:00,2021-01-03 08:45,2021-01-03 09:15,Kirra,0.2286,0.381,seen
+      2021-01-03 09:00,2021-01-03 08:45,2021-01-03 09:15,Manly,0.2286,0.381,seen
+
+      """
+    expect result.exit_code == 0
+    expect result.stderr == ""
+  })
+}
+
+test "--unit isn't trusted for a plot that mentions another" with scenarios {
+  with_tool(() => {
+    write_file(
+      "square.txt",
+      """
+        Surf [ft], 3 January 2021
+
+        2 |  *
+          |
+        1 |        *
+          |
+        0 +--+-----+--
+           06:00 09:00
+        Key: * = Bondi
+        """,
+    )
+
+    write_file(
+      "words.txt",
+      """
+        Surf in feet, 3 January 2021
+
+        2 |  *
+          |
+        1 |        *
+          |
+        0 +--+-----+--
+           06:00 09:00
+        Key: * = Bondi
+        """,
+    )
+
+    write_file(
+      "inches.txt",
+      """
+        Surf (inches), 3 January 2021
+
+        2 |  *
+          |
+        1 |        *
+          |
+        0 +--+-----+--
+           06:00 09:00
+        Key: * = Bondi
+        """,
+    )
+
+    write_file(
+      "under.txt",
+      """
+        Surf, 3 January 2021
+        Height (ft)
+
+        2 |  *
+          |
+        1 |        *
+          |
+        0 +--+-----+--
+           06:00 09:00
+        Key: * = Bondi
+        """,
+    )
+
+    write_file(
+      "name.txt",
+      """
+        Surf, 3 January 2021
+
+        2 |  *
+          |
+        1 |        *
+          |
+        0 +--+-----+--
+           06:00 09:00
+        Key: * = Bondi (ft)
+        """,
+    )
+
+    write_file(
+      "joined.txt",
+      """
+        Surf (m)
+
+        2 |  *
+          |
+        1 |              *
+          |
+        0 +--+-----------+--
+          3/1/2021    4/1/2021
+        Key: * = Avoca
+        Manly (ft)
+
+        2 |  *
+          |
+        1 |              *
+          |
+        0 +--+-----------+--
+          3/1/2021    4/1/2021
+        Key: * = Manly
+        """,
+    )
+
+    write_file(
+      "agrees.txt",
+      """
+        Surf in metres, 3 January 2021
+
+        2 |  *
+          |
+        1 |        *
+          |
+        0 +--+-----+--
+           06:00 09:00
+        Key: * = Kirra
+        """,
+    )
+
+    write_file(
+      "depth.txt",
+      """
+        3 January 2021, buoy in 80 ft of water
+
+        2 |  *
+          |
+        1 |        *
+          |
+        0 +--+-----+--
+           06:00 09:00
+        Key: * = Noosa
+        """,
+    )
+
+    result = run_command(
+      "--archive --unit m --csv ranges square.txt words.txt inches.txt under.txt name.txt joined.txt agrees.txt depth.txt"
+    )
+    expect result.stdout == """
+      time,from,to,beach,low,high,status
+      2021-01-03 00:00,2021-01-02 23:00,2021-01-03 01:00,Avoca,1.75,2.25,seen
+      2021-01-03 06:00,2021-01-03 05:45,2021-01-03 06:15,Kirra,1.75,2.25,seen
+      2021-01-03 06:00,2021-01-03 05:45,2021-01-03 06:15,Noosa,1.75,2.25,seen
+      2021-01-03 09:00,2021-01-03 08:45,2021-01-03 09:15,Kirra,0.75,1.25,seen
+      2021-01-03 09:00,2021-01-03 08:45,2021-01-03 09:15,Noosa,0.75,1.25,seen
+      2021-01-04 00:00,2021-01-03 23:00,2021-01-04 01:00,Avoca,0.75,1.25,seen
+
+      """
+    expect result.exit_code == 1
+    expect result.stderr.count("no known unit") == 6
+  })
+}
