@@ -73,7 +73,12 @@ Archives:
   A number before the date counts wherever it is, as the 06 of "06:00" does, unless a letter touches it.
 - Labels such as `29 Feb` that fit no scale in the title's year can't be dated.
 - A unit may have other words beside it in its brackets, as in "(in feet)".
-- A unit just after a number, as in "(buoy in 80 m of water)", isn't the plot's.
+- A unit just after a number, as in "(buoy in 80 m of water)", isn't the plot's. Nor is the m of
+  "a.m.", "I'm" or "m/s". In a title's brackets, "m." is an initial unless it comes last.
+- A remark after a beach's name, as in "Bondi (m)" or "Bondi, in feet", can rule out `--unit` too.
+- The block of text above a plot never has the axes or the labels of the plot before. It has that
+  plot's legend only if the block runs on from it, with no blank line. Over a plot with no title, a
+  footnote of the plot before looks just like a title that runs on, and so can rule out `--unit`.
 - Two different units in a title aren't settled by `--unit`.
 - A plot with no date and no unit is reported for both. One that's left out still gets its warnings.
 - Names are put in order by character code, once A to Z are made small.

@@ -113,7 +113,8 @@ every half hour, take about four seconds and half a gigabyte.
 
 Dating is a guess, and a wrong date compares one day's waves with another's:
 
-- The title is the longest line in the four above the plot. A date or a unit on another line is missed.
+- The title is the longest line in the four above the plot. A date on another line is missed, and a
+  unit there can only rule out `--unit`.
 - A title that comes straight after the plot before, and has a blank line under it, is taken for that
   plot's footnote. `cat` can do that, and the order then matters, so give files by name or put a blank
   line between plots.
@@ -123,7 +124,8 @@ Dating is a guess, and a wrong date compares one day's waves with another's:
 - 3/1/2021 is always in January. A label such as `3 Jan 1000` is in the year 1000. The weekday of a
   label such as `Mon 3 Jan` isn't checked.
 - There are no time zones and no daylight saving, so all of the plots have to keep the same clock.
-- Some good titles are refused, such as "3rd January 2021", "3.1.2021" and "Reef 2, 3 January 2021".
+- Some good titles are refused, such as "3rd January 2021", "3.1.2021", "Reef 2, 3 January 2021" and
+  "Surf (H1/3 ft), 3 January 2021".
 
 ### Units
 
@@ -132,8 +134,15 @@ A plot's unit is its labels', else the one in round brackets in its title, else 
 ft and feet, in any case. A plot that's left with an unknown unit, two different ones or none has no
 known unit. Ranges become metres, rounded outward to six places, before they're compared.
 
-Other words in brackets are ignored, and so is a unit outside them. So `--unit` is trusted for a plot
-whose title says "(inches)" or "in feet", and gives it false heights if it's wrong.
+Other words in the brackets are ignored, so "(Hm0 ft)", "(H1/3 ft)" and "(ft.)" are all feet.
+
+A plot that would take `--unit` has no known unit if a different one is a word in its title, its
+beaches' names or the nearest block of text in the four lines above it. The known units and "inches"
+count, but not just after a number, nor as a legend's symbol. That's a guess:
+
+- "Tide in feet" leaves out a plot that's in metres, and "M. Smith" one that's in feet.
+- `--unit` is still trusted over "foot", "(in)", "yards" and "January 2021 ft", and over a unit that's
+  anywhere else, such as in a footnote or beside the height axis. The heights are then false.
 
 ### Joining
 

@@ -37,7 +37,7 @@ pub fn Archive.add(edit self, file: Str, plot: Plot, fallback: Unit?) -> List<Pr
     })
   }
 
-  unit = units.of(plot.heights.unit, plot.title, fallback) catch reason {
+  unit = units.of(plot.heights.unit, plot.title, fallback, plot.mentions) catch reason {
     message = "this plot has no known unit: {reason.explanation()}"
     return problems + [Problem { row: plot.row, message }]
   }

@@ -79,6 +79,10 @@ pub fn Page.text(self, row: Int, from: Int, to: Int) -> Text {
 
 pub fn Page.line(self, row: Int) -> Text { @text(row, 0, @width(row)) }
 
+pub fn Page.has_writing(self, row: Int) -> Bool {
+  @line(row).bytes.any(byte => byte.is_letter() or byte.is_digit())
+}
+
 // A wide character is kept in its first cell, but fills the next one too.
 fn Page.is_blank(self, row: Int, column: Int) -> Bool {
   @at(row, column) == ' ' and unicode.char_width(@at(row, column - 1)) < 2

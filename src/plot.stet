@@ -4,6 +4,7 @@ import ./frame { Frame }
 import ./heights { HeightAxis }
 import ./legend { Beach, Choice, Legend }
 import ./marks { Mark }
+import ./mentions
 import ./names
 import ./page { Page }
 import ./pairing
@@ -21,6 +22,7 @@ pub data Snapshot { time: Time, readings: List<Reading> }
 pub data Plot {
   row: Size,
   title: Text,
+  mentions: List<Text>,  // Other writing that may name the unit of its heights.
   heights: HeightAxis,
   beaches: List<Beach>,
   snapshots: List<Snapshot>,
@@ -90,14 +92,17 @@ pub fn read_all(text: Str, is_cautious: Bool, for_archive: Bool = false) -> List
   var outcomes = List<(Size, Outcome)>()
   for index, frame in frames {
     if not frame.is_readable { continue }
-    var from = pairing.room_start(page, frames, index)
+    room_start = pairing.room_start(page, frames, index)
+    var from = room_start
     if index > 0 and choices[index - 1]?.chosen.last() is some(entry) {
       from = max(from, entry.row + 1)
     }
 
     choice = choices[index]
+    nearby = choices[..index + 1].last_items(2).filter_map(each => each)
+    above = mentions.above(page, max(room_start, frame.top - title_reach), from, frame.top, nearby)
     outcome =
-      read_one(page, as_legend_has_it(frame, choice), from, choice, is_cautious, for_archive)
+      read_one(page, as_legend_has_it(frame, choice), from, above, choice, is_cautious, for_archive)
     outcomes.push((frame.top, outcome))
   }
 
@@ -120,11 +125,13 @@ fn has_own_rows(frame: Frame, others: [Frame]) -> Bool {
   others.all(other => other.bottom < frame.top or frame.bottom < other.top)
 }
 
-// The rows from `from` down to the frame aren't part of another plot.
+// The rows from `from` down to the frame aren't part of another plot. `above` is the nearest block
+// of text over it.
 fn read_one(
   page: Page,
   frame: Frame,
   from: Size,
+  above: [Text],
   choice: Choice?,
   is_cautious: Bool,
   for_archive: Bool,
@@ -171,6 +178,7 @@ fn read_one(
   :recovered(Plot {
     row: frame.top,
     title,
+    mentions: copy above + mentions.in_names(page, legend),
     heights,
     beaches: legend.beaches,
     snapshots: snapshots_of(page, frame, legend, heights, axis) catch problem {
@@ -214,8 +222,9 @@ fn title_of(page: Page, frame: Frame, from: Size, legend: Legend) -> Text {
     is_legend = legend.entries.any(entry => entry.row == row)
     is_notice =
       legend.notices.any(entry => entry.row == row and entry.span().size() >= line.char_count())
-    has_writing = line.bytes.any(byte => byte.is_letter() or byte.is_digit())
-    if has_writing and not is_legend and not is_notice and line.size > title.size { title = line }
+    if page.has_writing(row) and not is_legend and not is_notice and line.size > title.size {
+      title = line
+    }
   }
 
   title

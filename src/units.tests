@@ -26,9 +26,16 @@ test "a title's unit may have other words beside it, or be given twice" {
   expect of("", title, :cm) == :ft
 }
 
-test "other words, and units outside round brackets, are ignored" {
-  title = each("", "(NSW)", "()", "(m/s)", "(mm)", "(80 m)", "in m", "[m]", "(m", "m)", "(a) m (b)")
+test "other words are ignored" {
+  title = each("", "(NSW)", "()", "(m/s)", "(mm)", "(80 m)", "(depth=80 m.)", "(6 a.m.)", "Målaga")
   expect of("", title, :ft) == :ft
+  expect of("", title, none) fails :not_given
+}
+
+test "a unit outside round brackets, or an initial, only rules out a different option" {
+  title = each("in m", "[m]", "(m", "m)", "(a) m (b)", "(by M. Smith)", "(6 a. m.)")
+  expect of("", title, :m) == :m
+  expect of("", title, :ft) fails :contradicted("m")
   expect of("", title, none) fails :not_given
 }
 
