@@ -59,3 +59,7 @@ test "a caption isn't a label, but a misspelled label is reported" {
   expect texts(["    Mon   Tue   Wde"]) fails Problem { row: 3, .. }
   expect texts(["    0   six   12"]) fails Problem { row: 3, .. }
 }
+
+test "a date that's under two clock labels, or none, is a caption" {
+  expect texts(["  18:00 00:00", each("     3 Jan", "               3 Jan")]) == ["18:00", "00:00"]
+}
