@@ -64,6 +64,10 @@ Times:
 - A day with no time means its start, and a month means its first day.
 - A label that leaves out its day or year means the first such time after the label before it. Dates
   with no year have a 29 February only if the labels name it or fit better with it.
+- A clock label with no am or pm under it is the next such time on a 12-hour clock, or the last before
+  the first label that has one. Under a 24-hour clock, am and pm are ignored.
+- A date under a clock label has a day and a month. It's in a caption if a word other than "Date" or
+  "Day" is one blank away, and it's ignored if another label names only a weekday.
 - A label with no tick may be anywhere over its own text, which widens `From` and `To`. So may one
   that isn't centered on a lone tick, if a corner or a mark on the axis could hide another over it.
 

@@ -105,7 +105,9 @@ every half hour, take about four seconds and half a gigabyte.
 - Labels with a year date themselves.
 - Labels like `3 Jan` take the title's year, if it has just one from 1900 to 2099 and they don't run
   into another. Their scale is fitted in that year, leap or not.
-- Clock and weekday labels need a title with just one day, month and year, written as a label may be.
+- Clock labels with a date under any of them are dated by it, in the same ways. If only some have one,
+  they may run into another year too, so long as the title's date is one of their days.
+- Other clock and weekday labels need a title with just one day, month and year, written as a label may be.
   That's the first label's day. Its weekday has to agree, and so does one just before the title's
   date. No number of one or two digits may come before the date, as in "3-4 January 2021", though
   "13th" may.
@@ -121,8 +123,7 @@ Dating is a guess, and a wrong date compares one day's waves with another's:
 - The title's words aren't understood. "Issued 3 January 2021" dates tomorrow's forecast to the 3rd,
   and "Week ending 10 January 2021" starts a plot on the 10th unless a weekday disagrees. "Buoy 2001"
   gives a year, and "Reef 2 Jan 2021" a day.
-- 3/1/2021 is always in January. A label such as `3 Jan 1000` is in the year 1000. The weekday of a
-  label such as `Mon 3 Jan` isn't checked.
+- 3/1/2021 is always in January. The weekday of a label such as `Mon 3 Jan` isn't checked.
 - There are no time zones and no daylight saving, so all of the plots have to keep the same clock.
 - Some good titles are refused, such as "3rd January 2021", "3.1.2021", "Reef 2, 3 January 2021" and
   "Surf (H1/3 ft), 3 January 2021".
@@ -180,6 +181,14 @@ Joining is a guess too:
   `3 Jan`, `3/1/2024`, `2024-01-03` or `Jan 2024`. Labels of four digits are times of day if one
   starts with 0, or if each is a valid time up to 2400 and they aren't all from 1900 to 2099. That's
   a guess: an evening's `1900 1930 2000` stays numbers, and the years `1800 1810 1820` become times.
+  The same goes for four digits beside, over or under a day, so `3 Jan 1000` is at 10:00, but
+  `3 Jan 1900` and `3 Jan 2000` by themselves are a century apart.
+- **A second row** of time labels may have something under each label, or a date, `am` or `p.m.` under
+  only some. One that's under just one clock label is that label's, and labels with none count on or
+  back from it. A row of only ordinals, such as `3rd 5th 7th`, refuses the plot, and so does an `am` or
+  `pm` in the labels' own row that joins none. Other captions are ignored. That's a guess: any lone date
+  there counts, even the next plot's title. And the times may be wrong where a caption is ignored, as
+  are `Issued 2 Jan`, `2nd Jan`, weekdays under only some labels, and what's under two labels or none.
 - **The legend** is above, below, inside or to the right: `* Bondi`, `* = Bondi`, `Bondi *`,
   `Bondi (*)`, `--*-- Bondi` and the like. A heading of `Key` or `Legend` helps to tell it from a
   footnote.

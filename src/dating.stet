@@ -1,6 +1,6 @@
 // Puts a plot's time axis on the calendar, from its labels and its title.
 import time
-import ./stamp { Stamp }
+import ./stamp { day_seconds }
 import ./timeline { Timeline }
 import ./times { TimeAxis }
 import ./title
@@ -16,14 +16,11 @@ pub table Undated | explanation: Str {
 
 // Returns the axis with its times in seconds since 1970.
 pub fn dated(axis: TimeAxis, heading: Str, is_cautious: Bool) -> TimeAxis {
-  stamps = axis.stamps()
+  (_, stamps) = axis.stamps()
   :moment(first_day, _) = stamps[0] else fail Undated.plain_numbers
   dates = match first_day {
     :date(_) => return axis
-    :in_year(month, day) => {
-      year = title.only_year(heading) else fail Undated.no_year
-      in_year(time.Date.of(year, month, day) else fail Undated.misfit, stamps)
-    }
+    :in_year(_, _) => in_title_year(axis, heading)
     :unnamed | :weekday(_) => {
       date = title.only_date(heading) else fail Undated.no_date
       timeline.starting_on(date, stamps) else fail Undated.wrong_weekday
@@ -33,11 +30,27 @@ pub fn dated(axis: TimeAxis, heading: Str, is_cautious: Bool) -> TimeAxis {
   axis.refitted(dates, is_cautious) else fail Undated.misfit
 }
 
-fn in_year(first: time.Date, stamps: [Stamp]) -> Timeline {
-  dates = timeline.starting_on(first, stamps) else fail Undated.misfit
-  if dates.values.any(value => timeline.date_at(value)?.year != first.year) {
-    fail Undated.two_years
-  }
+fn in_title_year(axis: TimeAxis, heading: Str) -> Timeline {
+  year = title.only_year(heading) else fail Undated.no_year
+  dates = in_year(axis, year) else fail Undated.misfit
+  if dates.values.all(value => timeline.date_at(value)?.year == year) { return dates }
 
-  dates
+  // Clock labels may run over New Year, if the title's own day shows which one that is.
+  if not axis.has_day_under() { fail Undated.two_years }
+  date = title.only_date(heading) else fail Undated.two_years
+  options = [year - 1, year, year + 1].filter_map(each => in_year(axis, each))
+  [only] = options.filter(option => has_day(option, date)) else fail Undated.two_years
+  only
+}
+
+// Returns the labels' dates, given the year of the first one that names its day.
+fn in_year(axis: TimeAxis, year: Int) -> Timeline? {
+  (earlier, stamps) = axis.stamps()
+  :moment(:in_year(month, day), _) = stamps[0] else return none
+  (try timeline.starting_on(try time.Date.of(year, month, day), stamps)).counted_back(earlier)
+}
+
+fn has_day(dates: Timeline, date: time.Date) -> Bool {
+  days = dates.values.map(value => value.floor_div(day_seconds))
+  days[0] <= date.day_number() <= days[days.size - 1]
 }

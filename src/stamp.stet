@@ -25,7 +25,7 @@ pub type Day =
 pub type Stamp = count(Quantity) | moment(day: Day, seconds: Int)
 
 pub fn parse(label: Str) -> Stamp? {
-  text = label.lower_ascii().replace(",", " ").replace(" am", "am").replace(" pm", "pm")
+  text = without_stops(label).replace(",", " ").replace(" am", "am").replace(" pm", "pm")
   words = text.words().list()
   last = try words.last()
   if parse_day(words) is some(day) { return :moment(day, 0) }
@@ -39,6 +39,31 @@ pub fn parse(label: Str) -> Stamp? {
   }
 
   :count(try number.parse(label))
+}
+
+// Returns a label in small letters, with "pm" for "p.m." and the like.
+fn without_stops(label: Str) -> Text {
+  text = label.lower_ascii()
+  if text.has('.') {
+    text.replace(".m.", ".m").replace("a.m", "am").replace("p.m", "pm")
+  } else {
+    text
+  }
+}
+
+pub type Half = am | pm
+
+// Reads an am or a pm that's a word by itself.
+pub fn parse_half(word: Str) -> Half? {
+  Half.from_name(without_stops(word).trim_chars(ascii_set("()[].,")))
+}
+
+// Whether a label is a day of a month with no time, as "3 Jan" and "3/1/2024" are, and "Jan" isn't.
+pub fn is_day(label: Str) -> Bool {
+  text = label.lower_ascii().replace(",", " ")
+  words = text.words().list()
+  parts = words.join(" ").split_in(date_separators).count(part => parse_weekday(part) is none)
+  (parse_day(words), parts) is (some(:in_year(_, _)), 2) | (some(:date(_)), 3)
 }
 
 // Reads a date that has a day, a month and a year, and nothing else.

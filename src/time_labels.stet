@@ -2,27 +2,63 @@
 import ./frame { Frame, has_digit, is_line, is_upright }
 import ./page { Page, Span }
 import ./problem { Problem }
+import ./second_row
 import ./stamp { Stamp }
 
 // The longest label is like "Wed 3 Jan 2024 6 am".
 const max_words = 6
 
 // `columns` is the label's tick. If it has none, it's all the columns that the label is printed in.
-pub data TimeLabel { text: Text, stamp: Stamp, columns: Span }
+pub data TimeLabel {
+  text: Text,
+  stamp: Stamp,
+  columns: Span,
+  has_day_under: Bool,  // It's a clock label that's dated by a row which needn't date them all.
+}
 
-data Piece { text: Text, span: Span }
+pub data Piece { text: Text, span: Span }
 
 pub fn find_all(page: Page, frame: Frame) -> List<TimeLabel> {
   row = frame.label_row(page)
-  pieces = without_captions(pieces_of(page, row), frame)
-  with_colons(joined(pieces, pieces_of(page, row + 1)) else pieces).map(piece => TimeLabel {
-    text: piece.text,
-    stamp: stamp.parse(piece.text) else fail Problem {
-      row,
-      message: "the time label \"{piece.text}\" isn't a time or a number",
-    },
-    columns: columns_of(page, frame, piece.span),
+  (pieces, under) = rows_of(page, frame)
+  days = second_row.days(pieces, under)
+  List.filled_by(pieces.size, index => {
+    piece = pieces[index]
+    text = if days[index] is some(day) { "{day} {piece.text}" } else { piece.text }
+    TimeLabel {
+      text,
+      stamp: stamp.parse(text)
+        else fail Problem { row, message: "the time label \"{text}\" isn't a time or a number" },
+      columns: columns_of(page, frame, piece.span),
+      has_day_under: days[index] is not none,
+    }
   })
+}
+
+// Fails if a part of a time is printed that no label takes in, since the times may then be wrong.
+pub fn check_whole(page: Page, frame: Frame) {
+  row = frame.label_row(page)
+  if pieces_of(page, row).first_where(each => stamp.parse_half(each.text) is not none)
+      is some(half) {
+    fail Problem { row, message: "\"{half.text}\" isn't part of any time label" }
+  }
+
+  if second_row.are_ordinals(rows_of(page, frame).1) {
+    fail Problem { row, message: "days such as \"3rd\" under the time labels aren't supported" }
+  }
+}
+
+// Returns the labels, which may go on in further rows, and the row in which to look for their
+// dates.
+fn rows_of(page: Page, frame: Frame) -> (List<Piece>, List<Piece>) {
+  var row = frame.label_row(page)
+  upper = without_captions(pieces_of(page, row), frame)
+  both = joined(upper, pieces_of(page, row + 1))
+  if both is not none { row += 1 }
+  (labels, under) = (both else with_colons(upper), with_colons(pieces_of(page, row + 1)))
+  clocks = second_row.with_halves(labels, under) else return (labels, under)
+  has_days = under.any(piece => stamp.is_day(piece.text))
+  (clocks, if has_days { under } else { with_colons(pieces_of(page, row + 2)) })
 }
 
 // Splits a row into words, but keeps together the longest stretches that make one label.
@@ -70,25 +106,44 @@ fn joined(upper: [Piece], lower: [Piece]) -> List<Piece>? {
     under = lower[index]
     if under.span.last < top.span.first or top.span.last < under.span.first { return none }
     orders: List<Text> = ["{top.text} {under.text}", "{under.text} {top.text}"]
-    text = try orders.first_where(order => stamp.parse(order) is not none)
+    text = orders.first_where(order => stamp.parse(order) is not none)
+      else try orders.first_where(order => four_digits(order) is not none)
     pieces.push(Piece { text, span: top.span })
   }
 
-  pieces
+  labels = with_colons(pieces)
+  if labels.all(label => stamp.parse(label.text) is not none) { labels } else { none }
+}
+
+// Four digits, and the day that's beside them, which is empty if they're alone.
+data FourDigits { day: Text, digits: Text }
+
+// Puts a colon in labels such as "1200" and "3 Jan 1200", if they're times of day.
+fn with_colons(pieces: [Piece]) -> List<Piece> {
+  all = pieces.filter_map(piece => four_digits(piece.text))
+  dated = all.filter(label => not label.day.is_empty())
+  deciding = if dated.is_empty() and all.size == pieces.size { all } else { dated }
+  if not are_times(deciding) { return copy pieces }
+  pieces.map(piece => Piece { ..piece, text: four_digits(piece.text)?.as_time() else piece.text })
 }
 
 // 1200 and 1800 are times of day, but 2006 and 2012 are years, and 1200 and 1280 only numbers.
-fn with_colons(pieces: [Piece]) -> List<Piece> {
-  if not pieces.all(piece => piece.text.size == 4 and piece.text.parse_digits(10) is not none) {
-    return copy pieces
-  }
-
-  clocks = pieces.map(piece => Piece { ..piece, text: "{piece.text[..2]}:{piece.text[2..]}" })
-  are_times = pieces.any(piece => piece.text.starts_with("0"))
-    or clocks.all(clock => stamp.parse(clock.text) is not none)
-      and not pieces.all(piece => piece.text[..2] is "19" | "20")
-  if are_times { clocks } else { copy pieces }
+fn are_times(labels: [FourDigits]) -> Bool {
+  labels.any(label => label.digits.starts_with("0"))
+    or labels.all(label => stamp.parse(label.as_time()) is not none)
+      and not labels.all(label => label.digits[..2] is "19" | "20")
 }
+
+fn four_digits(label: Str) -> FourDigits? {
+  var words = label.words().list()
+  digits = words.remove(
+    try words.find_last_where(word => word.size == 4 and word.parse_digits(10) is not none)
+  )
+  day = words.join(" ")
+  if day.is_empty() or stamp.is_day(day) { FourDigits { day, digits } } else { none }
+}
+
+fn FourDigits.as_time(self) -> Text { "{@day} {@digits[..2]}:{@digits[2..]}".trim_start() }
 
 // A label belongs to the one tick that's over it, or else to the one that's just beside it.
 fn columns_of(page: Page, frame: Frame, label: Span) -> Span {

@@ -40,6 +40,18 @@ fn counted_from(first: Int, rest: [Stamp], style: Style) -> Timeline? {
   Timeline { style, values }
 }
 
+// Puts clock labels before the first value. Each means the last such time before the label after
+// it.
+pub fn Timeline.counted_back(self, clocks: [Stamp]) -> Timeline? {
+  var values = @values.reversed()
+  for clock in reverse clocks {
+    :moment(:unnamed, seconds) = clock else return none
+    values.push(next_in_cycle(values[values.size - 1] - day_seconds - 1, seconds, day_seconds))
+  }
+
+  Timeline { style: @style, values: values.reversed() }
+}
+
 // Returns the dates of labels that have no year, given the first one's day. There are none if that
 // label names another weekday.
 pub fn starting_on(date: time.Date, stamps: [Stamp]) -> Timeline? {

@@ -31,17 +31,28 @@ pub type TimeAxis {
 pub fn calibrate(page: Page, frame: Frame, is_cautious: Bool) -> TimeAxis {
   row = frame.label_row(page)
   labels = time_labels.find_all(page, frame)
+  time_labels.check_whole(page, frame)
   if labels.size < 2 {
     fail Problem { row: frame.bottom, message: "the time axis needs at least two labels under it" }
   }
 
-  timelines = timeline.interpretations(labels.map(label => label.stamp))
+  (earlier, stamps) = stamps_of(labels)
+  timelines = timeline.interpretations(stamps).filter_map(each => each.counted_back(earlier))
   if fit(frame, labels, timelines, is_cautious) is some(axis) { return axis }
   listed = labels.map(label => label.text).join(", ")
   fail Problem { row, message: "the time labels {listed} fit no linear scale" }
 }
 
-pub fn TimeAxis.stamps(self) -> List<Stamp> { @printed.map(label => label.stamp) }
+// Returns the labels that count back from the first with a date under it, and then the rest.
+fn stamps_of(labels: [TimeLabel]) -> (List<Stamp>, List<Stamp>) {
+  start = labels.find_where(label => label.has_day_under) else 0
+  count = if labels[..start].all(label => label.stamp is :moment(:unnamed, _)) { start } else { 0 }
+  (labels[..count].map(label => label.stamp), labels[count..].map(label => label.stamp))
+}
+
+pub fn TimeAxis.stamps(self) -> (List<Stamp>, List<Stamp>) { stamps_of(@printed) }
+
+pub fn TimeAxis.has_day_under(self) -> Bool { @printed.any(label => label.has_day_under) }
 
 // Fits the same labels again, once more is known of their times.
 pub fn TimeAxis.refitted(self, timeline: Timeline, is_cautious: Bool) -> TimeAxis? {
