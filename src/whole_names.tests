@@ -1,0 +1,128 @@
+// Writes names of several parts in each form and place of legend, and reads them back.
+import ./plot { Plot }
+
+type Place = above | inside | beside | below
+
+// A | parts the legend's rows. Each of the `marks` is drawn once, the first at a height of 4.
+fn read(place: Place, rows: Str, marks: Str) -> Plot {
+  lines = rows.split('|').list()
+  var body = ""
+  for row in 0..4 {
+    key = if place is :inside | :beside { lines.get(row) else "" } else { "" }
+    body.add("{4 - row} | {marks.char_list().get(row) else ' '}          {key}\n")
+  }
+
+  body.add("  +-+---+{if place is :inside { "-".repeat(70) } else { "" }}\n    0   6\n")
+  text = match place {
+    :above => "{lines.join("\n")}\n\n{body}"
+    :inside | :beside => body
+    :below => "{body}{lines.join("\n")}"
+  }
+
+  outcomes = plot.read_all(text, is_cautious: false)
+  [:recovered(plot)] = outcomes else panic("this plot wasn't read:\n{text}\n{outcomes}")
+  plot
+}
+
+fn beaches(plot: Plot) -> Text {
+  plot.beaches.map(beach => "{beach.symbol} {beach.name}").join("|")
+}
+
+type Form =
+  | symbol_first
+  | symbol_equals
+  | symbol_dash
+  | bracket_first
+  | name_first
+  | name_colon
+  | bracket_last
+
+fn Form.entry(self, symbol: Str, name: Str) -> Text {
+  match self {
+    :symbol_first => "{symbol} {name}"
+    :symbol_equals => "{symbol} = {name}"
+    :symbol_dash => "{symbol} - {name}"
+    :bracket_first => "({symbol}) {name}"
+    :name_first => "{name} {symbol}"
+    :name_colon => "{name}: {symbol}"
+    :bracket_last => "{name} ({symbol})"
+  }
+}
+
+// Expects just these beaches, each with just its own mark.
+fn expect_read_as(written: [Str], names: [Str]) {
+  symbols = each(["*", "o"], ["A", "B"]).first_items(written.size)
+  form = each(Form.all)
+  entries = List.filled_by(written.size, index => form.entry(symbols[index], written[index]))
+  plot = read(each(Place.all), entries.join(each("|", "  ")), symbols.join(""))
+  expect beaches(plot)
+    == List.filled_by(names.size, index => "{symbols[index]} {names[index]}").join("|")
+  expect plot.warnings.is_empty()
+  for index in 0..names.size {
+    ranges = plot.snapshots.flat_map(snapshot => copy snapshot.readings[index].ranges())
+    expect ranges.map(range => range.low) == [3_500_000 - index * 1_000_000]
+  }
+}
+
+test "each beach has the whole name that the legend gives it" {
+  (one, other) = each(
+    ("Narrabeen - North", "Narrabeen - South"),
+    ("Narrabeen – North End", "Narrabeen — South End"),
+    ("Narrabeen - N", "Narrabeen - S"),
+    ("Bondi (N)", "Bondi (S)"),
+    ("Bondi [1]", "Bondi(2)"),
+    ("Bondi (N end)", "Bondi (South, NSW)"),
+    ("Bondi (North) Reef", "Bondi (North) Point"),
+    ("Main Beach, QLD", "Main Beach, Byron, NSW"),
+    ("Main Beach [QLD]", "Main Beach [NSW]"),
+    ("Reef #2", "Reef #13"),
+    ("Reef #2 North", "Reef #2 - South"),
+    ("Reef No. 2", "Reef 11"),
+  )
+
+  names: List<Str> = each([one], [one, other], [one, "Manly"], ["Manly", other])
+  expect_read_as(names, names)
+}
+
+test "a remark isn't part of a name" {
+  remark = each(" (m)", ", estimated", " - by eye", " [estimated]")
+  expect_read_as(["Bondi{remark}", "Manly, NSW{remark}"], ["Bondi", "Manly, NSW"])
+}
+
+test "what's written like the legend's other entries is an entry, though it has no marks" {
+  row = each(
+    "Bondi (A)  Manly (B)",
+    "Bondi (A), Manly (B)",
+    "Bondi [A]|Manly [B]",
+    "(A) Bondi (B) Manly",
+    "Bondi A, Manly B",
+    "Bondi - A, Manly - B",
+    "A Bondi, B Manly",
+    "A = Bondi, B = Manly",
+    "A - Bondi B - Manly",
+  )
+
+  expect beaches(read(:below, "Key: {row}", each("AB", "A", "B", ""))) == "A Bondi|B Manly"
+}
+
+fn below(row: Str, marks: Str) -> Text { beaches(read(:below, row, marks)) }
+
+test below {
+  "N = Bondi (N)  S = Bondi (S)", "NS"                  => "N Bondi (N)|S Bondi (S)"
+  "# = Reef #1  2 = Reef #2", "#2"                      => "# Reef #1|2 Reef #2"
+  "* = Reef 2 - North", "*"                             => "* Reef 2 - North"
+  "Key: * Main Beach [QLD]", ""                         => "* Main Beach [QLD]"
+  "Key - Bondi, NSW *", "*"                             => "* Bondi, NSW"
+  "Sydney: * Bondi (N)  o Bondi (S)", "*o"              => "* Bondi (N)|o Bondi (S)"
+  "Surf (m)  * Bondi, NSW  o Manly", "*o"               => "* Bondi, NSW|o Manly"
+  "* = Bondi (c) Surfline", "*"                         => "* Bondi"
+  "* = Bondi, NSW  o = Manly  # = Bondi & Manly", "*o#" => "* Bondi, NSW|o Manly"
+  "* = Bondi  o = Manly  # = Bondi, Manly", "*o#"       => "* Bondi|o Manly"
+  "* = Bondi  ? = Missing - Buoy down", "*?"            => "* Bondi"
+}
+
+test "a mark beside a name in the plot isn't a part of it" {
+  plot = read(:inside, "1 = Bondi - 2|2 = Manly, NSW", "12")
+  expect beaches(plot) == "1 Bondi|2 Manly, NSW"
+  expect plot.snapshots.count(snapshot => snapshot.readings[1] is :seen(_)) == 2
+}
