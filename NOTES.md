@@ -110,7 +110,11 @@ Legends:
   few to go round, it's the one that goes without, unless blank lines set the legend nearer to it.
 - In "Sydney: * Bondi", the first name is a caption. In "Bondi: * estimated", it's the beach, since a
   lone remark in small letters isn't a name.
-- A heading such as "Key" never starts a name, so "Key A Bondi" is the entry for A.
+- A heading such as "Key" never starts a name, so "Key A Bondi" is the entry for A. Nor is one such as
+  "Legend for June" a part of one.
+- Two blanks end a name. Inside a plot, so does a lone symbol of the legend's after a dash or a comma.
+- A name's first part says whether it's a beach, so "Missing - Buoy down" isn't. "Bondi, Manly" is an
+  overlap if the legend has both.
 - A notice that starts with its copyright sign gets no warning, and a line with only that is no
   title. One notice doesn't make a beach of another.
 - A name has at least two different letters or digits. A symbol is one character, and can't be a dash

@@ -196,6 +196,13 @@ Joining is a guess too:
   another entry only if it's drawn as a mark, or it and the entry's symbol are both capitals or both
   digits. That's a guess: `1 Reef 2 North` is cut to "Reef", and `* Bondi X Manly` is one beach if X
   has no marks.
+- **A name of several parts** is kept whole: `Narrabeen - North`, `Bondi (N)`, `Main Beach, QLD`,
+  `Main Beach [QLD]` or `Reef #2`. A last part that starts with a small letter is a remark, so
+  `Bondi (m)` and `Bondi, estimated` are Bondi, though a word in round brackets stays, as in
+  `Bondi (ft)`. A part that could be a symbol is one if the legend needs it for a mark, or it's written
+  like another entry's, as in `Bondi (A)  Manly (B)`. That's a guess: `Sydney - Bondi *` and
+  `* Bondi, Manly` are each one name, `Bondi (N) *` is cut if N is drawn too, and so are
+  `Narrabeen - north`, `Narrabeen: North` and `Byron, 7 Mile`.
 - **A copyright notice** is ignored. That's an entry whose symbol is written `(c)`, `(C)` or `©`,
   unless that symbol is drawn in the plot or another entry's is in round or square brackets. It's a
   guess: a beach with no marks that's written so is left out, and a notice in a legend such as

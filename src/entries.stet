@@ -4,6 +4,7 @@ import ./drawn
 import ./frame { Frame }
 import ./lineup
 import ./page { Page, Span }
+import ./parts { Limits }
 import ./slot { Slot }
 import ./writing { Phrase, Sample, Side }
 
@@ -27,14 +28,16 @@ pub data Found {
   entries: List<Entry>,
   heading_rows: List<Size>,
   undrawn: Set<Char>,  // Capitals and digits that stand alone in the writing, and are never marks.
+  in_parts: List<Entry>,  // What would be entries too, if the parts of their names were joined.
 }
 
 pub fn is_heading(phrase: Phrase) -> Bool {
   phrase.text.lower_ascii() is "legend" | "key" | "symbols" | "beaches"
 }
 
-// Looks in the rows from `from` up to `to`, apart from the time labels.
-pub fn find_all(page: Page, frame: Frame, from: Size, to: Size) -> Found {
+// Looks in the rows from `from` up to `to`, apart from the time labels. With `kept`, the parts of
+// names are joined, but not over those entries' samples.
+pub fn find_all(page: Page, frame: Frame, from: Size, to: Size, kept: [Entry]? = none) -> Found {
   // Marks that are letters look like words until it's known which letters are symbols.
   rows = List.filled_by(
     frame.bottom + 1 - frame.top,
@@ -42,7 +45,7 @@ pub fn find_all(page: Page, frame: Frame, from: Size, to: Size) -> Found {
   )
   var symbols = Set.of(rows.flat_map(row => writing.lone_letters(row.first_items(frame.right + 1))))
   if rows.any(row => row.has('+')) { symbols.add('+') }
-  rough = scan(page, frame, rows, from, to, symbols, Set())
+  rough = scan(page, frame, rows, from, to, symbols, Set(), kept)
   symbols.extend(rough.entries.map(entry => entry.sample.symbol))
   inside = rough.entries.filter(entry => frame.has(entry.row, entry.sample.span.first))
   columns = Set.of(inside.map(entry => entry.sample.span.middle()))
@@ -55,18 +58,21 @@ pub fn find_all(page: Page, frame: Frame, from: Size, to: Size) -> Found {
       and not drawn.is_anywhere(page, frame, symbol, symbols, (_, _) => true)
   })
 
-  scan(page, frame, rows, from, to, symbols, undrawn)
+  scan(page, frame, rows, from, to, symbols, undrawn, kept)
 }
 
 // Returns a row's phrases. A lone capital or digit between two words belongs to the name if it's
-// `undrawn`, unless it and the entry's symbol are both capitals or both digits.
+// `undrawn`, unless it and the entry's symbol are both capitals or both digits. With `limits`,
+// the parts of names are joined too.
 pub fn phrases_of(
   row: Size,
   chars: [Char],
   symbols: Set<Char>,
   undrawn: Set<Char>,
+  limits: Limits? = none,
 ) -> List<Phrase> {
-  pieces = writing.phrases(chars, symbols)
+  var pieces = writing.phrases(chars, symbols)
+  if limits is some(given) { pieces = parts.joined(chars, pieces, given) }
   names = writing.joined(chars, pieces, (before, column) => {
     undrawn.has(chars[column]) and not is_heading(before)
   })
@@ -106,18 +112,23 @@ fn scan(
   to: Size,
   symbols: Set<Char>,
   undrawn: Set<Char>,
+  kept: [Entry]?,
 ) -> Found {
   var entries = List<Entry>(), slots = List<Slot>(), heading_rows = List<Size>()
+  var in_parts = List<Entry>()
   label_row = frame.label_row(page)
   for row in from..to {
     if frame.bottom < row <= label_row { continue }
     is_in_plot = frame.top <= row <= frame.bottom
     chars = if is_in_plot { rows[row - frame.top] } else { frame.writing_row(page, row) }
+    limits = kept.map(all => limits_of(row, all, is_in_plot))
     phrases = if is_in_plot {
-      phrases_of(row, chars, symbols, undrawn)
+      phrases_of(row, chars, symbols, undrawn, limits)
     } else {
-      phrases_of(row, chars, Set(), undrawn)
+      phrases_of(row, chars, Set(), undrawn, limits)
     }
+
+    in_parts.append(entries_in_parts(row, chars, phrases, is_in_plot))
 
     var outside = List<Entry>()
     for index, name in phrases {
@@ -152,7 +163,39 @@ fn scan(
 
   for row in inside.chunks_by(entry => entry.row) { entries.append(without_caption(row, page)) }
 
-  Found { entries: entries.sorted_by(entry => entry.row), heading_rows, undrawn }
+  Found { entries: entries.sorted_by(entry => entry.row), heading_rows, undrawn, in_parts }
+}
+
+fn limits_of(row: Size, kept: [Entry], is_in_plot: Bool) -> Limits {
+  samples = kept.filter(entry => entry.row == row).map(entry => entry.sample.span)
+  if not is_in_plot { return Limits { samples } }
+  inks = kept.map(entry => entry.sample.symbol) + kept.filter_map(entry => entry.sample.line)
+  Limits { samples, inks: Set.of(inks) }
+}
+
+// Returns the entries that a row may have whose names are of several parts. A name's last part may
+// be its symbol, as in "Reef #2 (A)", so it's tried with and without that. A comma or a sample in
+// brackets may end a name early.
+fn entries_in_parts(row: Size, chars: [Char], phrases: [Phrase], is_in_plot: Bool) -> List<Entry> {
+  longest = parts.joined(chars, phrases, Limits {})
+  if longest == phrases { return [] }
+  ends = longest.map(name => Span { ..name.span, first: name.span.last })
+  cells = List.filled_by(chars.size, column => Span { first: column, last: column })
+  before_commas = cells.filter(cell => writing.at(chars, cell.last + 1) == ',')
+  in_brackets = cells.filter(
+    cell => writing.at(chars, cell.last - 1) is '(' | '['
+      and writing.at(chars, cell.last + 1) is ')' | ']'
+  )
+  var found = List<Entry>()
+  for samples in [List<Span>(), ends, ends + before_commas, in_brackets] {
+    names = parts.joined(chars, phrases, Limits { samples })
+    for index, name in names {
+      if phrases.has(name) { continue }
+      found.append(entries_of(row, name, writing.samples(chars, names, index, is_in_plot)))
+    }
+  }
+
+  found
 }
 
 // In "Sydney: * Bondi", the symbol is Bondi's. It isn't Manly's in "Bondi: * Manly: o", and a
@@ -201,10 +244,12 @@ fn entries_of(row: Size, name: Phrase, samples: [Sample]) -> List<Entry> {
   entries
 }
 
-// With nothing after it, "Bondi A" may be a name and its symbol.
+// With nothing after it, "Bondi A" may be a name and its symbol. "Narrabeen - N" is only joined
+// into one phrase if it's all name.
 pub fn from_suffix(row: Size, name: Phrase) -> Entry? {
-  suffix = try name.text.cut_last(' ').1
-  [symbol] = suffix.char_list() else return none
+  (stem, suffix) = name.text.cut_last(' ')
+  [symbol] = (try suffix).char_list() else return none
+  if stem.char_list().last() is some(',' | '.' | '-' | '–' | '—' | '/') { return none }
   last = name.span.last
   Entry {
     row,

@@ -10,6 +10,7 @@ import ./meaning
 import ./notices
 import ./page { Page }
 import ./problem { Problem }
+import ./whole_names
 import ./writing { Phrase }
 
 pub data Beach { symbol: Char, name: Text }
@@ -79,8 +80,16 @@ pub data Choice {
 // Looks in the rows from `from` up to `to`. A neighboring plot may own a legend on the `shared`
 // side, so only the nearest one there is taken, and only as a last resort.
 pub fn choose(page: Page, frame: Frame, from: Size, to: Size, shared: Place?) -> Choice {
-  used = symbols_in(page, frame)
   found = entries.find_all(page, frame, from, to)
+  plain = choice_among(found, page, frame, shared)
+  if found.in_parts.is_empty() { return plain }
+  whole_names.choose(page, frame, plain, found.in_parts, kept => {
+    choice_among(entries.find_all(page, frame, from, to, kept), page, frame, shared)
+  })
+}
+
+fn choice_among(found: Found, page: Page, frame: Frame, shared: Place?) -> Choice {
+  used = symbols_in(page, frame)
   var groups = groups_of(found, frame, used)
 
   // The notices are left out after the grouping, so that one doesn't split a legend in two.
@@ -329,7 +338,7 @@ fn check_agreement(entries: [Entry]) {
   }
 }
 
-// Whether a phrase is the name in one of the entries.
+// Whether a phrase is the name in one of the entries, or a part of it.
 pub fn is_name_in(entries: [Entry], row: Size, phrase: Phrase) -> Bool {
-  entries.any(entry => entry.row == row and entry.name.span.first == phrase.span.first)
+  entries.any(entry => entry.row == row and entry.name.span.has(phrase.span.first))
 }

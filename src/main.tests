@@ -83,6 +83,15 @@ test "a title can't run as a formula, and a negative number stays a number" with
   })
 }
 
+test "a dash in a name needs no quotes, and doesn't let a title run as a formula" with scenarios {
+  with_tool(() => {
+    plot = "\n\n2 | *\n  |\n1 +-+---+\n    1   5\n* = Era - North"
+    expect run_command("--csv ranges", input: "Surf{plot}").stdout.lines()[1]
+      == "standard input,3,Surf,1,0.5,1.5,Era - North,1.75,2.25,,seen"
+    expect run_command("--csv ranges", input: "=SUM(A1){plot}").stdout.contains(`,"'=SUM(A1)",`)
+  })
+}
+
 test "being cautious widens the ranges, and calls fewer beaches bigger" with scenarios {
   with_tool(() => {
     output = run_command("--cautious sydney.txt").stdout

@@ -24,27 +24,46 @@ pub table Sheet.archive_header(self) -> Str {
 }
 
 pub fn Sheet.rows(self, file: Str, plot: Plot, places: Places?) -> Text {
-  var writer = csv.Writer.for_people(',', line_ending: :lf)
+  var text = ""
   names = plot.beaches.map(beach => beach.name)
   for snapshot in plot.snapshots {
     time = snapshot.time
     prefix: List<Text> = [file, "{plot.row + 1}", plot.title, time.name, time.earliest, time.latest]
     for row in @rows_at(names, snapshot.readings, [plot.heights.unit], places) {
-      writer.write_row(copy prefix + row)
+      text.add(line_of(prefix, row))
     }
   }
 
-  writer.take_text()
+  text
 }
 
 pub fn Sheet.archive_rows(self, entry: Entry, places: Places?) -> Text {
-  var writer = csv.Writer.for_people(',', line_ending: :lf)
+  var text = ""
   prefix =
     [entry.time, entry.window.low, entry.window.high].map(time => timeline.date_and_time(time))
-  for row in @rows_at(entry.beaches, entry.readings, [], places) {
-    writer.write_row(copy prefix + row)
+  for row in @rows_at(entry.beaches, entry.readings, [], places) { text.add(line_of(prefix, row)) }
+
+  text
+}
+
+// The writer for people quotes a whole row that has a dash after a blank. A name such as
+// "Narrabeen - North" is no formula, so it's left bare unless something else in the row needs care.
+fn line_of(prefix: [Text], rest: [Text]) -> Text {
+  row = copy prefix + rest
+  if not rest.any(cell => cell.contains(" - ")) { return written(row, for_people: true) }
+  undashed = copy prefix + rest.map(cell => cell.replace(" - ", " "))
+  needs_care = written(undashed, for_people: true) != written(undashed, for_people: false)
+  written(row, for_people: needs_care)
+}
+
+fn written(row: [Text], for_people: Bool) -> Text {
+  var writer = if for_people {
+    csv.Writer.for_people(',', line_ending: :lf)
+  } else {
+    csv.Writer.for_programs(',', line_ending: :lf)
   }
 
+  writer.write_row(row)
   writer.take_text()
 }
 

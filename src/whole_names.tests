@@ -121,6 +121,16 @@ test below {
   "* = Bondi  ? = Missing - Buoy down", "*?"            => "* Bondi"
 }
 
+test "a mark after a sample doesn't make that sample a part of the name" {
+  rows = each(
+    "Bondi (A)|Manly (B)  B",
+    "Bondi [A]|Manly [B]  A",
+    "Bondi (A)|Manly (B)A",
+    "Bondi - A|Manly - B",
+  )
+  expect beaches(read(:inside, rows, each("A", "AB"))) == "A Bondi|B Manly"
+}
+
 test "a mark beside a name in the plot isn't a part of it" {
   plot = read(:inside, "1 = Bondi - 2|2 = Manly, NSW", "12")
   expect beaches(plot) == "1 Bondi|2 Manly, NSW"

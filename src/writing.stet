@@ -3,12 +3,23 @@ import unicode
 import ./frame { is_dash, is_upright }
 import ./page { Span }
 
-pub data Phrase { text: Text, span: Span }
+pub data Phrase {
+  text: Text,
+  span: Span,
+  remark: Size? = none,  // The column where a last part in small letters starts, as in "Bondi (m)".
+}
 
-// Returns the part of a phrase that's before one of its columns.
+// The span still has the remark in it, so that none of that is read as marks.
+pub fn Phrase.without_remark(self) -> Phrase {
+  Phrase { text: @up_to(@remark else return self).text, span: @span }
+}
+
+// Returns the part of a phrase that's before one of its columns, and before any sign that links
+// them.
 pub fn Phrase.up_to(self, column: Size) -> Phrase {
-  text = @text.first_chars(column - @span.first).trim_end()
-  Phrase { text, span: Span { ..@span, last: @span.first + text.char_count() - 1 } }
+  var text = Text(@text.first_chars(column - @span.first).trim_end())
+  for link in [",", " -", " –", " —", " /"] { text = Text(text.trim_suffix(link)) }
+  Phrase { ..self, text, span: Span { ..@span, last: @span.first + text.char_count() - 1 } }
 }
 
 pub type Side = before | after
@@ -29,11 +40,11 @@ pub data Sample {
   clarity: Clarity = :clear,
 }
 
-fn at(row: [Char], column: Int) -> Char {
+pub fn at(row: [Char], column: Int) -> Char {
   if 0 <= column < row.size { row[column] } else { ' ' }
 }
 
-fn is_alphanumeric(char: Char) -> Bool { unicode.is_letter(char) or char.is_digit() }
+pub fn is_alphanumeric(char: Char) -> Bool { unicode.is_letter(char) or char.is_digit() }
 
 pub fn is_capital_or_digit(char: Char) -> Bool { char is 'A'..='Z' | '0'..='9' }
 
@@ -78,6 +89,7 @@ pub fn joined(row: [Char], all: [Phrase], belongs: fn(Phrase, Size) -> Bool) -> 
       edit last = found[found.size - 1]
       last.text.add(" {lone} {phrase.text}")
       last.span.last = phrase.span.last
+      last.remark = last.remark else phrase.remark
     } else {
       found.push(phrase)
     }
@@ -171,7 +183,7 @@ fn word_after(row: [Char], column: Int) -> Bool {
   is_word_at(row, column) or is_word_at(row, column + 1)
 }
 
-fn is_word_at(row: [Char], column: Int) -> Bool {
+pub fn is_word_at(row: [Char], column: Int) -> Bool {
   column < row.size and is_word(row[column..word_end(row, column)], Set())
 }
 

@@ -1,0 +1,139 @@
+// Reads a legend again, with the parts of its names joined.
+//
+// The (N) of "Bondi (N)" may be a part of the name or its symbol, and one row can't show which. So
+// the legend is first chosen with no parts joined, and the plot's marks show which samples to keep.
+import ./drawn
+import ./entries { Entry }
+import ./frame { Frame }
+import ./legend { Choice }
+import ./page { Page, Span }
+import ./parts
+import ./writing { Side }
+
+// `plain` has no parts joined, and `in_parts` are the entries that joining could add. `rejoined`
+// chooses a legend with every part joined but the given entries' samples.
+pub fn choose(
+  page: Page,
+  frame: Frame,
+  plain: Choice,
+  in_parts: [Entry],
+  rejoined: fn([Entry]) -> Choice,
+) -> Choice {
+  marked = with_marks(page, frame, plain.candidates + copy in_parts)
+  if not in_parts.any(entry => could_change(entry, plain.chosen, marked)) { return plain }
+  possible = possible_entries(plain, in_parts, marked)
+  sure = possible.filter(entry => is_sure(entry, marked))
+
+  // A beach may have no marks, so an entry that's written like a sure one may be right too.
+  forms = Set.of(sure.map(entry => form_of(page, entry)))
+  likely = possible.filter(entry => {
+    is_alike = sure.is_empty() or forms.has(form_of(page, entry))
+    is_sure(entry, marked) or is_alike and stands_alone(page, entry)
+  })
+
+  longest = rejoined(sure)
+  owners = plain.chosen.filter(entry => is_sure(entry, marked))
+  var best = without_takers(longest, owners)
+  if likely != sure {
+    other = without_takers(rejoined(likely), owners)
+    if score(other, marked) > score(best, marked) or spoils(best, other) { best = other }
+  }
+
+  for other in [plain, longest] {
+    if score(other, marked).0 > score(best, marked).0 { best = other }
+  }
+
+  if best.chosen == plain.chosen { return plain }
+  for edit entry in best.chosen { entry.name = entry.name.without_remark() }
+  best
+}
+
+// Returns the entries' symbols that are drawn in the plot, outside those entries.
+fn with_marks(page: Page, frame: Frame, entries: [Entry]) -> Set<Char> {
+  symbols = symbols_of(entries)
+  symbols.filter(symbol => drawn.is_anywhere(page, frame, symbol, symbols, (row, column) => {
+    not entries.any(entry => entry.row == row and entry.is_close() and entry.span().has(column))
+  }))
+}
+
+// An entry can't change a legend if its name has only taken in a sure sample, or if it has no marks
+// and is far from the legend, as a title may be.
+fn could_change(entry: Entry, legend: [Entry], marked: Set<Char>) -> Bool {
+  near = legend.filter(own => (own.row - entry.row).abs() <= entries.max_row_gap)
+  (legend.is_empty() or not near.is_empty() or marked.has(entry.sample.symbol))
+    and not near.any(
+      own => own.row == entry.row and own.span() == entry.name.span and is_sure(own, marked)
+    )
+}
+
+// Returns the plain legend's entries, and those that it may have missed for a part in the way, as
+// it does the (A) of "Reef #2 (A)".
+fn possible_entries(plain: Choice, in_parts: [Entry], marked: Set<Char>) -> List<Entry> {
+  own = plain.chosen.filter(entry => {
+    not plain.chosen.any(other => takes_sample(entry, other) and not takes_sample(other, entry))
+  })
+
+  unnamed = marked.difference(symbols_of(own))
+  seen = Set.of(plain.candidates.map(entry => place_of(entry)))
+  own
+    + plain.candidates.filter(entry => unnamed.has(entry.sample.symbol))
+    + in_parts.filter(entry => not seen.has(place_of(entry)))
+}
+
+fn is_sure(entry: Entry, marked: Set<Char>) -> Bool {
+  marked.has(entry.sample.symbol) and entry.sample.clarity is not :touched
+}
+
+// Whether a sample is neither a name's sign, nor like the # of "#13" or the N of "(N end)".
+fn stands_alone(page: Page, entry: Entry) -> Bool {
+  (symbol, span) = (entry.sample.symbol, entry.sample.span)
+  not parts.is_sign(symbol)
+    and not (symbol == '#' and page.at(entry.row, span.last + 1).is_digit())
+    and page.at(entry.row, span.first - 1) is not '(' | '[' | '#'
+}
+
+// How an entry is written: its symbol's side, the sign between the two, and whether they touch.
+fn form_of(page: Page, entry: Entry) -> (Side, Text, Bool) {
+  (name, sample) = (entry.name.span, entry.sample.span)
+  between = page.text(entry.row, min(name.last, sample.last) + 1, max(name.first, sample.first))
+  (entry.sample.side, Text(between.trim()), between.is_empty())
+}
+
+// In "Surf (m)  * Bondi", the caption reaches Bondi's sample once it has taken in the (m).
+fn without_takers(choice: Choice, owners: [Entry]) -> Choice {
+  chosen = choice.chosen.filter(entry => not owners.any(owner => takes_sample(entry, owner)))
+  Choice { ..choice, chosen }
+}
+
+// Whether an entry has another's sample from the far side, and is no nearer to it.
+fn takes_sample(entry: Entry, owner: Entry) -> Bool {
+  (mine, theirs) = (entry.sample, owner.sample)
+  entry.row == owner.row
+    and mine.span == theirs.span
+    and mine.side != theirs.side
+    and mine.gap >= theirs.gap
+}
+
+// Whether a legend has lost a row of another's, or only has its symbols in new places, as if the
+// mark after "Bondi (A)  A" were the sample.
+fn spoils(choice: Choice, other: Choice) -> Bool {
+  rows = Set.of(choice.chosen.map(entry => entry.row))
+  places = Set.of(other.chosen.map(entry => place_of(entry)))
+  added = symbols_of(choice.chosen).difference(symbols_of(other.chosen))
+  other.chosen.any(entry => not rows.has(entry.row))
+    or added.all(symbol => parts.is_sign(symbol))
+      and choice.chosen.any(entry => not places.has(place_of(entry)))
+}
+
+// Counts the `marked` symbols that a legend names, and then the beaches that it could give.
+fn score(choice: Choice, marked: Set<Char>) -> (Size, Size) {
+  symbols = symbols_of(choice.chosen)
+  names = Set.of(choice.chosen.map(entry => (entry.row, entry.name.span.first)))
+  (symbols.intersection(marked).size, min(symbols.size, names.size))
+}
+
+fn symbols_of(entries: [Entry]) -> Set<Char> { Set.of(entries.map(entry => entry.sample.symbol)) }
+
+fn place_of(entry: Entry) -> (Size, Span, Side) {
+  (entry.row, entry.sample.span, entry.sample.side)
+}
