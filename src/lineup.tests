@@ -68,3 +68,7 @@ test "lines that pass the other side of the names aren't samples" {
   expect read("## #Manly ***A***/ *A* #Era ###B####") == "A Manly, B Era +A"
   expect read("***A*** Bondi##*/###B### Coogee #") == "A Bondi, B Coogee"
 }
+
+test "a mark inside its own sample gets a warning" {
+  expect read("Bondi ***A***/Manly ##BB###") == "A Bondi, B Manly !"
+}
