@@ -1,0 +1,84 @@
+// Prints legends in many ways over the empty rows of a plot, and checks that no reading changes.
+import ./plot { Plot }
+
+// `rows` are the top two of the plot.
+fn read(rows: [Text], one: Str, two: Str, has_key: Bool) -> Plot {
+  text = """
+    4 |    {rows[0]}
+    3 |    {rows[1]}
+    2 |  {one}     {two}
+    1 |  {two}     {one}
+      +--+-----+----------------------------
+         0     6
+    {if has_key { "Key: {one} = Bondi  {two} = Manly" } else { "" }}
+    """
+
+  [:recovered(plot)] =
+    plot.read_all(text, is_cautious: false) else panic("this plot wasn't read:\n{text}")
+  plot
+}
+
+// In a `form`, 1 stands for the symbol and 2 for the name.
+fn legend(form: Str, one: Str, two: Str) -> List<Text> {
+  [form.replace("1", one).replace("2", "Bondi"), form.replace("1", two).replace("2", "Manly")]
+}
+
+fn expect_no_change(form: Str, has_key: Bool) {
+  (one, two) = each(("*", "o"), ("A", "B"), ("+", "x"))
+  found = read(legend(form, one, two), one, two, has_key)
+  expect found.snapshots == read(["", ""], one, two, has_key: true).snapshots
+}
+
+test "no sample gives a reading, however its symbols are linked" {
+  link = each("", " ", "-", "--", " - ", " -- ", " --- ", " - - ", "- -", " ─ ", " – ")
+  sample = each("1{link}1", "1{link}1{link}1")
+  form =
+    each("{sample} 2", "{sample}   2", "{sample} = 2", "2  {sample}", "2: {sample}", "2 {sample}")
+  expect_no_change(form, has_key: each(false, true))
+}
+
+test "a second legend gives no reading, however far its samples are from its names" {
+  (sample, gap) = (each("1", "--1--", "1 - 1", "(1)"), " ".repeat(each(2..=12)))
+  name = each("2", "2 Beach")
+  expect_no_change(each("{sample}{gap}{name}", "{name}{gap}{sample}"), has_key: true)
+}
+
+test "marks that are far from other writing are readings, unless they look like the legend" {
+  rows: List<Text> = each(
+    ["*      storm", "o      swell"],
+    ["o      Bondi", "*      Manly"],
+    ["*      Bondi", " o     Manly"],
+    ["*      Bondi *", "o      Manly o"],
+    ["*      * Bondi", "o      o Manly"],
+    ["- - * - - * Bondi", "- - o - - o Manly"],
+    ["--*---- * Bondi", "o------ o Manly"],
+  )
+
+  snapshots = read(rows, "*", "o", has_key: true).snapshots
+  expect snapshots.sum(snapshot => snapshot.readings.sum(reading => reading.ranges().size)) == 6
+}
+
+test "a mark anywhere in a sample gives no reading, and gets a warning" {
+  (upper, lower) = each(
+    ("***A***", "###B###"),
+    ("..A..", "..B.."),
+    ("---A---", "---B---"),
+    ("A---A", "B---B"),
+    ("A - A", "B - B"),
+  )
+
+  at = each(0..lower.size)
+  if lower[at] == 'B' { return }
+  covered = "{lower[..at]}B{lower[at + 1..]}"
+  rows: List<Text> =
+    each(["Bondi  {upper}", "Manly  {covered}"], ["{upper} Bondi", "{covered} Manly"])
+  found = read(rows, "A", "B", has_key: false)
+  expect found.snapshots == read(["", ""], "A", "B", has_key: true).snapshots
+  expect found.warnings is [warning] and warning.message.contains(`B beside "Manly" was skipped`)
+}
+
+test "samples that are only drawn differently get no warning" {
+  (upper, lower) =
+    (each("--*--", "*---*", "* - *", "*****"), each("--o--", "o---o", "o - o", "ooooo"))
+  expect read(["{upper} Bondi", "{lower} Manly"], "*", "o", has_key: false).warnings.is_empty()
+}
