@@ -121,6 +121,9 @@ Legends:
   or a `|`. A `+` on an axis is a tick, even if `+` is a symbol.
 - A sample on a line that another line or a mark crosses has the symbol that lines up with an
   untouched sample's. A mark that's inside a sample, or on the end of a name, is skipped with a warning.
+  A beach's own mark shows there if the sample is then lopsided, or has its symbol in more places than
+  another that's drawn like it, unless it's nothing but that symbol.
+- In "Beach A - A", the first A is the name's. A dashed line that runs on past "* - - *" is a grid.
 - Only a name inside the plot is checked for being covered. A capital after "Mc" or "Mac", and the
   digit of "1st" or "2nd", are the name's own. A sample that touches its name is taken to cover it,
   and the plot is refused, if the other rows' samples stand apart from their names in other columns.

@@ -226,6 +226,11 @@ Some marks look just like part of a legend, and are then lost:
 - Three or more of a sign or a small letter, such as `***` or `ooo`, may be how the legend shows a
   line, and so are all sample. There's a warning if they're off center from another beach's single
   symbol. Any symbol that's repeated alike in every row is all sample too.
+- A symbol that's repeated across dashes, as in `* - *`, `* -- *` and `* - - *`, is one sample, with no
+  warning. Across dots or two blanks it isn't, so the far `*` of `* . * Bondi` is read as a mark.
+- If the legend is elsewhere, symbols that line up far before their own beaches' names, as in
+  `*     Bondi` over `o     Manly`, are taken for a copy of it, and skipped with a warning. A lone one
+  that's more than four columns from its name is read as a mark, and so is one before other words.
 - A small letter that touches only a name, or a digit one blank after it, may be kept in the name,
   as in "Lennox" and "Reef 2".
 

@@ -26,6 +26,7 @@ pub fn Entry.span(self) -> Span {
 
 pub data Found {
   entries: List<Entry>,
+  distant: List<Entry>,  // In the plot, symbols that are too far from a name to make a legend.
   heading_rows: List<Size>,
   undrawn: Set<Char>,  // Capitals and digits that stand alone in the writing, and are never marks.
   in_parts: List<Entry>,  // What would be entries too, if the parts of their names were joined.
@@ -156,14 +157,14 @@ fn scan(
   }
 
   lined_up = lineup.entries_of(slots, symbols)
-  var inside = List<Entry>()
+  var inside = List<Entry>(), distant = List<Entry>()
   for index, entry in lined_up {
-    if is_near(lined_up, index) { inside.push(entry) }
+    if is_near(lined_up, index) { inside.push(entry) } else { distant.push(entry) }
   }
 
   for row in inside.chunks_by(entry => entry.row) { entries.append(without_caption(row, page)) }
 
-  Found { entries: entries.sorted_by(entry => entry.row), heading_rows, undrawn, in_parts }
+  Found { entries: entries.sorted_by(entry => entry.row), distant, heading_rows, undrawn, in_parts }
 }
 
 fn limits_of(row: Size, kept: [Entry], is_in_plot: Bool) -> Limits {
@@ -277,6 +278,33 @@ fn is_near(entries: [Entry], index: Size) -> Bool {
       and other.sample.side is :after
       and lines_up(entry.sample, other.sample)
       and (other.is_close() or not has_nearer)
+  })
+}
+
+// Returns the distant entries that are a second copy of a `legend`: each repeats one of its
+// entries, has no nearer sample that does, and lines up with another such repeat.
+pub fn Found.distant_copies(self, legend: [Entry], frame: Frame) -> List<Entry> {
+  far = @distant.filter(
+    entry => frame.has(entry.row, entry.name.span.first) and entry.repeats(legend)
+  )
+  if far.is_empty() { return far }
+  near = @entries.filter(entry => entry.repeats(legend))
+  all = near + far
+  far.filter(entry => {
+    not near.any(other => other.row == entry.row and other.name.span.overlaps(entry.name.span))
+      and all.any(
+        other => 0 < (other.row - entry.row).abs() <= max_row_gap
+          and lines_up(entry.sample, other.sample)
+      )
+  })
+}
+
+// A name may be shortened in one of the two, as "Bondi Beach" is to "Bondi".
+fn Entry.repeats(self, legend: [Entry]) -> Bool {
+  name = @name.text.lower_ascii()
+  legend.any(own => {
+    own.sample.symbol == @sample.symbol
+      and (name.contains(own.name.text.lower_ascii()) or own.name.text.lower_ascii().contains(name))
   })
 }
 

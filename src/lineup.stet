@@ -101,7 +101,12 @@ fn Lineup.entry_for(self, slot: Slot, entry: Entry) -> Entry? {
   }
 
   if nearest.span.overlaps(lined_up.span) or not slot.cells_in(both).has(' ') {
-    return if nearest.clarity is :touched or entry.name != own.name { entry } else { own }
+    is_piece = nearest.span.is_within(lined_up.span) and slot.cells_in(lined_up.span).has(' ')
+    return if nearest.clarity is :touched or is_piece or entry.name != own.name {
+      entry
+    } else {
+      own
+    }
   }
 
   // The nearest is a mark or a line, unless the legend is ragged and no other entry explains it.

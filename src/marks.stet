@@ -213,7 +213,7 @@ pub fn warnings(page: Page, frame: Frame, legend: Legend, from: Size = 0) -> Lis
       if not cells.is_free(column) {
         if legend.has(char)
             and frame.has(row, column)
-            and entry_hiding(legend, cells, row, column) is some(entry) {
+            and entry_hiding(page, legend, cells, row, column) is some(entry) {
           _ = first_rows.get_or_insert(
             "the {char} beside \"{entry.name.text}\" was skipped, since it's inside the legend",
             row,
@@ -251,13 +251,15 @@ fn holds_symbol(page: Page, frame: Frame, legend: Legend, row: Size, phrase: Phr
 }
 
 // Returns the entry that a symbol is in or against, if it's no part of its name, sign or sample.
-fn entry_hiding(legend: Legend, cells: Row, row: Size, column: Size) -> Entry? {
+fn entry_hiding(page: Page, legend: Legend, cells: Row, row: Size, column: Size) -> Entry? {
   char = cells.chars[column]
   in_row = legend.entries.filter(entry => entry.row == row)
   is_legends = in_row.any(entry => {
     sample = entry.sample
     entry.name.span.has(column)
-      or sample.span.has(column) and char == sample.symbol
+      or sample.span.has(column)
+        and char == sample.symbol
+        and not holds_own_mark(page, entry, legend)
       or sample.is_explicit and char is '=' | ':'
   })
 
@@ -265,6 +267,34 @@ fn entry_hiding(legend: Legend, cells: Row, row: Size, column: Size) -> Entry? {
   phrase = cells.phrases.first_where(each => each.span.has(column))
   in_row.first_where(
     entry => entry.span().has(column) or phrase?.span.first == entry.name.span.first
+  )
+}
+
+// Whether a sample has its symbol in more places than another that's drawn like it, as ##BB### has
+// under ***A***, or is lopsided with none like it. A doubtful one has its own warning.
+fn holds_own_mark(page: Page, entry: Entry, legend: Legend) -> Bool {
+  own = symbol_cells(page, entry)
+  if entry.sample.clarity is :doubtful or not (1 < own.count(cell => cell) < own.size) {
+    return false
+  }
+
+  others = legend.entries.filter(other => other != entry).map(other => symbol_cells(page, other))
+  entry.sample.line is not none
+    or own != own.reversed() and not others.has(own)
+    or others.any(other => {
+      other != own
+        and other.size == own.size
+        and other[0] == own[0]
+        and own.size.all_below(index => own[index] or not other[index])
+    })
+}
+
+// Returns whether each cell of an entry's sample has its symbol.
+fn symbol_cells(page: Page, entry: Entry) -> List<Bool> {
+  span = entry.sample.span
+  List.filled_by(
+    span.size(),
+    offset => page.at(entry.row, span.first + offset) == entry.sample.symbol,
   )
 }
 

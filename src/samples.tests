@@ -69,12 +69,14 @@ test "a mark anywhere in a sample gives no reading, and gets a warning" {
 
   at = each(0..lower.size)
   if lower[at] == 'B' { return }
-  covered = "{lower[..at]}B{lower[at + 1..]}"
+  mark = if lower.has(' ') { each("A", "B") } else { "B" }
+  covered = "{lower[..at]}{mark}{lower[at + 1..]}"
   rows: List<Text> =
     each(["Bondi  {upper}", "Manly  {covered}"], ["{upper} Bondi", "{covered} Manly"])
   found = read(rows, "A", "B", has_key: false)
   expect found.snapshots == read(["", ""], "A", "B", has_key: true).snapshots
-  expect found.warnings is [warning] and warning.message.contains(`B beside "Manly" was skipped`)
+  expect found.warnings is [warning]
+    and warning.message.contains("{mark} beside \"Manly\" was skipped")
 }
 
 test "samples that are only drawn differently get no warning" {

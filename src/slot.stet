@@ -52,6 +52,11 @@ fn Slot.clarity(self, sample: Sample, legend: [Slot], narrower: [Span]) -> Clari
     return if is_marks { :touched } else { :clear }
   }
 
+  // Another row's "o - o" only seems narrower if a mark has been printed inside it.
+  is_repeated =
+    legend.any(slot => slot.row != @row and linked(slot.cells_in(sample.span), cells) is not none)
+  if is_repeated { return :clear }
+
   // A legend may show a line as *** or *--*, where it shows another beach's marks as o.
   if is_letters or copies == 2 and not is_dashed { return :touched }
   if inner.first - sample.span.first == sample.span.last - inner.last { return :clear }
@@ -112,7 +117,9 @@ pub fn Slot.following(self, guide: Entry, guide_slot: Slot, symbols: Set<Char>) 
   var cells = @cells_in(span)
   if is_plus { cells[span.middle() - span.first] = '+' }
   sample = Sample { ..guide.sample, gap }
-  shown = writing.as_sample(cells) else overprinted(cells, guide_slot.symbol_offset(guide.sample))
+  shown = writing.as_sample(cells)
+    else overprinted(cells, guide_slot.symbol_offset(guide.sample))
+    else linked(cells, guide_slot.cells_in(span))
   if shown is some((symbol, line)) {
     return Entry { row: @row, name, sample: Sample { ..sample, symbol, line } }
   }
@@ -144,4 +151,14 @@ fn overprinted(cells: [Char], symbol_offset: Int?) -> (Char, Char?)? {
   }
 
   (symbol, if line == symbol or is_dash(line) { none } else { line })
+}
+
+// Reads a sample like the `guide`'s "* - *", whatever has been printed between its two symbols.
+fn linked(cells: [Char], guide: [Char]) -> (Char, Char?)? {
+  ([first, .., last], [one, ' ', link, .., other]) = (cells, guide) else return none
+  if is_dash(link) and one == other and first == last and first != ' ' and not is_dash(first) {
+    (first, none)
+  } else {
+    none
+  }
 }

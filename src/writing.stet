@@ -176,7 +176,15 @@ fn continuation(row: [Char], end: Int, symbols: Set<Char>) -> Int? {
   starts_entry = at(row, next) is '=' | ':' and word_after(row, next + 1)
     or at(row, next + 1) is '=' | '-' and word_after(row, next + 2)
     or at(row, next) == ' ' and is_word_at(row, next + 1)
-  if is_suffix and not starts_entry { next } else { none }
+  if not is_suffix or starts_entry { return none }
+
+  // It may start a sample, as in "Bondi A -- A". The dash of "Beach A - A" is only a sign.
+  sample = row[first..first + repeats_end(row[first..], 1, row[first])]
+  if sample.any(char => char != ' ' and is_link(char)) and sample is not [_, ' ', '-', ' ', _] {
+    none
+  } else {
+    next
+  }
 }
 
 fn word_after(row: [Char], column: Int) -> Bool {
@@ -265,18 +273,16 @@ fn sample_at(outward: [Char], gap: Size, is_among_marks: Bool) -> Near? {
   first = try token.first()
   run = token.find_where(char => char != first) else size
 
-  // The symbol may be repeated, as in ***, * * * or *--*--*, or be on a line, as in --*--.
+  // The symbol may be repeated, as in ***, * * * or * - *, or be on a line, as in --*--.
   symbol = token.first_where(char => not is_dash(char)) else first
   if token.all(char => char == symbol or is_dash(char)) {
-    var end = size
-    while size == 1
-        and at(rest, end) == ' '
-        and at(rest, end + 1) == symbol
-        and at(rest, end + 2) == ' ' {
-      end += 2
+    return Near {
+      symbol,
+      line: none,
+      is_explicit: false,
+      gap,
+      size: repeats_end(rest, size, symbol),
     }
-
-    return Near { symbol, line: none, is_explicit: false, gap, size: end }
   }
 
   // It may be wrapped, as in [*], '*' or ***A***.
@@ -296,6 +302,34 @@ fn sample_at(outward: [Char], gap: Size, is_among_marks: Bool) -> Near? {
     size: run,
     clarity: if is_touched { :touched } else { :clear },
   }
+}
+
+// Returns the end of a sample that has a blank after `size` cells, and may go on after that.
+fn repeats_end(cells: [Char], size: Size, symbol: Char) -> Size {
+  var end = size
+  var sure = size
+  var last = cells[..size].find_last_where(char => char == symbol) else panic("it's one of them")
+  while cells[last + 1..].find_where(char => not is_link(char)) is some(width)
+      and cells[last + 1 + width] == symbol {
+    link = cells[last + 1..last + 1 + width]
+    last += 1 + width
+    is_spaced = link is [' '] and size == 1 and at(cells, last + 1) == ' '
+    is_dashed = link is [' ', _, .., ' '] and not link[1..width - 1].has(' ')
+    if not is_spaced and not is_dashed and not is_broken_line(link) { break }
+    end = last + 1
+    if is_spaced or is_dashed { sure = end }
+  }
+
+  // A broken line that goes on past the last symbol is a grid, with marks on it.
+  if is_dash(at(cells, end)) or is_dash(at(cells, end + 1)) { sure } else { end }
+}
+
+fn is_link(char: Char) -> Bool { is_dash(char) or char is ' ' | '–' }
+
+// As between the symbols of "* - - *" and "*-- --*".
+fn is_broken_line(link: [Char]) -> Bool {
+  dashes = link.split_where(char => char == ' ').map(run => run.size)
+  dashes is [one, other] | [0, one, other, 0] and one == other and one > 0
 }
 
 pub fn is_bracket(char: Char) -> Bool { char is '(' | ')' | '[' | ']' | '\'' | '"' }
