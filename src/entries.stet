@@ -283,10 +283,8 @@ fn is_near(entries: [Entry], index: Size) -> Bool {
 
 // Returns the distant entries that are a second copy of a `legend`: each repeats one of its
 // entries, has no nearer sample that does, and lines up with another such repeat.
-pub fn Found.distant_copies(self, legend: [Entry], frame: Frame) -> List<Entry> {
-  far = @distant.filter(
-    entry => frame.has(entry.row, entry.name.span.first) and entry.repeats(legend)
-  )
+pub fn Found.distant_copies(self, legend: [Entry]) -> List<Entry> {
+  far = @distant.filter(entry => entry.repeats(legend))
   if far.is_empty() { return far }
   near = @entries.filter(entry => entry.repeats(legend))
   all = near + far
@@ -299,8 +297,8 @@ pub fn Found.distant_copies(self, legend: [Entry], frame: Frame) -> List<Entry> 
   })
 }
 
-// A name may be shortened in one of the two, as "Bondi Beach" is to "Bondi".
-fn Entry.repeats(self, legend: [Entry]) -> Bool {
+// Whether a legend has the same symbol and name. Either may be cut, as "Bondi Beach" is to "Bondi".
+pub fn Entry.repeats(self, legend: [Entry]) -> Bool {
   name = @name.text.lower_ascii()
   legend.any(own => {
     own.sample.symbol == @sample.symbol

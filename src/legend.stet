@@ -103,7 +103,7 @@ fn choice_among(found: Found, page: Page, frame: Frame, shared: Place?) -> Choic
   leading = ignored.filter(entry => entry.sample.side is :before)
   candidates = found.entries.filter(
     entry => leading.has(entry) or not is_name_in(leading, entry.row, entry.name)
-  ) + found.distant_copies(chosen, frame)
+  ) + found.distant_copies(chosen)
   Choice { chosen, candidates, notices: leading, undrawn: found.undrawn }
 }
 

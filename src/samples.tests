@@ -39,8 +39,14 @@ test "no sample gives a reading, however its symbols are linked" {
 
 test "a second legend gives no reading, however far its samples are from its names" {
   (sample, gap) = (each("1", "--1--", "1 - 1", "(1)"), " ".repeat(each(2..=12)))
-  name = each("2", "2 Beach")
+  name = each("2", "2 Beach", "2 (m)", "2, NSW")
   expect_no_change(each("{sample}{gap}{name}", "{name}{gap}{sample}"), has_key: true)
+}
+
+test "a second legend's names may be beyond the end of the axis" {
+  form = "1{" ".repeat(40)}2"
+  expect_no_change(form, has_key: true)
+  expect read(legend(form, "*", "o"), "*", "o", has_key: true).warnings.size == 2
 }
 
 test "marks that are far from other writing are readings, unless they look like the legend" {

@@ -43,7 +43,12 @@ pub fn choose(
     if score(other, marked).0 > score(best, marked).0 { best = other }
   }
 
-  if best.chosen == plain.chosen { return plain }
+  // If the legend is the same, other writing only changes where it's a second copy of it.
+  if best.chosen == plain.chosen {
+    copies = best.candidates.filter(entry => entry.repeats(plain.chosen))
+    return Choice { ..plain, candidates: plain.candidates + copies }
+  }
+
   for edit entry in best.chosen { entry.name = entry.name.without_remark() }
   best
 }
