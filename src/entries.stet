@@ -178,8 +178,8 @@ fn limits_of(row: Size, kept: [Entry], is_in_plot: Bool) -> Limits {
 // be its symbol, as in "Reef #2 (A)", so it's tried with and without that. A comma or a sample in
 // brackets may end a name early.
 fn entries_in_parts(row: Size, chars: [Char], phrases: [Phrase], is_in_plot: Bool) -> List<Entry> {
+  if not parts.has_any(chars, phrases) { return [] }
   longest = parts.joined(chars, phrases, Limits {})
-  if longest == phrases { return [] }
   ends = longest.map(name => Span { ..name.span, first: name.span.last })
   cells = List.filled_by(chars.size, column => Span { first: column, last: column })
   before_commas = cells.filter(cell => writing.at(chars, cell.last + 1) == ',')

@@ -13,6 +13,10 @@ data Part { first: Size, words: Size, end: Size }
 // Whether a character comes between a name's parts more often than it's a symbol.
 pub fn is_sign(char: Char) -> Bool { writing.is_bracket(char) or char is '–' | '—' | '/' }
 
+pub fn has_any(row: [Char], pieces: [Phrase]) -> Bool {
+  pieces.any(piece => part_at(row, pieces, piece.span.last + 1, Set()) is not none)
+}
+
 pub fn joined(row: [Char], pieces: [Phrase], limits: Limits) -> List<Phrase> {
   var names = List<Phrase>()
   for piece in pieces {

@@ -24,47 +24,59 @@ pub table Sheet.archive_header(self) -> Str {
 }
 
 pub fn Sheet.rows(self, file: Str, plot: Plot, places: Places?) -> Text {
-  var text = ""
+  var writer = new_writer(for_people: true), text = ""
   names = plot.beaches.map(beach => beach.name)
   for snapshot in plot.snapshots {
     time = snapshot.time
     prefix: List<Text> = [file, "{plot.row + 1}", plot.title, time.name, time.earliest, time.latest]
     for row in @rows_at(names, snapshot.readings, [plot.heights.unit], places) {
-      text.add(line_of(prefix, row))
+      add_row(edit text, edit writer, prefix, row)
     }
   }
 
-  text
+  text + writer.take_text()
 }
 
 pub fn Sheet.archive_rows(self, entry: Entry, places: Places?) -> Text {
-  var text = ""
+  var writer = new_writer(for_people: true), text = ""
   prefix =
     [entry.time, entry.window.low, entry.window.high].map(time => timeline.date_and_time(time))
-  for row in @rows_at(entry.beaches, entry.readings, [], places) { text.add(line_of(prefix, row)) }
+  for row in @rows_at(entry.beaches, entry.readings, [], places) {
+    add_row(edit text, edit writer, prefix, row)
+  }
 
-  text
+  text + writer.take_text()
 }
 
+// Adds a row after those in `text` and `writer`, which come in that order.
+//
 // The writer for people quotes a whole row that has a dash after a blank. A name such as
 // "Narrabeen - North" is no formula, so it's left bare unless something else in the row needs care.
-fn line_of(prefix: [Text], rest: [Text]) -> Text {
-  row = copy prefix + rest
-  if not rest.any(cell => cell.contains(" - ")) { return written(row, for_people: true) }
-  undashed = copy prefix + rest.map(cell => cell.replace(" - ", " "))
-  needs_care = written(undashed, for_people: true) != written(undashed, for_people: false)
-  written(row, for_people: needs_care)
+fn add_row(edit text: Text, edit writer: csv.Writer, prefix: [Text], rest: [Text]) {
+  if rest.any(cell => cell.contains(" - ")) {
+    undashed = copy prefix + rest.map(cell => cell.replace(" - ", " "))
+    if written(undashed, for_people: true) == written(undashed, for_people: false) {
+      text.add(writer.take_text())
+      text.add(written(copy prefix + rest, for_people: false))
+      return
+    }
+  }
+
+  writer.write_row(copy prefix + rest)
 }
 
 fn written(row: [Text], for_people: Bool) -> Text {
-  var writer = if for_people {
+  var writer = new_writer(for_people)
+  writer.write_row(row)
+  writer.take_text()
+}
+
+fn new_writer(for_people: Bool) -> csv.Writer {
+  if for_people {
     csv.Writer.for_people(',', line_ending: :lf)
   } else {
     csv.Writer.for_programs(',', line_ending: :lf)
   }
-
-  writer.write_row(row)
-  writer.take_text()
 }
 
 // `unit` is the cell for the unit, if the sheet has one.

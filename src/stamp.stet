@@ -167,7 +167,7 @@ fn find_name(names: [Str], word: Str) -> Size? {
   if word.size < 3 {
     none
   } else {
-    names.find_where(name => name.lower_ascii().starts_with(word))
+    names.find_where(name => name.first_bytes(word.size).equals_no_case_ascii(word))
   }
 }
 

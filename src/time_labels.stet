@@ -18,9 +18,11 @@ pub data TimeLabel {
 
 pub data Piece { text: Text, span: Span }
 
-pub fn find_all(page: Page, frame: Frame) -> List<TimeLabel> {
+// With `must_be_whole`, it fails if a part of a time is printed that no label takes in.
+pub fn find_all(page: Page, frame: Frame, must_be_whole: Bool = false) -> List<TimeLabel> {
   row = frame.label_row(page)
   (pieces, under) = rows_of(page, frame)
+  if must_be_whole { check_whole(page, row, under) }
   days = second_row.days(pieces, under)
   List.filled_by(pieces.size, index => {
     piece = pieces[index]
@@ -35,15 +37,15 @@ pub fn find_all(page: Page, frame: Frame) -> List<TimeLabel> {
   })
 }
 
-// Fails if a part of a time is printed that no label takes in, since the times may then be wrong.
-pub fn check_whole(page: Page, frame: Frame) {
-  row = frame.label_row(page)
-  if pieces_of(page, row).first_where(each => stamp.parse_half(each.text) is not none)
-      is some(half) {
+fn check_whole(page: Page, row: Size, under: [Piece]) {
+  has_half = page.line(row).words().any(word => stamp.parse_half(word) is not none)
+  if has_half
+      and pieces_of(page, row).first_where(each => stamp.parse_half(each.text) is not none)
+        is some(half) {
     fail Problem { row, message: "\"{half.text}\" isn't part of any time label" }
   }
 
-  if second_row.are_ordinals(rows_of(page, frame).1) {
+  if second_row.are_ordinals(under) {
     fail Problem { row, message: "days such as \"3rd\" under the time labels aren't supported" }
   }
 }
@@ -53,9 +55,14 @@ pub fn check_whole(page: Page, frame: Frame) {
 fn rows_of(page: Page, frame: Frame) -> (List<Piece>, List<Piece>) {
   var row = frame.label_row(page)
   upper = without_captions(pieces_of(page, row), frame)
-  both = joined(upper, pieces_of(page, row + 1))
-  if both is not none { row += 1 }
-  (labels, under) = (both else with_colons(upper), with_colons(pieces_of(page, row + 1)))
+  var lower = pieces_of(page, row + 1)
+  both = joined(upper, lower)
+  if both is not none {
+    row += 1
+    lower = pieces_of(page, row + 1)
+  }
+
+  (labels, under) = (both else with_colons(upper), with_colons(lower))
   clocks = second_row.with_halves(labels, under) else return (labels, under)
   has_days = under.any(piece => stamp.is_day(piece.text))
   (clocks, if has_days { under } else { with_colons(pieces_of(page, row + 2)) })
