@@ -7,7 +7,7 @@ import ./page { Page }
 // without the symbols of the `legends` around it. The rows before `from` are the plot before's.
 pub fn above(page: Page, start: Size, from: Size, top: Size, legends: [Choice]) -> List<Text> {
   samples = legends.flat_map(
-    choice => choice.candidates.filter(
+    choice => choice.chosen + choice.candidates.filter(
       entry => choice.chosen.any(
         own => own.sample.symbol == entry.sample.symbol and own.name.text == entry.name.text
       )

@@ -64,6 +64,7 @@ test "what isn't the plot's unit leaves --unit alone" {
       "Surf at two of Sydney's beaches\nBondi (*)  Manly (M)\n\n",
       "Key: * = Bondi  M = Manly",
     ),
+    drawing("Surf\nKey: * = Bondi  m = Manly, estimated\n\n", ""),
     drawing("", "* Bondi m Manly"),
     drawing("", "* = Bondi, m = Manly") + drawing("Surf\n\n"),
   )
