@@ -103,3 +103,13 @@ expect_count "$(grep -cE '^[A-Za-z]+ +[A-Za-z]+ +0 +175344 +0$' out)" 10 'pairs 
 
 "$PROGRAM" --archive --csv ranges --places 1 beach3 beach0 beach4 beach1 beach2 > out
 expect_count "$(grep -cE '(,[0-9]\.[0-9]){2},seen$' out)" 876720 'their ranges to one place'
+
+# The same years for two ends of one beach, dated only by what's under one clock label.
+for end in North South; do
+  awk -v end="$end" '/^Surf/ { date = $3; $0 = "Surf in metres" }
+    /^Key/ { printf "%28s\n", date; $0 = "Key: * Era - " end }
+    { print }' beach0 > "$end"
+done
+
+"$PROGRAM" --archive --unit m --csv ranges North South > out
+expect_count "$(grep -cE ',Era - (North|South),.*,seen$' out)" 350688 'ranges of two names in parts'
