@@ -1,11 +1,10 @@
 # Notes
 
 ## Open questions about the spec
-Both are about `--places`.
-- Does "rounded" mean to the nearest? It's taken to mean outward, since rule 1 would otherwise break:
-  1.75 to 2.25 would read `2 to 2` with `--places 0`, and reads `1 to 3`. The ticket's cases fit both.
-- Should beaches be compared by the rounded figures? They aren't, since the option only says how
-  heights are written. So a row of `--csv bigger` can show figures that touch or overlap.
+- Is a weekday under only some clock labels a date? It's taken for a caption and ignored, so
+  `18:00 00:00 06:00` over `Sat Sun` still starts on the title's day, even if that's the Sunday.
+- Is `Narrabeen - north` a name with a remark, like `Bondi, estimated`? It's taken for one, so it and
+  `Narrabeen - south` are one beach in an archive.
 
 ## Rules that must always hold
 1. The real height of the waves is inside the range that I'm given. In an archive, that's in metres.

@@ -265,6 +265,27 @@ Some covered names look just like whole ones, and get no warning:
 
 NOTES.md has the finer rules.
 
+## Known faults
+
+Most of these give no warning. REVIEWS.md has inputs for all but the first.
+
+- When `+` is a symbol, a box's inner ticks may be read as marks, such as `|+` or those with none opposite.
+- A footnote may be taken for the next plot's title, even with a blank line between. It then dates
+  that plot or stops it from being dated, and the order of the plots matters.
+- A footnote such as `Rating: ***` may replace the legend, and a title next to the legend may become a beach.
+- `* => Bondi  o => Manly` gives Bondi Manly's heights. "and", "vs" and "for" are kept in a name, as in
+  `Bondi (*) and Manly (o)`.
+- Some beaches are left out: `7 Mile Beach`, `Both Ways`, the `- Manly` that's drawn with dashes, the
+  `2 Manly` that has no marks, and one on the right that's level with a grid line or a box's top.
+  `N. Narrabeen` may refuse the plot.
+- `o = no report` and `o = off scale` become beaches, and can win verdicts.
+- A plot's top row may be lost if letter marks start on its height axis. So is a `^` at the top of that axis.
+- A "log scale" with only two labels is read as linear, and a top label of `2+` or `> 2` as 2.
+- Times with the newest on the left are read as running forward. `Jan-21` is the 21st, and the season
+  `2009-10` is October. In a title, `3 Jan 0600` is in the year 600, `Swell 10-12-15 s` is a date, and
+  `Sat 2nd - 3 January 2021` starts on the 3rd.
+- A double-spaced plot after a good one is neither read nor reported.
+
 ## What's proved, and what's tested
 
 The proofs start from a plot's axes, labels and legend as they were found, and stop before the
@@ -312,7 +333,8 @@ Only tested:
   parting a sample from what touches it, telling where a name ends or that it's covered, telling a
   beach's name from one such as "both" or from a copyright notice, and giving each plot its own legend.
 - That a plot which can't be read is reported.
-- Reading a label as a number or a time, and that a good plot isn't refused for some other reason.
+- Reading a label as a number or a time, with what's under it, refusing one with two numbers, and that
+  a good plot isn't refused for some other reason.
 - Logarithmic scales and labels that were cut to a few digits: both when they fit, and their ranges.
 - That ranges aren't needlessly wide, and which values are partly hidden, hidden or absent.
 - The names of times, `From` and `To`, the warnings and the output. That includes that `--places`

@@ -1,5 +1,8 @@
 # Reviews
 
+Bugs 1 and 3 of the first review, and 1, 3 and 5 of the second, have since been fixed, and `--unit` now
+gives way to a different unit. README.md lists the faults that remain.
+
 ## 7 January 2027, at a2cd871
 
 ### What was tried
