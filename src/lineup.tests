@@ -72,3 +72,7 @@ test "lines that pass the other side of the names aren't samples" {
 test "a mark inside its own sample gets a warning" {
   expect read("Bondi ***A***/Manly ##BB###") == "A Bondi, B Manly !"
 }
+
+test "a touched sample isn't taken for a part of its name" {
+  expect read("Bondi 11/Manly 12  3/Era   23  2/1/2/3").starts_with("the legend is unclear")
+}

@@ -85,8 +85,11 @@ fn possible_entries(plain: Choice, in_parts: [Entry], marked: Set<Char>) -> List
     + in_parts.filter(entry => not seen.has(place_of(entry)))
 }
 
+// A sign that's touched may be a name's, as in "Reef #2". A drawn letter or digit is never taken
+// in.
 fn is_sure(entry: Entry, marked: Set<Char>) -> Bool {
-  marked.has(entry.sample.symbol) and entry.sample.clarity is not :touched
+  symbol = entry.sample.symbol
+  marked.has(symbol) and (entry.sample.clarity is not :touched or writing.is_alphanumeric(symbol))
 }
 
 // Whether a sample is neither a name's sign, nor like the # of "#13" or the N of "(N end)".
