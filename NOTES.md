@@ -1,11 +1,5 @@
 # Notes
 
-## Open questions about the spec
-- Is a weekday under only some clock labels a date? It's taken for a caption and ignored, so
-  `18:00 00:00 06:00` over `Sat Sun` still starts on the title's day, even if that's the Sunday.
-- Is `Narrabeen - north` a name with a remark, like `Bondi, estimated`? It's taken for one, so it and
-  `Narrabeen - south` are one beach in an archive.
-
 ## Rules that must always hold
 1. The real height of the waves is inside the range that I'm given. In an archive, that's in metres.
    With `--places`, it's the range as it's written.
@@ -120,8 +114,9 @@ Legends:
   or a `|`. A `+` on an axis is a tick, even if `+` is a symbol.
 - A sample on a line that another line or a mark crosses has the symbol that lines up with an
   untouched sample's. A mark that's inside a sample, or on the end of a name, is skipped with a warning.
-  A beach's own mark shows there if the sample is then lopsided, or has its symbol in more places than
-  another that's drawn like it, unless it's nothing but that symbol.
+  A beach's own mark gets that warning only if the sample then shows its symbol more than once, though
+  not in every cell, and it's on a line like `###B###`, or is lopsided like no other sample, or has
+  its symbol in more places than another that's drawn like it.
 - In "Beach A - A", the first A is the name's. A dashed line that runs on past "* - - *" is a grid.
 - Only a name inside the plot is checked for being covered. A capital after "Mc" or "Mac", and the
   digit of "1st" or "2nd", are the name's own. A sample that touches its name is taken to cover it,

@@ -226,6 +226,8 @@ Some marks look just like part of a legend, and are then lost:
 - Three or more of a sign or a small letter, such as `***` or `ooo`, may be how the legend shows a
   line, and so are all sample. There's a warning if they're off center from another beach's single
   symbol. Any symbol that's repeated alike in every row is all sample too.
+- A line may cover a sample's own symbol while a mark of the same beach shows elsewhere in the sample.
+  In `Manly ##B####` under `Bondi ***A***`, that B is taken for the sample's, with no warning.
 - A symbol that's repeated across dashes, as in `* - *`, `* -- *` and `* - - *`, is one sample, with no
   warning. Across dots or two blanks it isn't, so the far `*` of `* . * Bondi` is read as a mark.
 - If the legend is elsewhere, symbols that line up far before their own beaches' names, as in
