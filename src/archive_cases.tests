@@ -1,9 +1,7 @@
 // These tests run the real main with --archive, on a simulated machine. The first are the owner's
 // cases.
 import server/scenarios { CommandResult, run_command, write_file }
-import ./main
-
-fn with_tool(scene: fn()) { scenarios.run(main.main, autostart: false, scene) }
+import ./command { with_tool }
 
 test "plots of one beach each are compared, in metres" with scenarios {
   with_tool(() => {

@@ -3,7 +3,7 @@
 // are in minutes since 3 January 2021 began, and heights in millionths of a metre.
 import random
 import server/scenarios { run_command, write_file }
-import ./main
+import ./command { with_tool }
 
 type PlotCount = Int where 1 <= it <= 6
 type Places = Int where 0 <= it <= 6
@@ -234,7 +234,7 @@ fn check_archive(count: PlotCount, seed: u32, places: Places?) {
   var shuffled = files + files[..rng.below(count + 1)]
   rng.shuffle(edit shuffled)
 
-  scenarios.run(main.main, autostart: false, () => {
+  with_tool(() => {
     for index, each in drawings { write_file("plot{index}", each.text()) }
     outputs = [
       ("--csv ranges", expected.ranges),

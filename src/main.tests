@@ -1,6 +1,7 @@
 // These tests run the real main on a simulated machine.
 import tasks
 import server/scenarios { CommandResult, run_command, start_command, write_file }
+import ./command { with_tool }
 
 const sydney: [u8] = embed "../samples/sydney.txt"
 const victoria: [u8] = embed "../samples/victoria.txt"
@@ -24,15 +25,15 @@ const sydney_report = """
 
 const bad_labels = "9 | *\n  |\n8 |\n  |\n2 |\n  |\n1 +-+---+\n    0   6\n* = Bondi\n"
 
-fn with_tool(scene: fn()) {
-  scenarios.run(main, autostart: false, () => {
+fn with_sydney(scene: fn()) {
+  with_tool(() => {
     write_file("sydney.txt", sydney)
     scene()
   })
 }
 
 test "a plot's ranges are written, and the times when a beach was bigger" with scenarios {
-  with_tool(() => {
+  with_sydney(() => {
     expect run_command("sydney.txt") == CommandResult { stdout: sydney_report }
     expect run_command("sydney.txt sydney.txt").stdout == "{sydney_report}\n{sydney_report}"
     expect run_command("", input: sydney).stdout
@@ -51,7 +52,7 @@ test "a boxed plot may have its ticks and its legend inside, and marks on its ax
 
 test "either list may be written as CSV" with scenarios {
   place = `sydney.txt,3,"Sydney wave heights, 3 January 2021"`
-  with_tool(() => {
+  with_sydney(() => {
     expect run_command("--csv ranges sydney.txt").stdout == """
       file,line,title,time,from,to,beach,low,high,unit,status
       {place},06:00,05:45,06:15,Bondi,1.75,2.25,m,seen
@@ -93,7 +94,7 @@ test "a dash in a name needs no quotes, and doesn't let a title run as a formula
 }
 
 test "being cautious widens the ranges, and calls fewer beaches bigger" with scenarios {
-  with_tool(() => {
+  with_sydney(() => {
     output = run_command("--cautious sydney.txt").stdout
     expect output.contains("The ranges allow for labels anywhere in their rows.")
     expect output.ends_with("Definitely bigger:\n09:00  Bondi over Manly\n")
@@ -101,7 +102,7 @@ test "being cautious widens the ranges, and calls fewer beaches bigger" with sce
 }
 
 test "a plot with bad labels is reported, and the others are still read" with scenarios {
-  with_tool(() => {
+  with_sydney(() => {
     write_file("sydney.txt", concat([sydney, "\n", bad_labels]))
     expect run_command("sydney.txt") == CommandResult {
       exit_code: 1,
@@ -122,7 +123,7 @@ test "a symbol that isn't in the legend gets a warning" with scenarios {
 }
 
 test "input that has no plot, or can't be read, is reported" with scenarios {
-  with_tool(() => {
+  with_sydney(() => {
     expect run_command("")
       == CommandResult { exit_code: 1, stderr: "unplot: standard input: no plot was found\n" }
     expect run_command("", input: [0xff])
@@ -153,7 +154,7 @@ test "damaged input doesn't crash or hang the program" (
 }
 
 test "a reader that goes away ends the tool with 141" with scenarios {
-  with_tool(() => {
+  with_sydney(() => {
     process = start_command("sydney.txt")
     process.close_output()
     expect process.wait_for_exit(1m) == 141
@@ -208,7 +209,7 @@ test "a refused plot has no rows in either CSV" with scenarios {
 }
 
 test "--unit is a wrong option without --archive, or with another unit" with scenarios {
-  with_tool(() => {
+  with_sydney(() => {
     result = run_command("--unit m sydney.txt")
     expect result.exit_code == 2 and result.stdout == ""
     expect result.stderr.contains("--unit needs --archive")
@@ -218,7 +219,7 @@ test "--unit is a wrong option without --archive, or with another unit" with sce
 
 test "an archive still joins the plots that can be read, and exits with the gravest code"
     with scenarios {
-  with_tool(() => {
+  with_sydney(() => {
     joined = """
       Definitely bigger:
       2021-01-03 09:00  Bondi over Manly
@@ -239,7 +240,7 @@ test "an archive still joins the plots that can be read, and exits with the grav
 }
 
 test "an archive may be cautious" with scenarios {
-  with_tool(() => {
+  with_sydney(() => {
     expect run_command("--archive --cautious sydney.txt").stdout
       .ends_with("Bondi  Manly    1       0        2\n")
   })

@@ -1,9 +1,7 @@
 // The owner's cases of labels, units and legends that are easy to misread, run through the real
 // main.
 import server/scenarios { run_command, write_file }
-import ./main
-
-fn with_tool(scene: fn()) { scenarios.run(main.main, autostart: false, scene) }
+import ./command { with_tool }
 
 test "a height label with two numbers is refused" with scenarios {
   with_tool(() => {

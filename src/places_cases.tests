@@ -1,7 +1,7 @@
 // These tests run the real main with --places, on a simulated machine. The first are the owner's
 // cases.
 import server/scenarios { CommandResult, run_command, write_file }
-import ./main
+import ./command { with_tool }
 
 const sydney_in_thirds = """
   Sydney, 3 January 2021
@@ -104,8 +104,6 @@ const bondi = """
   Key: * Bondi
 
   """
-
-fn with_tool(scene: fn()) { scenarios.run(main.main, autostart: false, scene) }
 
 test "heights with more places are rounded" with scenarios {
   with_tool(() => {

@@ -1,18 +1,16 @@
 // Boxed plots whose marks touch the axis, a tick or the legend, run through the real main.
-import server/scenarios { CommandResult, run_command, write_file }
-import ./main
+import server/scenarios { CommandResult, run_command }
+import ./command { expect_result, with_tool }
 
-fn expect_result(plot: Str, expected: CommandResult) {
-  scenarios.run(main.main, autostart: false, () => {
-    write_file("plot.txt", plot)
-    expect run_command("plot.txt") == expected
-  })
+fn expect_report(plot: Str, report: Str) {
+  expect_result([("plot.txt", plot)], CommandResult { stdout: report })
 }
 
-fn expect_report(plot: Str, report: Str) { expect_result(plot, CommandResult { stdout: report }) }
-
 fn expect_refusal(plot: Str, message: Str) {
-  expect_result(plot, CommandResult { exit_code: 1, stderr: "unplot: plot.txt, {message}\n" })
+  expect_result([("plot.txt", plot)], CommandResult {
+    exit_code: 1,
+    stderr: "unplot: plot.txt, {message}\n",
+  })
 }
 
 test "a tick beside a mark on the axis isn't a reading" with scenarios {
@@ -90,7 +88,7 @@ test "a tick in the top of a box isn't a reading when a line covers the corner" 
     Key: * = Bondi, + = Manly
     """
 
-  scenarios.run(main.main, autostart: false, () => {
+  with_tool(() => {
     rows = run_command("--csv ranges", input: plot).stdout.lines()
     expect rows.filter(row => row.contains(",Manly,") and row.ends_with(",seen")).size == 1
   })
@@ -306,7 +304,7 @@ test "a mark between a name and its sample is skipped, with a warning" with scen
       0  3
     """
 
-  expect_result(plot, CommandResult {
+  expect_result([("plot.txt", plot)], CommandResult {
     stdout: """
       plot.txt, line 1
       Heights are on a linear scale.
@@ -324,7 +322,7 @@ test "a mark between a name and its sample is skipped, with a warning" with scen
 
 // Expects no warning, and a reading for just these times and beaches.
 fn expect_readings(plot: Str, expected: [Str]) {
-  scenarios.run(main.main, autostart: false, () => {
+  with_tool(() => {
     result = run_command("--csv ranges", input: plot)
     seen =
       result.stdout.lines().filter(row => row.ends_with(",seen")).map(row => row.split(',').list())

@@ -1,14 +1,6 @@
 // Files that users have sent in, run through the real main.
-import server/scenarios { CommandResult, run_command, write_file }
-import ./main
-
-// Each file is given as its name and its text.
-fn expect_result(files: [(Str, Str)], expected: CommandResult) {
-  scenarios.run(main.main, autostart: false, () => {
-    for (name, text) in files { write_file(name, text) }
-    expect run_command(files.map(file => file.0).join(" ")) == expected
-  })
-}
+import server/scenarios { CommandResult }
+import ./command { expect_result }
 
 test "1000 1100 1200 are times of day, and 2006 2012 2018 are years" with scenarios {
   clock = """
