@@ -1,6 +1,7 @@
 // Draws plots whose marks fall anywhere, right up to the walls, and expects to get back just the
 // marks that show. The plotter shares no code with the program.
 import ./plot { Plot }
+import ./read_back { only_plot }
 
 // A plot's cells are counted from its top left corner. The rows that are even have a height label.
 const bottom = 10
@@ -134,12 +135,6 @@ fn Drawing.expect_read_as(self, plot: Plot) {
   @expect_beaches_of(plot)
   expect marks_of(plot).sorted()
     == @marks.map((cell, beach) => (cell.0, cell.1, Int(beach))).sorted()
-}
-
-fn only_plot(text: Str) -> Plot {
-  [:recovered(plot)] =
-    plot.read_all(text, is_cautious: false) else panic("this plot wasn't read:\n{text}")
-  plot
 }
 
 table Ticks | left: Reach | right: Reach {

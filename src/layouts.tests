@@ -1,10 +1,6 @@
 // Draws plots with odd things at their edges. None may change the numbers without a word about it.
 import ./plot { Outcome }
-
-fn read(text: Str) -> Outcome {
-  [outcome] = plot.read_all(text, is_cautious: false) else panic("this isn't one plot:\n{text}")
-  outcome
-}
+import ./read_back { only_outcome }
 
 fn Outcome.is_refused_for(self, words: Str) -> Bool {
   self is :refused(problems) and problems.any(problem => problem.message.contains(words))
@@ -43,7 +39,7 @@ test "labels on the right refuse a plot just when they differ from those on the 
     (10, ""),
   )
   right = [0, 1, 2, 3, 4, 5].map(height => "{wall}{height * factor}{unit}")
-  outcome = read("""
+  outcome = only_outcome("""
     5m {if has_top { "+-------" } else { "|       " }}{right[5]}
        | *   * |
     3m |       {right[3]}
@@ -103,7 +99,7 @@ test "a gap anywhere in the height axis refuses the plot" {
     },
   )
 
-  expect read(text).is_refused_for("the height axis has a gap in it")
+  expect only_outcome(text).is_refused_for("the height axis has a gap in it")
 }
 
 type Writing = note | key_after_symbols | key_before_symbols
@@ -126,7 +122,7 @@ test "a mark near writing on the right is read, or else there's a warning" {
     if symbol != ' ' { drawn.push((symbol, 8 - back, 4 - index)) }
   }
 
-  outcome = read(text)
+  outcome = only_outcome(text)
   if outcome is :recovered(plot) {
     expect plot.beaches.map(beach => "{beach.symbol} {beach.name}") == ["* Bondi", "o Manly"]
     expect outcome.marks().all(mark => drawn.has(mark))
@@ -205,13 +201,13 @@ test "a wide symbol is read in any cell, as are the marks after it" {
     },
   )
 
-  expect read(text.replace("* Bondi", "🌊 Bondi")).marks()
+  expect only_outcome(text.replace("* Bondi", "🌊 Bondi")).marks()
     == [('o', 9, 5), ('🌊', 3 + offset, level)]
 }
 
 // Bondi's symbol is x. `end` is what comes after the first six cells of the time axis.
 fn Style.with_axis_end(self, end: Str, key: Str) -> Outcome {
-  read(
+  only_outcome(
     "3 {@wall} x                 {key}\n2 {@wall} o\n1 {@corner}{@dash.repeat(6)}{end}\n    0   4"
   )
 }

@@ -1,5 +1,7 @@
 // Draws plots whose legends have symbols that aren't beaches, and reads them back.
+import ./legend_plots { Form }
 import ./plot { Plot }
+import ./read_back { only_plot }
 import ./readings { Verdict }
 
 type Level = Int where 1 <= it <= 5
@@ -7,10 +9,7 @@ type Level = Int where 1 <= it <= 5
 // Draws one column, where a cell's symbol is given by its level. The row under those is level 0.
 fn read_column(cells: Map<Int, Char>, legend: Str) -> Plot {
   rows = List.filled_by(6, row => "{5 - row} | {cells.get(5 - row) else ' '}\n").join("")
-  text = "{rows}  +-+---+\n    0   6\n{legend}"
-  [:recovered(plot)] =
-    plot.read_all(text, is_cautious: false) else panic("this plot wasn't read:\n{text}")
-  plot
+  only_plot("{rows}  +-+---+\n    0   6\n{legend}")
 }
 
 test "each beach that shows is compared, whatever stands in for the others" {
@@ -120,27 +119,14 @@ test "a symbol for several beaches or for none is never a beach" {
   expect plot.warnings.is_empty()
 }
 
-type Form = symbol_first | symbol_equals | symbol_dash | name_first | name_equals | name_colon
-
-fn Form.entry(self, symbol: Char, name: Str) -> Text {
-  match self {
-    :symbol_first => "{symbol} {name}"
-    :symbol_equals => "{symbol} = {name}"
-    :symbol_dash => "{symbol} - {name}"
-    :name_first => "{name} {symbol}"
-    :name_equals => "{name} = {symbol}"
-    :name_colon => "{name}: {symbol}"
-  }
-}
-
 test "a legend in one row gives each beach its own symbol, whichever of them have marks" {
   caption = each("", "Key: ", "Sydney: ", "Wave height: ", "Legend for June - ")
   form = each(Form.all)
   beaches = [(Char('*'), "Bondi"), (Char('o'), "Manly"), (Char('#'), "Era")].first_items(each(1..4))
-  entries = beaches.map(((symbol, name)) => form.entry(symbol, name)).join("  ")
+  entries = beaches.map(((symbol, name)) => form.entry("{symbol}", name)).join("  ")
   has_unnamed =
     beaches.size > 1 and form is :symbol_first | :symbol_equals | :symbol_dash and each(false, true)
-  legend = "{caption}{entries}{if has_unnamed { "  {form.entry('x', "?")}" } else { "" }}"
+  legend = "{caption}{entries}{if has_unnamed { "  {form.entry("x", "?")}" } else { "" }}"
 
   // The first beach may have no marks, or be the only one that has any.
   var cells = Map<Int, Char>()

@@ -1,9 +1,5 @@
 import ./range { Range }
-
-fn only_plot(text: Str) -> Plot {
-  [:recovered(plot)] = read_all(text, is_cautious: false) else panic("there's one good plot")
-  plot
-}
+import ./read_back { only_plot }
 
 // A reading with a mark in the rows of these whole heights.
 fn at(metres: [Int]) -> readings.Marks {

@@ -1,5 +1,6 @@
 // Prints legends in many ways over the empty rows of a plot, and checks that no reading changes.
 import ./plot { Plot }
+import ./read_back { only_plot }
 
 // `rows` are the top two of the plot.
 fn read(rows: [Text], one: Str, two: Str, has_key: Bool) -> Plot {
@@ -13,9 +14,7 @@ fn read(rows: [Text], one: Str, two: Str, has_key: Bool) -> Plot {
     {if has_key { "Key: {one} = Bondi  {two} = Manly" } else { "" }}
     """
 
-  [:recovered(plot)] =
-    plot.read_all(text, is_cautious: false) else panic("this plot wasn't read:\n{text}")
-  plot
+  only_plot(text)
 }
 
 // In a `form`, 1 stands for the symbol and 2 for the name.

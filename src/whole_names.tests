@@ -1,53 +1,6 @@
 // Writes names of several parts in each form and place of legend, and reads them back.
-import ./plot { Plot }
-
-type Place = above | inside | beside | below
-
-// A | parts the legend's rows. Each of the `marks` is drawn once, the first at a height of 4.
-fn read(place: Place, rows: Str, marks: Str) -> Plot {
-  lines = rows.split('|').list()
-  var body = ""
-  for row in 0..4 {
-    key = if place is :inside | :beside { lines.get(row) else "" } else { "" }
-    body.add("{4 - row} | {marks.char_list().get(row) else ' '}          {key}\n")
-  }
-
-  body.add("  +-+---+{if place is :inside { "-".repeat(70) } else { "" }}\n    0   6\n")
-  text = match place {
-    :above => "{lines.join("\n")}\n\n{body}"
-    :inside | :beside => body
-    :below => "{body}{lines.join("\n")}"
-  }
-
-  outcomes = plot.read_all(text, is_cautious: false)
-  [:recovered(plot)] = outcomes else panic("this plot wasn't read:\n{text}\n{outcomes}")
-  plot
-}
-
-fn beaches(plot: Plot) -> Text {
-  plot.beaches.map(beach => "{beach.symbol} {beach.name}").join("|")
-}
-
-type Form =
-  | symbol_first
-  | symbol_equals
-  | symbol_dash
-  | bracket_first
-  | name_first
-  | name_colon
-  | bracket_last
-
-fn Form.entry(self, symbol: Str, name: Str) -> Text {
-  match self {
-    :symbol_first => "{symbol} {name}"
-    :symbol_equals => "{symbol} = {name}"
-    :symbol_dash => "{symbol} - {name}"
-    :bracket_first => "({symbol}) {name}"
-    :name_first => "{name} {symbol}"
-    :name_colon => "{name}: {symbol}"
-    :bracket_last => "{name} ({symbol})"
-  }
-}
+import ./legend_plots { Form, Place, read }
+import ./read_back { beaches }
 
 // Expects just these beaches, each with just its own mark.
 fn expect_read_as(written: [Str], names: [Str]) {
