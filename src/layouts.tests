@@ -1,4 +1,6 @@
 // Draws plots with odd things at their edges. None may change the numbers without a word about it.
+import server/scenarios { CommandResult }
+import ./command { expect_result }
 import ./plot { Outcome }
 import ./read_back { only_outcome }
 
@@ -234,4 +236,35 @@ test "a > before the last dash isn't an arrowhead" {
   outcome = Style.plain.with_axis_end(">-x-", "x = Bondi, o = Manly")
   expect outcome.marks() == [('o', 4, 2), ('x', 4, 3), ('x', 11, 1)]
   expect outcome is :recovered(plot) and plot.warnings.size == 1
+}
+
+test "the x after an arrowhead isn't a reading" with scenarios {
+  arrow = """
+    Sydney
+
+    3.0m |                          x Bondi
+         |        x                 o Manly
+    2.0m |  x           x
+         |  o           o
+    1.0m |        o
+         |
+    0.0m +--+-----+-----+----->x
+          06:00 09:00 12:00
+    """
+
+  stdout = """
+    arrow.txt, line 3: Sydney
+    Heights are in m, on a linear scale.
+
+    Time   From   To     Bondi         Manly
+    06:00  05:45  06:15  1.75 to 2.25  1.25 to 1.75
+    09:00  08:45  09:15  2.25 to 2.75  0.75 to 1.25
+    12:00  11:45  12:15  1.75 to 2.25  1.25 to 1.75
+
+    Definitely bigger:
+    09:00  Bondi over Manly
+
+    """
+
+  expect_result([("arrow.txt", arrow)], CommandResult { stdout })
 }

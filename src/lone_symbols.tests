@@ -1,4 +1,6 @@
 // Reads legends that have a lone capital or digit between two words.
+import server/scenarios { CommandResult }
+import ./command { expect_result }
 import ./legend_plots { Form, Place, read }
 import ./plot { Plot }
 import ./read_back { beaches, only_plot }
@@ -49,4 +51,35 @@ test "in a note, it's no reading even if it's a symbol" {
     "3 | *\n2 |      about 2 metres\n  +-+---+--------------\n    0   6\nKey: * = Bondi, 2 = Manly"
   plot = only_plot(text)
   expect count_marks(plot) == 1 and not plot.warnings.is_empty()
+}
+
+test "a name may have a lone digit between its words" with scenarios {
+  plot = """
+    Reefs
+
+    3.0m |                          * Reef 2 North
+         |        *                 o Reef 1 South
+    2.0m |  *           *
+         |  o           o
+    1.0m |        o
+         |
+    0.0m +--+-----+-----+-----
+          06:00 09:00 12:00
+    """
+
+  stdout = """
+    plot.txt, line 3: Reefs
+    Heights are in m, on a linear scale.
+
+    Time   From   To     Reef 2 North  Reef 1 South
+    06:00  05:45  06:15  1.75 to 2.25  1.25 to 1.75
+    09:00  08:45  09:15  2.25 to 2.75  0.75 to 1.25
+    12:00  11:45  12:15  1.75 to 2.25  1.25 to 1.75
+
+    Definitely bigger:
+    09:00  Reef 2 North over Reef 1 South
+
+    """
+
+  expect_result([("plot.txt", plot)], CommandResult { stdout })
 }

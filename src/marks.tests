@@ -1,3 +1,6 @@
+import server/scenarios { CommandResult }
+import ./command { expect_result }
+
 // Returns each mark as its symbol, row and column, and then the warnings.
 fn found(text: Str) -> List<Text> {
   page = Page(text)
@@ -121,4 +124,38 @@ test "every character that the legend doesn't name gets a warning, unless it's a
         == if is_grid or is_tick { ["* 0 4"] } else { ["* 0 4", warning] }
     }
   }
+}
+
+test "a symbol that the legend doesn't name gets a warning" with scenarios {
+  plot = """
+    Sydney
+
+    3.0m |                          * Bondi
+         |        *                 o Manly
+    2.0m |  *           *
+         |  o           o
+    1.0m |        o
+         |        @
+    0.0m +--+-----+-----+-----
+          06:00 09:00 12:00
+    """
+
+  stdout = """
+    plot.txt, line 3: Sydney
+    Heights are in m, on a linear scale.
+
+    Time   From   To     Bondi         Manly
+    06:00  05:45  06:15  1.75 to 2.25  1.25 to 1.75
+    09:00  08:45  09:15  2.25 to 2.75  0.75 to 1.25
+    12:00  11:45  12:15  1.75 to 2.25  1.25 to 1.75
+
+    Definitely bigger:
+    09:00  Bondi over Manly
+
+    """
+
+  expect_result([("plot.txt", plot)], CommandResult {
+    stdout,
+    stderr: "unplot: plot.txt, line 8: warning: each @ was skipped, since the legend doesn't name it\n",
+  })
 }

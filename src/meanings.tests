@@ -1,4 +1,6 @@
 // Draws plots whose legends have symbols that aren't beaches, and reads them back.
+import server/scenarios { CommandResult }
+import ./command { expect_result }
 import ./legend_plots { Form }
 import ./plot { Plot }
 import ./read_back { only_plot }
@@ -189,4 +191,65 @@ test "a place is a beach if its first word only starts or ends like one for an o
 test "a place is a beach if its parts only start like the other beaches' names" {
   name = each("Bond & Dee", "Bondi/De", "Bon and Dee Why", "Bondi or Dee Wh", "Bondi & Deep")
   expect with_third(name).beaches.last()?.name == name
+}
+
+test "two overlaps hide four beaches, so the two that show are partly hidden" with scenarios {
+  plot = """
+    Sydney
+
+    3.0m |  *     *                 * Bondi
+         |                          o Manly
+    2.0m |  o     o                 x Coogee
+         |  #                       @ Avoca
+    1.0m |        #                 # overlap
+         |  #
+    0.0m +--+-----+-----
+          06:00 09:00
+    """
+
+  stdout = """
+    plot.txt, line 3: Sydney
+    Heights are in m, on a linear scale.
+
+    Time   From   To     Bondi                         Manly                         Coogee                      Avoca
+    06:00  05:45  06:15  2.75 to 3.25 (partly hidden)  1.75 to 2.25 (partly hidden)  missing (hidden or absent)  missing (hidden or absent)
+    09:00  08:45  09:15  2.75 to 3.25                  1.75 to 2.25                  missing (hidden or absent)  missing (hidden or absent)
+
+    Definitely bigger:
+    09:00  Bondi over Manly
+
+    """
+
+  expect_result([("plot.txt", plot)], CommandResult { stdout })
+}
+
+test "Bothwell Bay is a beach" with scenarios {
+  plot = """
+    Tasmania
+
+    3.0m |                          * Bothwell Bay
+         |        *                 o Clifton
+    2.0m |  *           *
+         |  o           o
+    1.0m |        o
+         |
+    0.0m +--+-----+-----+-----
+          06:00 09:00 12:00
+    """
+
+  stdout = """
+    plot.txt, line 3: Tasmania
+    Heights are in m, on a linear scale.
+
+    Time   From   To     Bothwell Bay  Clifton
+    06:00  05:45  06:15  1.75 to 2.25  1.25 to 1.75
+    09:00  08:45  09:15  2.25 to 2.75  0.75 to 1.25
+    12:00  11:45  12:15  1.75 to 2.25  1.25 to 1.75
+
+    Definitely bigger:
+    09:00  Bothwell Bay over Clifton
+
+    """
+
+  expect_result([("plot.txt", plot)], CommandResult { stdout })
 }

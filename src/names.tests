@@ -1,3 +1,5 @@
+import server/scenarios { CommandResult }
+import ./command { expect_result }
 import ./plot
 
 // Puts a legend in a plot, with a / between its rows. Returns its beaches and then its warnings, or
@@ -153,4 +155,41 @@ test "a + where a grid line passes the samples isn't a sample, unless they're on
   grid = each("-------+-----+---", ".......+.....+...")
   expect read("{grid}/Bondi  A/Manly  B///{grid}").starts_with("Bondi, Manly")
   expect read("Bondi --A--/M#### --+--///+").starts_with("the legend is unclear: + is drawn")
+}
+
+test "a plot is refused if a line has covered most of a name in its legend" with scenarios {
+  one = """
+    Sydney
+      3 +------------------------------------+
+        |                                    |
+        |                    B####    A      |
+      2 |     A              Manly    B      |
+        |           A                        |
+        |     B                              |
+      1 |           B                        |
+        |                                    |
+        |                                    |
+      0 +-----+-----+-----+-----+-----+------+
+            06:00 09:00 12:00 15:00 18:00
+    """
+
+  two = """
+    Sydney
+      3 +--------------------------------------+
+        |                                      |
+        |                 A*****Ai ***A***     |
+      2 |           A*****   Manly ###B###     |
+        |     A*****                           |
+        |                                      |
+      1 |     B#####B#####B                    |
+        |                                      |
+        |                                      |
+      0 +-----+-----+-----+-----+-----+--------+
+            06:00 09:00 12:00 15:00 18:00
+    """
+
+  expect_result([("one.txt", one), ("two.txt", two)], CommandResult {
+    exit_code: 1,
+    stderr: "unplot: one.txt, line 4: the legend is unclear: A is drawn in the plot and is in line with the legend's samples, but has no name\nunplot: two.txt, line 4: the legend is unclear: something is printed over the name that reads \"Ai\"\n",
+  })
 }

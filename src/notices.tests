@@ -1,4 +1,6 @@
 // Puts copyright notices in and around legends, and reads the plots back.
+import server/scenarios { CommandResult }
+import ./command { expect_result }
 import ./legend_plots { Layout, Place, read }
 import ./read_back { beaches, only_outcome }
 
@@ -54,4 +56,39 @@ test "one notice doesn't make a beach of another, and a notice alone is no legen
 test "a mark beside a notice is read" {
   plot = read(:inside, "* Bondi|o Manly|(c) Surfline  *", "*o", :titled)
   expect plot.snapshots.last()?.readings.first() is some(:seen(_)) and plot.warnings.is_empty()
+}
+
+test "a copyright notice under the legend isn't a beach" with scenarios {
+  notice = """
+    Sydney
+
+    3.0m |
+         |        *
+    2.0m |  *           *
+         |  o           o
+    1.0m |        o
+         |
+    0.0m +--+-----+-----+-----
+          06:00 09:00 12:00
+
+    * Bondi
+    o Manly
+    (c) Surfline
+    """
+
+  stdout = """
+    notice.txt, line 3: Sydney
+    Heights are in m, on a linear scale.
+
+    Time   From   To     Bondi         Manly
+    06:00  05:45  06:15  1.75 to 2.25  1.25 to 1.75
+    09:00  08:45  09:15  2.25 to 2.75  0.75 to 1.25
+    12:00  11:45  12:15  1.75 to 2.25  1.25 to 1.75
+
+    Definitely bigger:
+    09:00  Bondi over Manly
+
+    """
+
+  expect_result([("notice.txt", notice)], CommandResult { stdout })
 }

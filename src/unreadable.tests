@@ -1,4 +1,6 @@
 // Puts plots that can't be read among good ones. Each is reported, and costs the others nothing.
+import server/scenarios { CommandResult }
+import ./command { expect_result }
 import ./plot
 
 // Returns each plot's line, and then its beaches or its problems.
@@ -134,4 +136,51 @@ test "a plot's own ticks, marks and legend aren't another plot" {
   )
 
   expect outcomes(text) == ["0: Reef 2, Reef 1"]
+}
+
+test "a plot whose height axis is drawn with colons is reported, and the other is read"
+    with scenarios {
+  plots = """
+    Sydney, 3 January
+
+    3.0m |                          * Bondi
+         |        *                 o Manly
+    2.0m |  *           *
+         |  o           o
+    1.0m |        o
+         |
+    0.0m +--+-----+-----+-----
+          06:00 09:00 12:00
+
+    Sydney, 4 January
+
+    3.0m :                          * Bondi
+         :        *                 o Manly
+    2.0m :  *           *
+         :  o           o
+    1.0m :        o
+         :
+    0.0m +--+-----+-----+-----
+          06:00 09:00 12:00
+    """
+
+  stdout = """
+    plots.txt, line 3: Sydney, 3 January
+    Heights are in m, on a linear scale.
+
+    Time   From   To     Bondi         Manly
+    06:00  05:45  06:15  1.75 to 2.25  1.25 to 1.75
+    09:00  08:45  09:15  2.25 to 2.75  0.75 to 1.25
+    12:00  11:45  12:15  1.75 to 2.25  1.25 to 1.75
+
+    Definitely bigger:
+    09:00  Bondi over Manly
+
+    """
+
+  expect_result([("plots.txt", plots)], CommandResult {
+    exit_code: 1,
+    stdout,
+    stderr: "unplot: plots.txt, line 14: this looks like a plot but can't be read. It may be cut off, or have axes that aren't supported\n",
+  })
 }
