@@ -1,5 +1,7 @@
 // Writes a unit in many ways and places around a plot, and checks which unit an archive takes.
+import server/scenarios { run_command, write_file }
 import ./archive { Archive }
+import ./command { with_tool }
 import ./plot
 import ./units { Unit }
 
@@ -79,4 +81,154 @@ test "after a blank line, the plot before has no say" {
 
 test "a plot's own unit is kept, whatever else it mentions" {
   expect height(drawing("Surf at Bondi (ft)\nTide in m\n"), each(Unit.all)) == height_in(:ft)
+}
+
+test "--unit isn't trusted for a plot that mentions another" with scenarios {
+  with_tool(() => {
+    write_file(
+      "square.txt",
+      """
+        Surf [ft], 3 January 2021
+
+        2 |  *
+          |
+        1 |        *
+          |
+        0 +--+-----+--
+           06:00 09:00
+        Key: * = Bondi
+        """,
+    )
+
+    write_file(
+      "words.txt",
+      """
+        Surf in feet, 3 January 2021
+
+        2 |  *
+          |
+        1 |        *
+          |
+        0 +--+-----+--
+           06:00 09:00
+        Key: * = Bondi
+        """,
+    )
+
+    write_file(
+      "inches.txt",
+      """
+        Surf (inches), 3 January 2021
+
+        2 |  *
+          |
+        1 |        *
+          |
+        0 +--+-----+--
+           06:00 09:00
+        Key: * = Bondi
+        """,
+    )
+
+    write_file(
+      "under.txt",
+      """
+        Surf, 3 January 2021
+        Height (ft)
+
+        2 |  *
+          |
+        1 |        *
+          |
+        0 +--+-----+--
+           06:00 09:00
+        Key: * = Bondi
+        """,
+    )
+
+    write_file(
+      "name.txt",
+      """
+        Surf, 3 January 2021
+
+        2 |  *
+          |
+        1 |        *
+          |
+        0 +--+-----+--
+           06:00 09:00
+        Key: * = Bondi (ft)
+        """,
+    )
+
+    write_file(
+      "joined.txt",
+      """
+        Surf (m)
+
+        2 |  *
+          |
+        1 |              *
+          |
+        0 +--+-----------+--
+          3/1/2021    4/1/2021
+        Key: * = Avoca
+        Manly (ft)
+
+        2 |  *
+          |
+        1 |              *
+          |
+        0 +--+-----------+--
+          3/1/2021    4/1/2021
+        Key: * = Manly
+        """,
+    )
+
+    write_file(
+      "agrees.txt",
+      """
+        Surf in metres, 3 January 2021
+
+        2 |  *
+          |
+        1 |        *
+          |
+        0 +--+-----+--
+           06:00 09:00
+        Key: * = Kirra
+        """,
+    )
+
+    write_file(
+      "depth.txt",
+      """
+        3 January 2021, buoy in 80 ft of water
+
+        2 |  *
+          |
+        1 |        *
+          |
+        0 +--+-----+--
+           06:00 09:00
+        Key: * = Noosa
+        """,
+    )
+
+    result = run_command(
+      "--archive --unit m --csv ranges square.txt words.txt inches.txt under.txt name.txt joined.txt agrees.txt depth.txt"
+    )
+    expect result.stdout == """
+      time,from,to,beach,low,high,status
+      2021-01-03 00:00,2021-01-02 23:00,2021-01-03 01:00,Avoca,1.75,2.25,seen
+      2021-01-03 06:00,2021-01-03 05:45,2021-01-03 06:15,Kirra,1.75,2.25,seen
+      2021-01-03 06:00,2021-01-03 05:45,2021-01-03 06:15,Noosa,1.75,2.25,seen
+      2021-01-03 09:00,2021-01-03 08:45,2021-01-03 09:15,Kirra,0.75,1.25,seen
+      2021-01-03 09:00,2021-01-03 08:45,2021-01-03 09:15,Noosa,0.75,1.25,seen
+      2021-01-04 00:00,2021-01-03 23:00,2021-01-04 01:00,Avoca,0.75,1.25,seen
+
+      """
+    expect result.exit_code == 1
+    expect result.stderr.count("no known unit") == 6
+  })
 }

@@ -1,4 +1,6 @@
 // Prints legends in many ways over the empty rows of a plot, and checks that no reading changes.
+import server/scenarios { run_command, write_file }
+import ./command { with_tool }
 import ./plot { Plot }
 import ./read_back { only_plot }
 
@@ -88,4 +90,95 @@ test "samples that are only drawn differently get no warning" {
   (upper, lower) =
     (each("--*--", "*---*", "* - *", "*****"), each("--o--", "o---o", "o - o", "ooooo"))
   expect read(["{upper} Bondi", "{lower} Manly"], "*", "o", has_key: false).warnings.is_empty()
+}
+
+test "a symbol on each side of a dash is one sample" with scenarios {
+  with_tool(() => {
+    write_file(
+      "one.txt",
+      """
+        Surf (m), 3 January 2021
+
+        3 |    * - * Bondi
+          |    o - o Manly
+        2 |  *           o
+          |        o
+        1 |  o     *
+          |              *
+        0 +--+-----+-----+--
+           06:00 09:00 12:00
+        """,
+    )
+
+    write_file(
+      "two.txt",
+      """
+        Surf (m), 3 January 2021
+
+        3 |    * -- * Kirra
+          |    o -- o Noosa
+        2 |  *           o
+          |        o
+        1 |  o     *
+          |              *
+        0 +--+-----+-----+--
+           06:00 09:00 12:00
+        """,
+    )
+
+    result = run_command("--archive --csv ranges one.txt two.txt")
+    expect result.stdout == """
+      time,from,to,beach,low,high,status
+      2021-01-03 06:00,2021-01-03 05:45,2021-01-03 06:15,Bondi,1.75,2.25,seen
+      2021-01-03 06:00,2021-01-03 05:45,2021-01-03 06:15,Kirra,1.75,2.25,seen
+      2021-01-03 06:00,2021-01-03 05:45,2021-01-03 06:15,Manly,0.75,1.25,seen
+      2021-01-03 06:00,2021-01-03 05:45,2021-01-03 06:15,Noosa,0.75,1.25,seen
+      2021-01-03 09:00,2021-01-03 08:45,2021-01-03 09:15,Bondi,0.75,1.25,seen
+      2021-01-03 09:00,2021-01-03 08:45,2021-01-03 09:15,Kirra,0.75,1.25,seen
+      2021-01-03 09:00,2021-01-03 08:45,2021-01-03 09:15,Manly,1.25,1.75,seen
+      2021-01-03 09:00,2021-01-03 08:45,2021-01-03 09:15,Noosa,1.25,1.75,seen
+      2021-01-03 12:00,2021-01-03 11:45,2021-01-03 12:15,Bondi,0.25,0.75,seen
+      2021-01-03 12:00,2021-01-03 11:45,2021-01-03 12:15,Kirra,0.25,0.75,seen
+      2021-01-03 12:00,2021-01-03 11:45,2021-01-03 12:15,Manly,1.75,2.25,seen
+      2021-01-03 12:00,2021-01-03 11:45,2021-01-03 12:15,Noosa,1.75,2.25,seen
+
+      """
+    expect result.exit_code == 0
+    expect result.stderr == ""
+  })
+}
+
+test "a second legend's symbols are skipped, though they're far from their names" with scenarios {
+  with_tool(() => {
+    write_file(
+      "plot.txt",
+      """
+        Surf (m), 3 January 2021
+
+        3 |    *     Bondi
+          |    o     Manly
+        2 |  *           o
+          |        o
+        1 |  o     *
+          |              *
+        0 +--+-----+-----+--
+           06:00 09:00 12:00
+        Key: * = Bondi  o = Manly
+        """,
+    )
+
+    result = run_command("--archive --csv ranges plot.txt")
+    expect result.stdout == """
+      time,from,to,beach,low,high,status
+      2021-01-03 06:00,2021-01-03 05:45,2021-01-03 06:15,Bondi,1.75,2.25,seen
+      2021-01-03 06:00,2021-01-03 05:45,2021-01-03 06:15,Manly,0.75,1.25,seen
+      2021-01-03 09:00,2021-01-03 08:45,2021-01-03 09:15,Bondi,0.75,1.25,seen
+      2021-01-03 09:00,2021-01-03 08:45,2021-01-03 09:15,Manly,1.25,1.75,seen
+      2021-01-03 12:00,2021-01-03 11:45,2021-01-03 12:15,Bondi,0.25,0.75,seen
+      2021-01-03 12:00,2021-01-03 11:45,2021-01-03 12:15,Manly,1.75,2.25,seen
+
+      """
+    expect result.exit_code == 0
+    expect result.stderr.count("skipped") == 2
+  })
 }

@@ -1,5 +1,7 @@
 // Labels an axis with known times, in one row or several, and checks that those times come back.
 import time
+import server/scenarios { run_command, write_file }
+import ./command { with_tool }
 import ./plot { Outcome }
 
 // Each row has a cell for each tick.
@@ -141,4 +143,186 @@ test "a part of a time that joins no label, or doesn't fit, refuses the plot" {
   )
 
   expect read_rows(rows) is :refused([problem]) and problem.message.contains("time label")
+}
+
+test "a date under a clock label is that label's day" with scenarios {
+  with_tool(() => {
+    write_file(
+      "two.txt",
+      """
+        Surf (m), 3 January 2021
+
+        2 |  *           o
+          |        o
+        1 |  o     *
+          |              *
+        0 +--+-----+-----+--
+           18:00 00:00 06:00
+           2 Jan 3 Jan
+        Key: * = Bondi  o = Manly
+        """,
+    )
+
+    write_file(
+      "midnight.txt",
+      """
+        Surf (m), 3 January 2021
+
+        2 |  *           o
+          |        o
+        1 |  o     *
+          |              *
+        0 +--+-----+-----+--
+           18:00 00:00 06:00
+                 3 Jan
+        Key: * = Kirra  o = Noosa
+        """,
+    )
+
+    write_file(
+      "first.txt",
+      """
+        Surf (m), 3 January 2021
+
+        2 |  *           o
+          |        o
+        1 |  o     *
+          |              *
+        0 +--+-----+-----+--
+           18:00 00:00 06:00
+           2 Jan
+        Key: * = Avoca  o = Coogee
+        """,
+    )
+
+    result = run_command("--archive --csv ranges two.txt midnight.txt first.txt")
+    expect result.stdout == """
+      time,from,to,beach,low,high,status
+      2021-01-02 18:00,2021-01-02 17:30,2021-01-02 18:30,Avoca,1.75,2.25,seen
+      2021-01-02 18:00,2021-01-02 17:30,2021-01-02 18:30,Bondi,1.75,2.25,seen
+      2021-01-02 18:00,2021-01-02 17:30,2021-01-02 18:30,Coogee,0.75,1.25,seen
+      2021-01-02 18:00,2021-01-02 17:30,2021-01-02 18:30,Kirra,1.75,2.25,seen
+      2021-01-02 18:00,2021-01-02 17:30,2021-01-02 18:30,Manly,0.75,1.25,seen
+      2021-01-02 18:00,2021-01-02 17:30,2021-01-02 18:30,Noosa,0.75,1.25,seen
+      2021-01-03 00:00,2021-01-02 23:30,2021-01-03 00:30,Avoca,0.75,1.25,seen
+      2021-01-03 00:00,2021-01-02 23:30,2021-01-03 00:30,Bondi,0.75,1.25,seen
+      2021-01-03 00:00,2021-01-02 23:30,2021-01-03 00:30,Coogee,1.25,1.75,seen
+      2021-01-03 00:00,2021-01-02 23:30,2021-01-03 00:30,Kirra,0.75,1.25,seen
+      2021-01-03 00:00,2021-01-02 23:30,2021-01-03 00:30,Manly,1.25,1.75,seen
+      2021-01-03 00:00,2021-01-02 23:30,2021-01-03 00:30,Noosa,1.25,1.75,seen
+      2021-01-03 06:00,2021-01-03 05:30,2021-01-03 06:30,Avoca,0.25,0.75,seen
+      2021-01-03 06:00,2021-01-03 05:30,2021-01-03 06:30,Bondi,0.25,0.75,seen
+      2021-01-03 06:00,2021-01-03 05:30,2021-01-03 06:30,Coogee,1.75,2.25,seen
+      2021-01-03 06:00,2021-01-03 05:30,2021-01-03 06:30,Kirra,0.25,0.75,seen
+      2021-01-03 06:00,2021-01-03 05:30,2021-01-03 06:30,Manly,1.75,2.25,seen
+      2021-01-03 06:00,2021-01-03 05:30,2021-01-03 06:30,Noosa,1.75,2.25,seen
+
+      """
+    expect result.exit_code == 0
+    expect result.stderr == ""
+  })
+}
+
+test "p.m. and four digits are times of day, and what can't be joined is refused" with scenarios {
+  with_tool(() => {
+    write_file(
+      "pm.txt",
+      """
+        Surf (m), 3 January 2021
+
+        2 |  *           o
+          |        o
+        1 |  o     *
+          |              *
+        0 +--+-----+-----+--
+           6:00  7:00  8:00
+           p.m.  p.m.  p.m.
+        Key: * = Bondi  o = Manly
+        """,
+    )
+
+    write_file(
+      "rows.txt",
+      """
+        Surf (m), 3 January 2021
+
+        2 |  *           o
+          |        o
+        1 |  o     *
+          |              *
+        0 +--+-----+-----+--
+           1000  1100  1200
+           3 Jan 3 Jan 3 Jan
+        Key: * = Kirra  o = Noosa
+        """,
+    )
+
+    write_file(
+      "row.txt",
+      """
+        Surf (m), 2021
+
+        2 |     *
+          |
+        1 |                    *
+          |
+        0 +-----+--------------+-----
+           4 Jan 1000     4 Jan 1100
+        Key: * = Avoca
+        """,
+    )
+
+    write_file(
+      "ordinals.txt",
+      """
+        Surf (m), 3 January 2021
+
+        2 |  *           o
+          |        o
+        1 |  o     *
+          |              *
+        0 +--+-----+-----+--
+           12:00 12:00 12:00
+            3rd   5th   7th
+        Key: * = Bondi  o = Manly
+        """,
+    )
+
+    write_file(
+      "stray.txt",
+      """
+        Surf (m), 3 January 2021
+
+        2 |  *           o
+          |        o
+        1 |  o     *
+          |              *
+        0 +--+-----+-----+--
+           6:00  7:00  8:00     pm
+        Key: * = Bondi  o = Manly
+        """,
+    )
+
+    result = run_command("--archive --csv ranges pm.txt rows.txt row.txt ordinals.txt stray.txt")
+    expect result.stdout == """
+      time,from,to,beach,low,high,status
+      2021-01-03 10:00,2021-01-03 09:55,2021-01-03 10:05,Kirra,1.75,2.25,seen
+      2021-01-03 10:00,2021-01-03 09:55,2021-01-03 10:05,Noosa,0.75,1.25,seen
+      2021-01-03 11:00,2021-01-03 10:55,2021-01-03 11:05,Kirra,0.75,1.25,seen
+      2021-01-03 11:00,2021-01-03 10:55,2021-01-03 11:05,Noosa,1.25,1.75,seen
+      2021-01-03 12:00,2021-01-03 11:55,2021-01-03 12:05,Kirra,0.25,0.75,seen
+      2021-01-03 12:00,2021-01-03 11:55,2021-01-03 12:05,Noosa,1.75,2.25,seen
+      2021-01-03 18:00,2021-01-03 17:55,2021-01-03 18:05,Bondi,1.75,2.25,seen
+      2021-01-03 18:00,2021-01-03 17:55,2021-01-03 18:05,Manly,0.75,1.25,seen
+      2021-01-03 19:00,2021-01-03 18:55,2021-01-03 19:05,Bondi,0.75,1.25,seen
+      2021-01-03 19:00,2021-01-03 18:55,2021-01-03 19:05,Manly,1.25,1.75,seen
+      2021-01-03 20:00,2021-01-03 19:55,2021-01-03 20:05,Bondi,0.25,0.75,seen
+      2021-01-03 20:00,2021-01-03 19:55,2021-01-03 20:05,Manly,1.75,2.25,seen
+      2021-01-04 10:00,2021-01-04 09:58,2021-01-04 10:02,Avoca,1.75,2.25,seen
+      2021-01-04 11:00,2021-01-04 10:58,2021-01-04 11:02,Avoca,0.75,1.25,seen
+
+      """
+    expect result.exit_code == 1
+    expect result.stderr.count("time label") == 2
+  })
 }

@@ -1,3 +1,6 @@
+import server/scenarios { run_command, write_file }
+import ./command { with_tool }
+
 test "the labels' unit comes first, then the title's, then the option's" {
   expect of("m", "Heights (ft) (cm)", :cm) == :m
   expect of("", "Heights (ft)", :cm) == :ft
@@ -53,4 +56,67 @@ test "ranges become metres, rounded outward" {
 
   widest = Range { low: Int.min_value(), high: Int.max_value() }
   expect Unit.m.in_metres(widest) == widest
+}
+
+test "a title's unit may follow a name with digits, or end in a stop" with scenarios {
+  with_tool(() => {
+    write_file(
+      "a.txt",
+      """
+        Surf (Hm0 ft), 3 January 2021
+
+        2 |  *
+          |
+        1 |        *
+          |
+        0 +--+-----+--
+           06:00 09:00
+        Key: * = Bondi
+        """,
+    )
+
+    write_file(
+      "b.txt",
+      """
+        3 January 2021, surf (H1/3 ft)
+
+        2 |  *
+          |
+        1 |        *
+          |
+        0 +--+-----+--
+           06:00 09:00
+        Key: * = Kirra
+        """,
+    )
+
+    write_file(
+      "c.txt",
+      """
+        Surf (ft.), 3 January 2021
+
+        2 |  *
+          |
+        1 |        *
+          |
+        0 +--+-----+--
+           06:00 09:00
+        Key: * = Manly
+        """,
+    )
+
+    result = run_command("--archive --unit m --csv ranges a.txt b.txt c.txt")
+    expect result.stdout == """
+      time,from,to,beach,low,high,status
+      2021-01-03 06:00,2021-01-03 05:45,2021-01-03 06:15,Bondi,0.5334,0.6858,seen
+      2021-01-03 06:00,2021-01-03 05:45,2021-01-03 06:15,Kirra,0.5334,0.6858,seen
+      2021-01-03 06:00,2021-01-03 05:45,2021-01-03 06:15,Manly,0.5334,0.6858,seen
+      2021-01-03 09:00,2021-01-03 08:45,2021-01-03 09:15,Bondi,0.2286,0.381,seen
+      2021-01-03 09:00,2021-01-03 08:45,2021-01-03 09:15,Kirra,0.2286,0.381,seen
+      2021-01-03 09:00,2021-01-03 08:45,2021-01-03 09:15,Manly,0.2286,0.381,seen
+
+      """
+    expect result.exit_code == 0
+    expect result.stderr == ""
+  })
 }

@@ -1,4 +1,6 @@
 // Writes names of several parts in each form and place of legend, and reads them back.
+import server/scenarios { run_command, write_file }
+import ./command { with_tool }
 import ./legend_plots { Form, Place, read }
 import ./read_back { beaches }
 
@@ -88,4 +90,154 @@ test "a mark beside a name in the plot isn't a part of it" {
   plot = read(:inside, "1 = Bondi - 2|2 = Manly, NSW", "12")
   expect beaches(plot) == "1 Bondi|2 Manly, NSW"
   expect plot.snapshots.count(snapshot => snapshot.readings[1] is :seen(_)) == 2
+}
+
+test "a name of several parts is kept whole, but not a remark" with scenarios {
+  with_tool(() => {
+    write_file(
+      "north.txt",
+      """
+        Surf (m), 3 January 2021
+
+        2 |  *
+          |
+        1 |        *
+          |
+        0 +--+-----+--
+           06:00 09:00
+        Key: * = Narrabeen - North
+        """,
+    )
+
+    write_file(
+      "south.txt",
+      """
+        Surf (m), 3 January 2021
+
+        2 |  *
+          |
+        1 |        *
+          |
+        0 +--+-----+--
+           06:00 09:00
+        Key: * = Narrabeen - South
+        """,
+    )
+
+    write_file(
+      "ends.txt",
+      """
+        Surf (m), 3 January 2021
+
+        2 |  *           o
+          |        o
+        1 |  o     *
+          |              *
+        0 +--+-----+-----+--
+           06:00 09:00 12:00
+        Key: * = Bondi (N)  o = Bondi (S)
+        """,
+    )
+
+    write_file(
+      "signs.txt",
+      """
+        Surf (m), 3 January 2021
+
+        2 |  *           o
+          |        o
+        1 |  o     *
+          |              *
+        0 +--+-----+-----+--
+           06:00 09:00 12:00
+        Key: * = Main Beach, QLD  o = Reef #2
+        """,
+    )
+
+    write_file(
+      "last.txt",
+      """
+        Surf (m), 3 January 2021
+
+        2 |  *           o
+          |        o
+        1 |  o     *
+          |              *
+        0 +--+-----+-----+--
+           06:00 09:00 12:00
+        Bondi, NSW *
+        Bells, VIC o
+        """,
+    )
+
+    write_file(
+      "square.txt",
+      """
+        Surf (m), 3 January 2021
+
+        2 |  *
+          |
+        1 |        *
+          |
+        0 +--+-----+--
+           06:00 09:00
+        Key: * Main Beach [QLD]
+        """,
+    )
+
+    write_file(
+      "remarks.txt",
+      """
+        Surf (m), 3 January 2021
+
+        2 |  *           o
+          |        o
+        1 |  o     *
+          |              *
+        0 +--+-----+-----+--
+           06:00 09:00 12:00
+        Key: * = Kirra (m)  o = Noosa, estimated
+        """,
+    )
+
+    result = run_command(
+      "--archive --csv ranges north.txt south.txt ends.txt signs.txt last.txt square.txt remarks.txt"
+    )
+    expect result.stdout == """
+      time,from,to,beach,low,high,status
+      2021-01-03 06:00,2021-01-03 05:45,2021-01-03 06:15,"Bells, VIC",0.75,1.25,seen
+      2021-01-03 06:00,2021-01-03 05:45,2021-01-03 06:15,Bondi (N),1.75,2.25,seen
+      2021-01-03 06:00,2021-01-03 05:45,2021-01-03 06:15,Bondi (S),0.75,1.25,seen
+      2021-01-03 06:00,2021-01-03 05:45,2021-01-03 06:15,"Bondi, NSW",1.75,2.25,seen
+      2021-01-03 06:00,2021-01-03 05:45,2021-01-03 06:15,Kirra,1.75,2.25,seen
+      2021-01-03 06:00,2021-01-03 05:45,2021-01-03 06:15,Main Beach [QLD],1.75,2.25,seen
+      2021-01-03 06:00,2021-01-03 05:45,2021-01-03 06:15,"Main Beach, QLD",1.75,2.25,seen
+      2021-01-03 06:00,2021-01-03 05:45,2021-01-03 06:15,Narrabeen - North,1.75,2.25,seen
+      2021-01-03 06:00,2021-01-03 05:45,2021-01-03 06:15,Narrabeen - South,1.75,2.25,seen
+      2021-01-03 06:00,2021-01-03 05:45,2021-01-03 06:15,Noosa,0.75,1.25,seen
+      2021-01-03 06:00,2021-01-03 05:45,2021-01-03 06:15,Reef #2,0.75,1.25,seen
+      2021-01-03 09:00,2021-01-03 08:45,2021-01-03 09:15,"Bells, VIC",1.25,1.75,seen
+      2021-01-03 09:00,2021-01-03 08:45,2021-01-03 09:15,Bondi (N),0.75,1.25,seen
+      2021-01-03 09:00,2021-01-03 08:45,2021-01-03 09:15,Bondi (S),1.25,1.75,seen
+      2021-01-03 09:00,2021-01-03 08:45,2021-01-03 09:15,"Bondi, NSW",0.75,1.25,seen
+      2021-01-03 09:00,2021-01-03 08:45,2021-01-03 09:15,Kirra,0.75,1.25,seen
+      2021-01-03 09:00,2021-01-03 08:45,2021-01-03 09:15,Main Beach [QLD],0.75,1.25,seen
+      2021-01-03 09:00,2021-01-03 08:45,2021-01-03 09:15,"Main Beach, QLD",0.75,1.25,seen
+      2021-01-03 09:00,2021-01-03 08:45,2021-01-03 09:15,Narrabeen - North,0.75,1.25,seen
+      2021-01-03 09:00,2021-01-03 08:45,2021-01-03 09:15,Narrabeen - South,0.75,1.25,seen
+      2021-01-03 09:00,2021-01-03 08:45,2021-01-03 09:15,Noosa,1.25,1.75,seen
+      2021-01-03 09:00,2021-01-03 08:45,2021-01-03 09:15,Reef #2,1.25,1.75,seen
+      2021-01-03 12:00,2021-01-03 11:45,2021-01-03 12:15,"Bells, VIC",1.75,2.25,seen
+      2021-01-03 12:00,2021-01-03 11:45,2021-01-03 12:15,Bondi (N),0.25,0.75,seen
+      2021-01-03 12:00,2021-01-03 11:45,2021-01-03 12:15,Bondi (S),1.75,2.25,seen
+      2021-01-03 12:00,2021-01-03 11:45,2021-01-03 12:15,"Bondi, NSW",0.25,0.75,seen
+      2021-01-03 12:00,2021-01-03 11:45,2021-01-03 12:15,Kirra,0.25,0.75,seen
+      2021-01-03 12:00,2021-01-03 11:45,2021-01-03 12:15,"Main Beach, QLD",0.25,0.75,seen
+      2021-01-03 12:00,2021-01-03 11:45,2021-01-03 12:15,Noosa,1.75,2.25,seen
+      2021-01-03 12:00,2021-01-03 11:45,2021-01-03 12:15,Reef #2,1.75,2.25,seen
+
+      """
+    expect result.exit_code == 0
+    expect result.stderr == ""
+  })
 }
