@@ -1,3 +1,6 @@
+import server/scenarios { CommandResult, run_command }
+import ./command { with_tool }
+
 fn corners(text: Str) -> List<(Int, Int, Int, Int)> {
   find_all(Page(text)).map(frame => (frame.top, frame.bottom, frame.left, frame.right))
 }
@@ -151,4 +154,42 @@ test "a top row that lines up with the time labels above isn't a second row of t
 
 test "a wide symbol on the x axis doesn't end it" {
   expect corners("2 |\n1 |\n  +----🌊----+") == [(0, 2, 2, 13)]
+}
+
+test "axes may be drawn with box-drawing characters" with scenarios {
+  input = """
+    Sydney
+
+    3m ┤
+       │        *
+    2m ┤  *           o
+       │
+    1m ┤  o     o
+       │              *
+    0m └──┬─────┬─────┬──
+        06:00 09:00 12:00
+
+    Key: * Bondi   o Manly
+
+    """
+
+  stdout = """
+    standard input, line 3: Sydney
+    Heights are in m, on a linear scale.
+
+    Time   From   To     Bondi         Manly
+    06:00  05:45  06:15  1.75 to 2.25  0.75 to 1.25
+    09:00  08:45  09:15  2.25 to 2.75  0.75 to 1.25
+    12:00  11:45  12:15  0.25 to 0.75  1.75 to 2.25
+
+    Definitely bigger:
+    06:00  Bondi over Manly
+    09:00  Bondi over Manly
+    12:00  Manly over Bondi
+
+    """
+
+  with_tool(() => {
+    expect run_command("", input: input) == CommandResult { stdout }
+  })
 }

@@ -1,5 +1,5 @@
-import server/scenarios { run_command, write_file }
-import ./command { with_tool }
+import server/scenarios { CommandResult, run_command, write_file }
+import ./command { expect_result, with_tool }
 
 // Makes an axis from its margins, which are given from the top down.
 fn axis_of(margins: [Str], is_cautious: Bool = false) -> HeightAxis {
@@ -310,5 +310,103 @@ test "a height label with two numbers is refused" with scenarios {
       """
     expect result.exit_code == 1
     expect result.stderr.count("height label") == 3
+  })
+}
+
+test "--cautious widens both the heights and the times" with scenarios {
+  plot = """
+    Sydney
+
+    3m |
+       |        *
+    2m |  *           o
+       |
+    1m |  o     o
+       |              *
+    0m +--+-----+-----+--
+        06:00 09:00 12:00
+
+    Key: * Bondi   o Manly
+
+    """
+
+  stdout = """
+    plot.txt, line 3: Sydney
+    Heights are in m, on a linear scale. The ranges allow for labels anywhere in their rows.
+
+    Time   From   To     Bondi         Manly
+    06:00  05:27  06:33  1.42 to 2.58  0.42 to 1.58
+    09:00  08:27  09:33  2 to 3        0.42 to 1.58
+    12:00  11:27  12:33  0 to 1        1.42 to 2.58
+
+    Definitely bigger:
+    09:00  Bondi over Manly
+    12:00  Manly over Bondi
+
+    """
+
+  expect_result([("plot.txt", plot)], CommandResult { stdout }, options: "--cautious")
+}
+
+test "a logarithmic scale is named in the report, and gives its rows' ranges" with scenarios {
+  log = """
+    Sydney
+
+    8m |              o
+       |
+    4m |  *     *
+       |        o
+    2m |  o           *
+       |
+    1m +--+-----+-----+--
+        06:00 09:00 12:00
+
+    Key: * Bondi   o Manly
+
+    """
+
+  stdout = """
+    log.txt, line 3: Sydney
+    Heights are in m, on a logarithmic scale.
+
+    Time   From   To     Bondi           Manly
+    06:00  05:45  06:15  3.36 to 4.76    1.681 to 2.379
+    09:00  08:45  09:15  3.36 to 4.76    2.378 to 3.364
+    12:00  11:45  12:15  1.681 to 2.379  6.72 to 9.52
+
+    Definitely bigger:
+    06:00  Bondi over Manly
+    12:00  Manly over Bondi
+
+    """
+
+  expect_result([("log.txt", log)], CommandResult { stdout })
+}
+
+test "a plot with a second scale gives no verdicts" with scenarios {
+  plot = """
+    Sydney
+
+    3m +-----------------+ 14 sec
+       |  *     *        |
+    2m |              *  | 12 sec
+       |  o     o     o  |
+    1m +--+-----+-----+--+ 10 sec
+        06:00 09:00 12:00
+
+    Key: * Bondi   o Period
+
+    """
+
+  stdout = """
+    file,line,title,time,from,to,bigger,bigger_low,bigger_high,smaller,smaller_low,smaller_high,unit
+
+    """
+
+  with_tool(() => {
+    write_file("plot.txt", plot)
+    result = run_command("--csv bigger plot.txt")
+    expect result.exit_code == 1 and result.stdout == stdout
+    expect result.stderr.contains("second scale")
   })
 }

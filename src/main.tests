@@ -272,3 +272,94 @@ test "a title that may be the footnote of the plot before doesn't date its plot"
     expect result.exit_code == 1 and result.stderr.contains("line 13: this plot can't be dated")
   })
 }
+
+const plain_plot = """
+  Sydney
+
+  3m |
+     |        *
+  2m |  *           o
+     |
+  1m |  o     o
+     |              *
+  0m +--+-----+-----+--
+      06:00 09:00 12:00
+
+  Key: * Bondi   o Manly
+
+  """
+
+const plain_report = """
+  good.txt, line 3: Sydney
+  Heights are in m, on a linear scale.
+
+  Time   From   To     Bondi         Manly
+  06:00  05:45  06:15  1.75 to 2.25  0.75 to 1.25
+  09:00  08:45  09:15  2.25 to 2.75  0.75 to 1.25
+  12:00  11:45  12:15  0.25 to 0.75  1.75 to 2.25
+
+  Definitely bigger:
+  06:00  Bondi over Manly
+  09:00  Bondi over Manly
+  12:00  Manly over Bondi
+
+  """
+
+test "a file whose labels fit no scale is reported, and the next is still read" with scenarios {
+  bad = """
+    Sydney
+
+    9m |
+       |        *
+    8m |  *           o
+       |
+    2m |  o     o
+       |              *
+    1m +--+-----+-----+--
+        06:00 09:00 12:00
+
+    Key: * Bondi   o Manly
+
+    """
+
+  with_tool(() => {
+    write_file("bad.txt", bad)
+    write_file("good.txt", plain_plot)
+    result = run_command("bad.txt good.txt")
+    expect result.exit_code == 1 and result.stdout == plain_report
+    expect result.stderr.contains("fit no linear or logarithmic scale")
+  })
+}
+
+test "a missing file's exit code outranks that of a plot with no legend" with scenarios {
+  bare = """
+    Sydney
+
+    3m |
+       |        *
+    2m |  *           o
+       |
+    1m |  o     o
+       |              *
+    0m +--+-----+-----+--
+        06:00 09:00 12:00
+
+    """
+
+  with_tool(() => {
+    write_file("bare.txt", bare)
+    write_file("good.txt", plain_plot)
+    result = run_command("absent.txt bare.txt good.txt")
+    expect result.exit_code == 2 and result.stdout == plain_report
+    expect result.stderr.contains("no legend")
+  })
+}
+
+test "a good plot isn't read if --unit comes without --archive" with scenarios {
+  with_tool(() => {
+    write_file("plot.txt", plain_plot)
+    result = run_command("--unit m plot.txt")
+    expect result.exit_code == 2 and result.stdout == ""
+    expect result.stderr.contains("--archive")
+  })
+}

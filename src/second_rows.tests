@@ -1,7 +1,7 @@
 // Labels an axis with known times, in one row or several, and checks that those times come back.
 import time
-import server/scenarios { run_command, write_file }
-import ./command { with_tool }
+import server/scenarios { CommandResult, run_command, write_file }
+import ./command { expect_result, with_tool }
 import ./plot { Outcome }
 
 // Each row has a cell for each tick.
@@ -325,4 +325,53 @@ test "p.m. and four digits are times of day, and what can't be joined is refused
     expect result.exit_code == 1
     expect result.stderr.count("time label") == 2
   })
+}
+
+test "a date under one label and a pm under another join two plots at New Year" with scenarios {
+  bondi = """
+    Bondi, 1 January 2021
+
+    3m |
+       |        *
+    2m |  *
+       |
+    1m |              *
+       |
+    0m +--+-----+-----+--
+        18:00 00:00 06:00
+              1 Jan
+
+    Key: * Bondi
+
+    """
+
+  manly = """
+    Manly, 31 December 2020
+
+    3m |
+       |              o
+    2m |        o
+       |
+    1m |  o
+       |
+    0m +--+-----+-----+--
+        6:00  12:00 6:00
+         pm
+
+    Key: o Manly
+
+    """
+
+  stdout = """
+    time,from,to,bigger,bigger_low,bigger_high,smaller,smaller_low,smaller_high
+    2020-12-31 18:00,2020-12-31 17:30,2020-12-31 18:30,Bondi,1.75,2.25,Manly,0.75,1.25
+    2021-01-01 06:00,2021-01-01 05:30,2021-01-01 06:30,Manly,2.25,2.75,Bondi,0.75,1.25
+
+    """
+
+  expect_result(
+    [("bondi.txt", bondi), ("manly.txt", manly)],
+    CommandResult { stdout },
+    options: "--archive --csv bigger",
+  )
 }
