@@ -77,10 +77,7 @@ fn cut_off(entry: Entry, chars: [Char], legend: Legend) -> Phrase? {
   }
 
   if first == end { return none }
-  Phrase {
-    text: chars[first..end].map(char => "{char}").join(""),
-    span: Span { first, last: end - 1 },
-  }
+  Phrase { text: Text.from_chars(chars[first..end]), span: Span { first, last: end - 1 } }
 }
 
 fn read_row(page: Page, frame: Frame, legend: Legend, row: Size) -> Row {

@@ -34,7 +34,7 @@ pub fn joined(row: [Char], pieces: [Phrase], limits: Limits) -> List<Phrase> {
     }
 
     names.push(Phrase {
-      text: text_of(row[piece.span.first..end]),
+      text: Text.from_chars(row[piece.span.first..end]),
       span: Span { ..piece.span, last: end - 1 },
       remark,
     })
@@ -55,7 +55,7 @@ fn part_at(row: [Char], pieces: [Phrase], start: Size, inks: Set<Char>) -> Part?
   if at(row, opening) is '(' | '[' { return in_brackets(row, opening + 1) }
 
   first = start + try row[start..].find_where(char => is_alphanumeric(char))
-  link = text_of(row[start..first])
+  link = Text.from_chars(row[start..first])
   if link is not " " | "," | ", " | ". " | " - " | " – " | " — " | "–" | "—" | " / " | " #" {
     return none
   }
@@ -100,7 +100,7 @@ fn in_brackets(row: [Char], first: Size) -> Part? {
       or char is ' ' | '.' | ',' | '\'' | '’' | '-' | '/' | '&' | '#')
   )
 
-  (inside, end) = (text_of(row[first..first + size]), first + size + 1)
+  (inside, end) = (Text.from_chars(row[first..first + size]), first + size + 1)
   starts_entry = inside.bytes is ['c' | 'C' | '0'..='9'] and writing.is_word_at(row, end + 1)
   is_touched = at(row, end) is not ' ' | '='
     and not writing.is_punctuation(at(row, end))
@@ -111,10 +111,4 @@ fn in_brackets(row: [Char], first: Size) -> Part? {
   } else {
     none
   }
-}
-
-fn text_of(chars: [Char]) -> Text {
-  var text = ""
-  for char in chars { text.push_char(char) }
-  text
 }

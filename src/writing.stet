@@ -66,8 +66,7 @@ pub fn phrases(row: [Char], symbols: Set<Char>) -> List<Phrase> {
 
     end -= marks_after_name(row[first..end], symbols)
     if at(row, end) == ')' and row[first..end].has('(') { end += 1 }
-    var text = ""
-    for char in row[first..end] { text.push_char(char) }
+    text = Text.from_chars(row[first..end])
     found.push(Phrase { text, span: Span { first, last: end - 1 } })
     first = end
   }
