@@ -24,6 +24,10 @@ pub fn Entry.span(self) -> Span {
   }
 }
 
+pub fn symbols_of(entries: [Entry]) -> Set<Char> {
+  Set.of(entries.map(entry => entry.sample.symbol))
+}
+
 pub data Found {
   entries: List<Entry>,
   distant: List<Entry>,  // In the plot, symbols that are too far from a name to make a legend.

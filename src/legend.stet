@@ -3,7 +3,7 @@
 // A title, a footnote or a mark beside a word can look like an entry. So entries are put in groups
 // that are written alike and are close together, and the group that explains the most of the plot's
 // symbols wins. If equally good groups disagree, that's reported.
-import ./entries { Entry, Found }
+import ./entries { Entry, Found, symbols_of }
 import ./frame { Frame }
 import ./lineup
 import ./meaning
@@ -251,7 +251,7 @@ fn is_caption(entry: Entry, used: Set<Char>) -> Bool {
 }
 
 fn Group.explained(self, used: Set<Char>) -> Int {
-  Set.of(@entries.map(entry => entry.sample.symbol)).count(symbol => used.has(symbol))
+  symbols_of(@entries).count(symbol => used.has(symbol))
 }
 
 // How plainly a group says that it's a legend.

@@ -1,6 +1,6 @@
 // Finds the marks in a plot, leaving out its legend and any other writing.
 import unicode
-import ./entries { Entry }
+import ./entries { Entry, symbols_of }
 import ./frame { Frame }
 import ./legend { Legend, is_name_in }
 import ./page { Page, Span }
@@ -49,7 +49,7 @@ spec fn has_whole_row(marks: [Mark], page: Page, frame: Frame, legend: Legend, r
 }
 
 fn phrases_in(page: Page, frame: Frame, legend: Legend, row: Size) -> List<Phrase> {
-  symbols = Set.of(legend.entries.map(entry => entry.sample.symbol))
+  symbols = symbols_of(legend.entries)
 
   // A name may seem to run on into its sample and the marks beyond, as in "Manly B A".
   chars = frame.writing_row(page, row)

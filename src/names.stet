@@ -4,7 +4,7 @@
 // refused. If it could be a real name, it's kept with a warning.
 import unicode
 import ./drawn
-import ./entries { Entry }
+import ./entries { Entry, symbols_of }
 import ./frame { Frame }
 import ./legend { Legend }
 import ./marks
@@ -36,7 +36,7 @@ fn sample_with_no_name(page: Page, frame: Frame, legend: Legend) -> (Size, Char)
   in_plot = legend.entries.filter(entry => frame.has(entry.row, entry.span().first))
   rows = Set.of(in_plot.flat_map(entry => List.filled_by(3, offset => entry.row - 1 + offset)))
   columns = Set.of(in_plot.flat_map(entry => symbol_columns(page, entry)))
-  symbols = Set.of(legend.entries.map(entry => entry.sample.symbol))
+  symbols = symbols_of(legend.entries)
   for row in rows {
     for column in columns {
       symbol = page.at(row, column)

@@ -1,6 +1,6 @@
 // Tells a copyright notice, such as "(c) Surfline", from an entry for a beach that has no marks.
 import ./drawn
-import ./entries { Entry }
+import ./entries { Entry, symbols_of }
 import ./frame { Frame }
 import ./page { Page }
 
@@ -12,8 +12,8 @@ pub fn among(group: [Entry], all: [Entry], page: Page, frame: Frame) -> List<Ent
 
   // The plot may have samples in it, and those aren't marks.
   samples = copy group + all.filter(entry => is_written_as_one(page, entry))
-  symbols = Set.of(all.map(entry => entry.sample.symbol))
-  undrawn = Set.of(written.map(entry => entry.sample.symbol)).filter(symbol => {
+  symbols = symbols_of(all)
+  undrawn = symbols_of(written).filter(symbol => {
     not drawn.is_anywhere(page, frame, symbol, symbols, (row, column) => {
       not samples.any(other => other.row == row and other.sample.span.has(column))
     })

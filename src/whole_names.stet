@@ -3,7 +3,7 @@
 // The (N) of "Bondi (N)" may be a part of the name or its symbol, and one row can't show which. So
 // the legend is first chosen with no parts joined, and the plot's marks show which samples to keep.
 import ./drawn
-import ./entries { Entry }
+import ./entries { Entry, symbols_of }
 import ./frame { Frame }
 import ./legend { Choice }
 import ./page { Page, Span }
@@ -139,8 +139,6 @@ fn score(choice: Choice, marked: Set<Char>) -> (Size, Size) {
   names = Set.of(choice.chosen.map(entry => (entry.row, entry.name.span.first)))
   (symbols.intersection(marked).size, min(symbols.size, names.size))
 }
-
-fn symbols_of(entries: [Entry]) -> Set<Char> { Set.of(entries.map(entry => entry.sample.symbol)) }
 
 fn place_of(entry: Entry) -> (Size, Span, Side) {
   (entry.row, entry.sample.span, entry.sample.side)
