@@ -1,5 +1,6 @@
 // Finds the axes of each plot on a page.
 import unicode
+import ./clues { has_digit, has_word }
 import ./height_ticks { Reaches }
 import ./heights
 import ./page { Page, Span }
@@ -296,17 +297,4 @@ fn labeled_corner(page: Page, base: Base) -> Size? {
   label = page.text(base.row, start, page.width(base.row)).trim()
   runs_on = page.text(base.row, start, base.right + 1).char_list().any(char => is_dash(char))
   if corner > base.left and has_digit(label.first_chars(1)) and not runs_on { corner } else { none }
-}
-
-pub fn has_digit(text: Str) -> Bool { text.bytes.any(byte => byte.is_digit()) }
-
-// Whether three different letters come in a row, which marks seldom do.
-pub fn has_word(text: Str) -> Bool {
-  chars = text.char_list()
-  for end in 3..=chars.size {
-    letters = Set.of(chars[end - 3..end].filter(char => unicode.is_letter(char)))
-    if letters.size == 3 { return true }
-  }
-
-  false
 }

@@ -2,7 +2,8 @@
 //
 // A whole tick is `|-+` or `+-|`, or `++` on both sides. If a mark or a line covers its stem, its
 // tip looks like a mark. It's then told by being where the wall's other ticks have theirs.
-import ./frame { Frame, has_digit }
+import ./clues { has_digit }
+import ./frame { Frame }
 import ./page { Page }
 
 // How many columns the ticks reach in from each wall. That's 0 if they're only on the axis.

@@ -1,4 +1,5 @@
 // Calibrates the y axis from its labels. Heights are in millionths of the labels' unit.
+import ./clues { has_digit }
 import ./frame { Frame }
 import ./number { Quantity }
 import ./page { Page }
@@ -150,7 +151,7 @@ fn split_margin(margin: Str) -> (Text, Text)? {
   var chars = margin.char_list()
   while chars.last() is some(char) and (char == ' ' or frame.is_line(char)) { _ = chars.pop() }
   words = margin.first_chars(chars.size).words().list()
-  start = try words.find_last_where(word => frame.has_digit(word))
+  start = try words.find_last_where(word => has_digit(word))
   if start < words.size - 2 { return none }
   (words[..start].join(" "), words[start..].join(" "))
 }

@@ -1,5 +1,6 @@
 // Finds the labels under the x axis, and the columns that they stand for.
-import ./frame { Frame, has_digit, is_line, is_upright }
+import ./clues { has_digit, is_likely_year }
+import ./frame { Frame, is_line, is_upright }
 import ./page { Page, Span }
 import ./problem { Problem }
 import ./second_row
@@ -138,7 +139,7 @@ fn with_colons(pieces: [Piece]) -> List<Piece> {
 fn are_times(labels: [FourDigits]) -> Bool {
   labels.any(label => label.digits.starts_with("0"))
     or labels.all(label => stamp.parse(label.as_time()) is not none)
-      and not labels.all(label => label.digits[..2] is "19" | "20")
+      and not labels.all(label => label.digits.to_int() is some(number) and is_likely_year(number))
 }
 
 fn four_digits(label: Str) -> FourDigits? {

@@ -1,5 +1,6 @@
 // Finds the year or the date that a plot's title gives.
 import time
+import ./clues { is_likely_year }
 import ./stamp
 
 // A run of letters and digits, and the signs and blanks between it and the one before.
@@ -8,13 +9,13 @@ data Word { gap: Text, text: Text }
 // A date, and the first of the three words that it's written in.
 data Found { date: time.Date, index: Size }
 
-// Returns the title's year, if it has just one from 1900 to 2099.
+// Returns the title's year, if it has just one number that looks like one.
 pub fn only_year(title: Str) -> Int? {
   words = words_of(title)
   var years = Set<Int>()
   for index, word in words {
     for digits in word.text.split_in(ascii_set_where(byte => not byte.is_digit())) {
-      if digits.size == 4 and digits.to_int() is some(year) and 1900 <= year <= 2099 {
+      if digits.size == 4 and digits.to_int() is some(year) and is_likely_year(year) {
         years.add(year)
         if words.get(index + 1) is some(next) and ends_season(year, next) { years.add(year + 1) }
       }

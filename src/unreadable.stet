@@ -1,7 +1,8 @@
 // Finds what looks like a plot but can't be read: an upright line, outside the plots that were
 // found, with heights that fall down the page just left of it.
+import ./clues { has_word }
 import ./entries { Entry }
-import ./frame { Frame, has_word, is_line, starts_rule }
+import ./frame { Frame, is_line, starts_rule }
 import ./heights
 import ./number
 import ./page { Page, blot }

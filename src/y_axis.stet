@@ -1,7 +1,8 @@
 // Finds how far up a plot's y axis goes. A mark may cover any cell of it, so it has to be told from
 // a title above it, and from the time labels of a plot that's stacked on top with no blank line.
 import unicode
-import ./frame { has_digit, has_word, is_dash, is_upright, starts_rule }
+import ./clues { has_digit, has_long_number, has_word, has_year }
+import ./frame { is_dash, is_upright, starts_rule }
 import ./heights
 import ./page { Page }
 import ./stamp
@@ -118,17 +119,6 @@ fn Base.can_be_top(self, page: Page, row: Size) -> Bool {
 
   if has_digit(page.text(row, 0, left)) { return not has_word(page.text(row, 0, left + 4)) }
   page.at(row + 1, left) != '^' and not has_word(page.line(row))
-}
-
-fn has_long_number(text: Str) -> Bool {
-  bytes = text.bytes
-  (bytes.size - 1).any_below(index => bytes[index].is_digit() and bytes[index + 1].is_digit())
-}
-
-fn has_year(text: Str) -> Bool {
-  (text.size - 3).any_below(index => {
-    text.bytes[index..index + 4].to_int() is some(year) and 1900 <= year < 2100
-  })
 }
 
 // Whether a row's writing is a legend inside the plot, which has no use for what's on the axis.
