@@ -363,3 +363,11 @@ test "a good plot isn't read if --unit comes without --archive" with scenarios {
     expect result.stderr.contains("--archive")
   })
 }
+
+test "rows keep their order when only some names have a dash" with scenarios {
+  with_tool(() => {
+    input = "2 | *   o\n1 | o   *\n  +-+---+\n    1   5\n* = Bondi  o = Era - North"
+    output = run_command("--csv ranges", input: input).stdout
+    expect output.lines()[1..].map(row => row.contains("Era - North")) == [false, true, false, true]
+  })
+}

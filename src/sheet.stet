@@ -24,45 +24,50 @@ pub table Sheet.archive_header(self) -> Str {
 }
 
 pub fn Sheet.rows(self, file: Str, plot: Plot, places: Places?) -> Text {
-  var writer = new_writer(for_people: true), text = ""
+  var output = Output()
   names = plot.beaches.map(beach => beach.name)
   for snapshot in plot.snapshots {
     time = snapshot.time
     prefix: List<Text> = [file, "{plot.row + 1}", plot.title, time.name, time.earliest, time.latest]
     for row in @rows_at(names, snapshot.readings, [plot.heights.unit], places) {
-      add_row(edit text, edit writer, prefix, row)
+      output.add_row(prefix, row)
     }
   }
 
-  text + writer.take_text()
+  output.take_text()
 }
 
 pub fn Sheet.archive_rows(self, entry: Entry, places: Places?) -> Text {
-  var writer = new_writer(for_people: true), text = ""
+  var output = Output()
   prefix =
     [entry.time, entry.window.low, entry.window.high].map(time => timeline.date_and_time(time))
-  for row in @rows_at(entry.beaches, entry.readings, [], places) {
-    add_row(edit text, edit writer, prefix, row)
-  }
+  for row in @rows_at(entry.beaches, entry.readings, [], places) { output.add_row(prefix, row) }
 
-  text + writer.take_text()
+  output.take_text()
 }
 
-// Adds a row after those in `text` and `writer`, which come in that order.
-//
+// Some rows of CSV. They wait in `writer` until one comes that has to be written without it.
+type Output { earlier_rows: Text, writer: csv.Writer }
+
+fn Output.new() -> Output {
+  Output { earlier_rows: "", writer: new_writer(for_people: true) }
+}
+
+fn Output.take_text(edit self) -> Text { replace(edit @earlier_rows, "") + @writer.take_text() }
+
 // The writer for people quotes a whole row that has a dash after a blank. A name such as
 // "Narrabeen - North" is no formula, so it's left bare unless something else in the row needs care.
-fn add_row(edit text: Text, edit writer: csv.Writer, prefix: [Text], rest: [Text]) {
+fn Output.add_row(edit self, prefix: [Text], rest: [Text]) {
   if rest.any(cell => cell.contains(" - ")) {
     undashed = copy prefix + rest.map(cell => cell.replace(" - ", " "))
     if written(undashed, for_people: true) == written(undashed, for_people: false) {
-      text.add(writer.take_text())
-      text.add(written(copy prefix + rest, for_people: false))
+      @earlier_rows.add(@writer.take_text())
+      @earlier_rows.add(written(copy prefix + rest, for_people: false))
       return
     }
   }
 
-  writer.write_row(copy prefix + rest)
+  @writer.write_row(copy prefix + rest)
 }
 
 fn written(row: [Text], for_people: Bool) -> Text {
