@@ -1,11 +1,11 @@
 // Finds the marks in a plot, leaving out its legend and any other writing.
 import unicode
-import ./entries { Entry, symbols_of }
 import ./frame { Frame }
-import ./legend { Legend, is_name_in }
+import ./legend/entries { Entry, symbols_of }
+import ./legend/legend { Legend, is_name_in }
+import ./legend/writing { Phrase }
 import ./page { Page, Span }
 import ./problem { Problem }
-import ./writing { Phrase }
 
 pub data Mark { row: Size, column: Size, symbol: Char }
 

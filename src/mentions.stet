@@ -1,6 +1,6 @@
 // Gathers the writing, apart from its title, in which a plot may mention the unit of its heights.
-import ./entries { Entry }
-import ./legend { Choice, Legend }
+import ./legend/entries { Entry }
+import ./legend/legend { Choice, Legend }
 import ./page { Page }
 
 // Returns the lines of the nearest block of text in the rows from `start` up to a plot's `top`,

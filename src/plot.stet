@@ -2,12 +2,12 @@
 import ./dating { Undated }
 import ./frame { Frame }
 import ./heights { HeightAxis }
-import ./legend { Beach, Choice, Legend }
+import ./legend/covered_names
+import ./legend/legend { Beach, Choice, Legend }
+import ./legend/pairing
 import ./marks { Mark }
 import ./mentions
-import ./names
 import ./page { Page }
-import ./pairing
 import ./problem { Problem }
 import ./readings { Reading }
 import ./times { Time, TimeAxis }
@@ -185,7 +185,7 @@ fn read_one(
       return :refused([problem])
     },
     warnings: legend.warnings
-      + names.warnings(page, frame, legend)
+      + covered_names.warnings(page, frame, legend)
       + marks.warnings(page, frame, legend, from),
     undated,
   })
@@ -205,7 +205,7 @@ fn legend_of(page: Page, frame: Frame, choice: Choice?) -> Legend {
   }
 
   legend = paired.legend(frame)
-  names.check_uncovered(page, frame, legend)
+  covered_names.check_uncovered(page, frame, legend)
   legend
 }
 

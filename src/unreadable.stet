@@ -1,9 +1,9 @@
 // Finds what looks like a plot but can't be read: an upright line, outside the plots that were
 // found, with heights that fall down the page just left of it.
 import ./clues { has_word }
-import ./entries { Entry }
 import ./frame { Frame, is_line, starts_rule }
 import ./heights
+import ./legend/entries { Entry }
 import ./number
 import ./page { Page, blot }
 

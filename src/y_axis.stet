@@ -4,9 +4,9 @@ import unicode
 import ./clues { has_digit, has_long_number, has_word, has_year }
 import ./frame { is_dash, is_upright, starts_rule }
 import ./heights
+import ./legend/writing
 import ./page { Page }
 import ./stamp
-import ./writing
 
 // A title or a legend that starts over the y axis has a word within this many columns.
 const caption_reach = 8

@@ -2,11 +2,11 @@
 //
 // The (N) of "Bondi (N)" may be a part of the name or its symbol, and one row can't show which. So
 // the legend is first chosen with no parts joined, and the plot's marks show which samples to keep.
+import ../frame { Frame }
+import ../page { Page, Span }
 import ./drawn
 import ./entries { Entry, symbols_of }
-import ./frame { Frame }
 import ./legend { Choice }
-import ./page { Page, Span }
 import ./parts
 import ./writing { Side }
 

@@ -1,10 +1,10 @@
 // Draws plots whose legends have symbols that aren't beaches, and reads them back.
 import server/scenarios { CommandResult }
-import ./command { expect_result }
+import ../command { expect_result }
+import ../plot { Plot }
+import ../read_back { only_plot }
+import ../readings { Verdict }
 import ./legend_plots { Form }
-import ./plot { Plot }
-import ./read_back { only_plot }
-import ./readings { Verdict }
 
 type Level = Int where 1 <= it <= 5
 

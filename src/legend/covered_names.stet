@@ -3,13 +3,13 @@
 // The letters that were covered can't be got back. So if what's left can't be a name, the plot is
 // refused. If it could be a real name, it's kept with a warning.
 import unicode
+import ../frame { Frame }
+import ../marks
+import ../page { Page, Span }
+import ../problem { Problem }
 import ./drawn
 import ./entries { Entry, symbols_of }
-import ./frame { Frame }
 import ./legend { Legend }
-import ./marks
-import ./page { Page, Span }
-import ./problem { Problem }
 import ./writing
 
 // A beach's entry, and the row that it's in without the axes, their ticks and their marks.

@@ -1,7 +1,7 @@
 // Joins the parts of a name such as "Narrabeen - North", "Bondi (N)" or "Reef #2" into one phrase.
+import ../frame
+import ../page { Span }
 import ./entries { is_heading }
-import ./frame
-import ./page { Span }
 import ./writing { Phrase, at, is_alphanumeric }
 
 // What a row's names may not take in: its legend's samples, and what its marks are drawn with.

@@ -1,7 +1,7 @@
-import ./frame
+import ../frame
+import ../marks
+import ../page { Page }
 import ./legend
-import ./marks
-import ./page { Page }
 
 // Puts a legend in a plot, with a / between its rows. Returns its beaches, then each mark in its
 // rows, then a ! for each warning. Or else returns why it's refused.

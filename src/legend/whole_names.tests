@@ -1,8 +1,8 @@
 // Writes names of several parts in each form and place of legend, and reads them back.
 import server/scenarios { run_command, write_file }
-import ./command { with_tool }
+import ../command { with_tool }
+import ../read_back { beaches }
 import ./legend_plots { Form, Place, read }
-import ./read_back { beaches }
 
 // Expects just these beaches, each with just its own mark.
 fn expect_read_as(written: [Str], names: [Str]) {

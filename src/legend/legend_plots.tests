@@ -1,6 +1,6 @@
 // Helpers that write a legend in each form, and put it in each place around a small plot.
-import ./plot { Plot }
-import ./read_back { only_plot }
+import ../plot { Plot }
+import ../read_back { only_plot }
 
 pub type Form =
   | symbol_first

@@ -1,7 +1,7 @@
 // Tells writing from marks in one row, and finds the symbols that are printed beside it.
 import unicode
-import ./frame { is_dash, is_upright }
-import ./page { Span }
+import ../frame { is_dash, is_upright }
+import ../page { Span }
 
 pub data Phrase {
   text: Text,

@@ -1,6 +1,6 @@
 // Tells whether a symbol is drawn in a plot like a mark, whether or not the legend names it.
-import ./frame { Frame }
-import ./page { Page }
+import ../frame { Frame }
+import ../page { Page }
 import ./writing
 
 // Returns the columns of one of the plot's rows that have the symbol, apart from those in its axes,

@@ -1,8 +1,8 @@
 // Puts copyright notices in and around legends, and reads the plots back.
 import server/scenarios { CommandResult }
-import ./command { expect_result }
+import ../command { expect_result }
+import ../read_back { beaches, only_outcome }
 import ./legend_plots { Layout, Place, read }
-import ./read_back { beaches, only_outcome }
 
 test "a copyright notice changes nothing, wherever it is in a legend" {
   place = each(Place.all)

@@ -1,9 +1,9 @@
 // Finds everything around a plot that could be an entry in its legend.
 import unicode
+import ../frame { Frame }
+import ../page { Page, Span }
 import ./drawn
-import ./frame { Frame }
 import ./lineup
-import ./page { Page, Span }
 import ./parts { Limits }
 import ./slot { Slot }
 import ./writing { Phrase, Sample, Side }

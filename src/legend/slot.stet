@@ -1,8 +1,8 @@
 // Reads one side of a name in a plot's rows: whether its sample is untouched, and what it has in
 // the columns of another name's sample.
+import ../frame { is_dash }
+import ../page { Span }
 import ./entries { Entry }
-import ./frame { is_dash }
-import ./page { Span }
 import ./writing { Clarity, Phrase, Sample, Side }
 
 pub data Slot {

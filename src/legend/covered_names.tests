@@ -1,6 +1,6 @@
 import server/scenarios { CommandResult }
-import ./command { expect_result }
-import ./plot
+import ../command { expect_result }
+import ../plot
 
 // Puts a legend in a plot, with a / between its rows. Returns its beaches and then its warnings, or
 // else why it's refused.

@@ -2,8 +2,8 @@
 //
 // A touched sample is the part that lines up with an untouched sample of the same legend, which is
 // called its guide. One that has no guide stays `:touched`, and a legend that needs it is refused.
+import ../page { Span }
 import ./entries { Entry }
-import ./page { Span }
 import ./slot { Slot }
 import ./writing { Side }
 

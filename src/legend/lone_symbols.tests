@@ -1,9 +1,9 @@
 // Reads legends that have a lone capital or digit between two words.
 import server/scenarios { CommandResult }
-import ./command { expect_result }
+import ../command { expect_result }
+import ../plot { Plot }
+import ../read_back { beaches, only_plot }
 import ./legend_plots { Form, Place, read }
-import ./plot { Plot }
-import ./read_back { beaches, only_plot }
 
 fn count_marks(plot: Plot) -> Int {
   plot.snapshots.sum(snapshot => snapshot.readings.count(reading => reading is :seen(_)))

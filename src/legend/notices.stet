@@ -1,8 +1,8 @@
 // Tells a copyright notice, such as "(c) Surfline", from an entry for a beach that has no marks.
+import ../frame { Frame }
+import ../page { Page }
 import ./drawn
 import ./entries { Entry, symbols_of }
-import ./frame { Frame }
-import ./page { Page }
 
 // Returns the notices in a `group` of entries that could be a legend. `all` are those near the
 // plot.

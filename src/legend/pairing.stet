@@ -3,9 +3,9 @@
 // A legend between two plots could belong to either. The legends are dealt out twice, once from the
 // top of the page and once from the bottom. If every plot has just one, the two deals agree. If
 // not, one of them is shifted by a plot, which would put the wrong names on the beaches.
-import ./frame { Frame }
+import ../frame { Frame }
+import ../page { Page }
 import ./legend { Choice, Place }
-import ./page { Page }
 
 // Returns a choice for each frame, or none where it can't be told which legend is the frame's.
 pub fn pair_up(page: Page, frames: [Frame]) -> List<Choice?> {

@@ -1,8 +1,8 @@
 // Prints legends in many ways over the empty rows of a plot, and checks that no reading changes.
 import server/scenarios { run_command, write_file }
-import ./command { with_tool }
-import ./plot { Plot }
-import ./read_back { only_plot }
+import ../command { with_tool }
+import ../plot { Plot }
+import ../read_back { only_plot }
 
 // `rows` are the top two of the plot.
 fn read(rows: [Text], one: Str, two: Str, has_key: Bool) -> Plot {

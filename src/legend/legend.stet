@@ -3,13 +3,13 @@
 // A title, a footnote or a mark beside a word can look like an entry. So entries are put in groups
 // that are written alike and are close together, and the group that explains the most of the plot's
 // symbols wins. If equally good groups disagree, that's reported.
+import ../frame { Frame }
+import ../page { Page }
+import ../problem { Problem }
 import ./entries { Entry, Found, symbols_of }
-import ./frame { Frame }
 import ./lineup
 import ./meaning
 import ./notices
-import ./page { Page }
-import ./problem { Problem }
 import ./whole_names
 import ./writing { Phrase }
 
