@@ -1,8 +1,9 @@
 // Finds the marks in a plot, leaving out its legend and any other writing.
 import unicode
 import ./frame { Frame }
-import ./legend/entries { Entry, symbols_of }
-import ./legend/legend { Legend, is_name_in }
+import ./legend/entries { Entry, is_name_in, symbols_of }
+import ./legend/legend { Legend }
+import ./legend/lone_symbols
 import ./legend/writing { Phrase }
 import ./page { Page, Span }
 import ./problem { Problem }
@@ -53,7 +54,8 @@ fn phrases_in(page: Page, frame: Frame, legend: Legend, row: Size) -> List<Phras
 
   // A name may seem to run on into its sample and the marks beyond, as in "Manly B A".
   chars = frame.writing_row(page, row)
-  phrases = entries.phrases_of(row, chars, symbols, legend.undrawn).map(phrase => {
+  pieces = writing.phrases(chars, symbols)
+  phrases = lone_symbols.joined(row, chars, pieces, legend.undrawn).map(phrase => {
     entry = legend.entries.first_where(
       each => each.row == row
         and each.sample.span.first > phrase.span.first

@@ -5,7 +5,7 @@ import ./command { expect_result }
 fn found(text: Str) -> List<Text> {
   page = Page(text)
   frame = frame.find_all(page)[0]
-  legend = legend.choose(page, frame, 0, page.height(), none).legend(frame)
+  legend = Legend(legend.choose(page, frame, 0, page.height(), none), frame)
   find_all(page, frame, legend).map(mark => "{mark.symbol} {mark.row} {mark.column}")
     + warnings(page, frame, legend).map(warning => warning.message)
 }

@@ -1,6 +1,7 @@
 // Gathers the writing, apart from its title, in which a plot may mention the unit of its heights.
 import ./legend/entries { Entry }
-import ./legend/legend { Choice, Legend }
+import ./legend/groups { Choice }
+import ./legend/legend { Legend }
 import ./page { Page }
 
 // Returns the lines of the nearest block of text in the rows from `start` up to a plot's `top`,

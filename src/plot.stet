@@ -3,7 +3,8 @@ import ./dating { Undated }
 import ./frame { Frame }
 import ./heights { HeightAxis }
 import ./legend/covered_names
-import ./legend/legend { Beach, Choice, Legend }
+import ./legend/groups { Choice }
+import ./legend/legend { Beach, Legend }
 import ./legend/pairing
 import ./marks { Mark }
 import ./mentions
@@ -204,7 +205,7 @@ fn legend_of(page: Page, frame: Frame, choice: Choice?) -> Legend {
     message: "a legend near this plot may be its neighbor's. Give each plot a legend of its own",
   }
 
-  legend = paired.legend(frame)
+  legend = Legend(paired, frame)
   covered_names.check_uncovered(page, frame, legend)
   legend
 }

@@ -38,3 +38,8 @@ pub fn is_anywhere(
 
   false
 }
+
+// A + is the exception, since its ticks and corners can be told by where they are.
+pub fn is_drawn_like_axes(symbol: Char) -> Bool {
+  frame.is_line(symbol) and symbol != '+' or symbol == page.blot
+}

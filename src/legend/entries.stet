@@ -4,6 +4,7 @@ import ../frame { Frame }
 import ../page { Page, Span }
 import ./drawn
 import ./lineup
+import ./lone_symbols
 import ./parts { Limits }
 import ./slot { Slot }
 import ./writing { Phrase, Sample, Side }
@@ -26,6 +27,11 @@ pub fn Entry.span(self) -> Span {
 
 pub fn symbols_of(entries: [Entry]) -> Set<Char> {
   Set.of(entries.map(entry => entry.sample.symbol))
+}
+
+// Whether a phrase is the name in one of the entries, or a part of it.
+pub fn is_name_in(entries: [Entry], row: Size, phrase: Phrase) -> Bool {
+  entries.any(entry => entry.row == row and entry.name.span.has(phrase.span.first))
 }
 
 pub data Found {
@@ -66,48 +72,6 @@ pub fn find_all(page: Page, frame: Frame, from: Size, to: Size, kept: [Entry]? =
   scan(page, frame, rows, from, to, symbols, undrawn, kept)
 }
 
-// Returns a row's phrases. A lone capital or digit between two words belongs to the name if it's
-// `undrawn`, unless it and the entry's symbol are both capitals or both digits. With `limits`,
-// the parts of names are joined too.
-pub fn phrases_of(
-  row: Size,
-  chars: [Char],
-  symbols: Set<Char>,
-  undrawn: Set<Char>,
-  limits: Limits? = none,
-) -> List<Phrase> {
-  var pieces = writing.phrases(chars, symbols)
-  if limits is some(given) { pieces = parts.joined(chars, pieces, given) }
-  names = writing.joined(chars, pieces, (before, column) => {
-    undrawn.has(chars[column]) and not is_heading(before)
-  })
-
-  if names.size == pieces.size { return pieces }
-  own = own_symbols(row, chars, names)
-  writing.joined(chars, pieces, (_, column) => {
-    index = names.find_where(name => name.span.has(column)) else return false
-    not (own[index] is some(symbol) and are_alike(symbol, chars[column]))
-  })
-}
-
-// Returns the symbol of each of a row's names. That's the one before it, unless it has none or the
-// row is written like "Bondi *  Manly o".
-fn own_symbols(row: Size, chars: [Char], names: [Phrase]) -> List<Char?> {
-  beside = List.filled_by(names.size, index => {
-    entries_of(row, names[index], writing.samples(chars, names, index, is_among_marks: true))
-  })
-
-  first = if is_heading(names[0]) and names.size > 1 { 1 } else { 0 }
-  has_symbols_last = not beside[first].any(
-    entry => entry.sample.side is :before and entry.is_close()
-  ) and beside[names.size - 1].any(entry => entry.sample.side is :after)
-  beside.map(own => (if has_symbols_last { own.last() } else { own.first() })?.sample.symbol)
-}
-
-fn are_alike(one: Char, other: Char) -> Bool {
-  (one, other) is ('A'..='Z', 'A'..='Z') | ('0'..='9', '0'..='9')
-}
-
 // `rows` are the plot's own, as `Frame.writing_row` gives them.
 fn scan(
   page: Page,
@@ -126,13 +90,12 @@ fn scan(
     if frame.bottom < row <= label_row { continue }
     is_in_plot = frame.top <= row <= frame.bottom
     chars = if is_in_plot { rows[row - frame.top] } else { frame.writing_row(page, row) }
-    limits = kept.map(all => limits_of(row, all, is_in_plot))
-    phrases = if is_in_plot {
-      phrases_of(row, chars, symbols, undrawn, limits)
-    } else {
-      phrases_of(row, chars, Set(), undrawn, limits)
+    var pieces = writing.phrases(chars, if is_in_plot { symbols } else { Set() })
+    if kept is some(all) {
+      pieces = parts.joined(chars, pieces, limits_of(row, all, is_in_plot))
     }
 
+    phrases = lone_symbols.joined(row, chars, pieces, undrawn)
     in_parts.append(entries_in_parts(row, chars, phrases, is_in_plot))
 
     var outside = List<Entry>()
@@ -240,7 +203,7 @@ fn is_banner(samples: [Sample]) -> Bool {
     and samples.all(sample => sample.span.last > sample.span.first and sample.gap <= 1)
 }
 
-fn entries_of(row: Size, name: Phrase, samples: [Sample]) -> List<Entry> {
+pub fn entries_of(row: Size, name: Phrase, samples: [Sample]) -> List<Entry> {
   var entries = samples.map(sample => Entry { row, name, sample })
   if samples.all(sample => sample.side is :before) and from_suffix(row, name) is some(entry) {
     entries.push(entry)

@@ -1,17 +1,13 @@
-// Decides which of the entries around a plot are its legend.
-//
-// A title, a footnote or a mark beside a word can look like an entry. So entries are put in groups
-// that are written alike and are close together, and the group that explains the most of the plot's
-// symbols wins. If equally good groups disagree, that's reported.
+// Checks the entries that were chosen as a plot's legend, and says what each symbol stands for.
 import ../frame { Frame }
 import ../page { Page }
 import ../problem { Problem }
-import ./entries { Entry, Found, symbols_of }
+import ./drawn { is_drawn_like_axes }
+import ./entries { Entry, is_name_in }
+import ./groups { Choice, Place }
 import ./lineup
 import ./meaning
-import ./notices
 import ./whole_names
-import ./writing { Phrase }
 
 pub data Beach { symbol: Char, name: Text }
 
@@ -61,64 +57,29 @@ pub fn Legend.covers(self, row: Int, column: Int) -> Bool {
     or @notices.any(notice => notice.row == row and notice.span().has(column))
 }
 
-pub type Place = above | within | below
-
-data Group { entries: List<Entry>, place: Place, is_headed: Bool }
-
-fn Group.first_row(self) -> Size { @entries[0].row }
-fn Group.last_row(self) -> Size { @entries[@entries.size - 1].row }
-
-// The entries that make a legend, all those that they were chosen from, and the notices among
-// those.
-pub data Choice {
-  chosen: List<Entry>,
-  candidates: List<Entry>,
-  notices: List<Entry>,
-  undrawn: Set<Char>,
-}
-
 // Looks in the rows from `from` up to `to`. A neighboring plot may own a legend on the `shared`
 // side, so only the nearest one there is taken, and only as a last resort.
 pub fn choose(page: Page, frame: Frame, from: Size, to: Size, shared: Place?) -> Choice {
   found = entries.find_all(page, frame, from, to)
-  plain = choice_among(found, page, frame, shared)
+  plain = groups.choose(found, page, frame, shared)
   if found.in_parts.is_empty() { return plain }
   whole_names.choose(page, frame, plain, found.in_parts, kept => {
-    choice_among(entries.find_all(page, frame, from, to, kept), page, frame, shared)
+    groups.choose(entries.find_all(page, frame, from, to, kept), page, frame, shared)
   })
 }
 
-fn choice_among(found: Found, page: Page, frame: Frame, shared: Place?) -> Choice {
-  used = symbols_in(page, frame)
-  var groups = groups_of(found, frame, used)
-
-  // The notices are left out after the grouping, so that one doesn't split a legend in two.
-  ignored = groups.flat_map(group => notices.among(group.entries, found.entries, page, frame))
-  for edit group in groups { group.entries.retain(entry => not ignored.has(entry)) }
-  groups.retain(group => not group.entries.is_empty())
-  chosen =
-    best_groups(groups, used, shared).flat_map(group => group.entries).sorted_by(entry => entry.row)
-
-  // A notice starts with its sign, so a symbol after it is a mark.
-  leading = ignored.filter(entry => entry.sample.side is :before)
-  candidates = found.entries.filter(
-    entry => leading.has(entry) or not is_name_in(leading, entry.row, entry.name)
-  ) + found.distant_copies(chosen)
-  Choice { chosen, candidates, notices: leading, undrawn: found.undrawn }
-}
-
-pub fn Choice.legend(self, frame: Frame) -> Legend {
+pub fn Legend.new(choice: Choice, frame: Frame) -> Legend {
   // Each entry gives a beach, unless it's a stand-in or it can't be told from the axes.
   claim if succeeds {
-    result.entries.size == @chosen.size and every entry in result.entries {
+    result.entries.size == choice.chosen.size and every entry in result.entries {
       is_drawn_like_axes(entry.sample.symbol)
         or result.is_stand_in(entry.sample.symbol)
         or any beach in result.beaches { is_entry_of(entry, beach) }
     }
   }
 
-  chosen = @chosen.map(entry => if frame.has(entry.row, entry.name.span.last) {
-    lineup.without_marks(entry, @chosen)
+  chosen = choice.chosen.map(entry => if frame.has(entry.row, entry.name.span.last) {
+    lineup.without_marks(entry, choice.chosen)
   } else {
     entry
   })
@@ -138,9 +99,9 @@ pub fn Choice.legend(self, frame: Frame) -> Legend {
     no_data: Set(),
     lines: Set.of(chosen.filter_map(entry => entry.sample.line)),
     entries: chosen,
-    lookalikes: @candidates.filter(entry => not is_name_in(chosen, entry.row, entry.name)),
-    notices: @notices,
-    undrawn: @undrawn,
+    lookalikes: choice.candidates.filter(entry => not is_name_in(chosen, entry.row, entry.name)),
+    notices: choice.notices,
+    undrawn: choice.undrawn,
     warnings: [],
   }
 
@@ -188,101 +149,6 @@ pub fn Choice.legend(self, frame: Frame) -> Legend {
   }
 
   legend
-}
-
-// A + is the exception, since its ticks and corners can be told by where they are.
-fn is_drawn_like_axes(symbol: Char) -> Bool {
-  frame.is_line(symbol) and symbol != '+' or symbol == page.blot
-}
-
-fn symbols_in(page: Page, frame: Frame) -> Set<Char> {
-  var used = Set<Char>()
-  for row in frame.top..=frame.bottom {
-    used.extend(frame.cleared_row(page, row).first_items(frame.right + 1))
-  }
-
-  used.retain(symbol => not is_drawn_like_axes(symbol))
-  used
-}
-
-fn groups_of(found: Found, frame: Frame, used: Set<Char>) -> List<Group> {
-  var groups = List<Group>(), latest = Map<(writing.Side, Bool), Size>()
-  for entry in found.entries {
-    if is_caption(entry, used) { continue }
-    row = entry.row
-    place: Place = if row < frame.top {
-      :above
-    } else if row <= frame.bottom {
-      :within
-    } else {
-      :below
-    }
-
-    form = (entry.sample.side, entry.sample.is_explicit)
-    if latest.get(form) is some(index)
-        and groups[index].place == place
-        and row - groups[index].last_row()
-          <= (if place is :within { entries.max_row_gap } else { 1 })
-        and not found.heading_rows.any(heading => groups[index].last_row() < heading <= row) {
-      groups[index].entries.push(entry)
-    } else {
-      latest[form] = groups.size
-      is_headed = found.heading_rows.any(heading => row - 2 <= heading <= row)
-      groups.push(Group { entries: [entry], place, is_headed })
-    }
-  }
-
-  groups
-}
-
-// "A week of swell", "3 January" and "Time (h)" only look like entries.
-fn is_caption(entry: Entry, used: Set<Char>) -> Bool {
-  symbol = entry.sample.symbol
-  name = entry.name.text
-  is_plain = entry.sample.side is :before and not entry.sample.is_explicit and entry.sample.gap == 1
-  if is_plain and symbol is 'A' | 'a' | 'I' and name.has(' ') and name[0] is 'a'..='z' {
-    return true
-  }
-
-  names_an_axis = name.lower_ascii()
-    .words()
-    .any(word => word is "time" | "date" | "height" | "heights" | "unit" | "units")
-  not used.has(symbol) and (names_an_axis or is_plain and symbol.is_digit())
-}
-
-fn Group.explained(self, used: Set<Char>) -> Int {
-  symbols_of(@entries).count(symbol => used.has(symbol))
-}
-
-// How plainly a group says that it's a legend.
-fn Group.strength(self) -> Int {
-  if @is_headed { 2 } else if @entries[0].sample.is_explicit { 1 } else { 0 }
-}
-
-fn best_groups(groups: [Group], used: Set<Char>, shared: Place?) -> List<Group> {
-  plausible = groups.filter(group => group.explained(used) > 0 or group.strength() > 0)
-  var best = highest(plausible, group => group.explained(used))
-  if best.any(group => group.place != shared) {
-    best.retain(group => group.place != shared)
-  } else if shared == :below and best.first()?.last_row() is some(end) {
-    best.retain(group => group.first_row() <= end)
-  } else if best.last()?.first_row() is some(start) {
-    best.retain(group => group.last_row() >= start)
-  }
-
-  best = highest(highest(best, group => group.strength()), group => group.entries.size)
-
-  // The plot's lines may pass the other side of the names, where they aren't drawn like ***A***.
-  drawn = best.filter(
-    group => group.place is :within and group.entries.all(entry => entry.sample.line is not none)
-  )
-  if drawn.is_empty() { return best }
-  drawn + best.filter(group => group.place is not :within)
-}
-
-fn highest(groups: [Group], score: fn(Group) -> Int) -> List<Group> {
-  top = groups.map(group => score(group)).max() else return []
-  groups.filter(group => score(group) == top)
 }
 
 fn check_untouched(entries: [Entry]) {
@@ -336,9 +202,4 @@ fn check_agreement(entries: [Entry]) {
       }
     }
   }
-}
-
-// Whether a phrase is the name in one of the entries, or a part of it.
-pub fn is_name_in(entries: [Entry], row: Size, phrase: Phrase) -> Bool {
-  entries.any(entry => entry.row == row and entry.name.span.has(phrase.span.first))
 }

@@ -3,13 +3,15 @@ const plot = "2 |  *   o\n1 |  o   x\n  +----------\n  0    6\n"
 fn legend_of(text: Str) -> Legend {
   page = Page(text)
   frames = frame.find_all(page)
-  choose(
+  choice = choose(
     page,
     frames[0],
     0,
     frames.get(1)?.top else page.height(),
     if frames.size > 1 { :below } else { none },
-  ).legend(frames[0])
+  )
+
+  Legend(choice, frames[0])
 }
 
 fn beaches(text: Str) -> Text {

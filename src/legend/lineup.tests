@@ -1,7 +1,7 @@
 import ../frame
 import ../marks
 import ../page { Page }
-import ./legend
+import ./legend { Legend }
 
 // Puts a legend in a plot, with a / between its rows. Returns its beaches, then each mark in its
 // rows, then a ! for each warning. Or else returns why it's refused.
@@ -9,7 +9,7 @@ fn read(rows: Str) -> Text {
   lines = rows.split('/').map(row => "  |       {row}\n").join("")
   page = Page("{lines}  |\n  +{"-".repeat(40)}")
   frame = frame.find_all(page)[0]
-  chosen = legend.choose(page, frame, 0, page.height(), none).legend(frame) catch problem {
+  chosen = Legend(legend.choose(page, frame, 0, page.height(), none), frame) catch problem {
     return problem.message
   }
 

@@ -5,7 +5,8 @@
 // not, one of them is shifted by a plot, which would put the wrong names on the beaches.
 import ../frame { Frame }
 import ../page { Page }
-import ./legend { Choice, Place }
+import ./groups { Choice, Place }
+import ./legend
 
 // Returns a choice for each frame, or none where it can't be told which legend is the frame's.
 pub fn pair_up(page: Page, frames: [Frame]) -> List<Choice?> {

@@ -6,7 +6,7 @@ import ../frame { Frame }
 import ../page { Page, Span }
 import ./drawn
 import ./entries { Entry, symbols_of }
-import ./legend { Choice }
+import ./groups { Choice }
 import ./parts
 import ./writing { Side }
 
