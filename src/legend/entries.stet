@@ -1,11 +1,11 @@
 // Finds everything around a plot that could be an entry in its legend.
 import unicode
-import ../frame { Frame }
 import ../page { Page, Span }
+import ./area { Area, Row }
 import ./drawn
 import ./lineup
 import ./lone_symbols
-import ./parts { Limits }
+import ./parts { Joining }
 import ./slot { Slot }
 import ./writing { Phrase, Sample, Side }
 
@@ -39,88 +39,61 @@ pub data Found {
   distant: List<Entry>,  // In the plot, symbols that are too far from a name to make a legend.
   heading_rows: List<Size>,
   undrawn: Set<Char>,  // Capitals and digits that stand alone in the writing, and are never marks.
-  in_parts: List<Entry>,  // What would be entries too, if the parts of their names were joined.
+  phrases: List<List<Phrase>>,  // The writing in each of the area's rows.
 }
 
 pub fn is_heading(phrase: Phrase) -> Bool {
   phrase.text.lower_ascii() is "legend" | "key" | "symbols" | "beaches"
 }
 
-// Looks in the rows from `from` up to `to`, apart from the time labels. With `kept`, the parts of
-// names are joined, but not over those entries' samples.
-pub fn find_all(page: Page, frame: Frame, from: Size, to: Size, kept: [Entry]? = none) -> Found {
-  // Marks that are letters look like words until it's known which letters are symbols.
-  rows = List.filled_by(
-    frame.bottom + 1 - frame.top,
-    offset => frame.writing_row(page, frame.top + offset),
-  )
-  var symbols = Set.of(rows.flat_map(row => writing.lone_letters(row.first_items(frame.right + 1))))
-  if rows.any(row => row.has('+')) { symbols.add('+') }
-  rough = scan(page, frame, rows, from, to, symbols, Set(), kept)
-  symbols.extend(rough.entries.map(entry => entry.sample.symbol))
-  inside = rough.entries.filter(entry => frame.has(entry.row, entry.sample.span.first))
+// Marks that are letters look like words until it's known which letters are symbols. So a rough
+// scan finds those first.
+pub fn find_all(area: Area, joining: Joining) -> Found {
+  frame = area.frame
+  var symbols = Set<Char>()
+  for row in area.rows {
+    if not row.is_in_plot { continue }
+    symbols.extend(writing.lone_letters(row.chars.first_items(frame.right + 1)))
+    if row.chars.has('+') { symbols.add('+') }
+  }
+
+  rough = scan(area, joining, symbols, undrawn: Set()).entries
+  symbols.add_all(symbols_of(rough))
+  inside = rough.filter(entry => frame.has(entry.row, entry.sample.span.first))
   columns = Set.of(inside.map(entry => entry.sample.span.middle()))
-  if not columns.is_empty() {
-    for row in rows { symbols.extend(lineup.letters_under(columns, row, symbols)) }
+  for row in area.rows {
+    if row.is_in_plot and not columns.is_empty() {
+      symbols.extend(lineup.letters_under(columns, row.chars, symbols))
+    }
   }
 
   undrawn = symbols.filter(symbol => {
     writing.is_capital_or_digit(symbol)
-      and not drawn.is_anywhere(page, frame, symbol, symbols, (_, _) => true)
+      and not drawn.is_anywhere(area.page, frame, symbol, symbols, (_, _) => true)
   })
 
-  scan(page, frame, rows, from, to, symbols, undrawn, kept)
+  scan(area, joining, symbols, undrawn)
 }
 
-// `rows` are the plot's own, as `Frame.writing_row` gives them.
-fn scan(
-  page: Page,
-  frame: Frame,
-  rows: [List<Char>],
-  from: Size,
-  to: Size,
-  symbols: Set<Char>,
-  undrawn: Set<Char>,
-  kept: [Entry]?,
-) -> Found {
+fn scan(area: Area, joining: Joining, symbols: Set<Char>, undrawn: Set<Char>) -> Found {
+  phrases = area.rows.map(row => {
+    pieces = if row.is_in_plot {
+      writing.phrases(row.chars, symbols)
+    } else {
+      writing.phrases(row.chars, Set())
+    }
+
+    lone_symbols.joined(row.number, row.chars, joining.applied_to(row, pieces), undrawn)
+  })
+
   var entries = List<Entry>(), slots = List<Slot>(), heading_rows = List<Size>()
-  var in_parts = List<Entry>()
-  label_row = frame.label_row(page)
-  for row in from..to {
-    if frame.bottom < row <= label_row { continue }
-    is_in_plot = frame.top <= row <= frame.bottom
-    chars = if is_in_plot { rows[row - frame.top] } else { frame.writing_row(page, row) }
-    var pieces = writing.phrases(chars, if is_in_plot { symbols } else { Set() })
-    if kept is some(all) {
-      pieces = parts.joined(chars, pieces, limits_of(row, all, is_in_plot))
+  for index, row in area.rows {
+    if phrases[index].any(phrase => is_heading(phrase)) { heading_rows.push(row.number) }
+    if row.is_in_plot {
+      slots.append(slots_of(area.page, row, phrases[index]))
+    } else {
+      entries.append(entries_outside(area.page, row, phrases[index]))
     }
-
-    phrases = lone_symbols.joined(row, chars, pieces, undrawn)
-    in_parts.append(entries_in_parts(row, chars, phrases, is_in_plot))
-
-    var outside = List<Entry>()
-    for index, name in phrases {
-      if is_heading(name) {
-        heading_rows.push(row)
-      } else if name.text.char_list().any(char => unicode.is_letter(char)) {
-        samples = writing.samples(chars, phrases, index, is_in_plot)
-        nearest = entries_of(row, name, samples)
-        if is_in_plot {
-          (start, end) = writing.room(chars, phrases, index)
-          ticks = List
-            .filled_by(end - start, offset => start + offset)
-            .filter(column => page.at(row, column) == '+' and chars[column] != '+')
-          for side in Side.all {
-            entry = nearest.first_where(each => each.sample.side == side)
-            slots.push(Slot { row, name, side, start, cells: copy chars[start..end], ticks, entry })
-          }
-        } else if not is_banner(samples) {
-          outside.append(nearest)
-        }
-      }
-    }
-
-    entries.append(paired_off(without_caption(outside, page)))
   }
 
   lined_up = lineup.entries_of(slots, symbols)
@@ -129,41 +102,49 @@ fn scan(
     if is_near(lined_up, index) { inside.push(entry) } else { distant.push(entry) }
   }
 
-  for row in inside.chunks_by(entry => entry.row) { entries.append(without_caption(row, page)) }
+  for row in inside.chunks_by(entry => entry.row) {
+    entries.append(without_caption(row, area.page))
+  }
 
-  Found { entries: entries.sorted_by(entry => entry.row), distant, heading_rows, undrawn, in_parts }
+  Found { entries: entries.sorted_by(entry => entry.row), distant, heading_rows, undrawn, phrases }
 }
 
-fn limits_of(row: Size, kept: [Entry], is_in_plot: Bool) -> Limits {
-  samples = kept.filter(entry => entry.row == row).map(entry => entry.sample.span)
-  if not is_in_plot { return Limits { samples } }
-  inks = kept.map(entry => entry.sample.symbol) + kept.filter_map(entry => entry.sample.line)
-  Limits { samples, inks: Set.of(inks) }
+fn could_be_name(phrase: Phrase) -> Bool {
+  not is_heading(phrase) and phrase.text.chars.any(char => unicode.is_letter(char))
 }
 
-// Returns the entries that a row may have whose names are of several parts. A name's last part may
-// be its symbol, as in "Reef #2 (A)", so it's tried with and without that. A comma or a sample in
-// brackets may end a name early.
-fn entries_in_parts(row: Size, chars: [Char], phrases: [Phrase], is_in_plot: Bool) -> List<Entry> {
-  if not parts.has_any(chars, phrases) { return [] }
-  longest = parts.joined(chars, phrases, Limits {})
-  ends = longest.map(name => Span { ..name.span, first: name.span.last })
-  cells = List.filled_by(chars.size, column => Span { first: column, last: column })
-  before_commas = cells.filter(cell => writing.at(chars, cell.last + 1) == ',')
-  in_brackets = cells.filter(
-    cell => writing.at(chars, cell.last - 1) is '(' | '['
-      and writing.at(chars, cell.last + 1) is ')' | ']'
-  )
-  var found = List<Entry>()
-  for samples in [List<Span>(), ends, ends + before_commas, in_brackets] {
-    names = parts.joined(chars, phrases, Limits { samples })
-    for index, name in names {
-      if phrases.has(name) { continue }
-      found.append(entries_of(row, name, writing.samples(chars, names, index, is_in_plot)))
+// Marks may touch a sample in the plot's rows. So each side of a name there gets a slot, which is
+// lined up with the other rows' before it gives an entry.
+fn slots_of(page: Page, row: Row, phrases: [Phrase]) -> List<Slot> {
+  var slots = List<Slot>()
+  for index, name in phrases {
+    if not could_be_name(name) { continue }
+    samples = writing.samples(row.chars, phrases, index, is_among_marks: true)
+    nearest = entries_of(row.number, name, samples)
+    (start, end) = writing.room(row.chars, phrases, index)
+    cells = row.chars[start..end]
+    ticks = List
+      .filled_by(end - start, offset => start + offset)
+      .filter(column => page.at(row.number, column) == '+' and row.chars[column] != '+')
+    for side in Side.all {
+      entry = nearest.first_where(each => each.sample.side == side)
+      slots.push(Slot { row: row.number, name, side, start, cells, ticks, entry })
     }
   }
 
-  found
+  slots
+}
+
+// Returns the entries in a row that's above or below the plot.
+fn entries_outside(page: Page, row: Row, phrases: [Phrase]) -> List<Entry> {
+  var found = List<Entry>()
+  for index, name in phrases {
+    if not could_be_name(name) { continue }
+    samples = writing.samples(row.chars, phrases, index, is_among_marks: false)
+    if not is_banner(samples) { found.append(entries_of(row.number, name, samples)) }
+  }
+
+  paired_off(without_caption(found, page))
 }
 
 // In "Sydney: * Bondi", the symbol is Bondi's. It isn't Manly's in "Bondi: * Manly: o", and a

@@ -1,6 +1,8 @@
+import ../frame
+
 fn found(text: Str) -> List<Text> {
   page = Page(text)
-  find_all(page, frame.find_all(page)[0], 0, page.height()).entries
+  find_all(Area(page, frame.find_all(page)[0], 0, page.height(), none), :no_parts).entries
     .map(entry => "{entry.sample.symbol} {entry.name.text}")
 }
 

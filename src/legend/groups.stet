@@ -3,14 +3,10 @@
 // A title, a footnote or a mark beside a word can look like an entry. So entries are put in groups
 // that are written alike and are close together, and the group that explains the most of the plot's
 // symbols wins. Equally good groups are all chosen, and the legend is refused if they disagree.
-import ../frame { Frame }
-import ../page { Page }
-import ./drawn { is_drawn_like_axes }
+import ./area { Area, Place }
 import ./entries { Entry, Found, is_name_in, symbols_of }
 import ./notices
 import ./writing
-
-pub type Place = above | within | below
 
 data Group { entries: List<Entry>, place: Place, is_headed: Bool }
 
@@ -26,16 +22,19 @@ pub data Choice {
   undrawn: Set<Char>,
 }
 
-pub fn choose(found: Found, page: Page, frame: Frame, shared: Place?) -> Choice {
-  used = symbols_in(page, frame)
-  var groups = groups_of(found, frame, used)
+// A neighboring plot may own a legend on the area's shared side, so only the nearest one there is
+// taken, and only as a last resort.
+pub fn choose(area: Area, found: Found) -> Choice {
+  var groups = groups_of(area, found)
 
   // The notices are left out after the grouping, so that one doesn't split a legend in two.
-  ignored = groups.flat_map(group => notices.among(group.entries, found.entries, page, frame))
+  ignored =
+    groups.flat_map(group => notices.among(group.entries, found.entries, area.page, area.frame))
   for edit group in groups { group.entries.retain(entry => not ignored.has(entry)) }
   groups.retain(group => not group.entries.is_empty())
-  chosen =
-    best_groups(groups, used, shared).flat_map(group => group.entries).sorted_by(entry => entry.row)
+  chosen = best_groups(groups, area.used, area.shared)
+    .flat_map(group => group.entries)
+    .sorted_by(entry => entry.row)
 
   // A notice starts with its sign, so a symbol after it is a mark.
   leading = ignored.filter(entry => entry.sample.side is :before)
@@ -45,29 +44,12 @@ pub fn choose(found: Found, page: Page, frame: Frame, shared: Place?) -> Choice 
   Choice { chosen, candidates, notices: leading, undrawn: found.undrawn }
 }
 
-fn symbols_in(page: Page, frame: Frame) -> Set<Char> {
-  var used = Set<Char>()
-  for row in frame.top..=frame.bottom {
-    used.extend(frame.cleared_row(page, row).first_items(frame.right + 1))
-  }
-
-  used.retain(symbol => not is_drawn_like_axes(symbol))
-  used
-}
-
-fn groups_of(found: Found, frame: Frame, used: Set<Char>) -> List<Group> {
+fn groups_of(area: Area, found: Found) -> List<Group> {
   var groups = List<Group>(), latest = Map<(writing.Side, Bool), Size>()
   for entry in found.entries {
-    if is_caption(entry, used) { continue }
+    if is_caption(entry, area.used) { continue }
     row = entry.row
-    place: Place = if row < frame.top {
-      :above
-    } else if row <= frame.bottom {
-      :within
-    } else {
-      :below
-    }
-
+    place = area.place_of(row)
     form = (entry.sample.side, entry.sample.is_explicit)
     if latest.get(form) is some(index)
         and groups[index].place == place

@@ -2,9 +2,10 @@
 import ../frame { Frame }
 import ../page { Page }
 import ../problem { Problem }
+import ./area { Area, Place }
 import ./drawn { is_drawn_like_axes }
 import ./entries { Entry, is_name_in }
-import ./groups { Choice, Place }
+import ./groups { Choice }
 import ./lineup
 import ./meaning
 import ./whole_names
@@ -58,14 +59,9 @@ pub fn Legend.covers(self, row: Int, column: Int) -> Bool {
 }
 
 // Looks in the rows from `from` up to `to`. A neighboring plot may own a legend on the `shared`
-// side, so only the nearest one there is taken, and only as a last resort.
+// side.
 pub fn choose(page: Page, frame: Frame, from: Size, to: Size, shared: Place?) -> Choice {
-  found = entries.find_all(page, frame, from, to)
-  plain = groups.choose(found, page, frame, shared)
-  if found.in_parts.is_empty() { return plain }
-  whole_names.choose(page, frame, plain, found.in_parts, kept => {
-    groups.choose(entries.find_all(page, frame, from, to, kept), page, frame, shared)
-  })
+  whole_names.choose(Area(page, frame, from, to, shared))
 }
 
 pub fn Legend.new(choice: Choice, frame: Frame) -> Legend {

@@ -5,7 +5,8 @@
 // not, one of them is shifted by a plot, which would put the wrong names on the beaches.
 import ../frame { Frame }
 import ../page { Page }
-import ./groups { Choice, Place }
+import ./area { Place }
+import ./groups { Choice }
 import ./legend
 
 // Returns a choice for each frame, or none where it can't be told which legend is the frame's.

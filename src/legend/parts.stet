@@ -1,11 +1,34 @@
 // Joins the parts of a name such as "Narrabeen - North", "Bondi (N)" or "Reef #2" into one phrase.
 import ../frame
 import ../page { Span }
-import ./entries { is_heading }
+import ./area { Row }
+import ./entries { Entry, is_heading }
 import ./writing { Phrase, at, is_alphanumeric }
 
-// What a row's names may not take in: its legend's samples, and what its marks are drawn with.
-pub data Limits { samples: List<Span> = [], inks: Set<Char> = Set() }
+// Which parts of names are joined while a legend is looked for.
+pub type Joining =
+  | no_parts
+  | up_to_samples(kept: List<Entry>)  // Every part, but for the samples of these entries.
+
+pub fn Joining.applied_to(self, row: Row, take pieces: List<Phrase>) -> List<Phrase> {
+  match self {
+    :no_parts => pieces
+    :up_to_samples(kept) => joined(row.chars, pieces, limits_of(row, kept))
+  }
+}
+
+// Where a row's names have to end.
+pub data Limits {
+  stops: List<Span> = [],   // A name doesn't grow into one of these, or out of one that it ends in.
+  inks: Set<Char> = Set(),  // What marks are drawn with. A part that's only these is a mark.
+}
+
+fn limits_of(row: Row, kept: [Entry]) -> Limits {
+  stops = kept.filter(entry => entry.row == row.number).map(entry => entry.sample.span)
+  if not row.is_in_plot { return Limits { stops } }
+  inks = kept.map(entry => entry.sample.symbol) + kept.filter_map(entry => entry.sample.line)
+  Limits { stops, inks: Set.of(inks) }
+}
 
 // A part's own text starts at `first`. The cells before `words` might be a sample instead.
 data Part { first: Size, words: Size, end: Size }
@@ -24,9 +47,7 @@ pub fn joined(row: [Char], pieces: [Phrase], limits: Limits) -> List<Phrase> {
     var end = piece.span.last + 1, remark: Size? = none
     while part_at(row, pieces, end, limits.inks) is some(next) and not is_caption(piece) {
       // The name's last letter may be its symbol, as in "Bondi A, Manly B".
-      if limits.samples.any(sample => sample.last >= end - 1 and sample.first < next.words) {
-        break
-      }
+      if limits.stops.any(stop => stop.last >= end - 1 and stop.first < next.words) { break }
 
       remark = if row[next.first] is 'a'..='z' { remark else end } else { none }
       end = next.end

@@ -4,22 +4,21 @@
 // the legend is first chosen with no parts joined, and the plot's marks show which samples to keep.
 import ../frame { Frame }
 import ../page { Page, Span }
+import ./area { Area, Row }
 import ./drawn
 import ./entries { Entry, symbols_of }
 import ./groups { Choice }
-import ./parts
-import ./writing { Side }
+import ./parts { Limits }
+import ./writing { Phrase, Side }
 
-// `plain` has no parts joined, and `in_parts` are the entries that joining could add. `rejoined`
-// chooses a legend with every part joined but the given entries' samples.
-pub fn choose(
-  page: Page,
-  frame: Frame,
-  plain: Choice,
-  in_parts: [Entry],
-  rejoined: fn([Entry]) -> Choice,
-) -> Choice {
-  marked = with_marks(page, frame, plain.candidates + copy in_parts)
+pub fn choose(area: Area) -> Choice {
+  page = area.page
+  found = entries.find_all(area, :no_parts)
+  plain = groups.choose(area, found)
+  var in_parts = List<Entry>()
+  for index, row in area.rows { in_parts.append(longer_entries(row, found.phrases[index])) }
+  if in_parts.is_empty() { return plain }
+  marked = with_marks(page, area.frame, plain.candidates + in_parts)
   if not in_parts.any(entry => could_change(entry, plain.chosen, marked)) { return plain }
   possible = possible_entries(plain, in_parts, marked)
   sure = possible.filter(entry => is_sure(entry, marked))
@@ -31,11 +30,11 @@ pub fn choose(
     is_sure(entry, marked) or is_alike and stands_alone(page, entry)
   })
 
-  longest = rejoined(sure)
+  longest = joined_around(area, sure)
   owners = plain.chosen.filter(entry => is_sure(entry, marked))
   var best = without_takers(longest, owners)
   if likely != sure {
-    other = without_takers(rejoined(likely), owners)
+    other = without_takers(joined_around(area, likely), owners)
     if score(other, marked) > score(best, marked) or spoils(best, other) { best = other }
   }
 
@@ -51,6 +50,42 @@ pub fn choose(
 
   for edit entry in best.chosen { entry.name = entry.name.without_remark() }
   best
+}
+
+// Chooses a legend with every part joined, but for the samples of the `kept` entries.
+fn joined_around(area: Area, kept: [Entry]) -> Choice {
+  groups.choose(area, entries.find_all(area, :up_to_samples(kept)))
+}
+
+// Returns the entries that a row could have if some parts of its names were joined.
+fn longer_entries(row: Row, phrases: [Phrase]) -> List<Entry> {
+  if not parts.has_any(row.chars, phrases) { return [] }
+  var found = List<Entry>()
+  for stops in ways_to_stop(row.chars, phrases) {
+    names = parts.joined(row.chars, phrases, Limits { stops })
+    for index, name in names {
+      if phrases.has(name) { continue }
+      samples = writing.samples(row.chars, names, index, row.is_in_plot)
+      found.append(entries.entries_of(row.number, name, samples))
+    }
+  }
+
+  found
+}
+
+// A name may take in all of its parts, or all but a last one that's its symbol, as in "Reef #2
+// (A)". A comma or a symbol in brackets may end it earlier.
+fn ways_to_stop(chars: [Char], phrases: [Phrase]) -> List<List<Span>> {
+  longest = parts.joined(chars, phrases, Limits {})
+  last_cells = longest.map(name => Span { ..name.span, first: name.span.last })
+  cells = List.filled_by(chars.size, column => Span { first: column, last: column })
+  before_commas = cells.filter(cell => writing.at(chars, cell.last + 1) == ',')
+  in_brackets = cells.filter(
+    cell => writing.at(chars, cell.last - 1) is '(' | '['
+      and writing.at(chars, cell.last + 1) is ')' | ']'
+  )
+
+  [[], last_cells, last_cells + before_commas, in_brackets]
 }
 
 // Returns the entries' symbols that are drawn in the plot, outside those entries.
