@@ -1,8 +1,7 @@
-// Reads a legend again, with the parts of its names joined.
+// Chooses a legend whose names are whole, though they may be in several parts.
 //
 // The (N) of "Bondi (N)" may be a part of the name or its symbol, and one row can't show which. So
 // the legend is first chosen with no parts joined, and the plot's marks show which samples to keep.
-import ../frame { Frame }
 import ../page { Page, Span }
 import ./area { Area, Row }
 import ./drawn
@@ -12,44 +11,52 @@ import ./parts { Limits }
 import ./writing { Phrase, Side }
 
 pub fn choose(area: Area) -> Choice {
-  page = area.page
   found = entries.find_all(area, :no_parts)
-  plain = groups.choose(area, found)
-  var in_parts = List<Entry>()
-  for index, row in area.rows { in_parts.append(longer_entries(row, found.phrases[index])) }
-  if in_parts.is_empty() { return plain }
-  marked = with_marks(page, area.frame, plain.candidates + in_parts)
-  if not in_parts.any(entry => could_change(entry, plain.chosen, marked)) { return plain }
-  possible = possible_entries(plain, in_parts, marked)
-  sure = possible.filter(entry => is_sure(entry, marked))
+  unjoined = groups.choose(area, found)
+  var longer = List<Entry>()
+  for index, row in area.rows { longer.append(longer_entries(row, found.phrases[index])) }
+  if longer.is_empty() { return unjoined }
 
-  // A beach may have no marks, so an entry that's written like a sure one may be right too.
-  forms = Set.of(sure.map(entry => form_of(page, entry)))
-  likely = possible.filter(entry => {
-    is_alike = sure.is_empty() or forms.has(form_of(page, entry))
-    is_sure(entry, marked) or is_alike and stands_alone(page, entry)
-  })
-
-  longest = joined_around(area, sure)
-  owners = plain.chosen.filter(entry => is_sure(entry, marked))
-  var best = without_takers(longest, owners)
-  if likely != sure {
-    other = without_takers(joined_around(area, likely), owners)
-    if score(other, marked) > score(best, marked) or spoils(best, other) { best = other }
-  }
-
-  for other in [plain, longest] {
-    if score(other, marked).0 > score(best, marked).0 { best = other }
-  }
+  marked = symbols_with_marks(area, unjoined.candidates + longer)
+  if not longer.any(entry => could_change(entry, unjoined.chosen, marked)) { return unjoined }
+  var winner = best_joining(area, unjoined, longer, marked)
 
   // If the legend is the same, other writing only changes where it's a second copy of it.
-  if best.chosen == plain.chosen {
-    copies = best.candidates.filter(entry => entry.repeats(plain.chosen))
-    return Choice { ..plain, candidates: plain.candidates + copies }
+  if winner.chosen == unjoined.chosen {
+    copies = winner.candidates.filter(entry => entry.repeats(unjoined.chosen))
+    return Choice { ..unjoined, candidates: unjoined.candidates + copies }
   }
 
-  for edit entry in best.chosen { entry.name = entry.name.without_remark() }
-  best
+  for edit entry in winner.chosen { entry.name = entry.name.without_remark() }
+  winner
+}
+
+// Three rules decide, and each overrules those before it.
+fn best_joining(area: Area, unjoined: Choice, longer: [Entry], marked: Set<Char>) -> Choice {
+  possible = possible_entries(unjoined, longer, marked)
+  owners = unjoined.chosen.filter(entry => is_needed(entry, marked))
+
+  // 1. A name takes in every part that isn't needed as the symbol of some marks.
+  needed = possible.filter(entry => is_needed(entry, marked))
+  fully_joined = joined_around(area, needed)
+  var winner = without_takers(fully_joined, owners)
+
+  // 2. A beach may have no marks. So a part that's written like a needed sample is a sample too, if
+  // the legend is the better for it.
+  needed_or_alike = with_those_alike(area.page, needed, possible, marked)
+  if needed_or_alike != needed {
+    less_joined = without_takers(joined_around(area, needed_or_alike), owners)
+    if names_more(less_joined, winner, marked) or spoils(winner, less_joined) {
+      winner = less_joined
+    }
+  }
+
+  // 3. Neither joining parts nor dropping entries may leave more of the marks without a name.
+  for fallback in [unjoined, fully_joined] {
+    if count_named(fallback, marked) > count_named(winner, marked) { winner = fallback }
+  }
+
+  winner
 }
 
 // Chooses a legend with every part joined, but for the samples of the `kept` entries.
@@ -89,42 +96,59 @@ fn ways_to_stop(chars: [Char], phrases: [Phrase]) -> List<List<Span>> {
 }
 
 // Returns the entries' symbols that are drawn in the plot, outside those entries.
-fn with_marks(page: Page, frame: Frame, entries: [Entry]) -> Set<Char> {
+fn symbols_with_marks(area: Area, entries: [Entry]) -> Set<Char> {
   symbols = symbols_of(entries)
-  symbols.filter(symbol => drawn.is_anywhere(page, frame, symbol, symbols, (row, column) => {
-    not entries.any(entry => entry.row == row and entry.is_close() and entry.span().has(column))
-  }))
+  symbols.filter(
+    symbol => drawn.is_anywhere(area.page, area.frame, symbol, symbols, (row, column) => {
+      not entries.any(entry => entry.row == row and entry.is_close() and entry.span().has(column))
+    })
+  )
 }
 
-// An entry can't change a legend if its name has only taken in a sure sample, or if it has no marks
-// and is far from the legend, as a title may be.
+// An entry can't change a legend if its name has only taken in a needed sample, or if it has no
+// marks and is far from the legend, as a title may be.
 fn could_change(entry: Entry, legend: [Entry], marked: Set<Char>) -> Bool {
   near = legend.filter(own => (own.row - entry.row).abs() <= entries.max_row_gap)
   (legend.is_empty() or not near.is_empty() or marked.has(entry.sample.symbol))
     and not near.any(
-      own => own.row == entry.row and own.span() == entry.name.span and is_sure(own, marked)
+      own => own.row == entry.row and own.span() == entry.name.span and is_needed(own, marked)
     )
 }
 
-// Returns the plain legend's entries, and those that it may have missed for a part in the way, as
-// it does the (A) of "Reef #2 (A)".
-fn possible_entries(plain: Choice, in_parts: [Entry], marked: Set<Char>) -> List<Entry> {
-  own = plain.chosen.filter(entry => {
-    not plain.chosen.any(other => takes_sample(entry, other) and not takes_sample(other, entry))
+// Returns the unjoined legend's entries, and those that it may have missed for a part in the way,
+// as it does the (A) of "Reef #2 (A)".
+fn possible_entries(unjoined: Choice, longer: [Entry], marked: Set<Char>) -> List<Entry> {
+  own = unjoined.chosen.filter(entry => {
+    not unjoined.chosen.any(other => takes_sample(entry, other) and not takes_sample(other, entry))
   })
 
   unnamed = marked.difference(symbols_of(own))
-  seen = Set.of(plain.candidates.map(entry => place_of(entry)))
+  seen = Set.of(unjoined.candidates.map(entry => place_of(entry)))
   own
-    + plain.candidates.filter(entry => unnamed.has(entry.sample.symbol))
-    + in_parts.filter(entry => not seen.has(place_of(entry)))
+    + unjoined.candidates.filter(entry => unnamed.has(entry.sample.symbol))
+    + longer.filter(entry => not seen.has(place_of(entry)))
 }
 
-// A sign that's touched may be a name's, as in "Reef #2". A drawn letter or digit is never taken
-// in.
-fn is_sure(entry: Entry, marked: Set<Char>) -> Bool {
+// Whether an entry's sample is needed for some marks. A sign that's touched may be a name's all the
+// same, as in "Reef #2", but a letter or a digit that's drawn never is.
+fn is_needed(entry: Entry, marked: Set<Char>) -> Bool {
   symbol = entry.sample.symbol
   marked.has(symbol) and (entry.sample.clarity is not :touched or writing.is_alphanumeric(symbol))
+}
+
+// Returns those of the `possible` entries that are `needed`, or are written like one that is. If
+// none is needed, any way of writing them will do.
+fn with_those_alike(
+  page: Page,
+  needed: [Entry],
+  possible: [Entry],
+  marked: Set<Char>,
+) -> List<Entry> {
+  forms = Set.of(needed.map(entry => form_of(page, entry)))
+  possible.filter(entry => {
+    is_alike = needed.is_empty() or forms.has(form_of(page, entry))
+    is_needed(entry, marked) or is_alike and stands_alone(page, entry)
+  })
 }
 
 // Whether a sample is neither a name's sign, nor like the # of "#13" or the N of "(N end)".
@@ -142,7 +166,8 @@ fn form_of(page: Page, entry: Entry) -> (Side, Text, Bool) {
   (entry.sample.side, Text(between.trim()), between.is_empty())
 }
 
-// In "Surf (m)  * Bondi", the caption reaches Bondi's sample once it has taken in the (m).
+// Drops the entries that have taken one of the `owners`' samples. In "Surf (m)  * Bondi", the
+// caption reaches Bondi's sample once it has taken in the (m).
 fn without_takers(choice: Choice, owners: [Entry]) -> Choice {
   chosen = choice.chosen.filter(entry => not owners.any(owner => takes_sample(entry, owner)))
   Choice { ..choice, chosen }
@@ -168,11 +193,20 @@ fn spoils(choice: Choice, other: Choice) -> Bool {
       and choice.chosen.any(entry => not places.has(place_of(entry)))
 }
 
-// Counts the `marked` symbols that a legend names, and then the beaches that it could give.
-fn score(choice: Choice, marked: Set<Char>) -> (Size, Size) {
-  symbols = symbols_of(choice.chosen)
+// Whether a legend names more of the `marked` symbols than another, or as many and more beaches.
+fn names_more(choice: Choice, other: Choice, marked: Set<Char>) -> Bool {
+  (count_named(choice, marked), count_beaches(choice))
+    > (count_named(other, marked), count_beaches(other))
+}
+
+fn count_named(choice: Choice, marked: Set<Char>) -> Size {
+  symbols_of(choice.chosen).intersection(marked).size
+}
+
+// Each beach needs a symbol and a name of its own.
+fn count_beaches(choice: Choice) -> Size {
   names = Set.of(choice.chosen.map(entry => (entry.row, entry.name.span.first)))
-  (symbols.intersection(marked).size, min(symbols.size, names.size))
+  min(symbols_of(choice.chosen).size, names.size)
 }
 
 fn place_of(entry: Entry) -> (Size, Span, Side) {
