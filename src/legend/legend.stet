@@ -3,6 +3,7 @@ import ../frame { Frame }
 import ../page { Page }
 import ../problem { Problem }
 import ./area { Area, Place }
+import ./doubts
 import ./drawn { is_drawn_like_axes }
 import ./entries { Entry, is_name_in }
 import ./groups { Choice }
@@ -74,77 +75,57 @@ pub fn Legend.new(choice: Choice, frame: Frame) -> Legend {
     }
   }
 
-  chosen = choice.chosen.map(entry => if frame.has(entry.row, entry.name.span.last) {
-    lineup.without_marks(entry, choice.chosen)
-  } else {
-    entry
-  })
-
-  if chosen.is_empty() {
-    fail Problem {
-      row: frame.top,
-      message: "no legend was found. Add one, such as \"Key: * = Bondi\"",
-    }
-  }
-
+  chosen = choice.chosen.map(entry => trimmed(entry, choice.chosen, frame))
+  check_found(chosen, frame)
   check_untouched(chosen)
   check_agreement(chosen)
-  var legend = Legend {
-    beaches: [],
-    overlaps: Set(),
-    no_data: Set(),
+  symbols = by_meaning(chosen)
+  Legend {
+    beaches: symbols.beaches,
+    overlaps: symbols.overlaps,
+    no_data: symbols.no_data,
     lines: Set.of(chosen.filter_map(entry => entry.sample.line)),
     entries: chosen,
     lookalikes: choice.candidates.filter(entry => not is_name_in(chosen, entry.row, entry.name)),
     notices: choice.notices,
     undrawn: choice.undrawn,
-    warnings: [],
+    warnings: chosen.flat_map(entry => doubts.warnings(entry, chosen, frame)),
   }
+}
 
-  names = chosen.map(entry => entry.name.text)
-  for entry in chosen {
+// A name that's inside the plot may have taken in the marks after it.
+fn trimmed(entry: Entry, legend: [Entry], frame: Frame) -> Entry {
+  if frame.has(entry.row, entry.name.span.last) {
+    lineup.without_marks(entry, legend)
+  } else {
+    entry
+  }
+}
+
+data Symbols { beaches: List<Beach> = [], overlaps: Set<Char> = Set(), no_data: Set<Char> = Set() }
+
+fn by_meaning(entries: [Entry]) -> Symbols {
+  names = entries.map(entry => entry.name.text)
+  var symbols = Symbols {}
+  for entry in entries {
     (symbol, name) = (entry.sample.symbol, entry.name.text)
-    is_flanked = entry.sample.side is :after
-      and chosen.any(
-        other => other.row == entry.row
-          and other.name == entry.name
-          and other.sample.side is :before
-          and frame.has(other.row, other.sample.span.first)
-      )
-    if is_flanked {
-      legend.warnings.push(Problem {
-        row: entry.row,
-        message: "the {symbol} on each side of \"{name}\" was skipped, since either could be the legend's",
-      })
-    }
-
-    // A last mark and a sample beyond the axes may together look like a longer sample.
-    span = entry.sample.span
-    crosses_end = entry.sample.line is none
-      and span.first <= frame.right < span.last
-      and frame.has(entry.row, span.first)
-    if entry.sample.clarity is :doubtful or crosses_end {
-      legend.warnings.push(Problem {
-        row: entry.row,
-        message: "each {symbol} beside \"{name}\" was skipped, since any could be the legend's",
-      })
-    }
-
-    if is_drawn_like_axes(symbol) {
-      legend.warnings.push(Problem {
-        row: entry.row,
-        message: "\"{name}\" was skipped, since its symbol {symbol} can't be told from the plot's lines",
-      })
-    } else {
-      match meaning.of(name, names) {
-        :beach => legend.beaches.push_unique(Beach { symbol, name })
-        :overlap => legend.overlaps.add(symbol)
-        :no_data => legend.no_data.add(symbol)
-      }
+    if is_drawn_like_axes(symbol) { continue }
+    match meaning.of(name, names) {
+      :beach => symbols.beaches.push_unique(Beach { symbol, name })
+      :overlap => symbols.overlaps.add(symbol)
+      :no_data => symbols.no_data.add(symbol)
     }
   }
 
-  legend
+  symbols
+}
+
+fn check_found(entries: [Entry], frame: Frame) {
+  if not entries.is_empty() { return }
+  fail Problem {
+    row: frame.top,
+    message: "no legend was found. Add one, such as \"Key: * = Bondi\"",
+  }
 }
 
 fn check_untouched(entries: [Entry]) {
