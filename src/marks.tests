@@ -1,5 +1,6 @@
 import server/scenarios { CommandResult }
 import ./command { expect_result }
+import ./skipped
 
 // Returns each mark as its symbol, row and column, and then the warnings.
 fn found(text: Str) -> List<Text> {
@@ -7,7 +8,7 @@ fn found(text: Str) -> List<Text> {
   frame = frame.find_all(page)[0]
   legend = Legend(legend.choose(page, frame, 0, page.height(), none), frame)
   find_all(page, frame, legend).map(mark => "{mark.symbol} {mark.row} {mark.column}")
-    + warnings(page, frame, legend).map(warning => warning.message)
+    + skipped.warnings(page, frame, legend).map(warning => warning.message)
 }
 
 test "marks are found on the axes and side by side" {

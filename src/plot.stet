@@ -11,6 +11,7 @@ import ./mentions
 import ./page { Page }
 import ./problem { Problem }
 import ./readings { Reading }
+import ./skipped
 import ./times { Time, TimeAxis }
 import ./unreadable
 
@@ -187,7 +188,7 @@ fn read_one(
     },
     warnings: legend.warnings
       + covered_names.warnings(page, frame, legend)
-      + marks.warnings(page, frame, legend, from),
+      + skipped.warnings(page, frame, legend, from),
     undated,
   })
 }

@@ -4,7 +4,6 @@
 // refused. If it could be a real name, it's kept with a warning.
 import unicode
 import ../frame { Frame }
-import ../marks
 import ../page { Page, Span }
 import ../problem { Problem }
 import ./drawn
@@ -35,7 +34,7 @@ pub fn check_uncovered(page: Page, frame: Frame, legend: Legend) {
 fn sample_with_no_name(page: Page, frame: Frame, legend: Legend) -> (Size, Char)? {
   in_plot = legend.entries.filter(entry => frame.has(entry.row, entry.span().first))
   rows = Set.of(in_plot.flat_map(entry => List.filled_by(3, offset => entry.row - 1 + offset)))
-  columns = Set.of(in_plot.flat_map(entry => symbol_columns(page, entry)))
+  columns = Set.of(in_plot.flat_map(entry => entry.symbol_columns(page)))
   symbols = symbols_of(legend.entries)
   for row in rows {
     for column in columns {
@@ -43,7 +42,7 @@ fn sample_with_no_name(page: Page, frame: Frame, legend: Legend) -> (Size, Char)
       is_unnamed = frame.has(row, column)
         and symbol != ' '
         and not symbols.has(symbol)
-        and not marks.is_decoration(symbol, legend)
+        and not legend.is_decoration(symbol)
         and not is_grid_crossing(page, row, column, in_plot)
         and not legend.covers(row, column)
         and drawn.columns_of(page, frame, row, symbol, symbols).has(column)
@@ -76,13 +75,6 @@ fn is_grid_crossing(page: Page, row: Size, column: Size, entries: [Entry]) -> Bo
 // Whether one character fills a row from one column to another.
 fn is_run(page: Page, row: Size, one: Size, other: Size) -> Bool {
   page.text(row, min(one, other), max(one, other) + 1).chars.all(char => char == page.at(row, one))
-}
-
-fn symbol_columns(page: Page, entry: Entry) -> List<Size> {
-  span = entry.sample.span
-  List
-    .filled_by(span.size(), offset => Size(span.first + offset))
-    .filter(column => page.at(entry.row, column) == entry.sample.symbol)
 }
 
 pub fn warnings(page: Page, frame: Frame, legend: Legend) -> List<Problem> {

@@ -25,6 +25,13 @@ pub fn Entry.span(self) -> Span {
   }
 }
 
+// Returns the columns in which the entry's sample shows its symbol.
+pub fn Entry.symbol_columns(self, page: Page) -> List<Size> {
+  List
+    .filled_by(@sample.span.size(), offset => Size(@sample.span.first + offset))
+    .filter(column => page.at(@row, column) == @sample.symbol)
+}
+
 pub fn symbols_of(entries: [Entry]) -> Set<Char> {
   Set.of(entries.map(entry => entry.sample.symbol))
 }

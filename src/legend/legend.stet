@@ -53,6 +53,11 @@ pub fn Legend.is_stand_in(self, symbol: Char) -> Bool {
   @overlaps.has(symbol) or @no_data.has(symbol)
 }
 
+// Whether a character is taken for a grid or for a line between marks, unless it's a symbol.
+pub fn Legend.is_decoration(self, char: Char) -> Bool {
+  frame.is_line(char) and char != '+' or char is '.' | ':' | ',' | '·' or @lines.has(char)
+}
+
 // Whether a cell is in an entry or a notice: in its name or its sample, or between them.
 pub fn Legend.covers(self, row: Int, column: Int) -> Bool {
   @entries.any(entry => entry.row == row and entry.span().has(column))

@@ -1,6 +1,7 @@
 import ../frame
 import ../marks
 import ../page { Page }
+import ../skipped
 import ./legend { Legend }
 
 // Puts a legend in a plot, with a / between its rows. Returns its beaches, then each mark in its
@@ -15,7 +16,7 @@ fn read(rows: Str) -> Text {
 
   beaches = chosen.beaches.map(beach => "{beach.symbol} {beach.name}").join(", ")
   found = marks.find_all(page, frame, chosen).map(mark => " +{mark.symbol}").join("")
-  "{beaches}{found}{" !".repeat(chosen.warnings.size + marks.warnings(page, frame, chosen).size)}"
+  "{beaches}{found}{" !".repeat(chosen.warnings.size + skipped.warnings(page, frame, chosen).size)}"
 }
 
 test read {

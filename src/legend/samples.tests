@@ -86,6 +86,13 @@ test "a mark anywhere in a sample gives no reading, and gets a warning" {
     and warning.message.contains("{mark} beside \"Manly\" was skipped")
 }
 
+// README.md admits this limit.
+test "a mark in a sample whose own symbol is covered is lost, with no warning" {
+  found = read(["Bondi ***A***", "Manly ##B####"], "A", "B", has_key: false)
+  expect found.snapshots == read(["", ""], "A", "B", has_key: true).snapshots
+  expect found.warnings.is_empty()
+}
+
 test "samples that are only drawn differently get no warning" {
   (upper, lower) =
     (each("--*--", "*---*", "* - *", "*****"), each("--o--", "o---o", "o - o", "ooooo"))
