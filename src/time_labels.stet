@@ -1,13 +1,12 @@
 // Finds the labels under the x axis, and the columns that they stand for.
-import ./clues { has_digit, is_likely_year }
+import ./clues { has_digit }
+import ./four_digits
 import ./frame { Frame, is_line, is_upright }
 import ./page { Page, Span }
 import ./problem { Problem }
 import ./second_row
 import ./stamp { Stamp }
-
-// The longest label is like "Wed 3 Jan 2024 6 am".
-const max_words = 6
+import ./time_pieces { Piece }
 
 // `columns` is the label's tick. If it has none, it's all the columns that the label is printed in.
 pub data TimeLabel {
@@ -17,23 +16,22 @@ pub data TimeLabel {
   has_day_under: Bool,  // It's a clock label that's dated by a row which needn't date them all.
 }
 
-pub data Piece { text: Text, span: Span }
-
 // With `must_be_whole`, it fails if a part of a time is printed that no label takes in.
 pub fn find_all(page: Page, frame: Frame, must_be_whole: Bool = false) -> List<TimeLabel> {
   row = frame.label_row(page)
   (pieces, under) = rows_of(page, frame)
   if must_be_whole { check_whole(page, row, under) }
-  days = second_row.days(pieces, under)
+  dated = second_row.with_days(pieces, under)
   List.filled_by(pieces.size, index => {
-    piece = pieces[index]
-    text = if days[index] is some(day) { "{day} {piece.text}" } else { piece.text }
+    piece = dated[index] else pieces[index]
     TimeLabel {
-      text,
-      stamp: stamp.parse(text)
-        else fail Problem { row, message: "the time label \"{text}\" isn't a time or a number" },
+      text: piece.text,
+      stamp: piece.stamp else fail Problem {
+        row,
+        message: "the time label \"{piece.text}\" isn't a time or a number",
+      },
       columns: columns_of(page, frame, piece.span),
-      has_day_under: days[index] is not none,
+      has_day_under: dated[index] is not none,
     }
   })
 }
@@ -41,8 +39,7 @@ pub fn find_all(page: Page, frame: Frame, must_be_whole: Bool = false) -> List<T
 fn check_whole(page: Page, row: Size, under: [Piece]) {
   has_half = page.line(row).words().any(word => stamp.parse_half(word) is not none)
   if has_half
-      and pieces_of(page, row).first_where(each => stamp.parse_half(each.text) is not none)
-        is some(half) {
+      and time_pieces.in_row(page, row).first_where(each => each.half() is not none) is some(half) {
     fail Problem { row, message: "\"{half.text}\" isn't part of any time label" }
   }
 
@@ -55,50 +52,27 @@ fn check_whole(page: Page, row: Size, under: [Piece]) {
 // dates.
 fn rows_of(page: Page, frame: Frame) -> (List<Piece>, List<Piece>) {
   var row = frame.label_row(page)
-  upper = without_captions(pieces_of(page, row), frame)
-  var lower = pieces_of(page, row + 1)
-  both = joined(upper, lower)
+  upper = without_captions(time_pieces.in_row(page, row), frame)
+  var lower = time_pieces.in_row(page, row + 1)
+  both = stacked(upper, lower)
   if both is not none {
     row += 1
-    lower = pieces_of(page, row + 1)
+    lower = time_pieces.in_row(page, row + 1)
   }
 
-  (labels, under) = (both else with_colons(upper), with_colons(lower))
+  (labels, under) = (both else four_digits.as_times(upper), four_digits.as_times(lower))
   clocks = second_row.with_halves(labels, under) else return (labels, under)
-  has_days = under.any(piece => stamp.is_day(piece.text))
-  (clocks, if has_days { under } else { with_colons(pieces_of(page, row + 2)) })
-}
-
-// Splits a row into words, but keeps together the longest stretches that make one label.
-fn pieces_of(page: Page, row: Size) -> List<Piece> {
-  runs = page.runs(row)
-  var pieces = List<Piece>(), start = 0
-  while start < runs.size {
-    var end = start
-    for next in start + 1..min(start + max_words, runs.size) {
-      if runs[next].first > runs[next - 1].last + 2 { break }
-      if stamp.parse(page.text(row, runs[start].first, runs[next].last + 1)) is not none {
-        end = next
-      }
-    }
-
-    span = Span { first: runs[start].first, last: runs[end].last }
-    pieces.push(Piece { text: page.text(row, span.first, span.last + 1), span })
-    start = end + 1
-  }
-
-  pieces
+  has_days = under.any(piece => piece.day() is not none)
+  (clocks, if has_days { under } else { four_digits.as_times(time_pieces.in_row(page, row + 2)) })
 }
 
 // Drops words such as "hours" from the ends of the row. Among times that may be words themselves, a
 // word under the axis is kept, since it may be a misspelled one.
 fn without_captions(pieces: [Piece], frame: Frame) -> List<Piece> {
-  has_numbers = pieces.any(piece => stamp.parse(piece.text) is some(:count(_)))
+  has_numbers = pieces.any(piece => piece.stamp is some(:count(_)))
   is_label = pieces.map(piece => {
     is_under_axis = frame.left <= piece.span.first and piece.span.last <= frame.right
-    has_digit(piece.text)
-      or stamp.parse(piece.text) is not none
-      or is_under_axis and not has_numbers
+    has_digit(piece.text) or piece.stamp is not none or is_under_axis and not has_numbers
   })
 
   first = is_label.find(true) else return []
@@ -107,51 +81,24 @@ fn without_captions(pieces: [Piece], frame: Frame) -> List<Piece> {
 }
 
 // Returns the labels if each goes on in a second row, as a date does that has a time under it.
-fn joined(upper: [Piece], lower: [Piece]) -> List<Piece>? {
-  if upper.size != lower.size { return none }
+fn stacked(first_row: [Piece], second_row: [Piece]) -> List<Piece>? {
+  if first_row.size != second_row.size { return none }
   var pieces = List<Piece>()
-  for index, top in upper {
-    under = lower[index]
-    if under.span.last < top.span.first or top.span.last < under.span.first { return none }
-    orders: List<Text> = ["{top.text} {under.text}", "{under.text} {top.text}"]
-    text = orders.first_where(order => stamp.parse(order) is not none)
-      else try orders.first_where(order => four_digits(order) is not none)
-    pieces.push(Piece { text, span: top.span })
-  }
-
-  labels = with_colons(pieces)
-  if labels.all(label => stamp.parse(label.text) is not none) { labels } else { none }
+  for index, top in first_row { pieces.push(try one_label(top, second_row[index])) }
+  labels = four_digits.as_times(pieces)
+  if labels.all(label => label.stamp is not none) { labels } else { none }
 }
 
-// Four digits, and the day that's beside them, which is empty if they're alone.
-data FourDigits { day: Text, digits: Text }
-
-// Puts a colon in labels such as "1200" and "3 Jan 1200", if they're times of day.
-fn with_colons(pieces: [Piece]) -> List<Piece> {
-  all = pieces.filter_map(piece => four_digits(piece.text))
-  dated = all.filter(label => not label.day.is_empty())
-  deciding = if dated.is_empty() and all.size == pieces.size { all } else { dated }
-  if not are_times(deciding) { return copy pieces }
-  pieces.map(piece => Piece { ..piece, text: four_digits(piece.text)?.as_time() else piece.text })
+// Neither piece need mean anything alone, as with "3" over "Jan", so their words are read together.
+// Either may come first.
+fn one_label(top: Piece, bottom: Piece) -> Piece? {
+  if not top.span.overlaps(bottom.span) { return none }
+  downward = Piece("{top.text} {bottom.text}", top.span)
+  if downward.stamp is not none { return downward }
+  upward = Piece("{bottom.text} {top.text}", top.span)
+  if upward.stamp is not none { return upward }
+  [downward, upward].first_where(piece => four_digits.may_be_time(piece))
 }
-
-// 1200 and 1800 are times of day, but 2006 and 2012 are years, and 1200 and 1280 only numbers.
-fn are_times(labels: [FourDigits]) -> Bool {
-  labels.any(label => label.digits.starts_with("0"))
-    or labels.all(label => stamp.parse(label.as_time()) is not none)
-      and not labels.all(label => label.digits.to_int() is some(number) and is_likely_year(number))
-}
-
-fn four_digits(label: Str) -> FourDigits? {
-  var words = label.words().list()
-  digits = words.remove(
-    try words.find_last_where(word => word.size == 4 and word.parse_digits(10) is not none)
-  )
-  day = words.join(" ")
-  if day.is_empty() or stamp.is_day(day) { FourDigits { day, digits } } else { none }
-}
-
-fn FourDigits.as_time(self) -> Text { "{@day} {@digits[..2]}:{@digits[2..]}".trim_start() }
 
 // A label belongs to the one tick that's over it, or else to the one that's just beside it.
 fn columns_of(page: Page, frame: Frame, label: Span) -> Span {
