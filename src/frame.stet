@@ -231,8 +231,7 @@ fn frame_on(page: Page, bottom: Size, edit climbed: Map<Int, Int>) -> Frame? {
 fn covered_base(page: Page, row: Size) -> Base? {
   base = try page.runs(row).filter_map(run => base_under_axis(page, row, run)).first()
   outline = Frame { top: row - 1, bottom: row, left: base.left, right: base.right, is_boxed: false }
-  labels = time_labels.find_all(page, outline) catch _ { return none }
-  if labels.size >= 2 { base } else { none }
+  if time_labels.are_under(page, outline) { base } else { none }
 }
 
 // A run may start with a height label. Where a mark covers its corner, it has to come after one.

@@ -154,3 +154,8 @@ test "a flat day's marks may cover the whole time axis" {
 
   expect plot.snapshots[1].readings == [:seen(at([0])), :seen(at([2]))]
 }
+
+test "a plot whose time axis is covered is still found, and then refused for a stray pm" {
+  expect problems("2 | *\n1 |\n0 +*******\n    6   7   pm\nKey: * Bondi")
+    == [(3, `"pm" isn't part of any time label`)]
+}

@@ -1,4 +1,7 @@
 // Finds the labels under the x axis, and the columns that they stand for.
+//
+// The labels take one row, or two if every label goes on in the second. Under clock labels, there
+// may then be an am or a pm for some of them, and a date for some, in the same row or the next.
 import ./clues { has_digit }
 import ./four_digits
 import ./frame { Frame, is_line, is_upright }
@@ -16,14 +19,18 @@ pub data TimeLabel {
   has_day_under: Bool,  // It's a clock label that's dated by a row which needn't date them all.
 }
 
-// With `must_be_whole`, it fails if a part of a time is printed that no label takes in.
-pub fn find_all(page: Page, frame: Frame, must_be_whole: Bool = false) -> List<TimeLabel> {
+// The labels, and the row under them that's still to be read.
+data Rows { labels: List<Piece>, next: List<Piece>, next_row: Size }
+
+// Fails if a label is no time, or if a part of a time is printed that no label takes in.
+pub fn find_all(page: Page, frame: Frame) -> List<TimeLabel> {
   row = frame.label_row(page)
-  (pieces, under) = rows_of(page, frame)
-  if must_be_whole { check_whole(page, row, under) }
-  dated = second_row.with_days(pieces, under)
-  List.filled_by(pieces.size, index => {
-    piece = dated[index] else pieces[index]
+  first_row = time_pieces.in_row(page, row)
+  rows = rows_of(page, frame, first_row).with_halves(page)
+  check_nothing_left(first_row, rows.next, row)
+  dated = second_row.with_days(rows.labels, rows.next)
+  List.filled_by(rows.labels.size, index => {
+    piece = dated[index] else rows.labels[index]
     TimeLabel {
       text: piece.text,
       stamp: piece.stamp else fail Problem {
@@ -36,34 +43,45 @@ pub fn find_all(page: Page, frame: Frame, must_be_whole: Bool = false) -> List<T
   })
 }
 
-fn check_whole(page: Page, row: Size, under: [Piece]) {
-  has_half = page.line(row).words().any(word => stamp.parse_half(word) is not none)
-  if has_half
-      and time_pieces.in_row(page, row).first_where(each => each.half() is not none) is some(half) {
+// Whether there are enough labels under a frame to show that it's a plot. A stray "pm" doesn't
+// count against it, since the plot has to be found before it can be refused for that.
+pub fn are_under(page: Page, frame: Frame) -> Bool {
+  labels = rows_of(page, frame, time_pieces.in_row(page, frame.label_row(page))).labels
+  labels.size >= 2 and labels.all(label => label.stamp is not none)
+}
+
+fn check_nothing_left(first_row: [Piece], under_labels: [Piece], row: Size) {
+  if first_row.first_where(piece => piece.half() is not none) is some(half) {
     fail Problem { row, message: "\"{half.text}\" isn't part of any time label" }
   }
 
-  if second_row.are_ordinals(under) {
+  if second_row.are_ordinals(under_labels) {
     fail Problem { row, message: "days such as \"3rd\" under the time labels aren't supported" }
   }
 }
 
-// Returns the labels, which may go on in further rows, and the row in which to look for their
-// dates.
-fn rows_of(page: Page, frame: Frame) -> (List<Piece>, List<Piece>) {
-  var row = frame.label_row(page)
-  upper = without_captions(time_pieces.in_row(page, row), frame)
-  var lower = time_pieces.in_row(page, row + 1)
-  both = stacked(upper, lower)
-  if both is not none {
-    row += 1
-    lower = time_pieces.in_row(page, row + 1)
+// Reads the labels from their first row, and from a second if they all go on in it.
+fn rows_of(page: Page, frame: Frame, first_row: [Piece]) -> Rows {
+  row = frame.label_row(page)
+  first = without_captions(first_row, frame)
+  second = time_pieces.in_row(page, row + 1)
+  if stacked(first, second) is some(labels) { return Rows.before(page, row + 2, labels) }
+  Rows {
+    labels: four_digits.as_times(first),
+    next: four_digits.as_times(second),
+    next_row: row + 1,
   }
+}
 
-  (labels, under) = (both else four_digits.as_times(upper), four_digits.as_times(lower))
-  clocks = second_row.with_halves(labels, under) else return (labels, under)
-  has_days = under.any(piece => piece.day() is not none)
-  (clocks, if has_days { under } else { four_digits.as_times(time_pieces.in_row(page, row + 2)) })
+fn Rows.before(page: Page, next_row: Size, take labels: List<Piece>) -> Rows {
+  Rows { labels, next: four_digits.as_times(time_pieces.in_row(page, next_row)), next_row }
+}
+
+// Takes in any am or pm from the next row. That uses the row up, unless it has dates too.
+fn Rows.with_halves(take self, page: Page) -> Rows {
+  labels = second_row.with_halves(@labels, @next) else return self
+  if @next.any(piece => piece.day() is not none) { return Rows { ..self, labels } }
+  Rows.before(page, @next_row + 1, labels)
 }
 
 // Drops words such as "hours" from the ends of the row. Among times that may be words themselves, a
@@ -81,10 +99,10 @@ fn without_captions(pieces: [Piece], frame: Frame) -> List<Piece> {
 }
 
 // Returns the labels if each goes on in a second row, as a date does that has a time under it.
-fn stacked(first_row: [Piece], second_row: [Piece]) -> List<Piece>? {
-  if first_row.size != second_row.size { return none }
+fn stacked(first: [Piece], second: [Piece]) -> List<Piece>? {
+  if first.size != second.size { return none }
   var pieces = List<Piece>()
-  for index, top in first_row { pieces.push(try one_label(top, second_row[index])) }
+  for index, top in first { pieces.push(try one_label(top, second[index])) }
   labels = four_digits.as_times(pieces)
   if labels.all(label => label.stamp is not none) { labels } else { none }
 }

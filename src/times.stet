@@ -30,7 +30,7 @@ pub type TimeAxis {
 // With `is_cautious`, no tick is assumed to be in the middle of its column.
 pub fn calibrate(page: Page, frame: Frame, is_cautious: Bool) -> TimeAxis {
   row = frame.label_row(page)
-  labels = time_labels.find_all(page, frame, must_be_whole: true)
+  labels = time_labels.find_all(page, frame)
   if labels.size < 2 {
     fail Problem { row: frame.bottom, message: "the time axis needs at least two labels under it" }
   }
