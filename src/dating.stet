@@ -16,14 +16,14 @@ pub table Undated | explanation: Str {
 
 // Returns the axis with its times in seconds since 1970.
 pub fn dated(axis: TimeAxis, heading: Str, is_cautious: Bool) -> TimeAxis {
-  (_, stamps) = axis.stamps()
-  :moment(first_day, _) = stamps[0] else fail Undated.plain_numbers
+  stamps = axis.stamps()
+  :moment(first_day, _) = stamps.anchor else fail Undated.plain_numbers
   dates = match first_day {
     :date(_) => return axis
     :in_year(_, _) => in_title_year(axis, heading)
     :unnamed | :weekday(_) => {
       date = title.only_date(heading) else fail Undated.no_date
-      timeline.starting_on(date, stamps) else fail Undated.wrong_weekday
+      timeline.anchored_on(date, stamps) else fail Undated.wrong_weekday
     }
   }
 
@@ -45,9 +45,9 @@ fn in_title_year(axis: TimeAxis, heading: Str) -> Timeline {
 
 // Returns the labels' dates, given the year of the first one that names its day.
 fn in_year(axis: TimeAxis, year: Int) -> Timeline? {
-  (earlier, stamps) = axis.stamps()
-  :moment(:in_year(month, day), _) = stamps[0] else return none
-  (try timeline.starting_on(try time.Date.of(year, month, day), stamps)).counted_back(earlier)
+  stamps = axis.stamps()
+  :moment(:in_year(month, day), _) = stamps.anchor else return none
+  timeline.anchored_on(try time.Date.of(year, month, day), stamps)
 }
 
 fn has_day(dates: Timeline, date: time.Date) -> Bool {

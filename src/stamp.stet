@@ -24,6 +24,11 @@ pub type Day =
 // A day with no time stands for its start, and a month for its first day.
 pub type Stamp = count(Quantity) | moment(day: Day, seconds: Int)
 
+// Returns the seconds since midnight, if it's only a time of day.
+pub fn Stamp.clock(self) -> Int? {
+  if self is :moment(:unnamed, seconds) { seconds } else { none }
+}
+
 pub fn parse(label: Str) -> Stamp? {
   text = without_stops(label).replace(",", " ").replace(" am", "am").replace(" pm", "pm")
   words = text.words().list()

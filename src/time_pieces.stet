@@ -12,10 +12,7 @@ pub fn Piece.new(take text: Text, span: Span) -> Piece {
   Piece { stamp: stamp.parse(text), text, span }
 }
 
-// Returns the seconds since midnight, if the piece is only a time of day.
-pub fn Piece.clock(self) -> Int? {
-  if @stamp is some(:moment(:unnamed, seconds)) { seconds } else { none }
-}
+pub fn Piece.clock(self) -> Int? { (try @stamp).clock() }
 
 // Returns the day, if the piece is only a day of a month.
 pub fn Piece.day(self) -> Day? {

@@ -11,11 +11,17 @@ pub type Style = count(unit: Text) | clock | weekday | in_year | date
 
 pub data Timeline { style: Style, values: List<Int> }
 
+// An axis's labels, from the left. The others' times are counted back and on from the anchor's.
+pub data Stamps {
+  clocks_before: List<Int>,  // Each is only a time of day, in seconds since midnight.
+  anchor: Stamp,
+  after: List<Stamp>,
+}
+
 // Returns the ways to understand the labels, the likeliest first. There are none if they're of
 // kinds that don't go together, and several if a leap day could be among dates that have no year.
-pub fn interpretations(stamps: [Stamp]) -> List<Timeline> {
-  first = stamps.first() else return []
-  :moment(day, seconds) = first else return counts(stamps)
+pub fn interpretations(stamps: Stamps) -> List<Timeline> {
+  :moment(day, seconds) = stamps.anchor else return counts([stamps.anchor] + stamps.after)
   (style, starts): (Style, List<Int>) = match day {
     :unnamed => (:clock, [0])
     :weekday(index) => (:weekday, [index * day_seconds])
@@ -28,37 +34,32 @@ pub fn interpretations(stamps: [Stamp]) -> List<Timeline> {
     )
   }
 
-  starts.filter_map(start => counted_from(start + seconds, stamps[1..], style))
+  starts.filter_map(start => counted_from(start + seconds, stamps, style))
 }
 
-fn counted_from(first: Int, rest: [Stamp], style: Style) -> Timeline? {
-  var values: List<Int> = [first]
-  for next in rest {
+// `anchor` is the value of the stamps' anchor. A clock label before it means the last such time
+// before the label after it.
+fn counted_from(anchor: Int, stamps: Stamps, style: Style) -> Timeline? {
+  var values: List<Int> = [anchor]
+  for seconds in reverse stamps.clocks_before {
+    values.push(next_in_cycle(values[values.size - 1] - day_seconds - 1, seconds, day_seconds))
+  }
+
+  values.reverse()
+  for next in stamps.after {
     values.push(try following(values[values.size - 1], next, style))
   }
 
   Timeline { style, values }
 }
 
-// Puts clock labels before the first value. Each means the last such time before the label after
-// it.
-pub fn Timeline.counted_back(self, clocks: [Stamp]) -> Timeline? {
-  var values = @values.reversed()
-  for clock in reverse clocks {
-    :moment(:unnamed, seconds) = clock else return none
-    values.push(next_in_cycle(values[values.size - 1] - day_seconds - 1, seconds, day_seconds))
-  }
-
-  Timeline { style: @style, values: values.reversed() }
-}
-
-// Returns the dates of labels that have no year, given the first one's day. There are none if that
+// Returns the dates of labels that have no year, given their anchor's day. There are none if that
 // label names another weekday.
-pub fn starting_on(date: time.Date, stamps: [Stamp]) -> Timeline? {
-  :moment(day, seconds) = try stamps.first() else return none
-  :weekday(index) = day else return counted_from(start_of(date) + seconds, stamps[1..], :date)
+pub fn anchored_on(date: time.Date, stamps: Stamps) -> Timeline? {
+  :moment(day, seconds) = stamps.anchor else return none
+  :weekday(index) = day else return counted_from(start_of(date) + seconds, stamps, :date)
   if index + 1 != date.weekday() { return none }
-  in_week = try counted_from(index * day_seconds + seconds, stamps[1..], :weekday)
+  in_week = try counted_from(index * day_seconds + seconds, stamps, :weekday)
   monday = start_of(date) - index * day_seconds
   Timeline { style: :date, values: in_week.values.map(value => monday + value) }
 }

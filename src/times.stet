@@ -5,9 +5,9 @@ import ./page { Page }
 import ./problem { Problem }
 import ./range { Range }
 import ./scale { Label, Line, Scale }
-import ./stamp { Stamp, day_seconds }
+import ./stamp { day_seconds }
 import ./time_labels { TimeLabel }
-import ./timeline { Timeline }
+import ./timeline { Stamps, Timeline }
 
 // A reading in this column was taken between `earliest` and `latest`, at about the time `name`.
 // `value` and `window` are the same times as numbers on the axis's timeline.
@@ -35,21 +35,23 @@ pub fn calibrate(page: Page, frame: Frame, is_cautious: Bool) -> TimeAxis {
     fail Problem { row: frame.bottom, message: "the time axis needs at least two labels under it" }
   }
 
-  (earlier, stamps) = stamps_of(labels)
-  timelines = timeline.interpretations(stamps).filter_map(each => each.counted_back(earlier))
+  timelines = timeline.interpretations(stamps_of(labels))
   if fit(frame, labels, timelines, is_cautious) is some(axis) { return axis }
   listed = labels.map(label => label.text).join(", ")
   fail Problem { row, message: "the time labels {listed} fit no linear scale" }
 }
 
-// Returns the labels that count back from the first with a date under it, and then the rest.
-fn stamps_of(labels: [TimeLabel]) -> (List<Stamp>, List<Stamp>) {
-  start = labels.find_where(label => label.has_day_under) else 0
-  count = if labels[..start].all(label => label.stamp is :moment(:unnamed, _)) { start } else { 0 }
-  (labels[..count].map(label => label.stamp), labels[count..].map(label => label.stamp))
+// The anchor is the first label with a date under it, if there are only clock labels before that.
+// Otherwise it's the first of all.
+fn stamps_of(labels: [TimeLabel]) -> Stamps {
+  stamps = labels.map(label => label.stamp)
+  first_dated = labels.find_where(label => label.has_day_under) else 0
+  clocks = stamps[..first_dated].filter_map(each => each.clock())
+  index = if clocks.size == first_dated { first_dated } else { 0 }
+  Stamps { clocks_before: clocks[..index], anchor: stamps[index], after: stamps[index + 1..] }
 }
 
-pub fn TimeAxis.stamps(self) -> (List<Stamp>, List<Stamp>) { stamps_of(@printed) }
+pub fn TimeAxis.stamps(self) -> Stamps { stamps_of(@printed) }
 
 pub fn TimeAxis.has_day_under(self) -> Bool { @printed.any(label => label.has_day_under) }
 

@@ -51,6 +51,7 @@ test "labels that give no scale are reported" {
   expect refusal("  +-+---+---+", "    9   6   3") == "the time labels 9, 6, 3 fit no linear scale"
   expect refusal("  +-+---+---+", "    0  Mon") == "the time labels 0, Mon fit no linear scale"
   expect refusal("  +-+---+---+", "    0") == "the time axis needs at least two labels under it"
+  expect refusal("  +-+---+---+", "") == "the time axis needs at least two labels under it"
   expect refusal("  +---+-----------+", "  1/1/0001    1/1/9999")
     == "the times on this axis are too large or too small"
 }
