@@ -1,6 +1,7 @@
 // Reads each plot in a text: its scales, its legend, and what it shows of each beach at each time.
 import ./dating { Undated }
 import ./frame { Frame }
+import ./headroom { Headroom }
 import ./heights { HeightAxis }
 import ./legend/covered_names
 import ./legend/groups { Choice }
@@ -14,9 +15,6 @@ import ./readings { Reading }
 import ./skipped
 import ./times { Time, TimeAxis }
 import ./unreadable
-
-// A title is looked for this many rows above its plot.
-const title_reach = 4
 
 // There's a reading for each beach, in the legend's order.
 pub data Snapshot { time: Time, readings: List<Reading> }
@@ -94,17 +92,10 @@ pub fn read_all(text: Str, is_cautious: Bool, for_archive: Bool = false) -> List
   var outcomes = List<(Size, Outcome)>()
   for index, frame in frames {
     if not frame.is_readable { continue }
-    room_start = pairing.room_start(page, frames, index)
-    var from = room_start
-    if index > 0 and choices[index - 1]?.chosen.last() is some(entry) {
-      from = max(from, entry.row + 1)
-    }
-
     choice = choices[index]
-    nearby = choices[..index + 1].last_items(2).filter_map(each => each)
-    above = mentions.above(page, max(room_start, frame.top - title_reach), from, frame.top, nearby)
+    above = Headroom(page, frames, choices, index)
     outcome =
-      read_one(page, as_legend_has_it(frame, choice), from, above, choice, is_cautious, for_archive)
+      read_one(page, as_legend_has_it(frame, choice), above, choice, is_cautious, for_archive)
     outcomes.push((frame.top, outcome))
   }
 
@@ -127,13 +118,10 @@ fn has_own_rows(frame: Frame, others: [Frame]) -> Bool {
   others.all(other => other.bottom < frame.top or frame.bottom < other.top)
 }
 
-// The rows from `from` down to the frame aren't part of another plot. `above` is the nearest block
-// of text over it.
 fn read_one(
   page: Page,
   frame: Frame,
-  from: Size,
-  above: [Text],
+  above: Headroom,
   choice: Choice?,
   is_cautious: Bool,
   for_archive: Bool,
@@ -160,7 +148,7 @@ fn read_one(
 
   // Each part is tried, so that all of a plot's problems are reported at once.
   var problems = List<Problem>()
-  if frame.is_broken(page, from) {
+  if frame.is_broken(page, above.after_legend) {
     problems.push(Problem { row: frame.top - 1, message: "the height axis has a gap in it" })
   }
 
@@ -171,7 +159,7 @@ fn read_one(
     (height_axis, time_axis, found_legend) else return :refused(problems)
   if not problems.is_empty() { return :refused(problems) }
 
-  title = title_of(page, frame, from, legend)
+  title = above.title(page, legend)
   var axis = labeled, undated: Undated? = none
   if for_archive {
     { axis = dating.dated(axis, title, is_cautious) } catch reason { undated = reason }
@@ -180,7 +168,7 @@ fn read_one(
   :recovered(Plot {
     row: frame.top,
     title,
-    mentions: copy above + mentions.in_names(page, legend),
+    mentions: mentions.find_all(page, above, legend),
     heights,
     beaches: legend.beaches,
     snapshots: snapshots_of(page, frame, legend, heights, axis) catch problem {
@@ -188,7 +176,7 @@ fn read_one(
     },
     warnings: legend.warnings
       + covered_names.warnings(page, frame, legend)
-      + skipped.warnings(page, frame, legend, from),
+      + skipped.warnings(page, frame, legend, above.after_legend),
     undated,
   })
 }
@@ -209,27 +197,6 @@ fn legend_of(page: Page, frame: Frame, choice: Choice?) -> Legend {
   legend = Legend(paired, frame)
   covered_names.check_uncovered(page, frame, legend)
   legend
-}
-
-// The longest line just above the plot is likelier to be its title than an axis's.
-fn title_of(page: Page, frame: Frame, from: Size, legend: Legend) -> Text {
-  // What runs on from the plot before, up to a blank line, is that plot's.
-  var start = from
-  while from > 0 and start < frame.top and page.width(start) > 0 { start += 1 }
-  if start == frame.top { start = from }
-
-  var title = ""
-  for row in max(start, frame.top - title_reach)..frame.top {
-    line = page.line(row).words().list().join(" ")
-    is_legend = legend.entries.any(entry => entry.row == row)
-    is_notice =
-      legend.notices.any(entry => entry.row == row and entry.span().size() >= line.char_count())
-    if page.has_writing(row) and not is_legend and not is_notice and line.size > title.size {
-      title = line
-    }
-  }
-
-  title
 }
 
 fn snapshots_of(

@@ -22,6 +22,15 @@ pub data Choice {
   undrawn: Set<Char>,
 }
 
+// Returns the chosen entries, and any others that have the same symbol and name as one of them.
+pub fn Choice.with_copies(self) -> List<Entry> {
+  @chosen + @candidates.filter(entry => {
+    @chosen.any(
+      own => own.sample.symbol == entry.sample.symbol and own.name.text == entry.name.text
+    )
+  })
+}
+
 // A neighboring plot may own a legend on the area's shared side, so only the nearest one there is
 // taken, and only as a last resort.
 pub fn choose(area: Area, found: Found) -> Choice {
