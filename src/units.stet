@@ -1,4 +1,8 @@
 // Finds the unit of a plot's heights, and turns its ranges into metres.
+//
+// Writing can name a unit in two ways. One that's *stated* in a title's round brackets becomes the
+// plot's, so it has to be plain. One that's only *mentioned* can just rule out --unit, so it counts
+// unless it's plainly something else.
 import unicode
 import ./number
 import ./range { Range }
@@ -18,13 +22,11 @@ table named(word: Str) -> Unit? {
 // The `fallback` isn't taken if the title or the `mentions` name a different unit.
 pub fn of(labeled: Str, title: Str, fallback: Unit?, mentions: [Text] = []) -> Unit {
   if not labeled.is_empty() { return named(labeled) else fail NoUnit.unknown(labeled) }
-  match Set.of(in_brackets(title.lower_ascii())).keys() {
+  match Set.of(stated_in(title)).keys() {
     [] => {
       unit = fallback else fail NoUnit.not_given
-      for word in possible_units(title) + mentions.flat_map(text => possible_units(text)) {
-        if word == "inches" or named(word) is some(other) and other != unit {
-          fail NoUnit.contradicted(word)
-        }
+      for word in mentioned_in(title) + mentions.flat_map(text => mentioned_in(text)) {
+        if named(word) != unit { fail NoUnit.contradicted(word) }
       }
 
       unit
@@ -34,41 +36,33 @@ pub fn of(labeled: Str, title: Str, fallback: Unit?, mentions: [Text] = []) -> U
   }
 }
 
-fn in_brackets(title: Str) -> List<Unit> {
-  (closed, some(_)) = title.cut_last(')') else return []
+fn stated_in(title: Str) -> List<Unit> {
+  small = title.lower_ascii()
+  (closed, some(_)) = small.cut_last(')') else return []
   closed.split(')')
     .filter_map(piece => piece.cut('(').1)
     .flat_map(inside => inside.split_in(ascii_set("(,;:")))
-    .flat_map(phrase => in_phrase(phrase))
+    .flat_map(phrase => unit_words(phrase))
+    .filter(word => word.is_stated())
+    .filter_map(word => named(word.text))
 }
 
-fn in_phrase(phrase: Str) -> List<Unit> {
-  words = phrase.words().list()
-  var found = List<Unit>()
-  for index, word in words {
-    before = words.get(index - 1) else ""
-
-    // As in "M. Smith" and "6 a. m.".
-    is_initial = word == "m." and (index + 1 < words.size or before.size == 2 and before[1] == '.')
-    if is_initial or ends_in_number(before) { continue }
-    if named(word.trim_suffix(".")) is some(unit) { found.push(unit) }
-  }
-
-  found
+fn mentioned_in(text: Str) -> List<Text> {
+  small = text.lower_ascii()
+  unit_words(small).filter(word => word.is_mention()).map(word => Text(word.text))
 }
 
-// Returns a text's words in small letters, apart from those just after a number, and those like the
-// m of "a.m.", "I'm" and "m/s".
-fn possible_units(text: Str) -> List<Text> {
-  small = "{text.lower_ascii()} "
-  var words = List<Text>(), start = 0, end = 0
-  for char in small.chars {
+// A known unit or "inches", with no letter or digit touching it, and all the text on each side.
+data UnitWord { before: Str, text: Str, after: Str }
+
+// `small` is in small letters.
+fn unit_words(small: Str) -> List<UnitWord> {
+  var words = List<UnitWord>(), start = 0, end = 0
+  for char in "{small} ".chars {
     if not (unicode.is_letter(char) or char.is_digit()) {
-      (before, word, after) = (small[..start], small[start..end], small[end..])
-      is_ending = word == "m" and ["a.", "p.", "i'", "i’"].any(each => before.ends_with(each))
-      is_speed = after.starts_with("/s") and not after[2].is_letter()
-      if not (word.is_empty() or is_ending or is_speed or ends_in_number(before)) {
-        words.push(word)
+      text = small[start..end]
+      if text == "inches" or named(text) is not none {
+        words.push(UnitWord { before: small[..start], text, after: small[end..] })
       }
 
       start = end + char.utf8_size()
@@ -78,6 +72,27 @@ fn possible_units(text: Str) -> List<Text> {
   }
 
   words
+}
+
+// It has to stand between blanks, as the m of "a.m." and "m/s" doesn't, though it may end in a
+// stop.
+fn UnitWord.is_stated(self) -> Bool {
+  rest = @after.trim_prefix(".")
+  stands_alone =
+    (@before.is_empty() or @before.ends_with(" ")) and (rest.is_empty() or rest.starts_with(" "))
+
+  // An "m." is an initial if it comes before a word or after another initial: "M. Smith", "a. m.".
+  previous = @before.words().last() else ""
+  is_initial =
+    @text == "m" and @after.starts_with(".") and (not rest.is_blank() or previous.bytes is [_, '.'])
+  stands_alone and not is_initial and not ends_in_number(previous)
+}
+
+// It may touch any sign, as in "[ft]" and "Hs/ft", but not as the m of "a.m.", "I'm" or "m/s" does.
+fn UnitWord.is_mention(self) -> Bool {
+  is_ending = @text == "m" and ["a.", "p.", "i'", "i’"].any(each => @before.ends_with(each))
+  is_speed = @after.starts_with("/s") and @after.get(2) is not some('a'..='z')
+  not is_ending and not is_speed and not ends_in_number(@before)
 }
 
 // A unit just after a number measures something else, as in "80 m of water" and "a 6-ft swell".
