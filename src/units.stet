@@ -82,7 +82,7 @@ fn UnitWord.is_stated(self) -> Bool {
     (@before.is_empty() or @before.ends_with(" ")) and (rest.is_empty() or rest.starts_with(" "))
 
   // An "m." is an initial if it comes before a word or after another initial: "M. Smith", "a. m.".
-  previous = @before.words().last() else ""
+  previous = last_word(@before)
   is_initial =
     @text == "m" and @after.starts_with(".") and (not rest.is_blank() or previous.bytes is [_, '.'])
   stands_alone and not is_initial and not ends_in_number(previous)
@@ -97,9 +97,13 @@ fn UnitWord.is_mention(self) -> Bool {
 
 // A unit just after a number measures something else, as in "80 m of water" and "a 6-ft swell".
 fn ends_in_number(text: Str) -> Bool {
-  trimmed = text.trim_suffix("-").trim_end()
-  word = trimmed.cut_last(' ').1 else trimmed
+  word = last_word(text.trim_suffix("-"))
   word.bytes.last() is some('0'..='9') and number.is_in(word)
+}
+
+fn last_word(text: Str) -> Str {
+  trimmed = text.trim_end()
+  trimmed.cut_last(' ').1 else trimmed
 }
 
 pub fn NoUnit.explanation(self) -> Text {

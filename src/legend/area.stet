@@ -16,12 +16,13 @@ pub data Area {
   used: Set<Char>,  // All that's printed within the axes and could be a symbol.
 }
 
-// Takes the rows from `from` up to `to`, which include the plot's own, apart from the time labels.
+// Takes the rows from `from` up to `to`, which include the plot's own, apart from the time labels
+// and blank rows.
 pub fn Area.new(page: Page, frame: Frame, from: Size, to: Size, shared: Place?) -> Area {
   label_row = frame.label_row(page)
   var rows = List<Row>()
   for number in from..to {
-    if frame.bottom < number <= label_row { continue }
+    if frame.bottom < number <= label_row or page.width(number) == 0 { continue }
     is_in_plot = frame.top <= number <= frame.bottom
     rows.push(Row { number, chars: frame.writing_row(page, number), is_in_plot })
   }
