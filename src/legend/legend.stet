@@ -110,6 +110,14 @@ fn trimmed(entry: Entry, legend: [Entry], frame: Frame) -> Entry {
 data Symbols { beaches: List<Beach> = [], overlaps: Set<Char> = Set(), no_data: Set<Char> = Set() }
 
 fn by_meaning(entries: [Entry]) -> Symbols {
+  claim every entry in entries {
+    symbol = entry.sample.symbol
+    is_drawn_like_axes(symbol)
+      or result.overlaps.has(symbol)
+      or result.no_data.has(symbol)
+      or any beach in result.beaches { is_entry_of(entry, beach) }
+  }
+
   names = entries.map(entry => entry.name.text)
   var symbols = Symbols {}
   for entry in entries {
