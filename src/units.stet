@@ -1,7 +1,7 @@
 // Finds the unit of a plot's heights, and turns its ranges into metres.
 //
-// Writing can name a unit in two ways. One that's *stated* in a title's round brackets becomes the
-// plot's, so it has to be plain. One that's only *mentioned* can just rule out --unit, so it counts
+// Writing can name a unit in two ways. One that's stated in a title's round brackets becomes the
+// plot's, so it has to be plain. One that's only mentioned can just rule out --unit, so it counts
 // unless it's plainly something else.
 import unicode
 import ./number

@@ -1,4 +1,22 @@
-// Checks the entries that were chosen as a plot's legend, and says what each symbol stands for.
+// Finds a plot's legend, and says what each of its symbols stands for.
+//
+// A legend is made of entries. Each has a name and a sample, which is its symbol as the legend
+// draws it, such as the --*-- of "--*-- Bondi". The files of this folder act in this order:
+//
+// 1. `pairing` shares out a page's rows among its plots, and calls `choose` for each plot.
+// 2. `area` holds the rows that are to be searched.
+// 3. `entries` finds all that could be an entry there. For that, `writing` finds each row's
+//    phrases, `parts` and `lone_symbols` join those that are one name, and `writing` finds their
+//    samples. In the plot's own rows, `slot` and `lineup` then part each sample from the marks that
+//    touch it.
+// 4. `groups` chooses the entries that are the legend, leaving out any that `notices` finds.
+// 5. `whole_names` runs steps 3 and 4: first with no parts joined, and up to twice more if joining
+//    some could change the legend.
+// 6. `Legend.new` checks the choice that `pairing` settled on. `meaning` says which of its names
+//    are beaches, and `doubts` warns of the marks that its samples may have cost.
+// 7. `covered_names` refuses the legend, or warns, if something is printed over a name.
+//
+// Several of the steps ask `drawn` whether a symbol has marks.
 import ../frame { Frame }
 import ../page { Page }
 import ../problem { Problem }
