@@ -101,13 +101,14 @@ Legends:
   Inside a plot, so does a lone symbol of the legend's after a dash or a comma.
 - A notice that starts with its copyright sign gets no warning, and a line with only that is no
   title. One notice doesn't make a beach of another.
-- A symbol is one character, and can't be a dash or a `|`. A `+` on an axis is a tick, even if `+` is a symbol.
+- A symbol is one character, and can't be a dash or a `|`. A `+` on an axis is a tick, even if `+` is
+  a symbol.
 - A sample on a line that another line or a mark crosses has the symbol that lines up with an
   untouched sample's.
-- A mark that's inside a sample, or on the end of a name, is skipped with a warning.
-  In a beach's own sample, that takes its symbol showing more than once, though not in every cell. The
-  sample also has to be on a line like `###B###`, or be lopsided like no other, or have
-  its symbol in more places than another that's drawn like it.
+- A mark that's inside a sample, or on the end of a name, is skipped with a warning. A mark in its own
+  beach's sample only gets one if the symbol then shows more than once, though not in every cell. The
+  sample also has to be on a line like `###B###`, or be lopsided like no other, or have its symbol in
+  more places than another that's drawn like it.
 - In "Beach A - A", the first A is the name's. A dashed line that runs on past "* - - *" is a grid.
 - Only a name inside the plot is checked for being covered. A capital after "Mc" or "Mac", and the
   digit of "1st" or "2nd", are the name's own. A sample that touches its name is taken to cover it,

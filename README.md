@@ -322,7 +322,7 @@ go wrong.
 
 ### Marks that look like the legend
 
-These marks are lost:
+Some marks look just like part of a legend, and are then lost:
 
 - Three or more of a sign or a small letter, such as `***` or `ooo`, may be how the legend shows a
   line, and so are all sample. There's a warning if they're off center from another beach's single
